@@ -1,9 +1,8 @@
 // All that the command remembers about a dock, and the entries that change it.
 import json { Json }
 import time
-
-// The upper limit only catches slips of the finger, and keeps totals from overflowing.
-pub type Positions = Int where 1 <= it <= 1_000_000
+import ./freight { Lane, Positions, Trailer }
+import ./refusal { Refusal }
 
 pub data Settings {
   floor_positions: Positions,
@@ -13,6 +12,62 @@ pub data Settings {
   trailer_notice: time.Seconds = 24h,
 } where loading >= 0s and trailer_notice >= 0s
 
-pub data Dock { settings: Settings }
+pub data Dock { settings: Settings, lanes: List<Lane> = [], trailers: List<Trailer> = [] }
 
 pub Dock is Json
+
+// How freight gets to a stop. `order` is the stop's place on its lane.
+pub data Route { lane: Text, order: Size, transit: Duration }
+
+pub fn Dock.find_route(self, stop_name: Str) -> Route? {
+  for lane in @lanes {
+    for order, stop in lane.stops {
+      if stop.name == stop_name {
+        return Route { lane: lane.name, order, transit: stop.transit }
+      }
+    }
+  }
+
+  none
+}
+
+// Adds a lane, or replaces the one that has its name.
+pub fn Dock.set_lane(edit self, lane: Lane) {
+  for order, stop in lane.stops {
+    if lane.stops[..order].any(earlier => earlier.name == stop.name) {
+      fail Refusal("{stop.name} is listed twice")
+    }
+
+    if order > 0 and stop.transit <= lane.stops[order - 1].transit {
+      fail Refusal("list the stops in unloading order, each further from the dock than the last")
+    }
+
+    if @find_route(stop.name) is some(route) and route.lane != lane.name {
+      fail Refusal("{stop.name} is already on lane {route.lane}")
+    }
+  }
+
+  match @lanes.find_where(known => known.name == lane.name) {
+    some(at) => @lanes[at] = lane
+    none => @lanes.push(lane)
+  }
+}
+
+pub fn Dock.trailer(self, id: Str) -> Trailer {
+  @trailers.first_where(trailer => trailer.id == id)
+    else fail Refusal("there's no trailer {id} at the dock")
+}
+
+pub fn Dock.add_trailer(edit self, trailer: Trailer) {
+  if @trailers.any(known => known.id == trailer.id) {
+    fail Refusal("trailer {trailer.id} is already at the dock")
+  }
+
+  @trailers.push(trailer)
+}
+
+// Forgets a trailer that's no longer available.
+pub fn Dock.release_trailer(edit self, id: Str) {
+  _ = @trailer(id)
+  @trailers.retain(trailer => trailer.id != id)
+}

@@ -2,10 +2,12 @@
 import cli
 import io
 import system
-import ./dock { Dock, Positions, Settings }
+import ./dock { Dock, Settings }
+import ./freight { Kg, Lane, Positions, Trailer }
 import ./refusal { Refusal }
 import ./report
 import ./store
+import ./typed
 
 // Remembers the freight on a border dock, and says which trailers should leave and which should
 // wait.
@@ -15,10 +17,14 @@ data Options {
 }
 
 type Command =
-  | init(SettingOptions)  // start a new dock
-  | set(SettingOptions)   // change the dock's settings
-  | setup                 // show the dock's settings
+  | init(SettingOptions)               // start a new dock
+  | set(SettingOptions)                // change the dock's settings
+  | lane(name: Text, stops: Stops)     // add or replace a lane: its stops in order, as Dallas=9h
+  | trailer(id: Text, TrailerOptions)  // an empty trailer is available
+  | release(trailer: Text)             // a trailer is no longer available
+  | setup                              // show the settings, the lanes and the trailers
 
+type Stops = List<Text> where it.size > 0
 type Span = Duration where it >= 0s and it.seconds() % 60 == 0, "has to be whole minutes, 0 or more"
 
 data SettingOptions {
@@ -27,8 +33,14 @@ data SettingOptions {
   trailer_notice: Span?,  // how long it takes to get another trailer (24h at first)
 }
 
+data TrailerOptions {
+  positions: Positions,  // how many pallets it holds
+  kg: Kg,                // the most that its freight may weigh
+}
+
 Options is cli.Cli { command as "COMMAND" }
 SettingOptions is cli.Cli
+TrailerOptions is cli.Cli
 
 fn SettingOptions.applied_to(self, settings: Settings) -> Settings {
   Settings {
@@ -49,6 +61,20 @@ fn run(path: Path, command: Command) -> Text {
     :set(options) => store.change(path, (edit dock) => {
       dock.settings = options.applied_to(dock.settings)
       report.settings(dock.settings)
+    })
+    :lane(name, stops) => store.change(path, (edit dock) => {
+      lane = Lane { name: typed.name(name), stops: stops.map(stop => typed.stop(stop)) }
+      dock.set_lane(lane)
+      report.lane_line(lane)
+    })
+    :trailer(id, size) => store.change(path, (edit dock) => {
+      trailer = Trailer { id: typed.name(id), positions: size.positions, max_kg: size.kg }
+      dock.add_trailer(trailer)
+      report.trailer_line(trailer)
+    })
+    :release(id) => store.change(path, (edit dock) => {
+      dock.release_trailer(typed.name(id))
+      "Trailer {typed.name(id)} is no longer available.\n"
     })
     :setup => report.setup(store.load(path))
   }

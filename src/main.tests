@@ -24,6 +24,8 @@ fn with_no_dock(scene: fn()) {
 fn with_dock(scene: fn()) {
   with_no_dock(() => {
     _ = ok("init --floor 100")
+    _ = ok("lane I35 Laredo=3h Austin=7h Dallas=10h")
+    _ = ok("lane Gulf Houston=8h")
     scene()
   })
 }
@@ -61,4 +63,28 @@ test "two changes at once are both kept" with scenarios {
 
 test "whatever fails, the settings are the old ones or the new ones" with scenarios {
   with_dock(() => check_all_or_nothing("set --floor 5", reads: ["setup"]))
+}
+
+test "a lane's stops are in order, and on no other lane" with scenarios {
+  with_dock(() => {
+    expect refused("lane West 'El Paso=9h' dallas=12h") == "DALLAS is already on lane I35"
+    expect refused("lane West Tucson=9h tucson=12h") == "TUCSON is listed twice"
+    expect refused("lane West Tucson=14h 'El Paso=9h'").starts_with("list the stops in unloading")
+    expect ok("lane gulf Victoria=5h Houston=8h30m")
+      == "Lane GULF: VICTORIA (5h), then HOUSTON (8h30m).\n"
+    expect ok("setup").lines()[1..] == [
+      "Lane I35: LAREDO (3h), then AUSTIN (7h), then DALLAS (10h).",
+      "Lane GULF: VICTORIA (5h), then HOUSTON (8h30m).",
+    ]
+  })
+}
+
+test "a trailer is available until it's released" with scenarios {
+  with_dock(() => {
+    _ = ok("trailer t1 --positions 26 --kg 20000")
+    expect ok("setup").ends_with("Trailer T1 is available: 26 positions, 20,000 kg.\n")
+    expect refused("trailer T1 --positions 9 --kg 9") == "trailer T1 is already at the dock"
+    expect ok("release t1") == "Trailer T1 is no longer available.\n"
+    expect refused("release T1") == "there's no trailer T1 at the dock"
+  })
 }

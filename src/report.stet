@@ -1,5 +1,6 @@
 // Words the dock's state for the dispatcher.
 import ./dock { Dock, Settings }
+import ./freight { Lane, Trailer }
 
 // Writes a length of time as it's typed, such as 1h30m.
 pub fn span(length: Duration) -> Text {
@@ -14,7 +15,21 @@ pub fn settings(chosen: Settings) -> Text {
     + "Another trailer takes {span(chosen.trailer_notice)} to get.\n"
 }
 
-// The things about a dock that seldom change.
-pub fn setup(dock: Dock) -> Text { settings(dock.settings) }
+pub fn lane_line(lane: Lane) -> Text {
+  stops = lane.stops.map(stop => "{stop.name} ({span(stop.transit)})")
+  "Lane {lane.name}: {stops.join(", then ")}.\n"
+}
+
+pub fn trailer_line(trailer: Trailer) -> Text {
+  "Trailer {trailer.id} is available: {trailer.positions.with_noun("position", "positions")}, "
+    + "{trailer.max_kg.with_commas()} kg.\n"
+}
+
+// Everything but the freight.
+pub fn setup(dock: Dock) -> Text {
+  settings(dock.settings)
+    + dock.lanes.map(lane_line).join("")
+    + dock.trailers.map(trailer_line).join("")
+}
 
 expect [span(0s), span(45m), span(2h), span(90m)] == ["0m", "45m", "2h", "1h30m"]
