@@ -1,8 +1,9 @@
 // All that the command remembers about a dock, and the entries that change it.
 import json { Json }
 import time
-import ./freight { Lane, Positions, Trailer }
+import ./freight { Kg, Lane, Positions, Trailer }
 import ./refusal { Refusal }
+import ./shipment { Shipment }
 
 pub data Settings {
   floor_positions: Positions,
@@ -12,7 +13,12 @@ pub data Settings {
   trailer_notice: time.Seconds = 24h,
 } where loading >= 0s and trailer_notice >= 0s
 
-pub data Dock { settings: Settings, lanes: List<Lane> = [], trailers: List<Trailer> = [] }
+pub data Dock {
+  settings: Settings,
+  lanes: List<Lane> = [],
+  trailers: List<Trailer> = [],
+  shipments: List<Shipment> = [],
+}
 
 pub Dock is Json
 
@@ -31,6 +37,10 @@ pub fn Dock.find_route(self, stop_name: Str) -> Route? {
   none
 }
 
+pub fn Dock.route(self, stop_name: Str) -> Route {
+  @find_route(stop_name) else fail Refusal("{stop_name} isn't a stop on any lane")
+}
+
 // Adds a lane, or replaces the one that has its name.
 pub fn Dock.set_lane(edit self, lane: Lane) {
   for order, stop in lane.stops {
@@ -44,6 +54,13 @@ pub fn Dock.set_lane(edit self, lane: Lane) {
 
     if @find_route(stop.name) is some(route) and route.lane != lane.name {
       fail Refusal("{stop.name} is already on lane {route.lane}")
+    }
+  }
+
+  for shipment in @shipments {
+    is_dropped = not lane.stops.any(stop => stop.name == shipment.stop)
+    if is_dropped and @route(shipment.stop).lane == lane.name {
+      fail Refusal("{shipment.id} still has to go to {shipment.stop}")
     }
   }
 
@@ -70,4 +87,35 @@ pub fn Dock.add_trailer(edit self, trailer: Trailer) {
 pub fn Dock.release_trailer(edit self, id: Str) {
   _ = @trailer(id)
   @trailers.retain(trailer => trailer.id != id)
+}
+
+pub fn Dock.floor_pallets(self) -> Int { @shipments.sum(shipment => shipment.on_floor.size) }
+
+pub fn Dock.has_shipment(self, id: Str) -> Bool { @shipments.any(shipment => shipment.id == id) }
+
+fn Dock.find_shipment(self, id: Str) -> Size {
+  @shipments.find_where(shipment => shipment.id == id) else fail Refusal("there's no shipment {id}")
+}
+
+pub fn Dock.shipment(self, id: Str) -> Shipment { @shipments[@find_shipment(id)] }
+
+pub fn Dock.add_shipment(edit self, shipment: Shipment) {
+  if @has_shipment(shipment.id) { fail Refusal("there's already a shipment {shipment.id}") }
+  _ = @route(shipment.stop)
+  @shipments.push(shipment)
+}
+
+// Freight that has arrived is on the floor whether or not there's room, so that isn't checked.
+pub fn Dock.arrive(edit self, id: Str, weights: [Kg]) {
+  claim if succeeds {
+    @floor_pallets() == (old self).floor_pallets() + weights.size
+  }
+
+  at = @find_shipment(id)
+  @shipments[at].receive(weights)
+}
+
+pub fn Dock.set_cleared(edit self, id: Str, is_cleared: Bool) {
+  at = @find_shipment(id)
+  @shipments[at].is_cleared = is_cleared
 }

@@ -1,9 +1,12 @@
 // These tests run the real main on a simulated machine.
 import server/scenarios { CommandResult, check_all_or_nothing, check_concurrent, run_command }
 
+// Runs a command on Friday, January 8, at 08:00 unless it has an --at of its own.
+fn run_at(command: Str) -> CommandResult { run_command("--at 2027-01-08T08:00 {command}") }
+
 // Runs a command that has to succeed, and returns what it printed.
 fn ok(command: Str) -> Text {
-  outcome = run_command(command)
+  outcome = run_at(command)
   expect (outcome.exit_code, outcome.stderr) == (0, "")
   outcome.stdout
 }
@@ -11,7 +14,7 @@ fn ok(command: Str) -> Text {
 // Runs a command that has to be refused without changing anything, and returns the reason.
 fn refused(command: Str) -> Text {
   before = scenarios.read_file("dock.json")
-  outcome = run_command(command)
+  outcome = run_at(command)
   expect (outcome.exit_code, outcome.stdout) == (1, "")
   expect scenarios.read_file("dock.json") == before
   outcome.stderr.trim_prefix("dock: ").trim()
@@ -86,5 +89,39 @@ test "a trailer is available until it's released" with scenarios {
     expect refused("trailer T1 --positions 9 --kg 9") == "trailer T1 is already at the dock"
     expect ok("release t1") == "Trailer T1 is no longer available.\n"
     expect refused("release T1") == "there's no trailer T1 at the dock"
+  })
+}
+
+test "the floor lists what has arrived, by when it has to leave" with scenarios {
+  with_dock(() => {
+    expect ok("floor") == "Floor: 0 of 100 positions in use.\n"
+    expect ok("arrive s1 6x450 2x800 --shipper Acme --to Laredo --due 20:00") == """
+      S1 from ACME: due at LAREDO Fri 8 Jan 20:00, 8 pallets on the floor (4,300 kg), paperwork not cleared.
+      Floor: 8 of 100 positions in use.
+
+      """
+    _ = ok("arrive S2 95x100 --shipper Vidrio --to Dallas --due 23:00 --indivisible")
+    _ = ok("clear S1 S2")
+    _ = ok("block S1")
+    expect ok("floor") == """
+      Floor: 103 of 100 positions in use, which is 3 too many.
+      Shipment  Shipper  Stop    Pallets     kg  Leave by         Paperwork
+      S2        VIDRIO   DALLAS       95  9,500  Fri 8 Jan 13:00  cleared      indivisible
+      S1        ACME     LAREDO        8  4,300  Fri 8 Jan 17:00  not cleared
+
+      """
+  })
+}
+
+test "a faulty arrival or clearance changes nothing" with scenarios {
+  with_dock(() => {
+    _ = ok("arrive S1 6x450 --shipper Acme --to Laredo --due 20:00")
+    expect refused("arrive S1 6x450 --shipper Acme --to Laredo --due 20:00").contains("already")
+    expect refused("arrive S2 6x450 --to Laredo").ends_with("it needs --shipper, --to and --due")
+    expect refused("arrive S2 --shipper A --to Laredo --due 20:00").starts_with("say which pallets")
+    expect refused("arrive S2 1x9 --shipper A --to Reno --due 20:00")
+      == "RENO isn't a stop on any lane"
+    expect refused("clear S1 S9") == "there's no shipment S9"
+    expect refused("lane I35 Dallas=10h") == "S1 still has to go to LAREDO"
   })
 }

@@ -1,6 +1,9 @@
 // Words the dock's state for the dispatcher.
+import unicode
 import ./dock { Dock, Settings }
 import ./freight { Lane, Trailer }
+import ./shipment { Shipment }
+import ./wall_clock { WallClock }
 
 // Writes a length of time as it's typed, such as 1h30m.
 pub fn span(length: Duration) -> Text {
@@ -30,6 +33,62 @@ pub fn setup(dock: Dock) -> Text {
   settings(dock.settings)
     + dock.lanes.map(lane_line).join("")
     + dock.trailers.map(trailer_line).join("")
+}
+
+pub fn pallet_count(count: Int) -> Text { count.with_noun("pallet", "pallets") }
+
+fn paperwork(shipment: Shipment) -> Str {
+  if shipment.is_cleared { "cleared" } else { "not cleared" }
+}
+
+pub fn shipment_line(shipment: Shipment, clock: WallClock) -> Text {
+  var facts: List<Text> = ["due at {shipment.stop} {clock.show(shipment.due)}"]
+  if not shipment.on_floor.is_empty() {
+    facts.push(
+      "{pallet_count(shipment.on_floor.size)} on the floor ({shipment.floor_kg().with_commas()} kg)"
+    )
+  }
+
+  if shipment.is_indivisible { facts.push("indivisible") }
+  "{shipment.id} from {shipment.shipper}: {facts.join(", ")}, paperwork {paperwork(shipment)}.\n"
+}
+
+pub fn floor_line(dock: Dock) -> Text {
+  used = dock.floor_pallets()
+  positions = dock.settings.floor_positions
+  excess = if used > positions { ", which is {used - positions} too many" } else { "" }
+  "Floor: {used} of {positions} positions in use{excess}.\n"
+}
+
+// The inventory, with what has to leave soonest at the top.
+pub fn floor(dock: Dock, clock: WallClock) -> Text {
+  var rows = List<(Moment, List<Text>)>()
+  for shipment in dock.shipments {
+    leave_by = shipment.due - dock.route(shipment.stop).transit
+    rows.push(
+      (
+        leave_by,
+        [
+          shipment.id,
+          shipment.shipper,
+          shipment.stop,
+          "{shipment.on_floor.size}",
+          shipment.floor_kg().with_commas(),
+          clock.show(leave_by),
+          paperwork(shipment),
+          if shipment.is_indivisible { "indivisible" } else { "" },
+        ],
+      )
+    )
+  }
+
+  if rows.is_empty() { return floor_line(dock) }
+
+  var lines: List<List<Text>> = [
+    ["Shipment", "Shipper", "Stop", "Pallets", "kg", "Leave by", "Paperwork"],
+  ]
+  lines.append(rows.sorted_by(row => row.0).map(row => row.1))
+  floor_line(dock) + unicode.format_table(lines, [:left, :left, :left, :right, :right])
 }
 
 expect [span(0s), span(45m), span(2h), span(90m)] == ["0m", "45m", "2h", "1h30m"]

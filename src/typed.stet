@@ -1,7 +1,7 @@
 // Reads what the dispatcher types.
 import time
 import unicode
-import ./freight { Stop }
+import ./freight { Kg, Stop }
 import ./refusal { Refusal }
 
 // Names are kept in capitals, so that "Acme" and "ACME" are one shipper.
@@ -25,4 +25,27 @@ pub fn stop(text: Str) -> Stop {
   }
 
   fail Refusal("write a stop with its time from the dock, such as Dallas=9h30m, not {text}")
+}
+
+// This only catches slips of the finger, which could otherwise use up the memory.
+const max_group = 10_000
+
+// Reads groups such as 6x450, which is six pallets of 450 kg, and returns each pallet's weight.
+pub fn pallets(groups: [Text]) -> List<Kg> {
+  var weights = List<Kg>()
+  for group in groups {
+    (count, kg) = pallet_group(group.lower_ascii()) else fail Refusal(
+      "write pallets as a count and the whole kg of each, such as 6x450, not {group}"
+    )
+    weights.grow_by(count, kg)
+  }
+
+  weights
+}
+
+fn pallet_group(text: Str) -> (Size, Kg)? {
+  (count_text, kg_text) = text.cut('x')
+  count = try count_text.parse_digits(10)
+  kg = try Kg.of(try (try kg_text).parse_digits(10))
+  if 1 <= count <= max_group { (Size(count), kg) } else { none }
 }

@@ -9,3 +9,9 @@ test "a stop has a time from the dock, in whole minutes" {
     each("Dallas", "Dallas=", "=4h", "Dallas=0h", "Dallas=-1h", "Dallas=9", "Dallas=90s")
   ) fails Refusal { .. }
 }
+
+test "pallets come in groups of one weight" {
+  expect pallets(["2x450", "1X800"]) == [450, 450, 800]
+  group = each("450", "x450", "2x", "0x450", "2x0", "-2x450", "2x450.5", "10001x5", "1x1000001")
+  expect pallets([group]) fails Refusal { .. }
+}
