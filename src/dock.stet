@@ -3,7 +3,7 @@ import json { Json }
 import time
 import ./freight { Kg, Lane, Positions, Trailer }
 import ./refusal { Refusal }
-import ./shipment { Shipment }
+import ./shipment { Awaited, Shipment }
 
 pub data Settings {
   floor_positions: Positions,
@@ -119,3 +119,30 @@ pub fn Dock.set_cleared(edit self, id: Str, is_cleared: Bool) {
   at = @find_shipment(id)
   @shipments[at].is_cleared = is_cleared
 }
+
+pub fn Dock.awaited(self, id: Str) -> Awaited {
+  @shipment(id).awaited else fail Refusal("no more of {id} is expected")
+}
+
+// Stops waiting for the pallets that haven't come. Those that have are now the whole shipment.
+pub fn Dock.cancel(edit self, id: Str) {
+  _ = @awaited(id)
+  at = @find_shipment(id)
+  @shipments[at].awaited = none
+  @forget_finished()
+}
+
+pub fn Dock.set_due(edit self, id: Str, due: Moment) {
+  at = @find_shipment(id)
+  @shipments[at].due = due
+}
+
+pub fn Dock.set_eta(edit self, id: Str, eta: Moment) {
+  at = @find_shipment(id)
+  @shipments[at].awaited = Awaited { ..@awaited(id), eta }
+}
+
+// Forgets a shipment that was entered by mistake, or that left some other way.
+pub fn Dock.remove_shipment(edit self, id: Str) { _ = @shipments.remove(@find_shipment(id)) }
+
+fn Dock.forget_finished(edit self) { @shipments.retain(shipment => not shipment.is_finished()) }

@@ -7,7 +7,7 @@ import ./dock { Dock, Settings }
 import ./freight { Kg, Lane, Positions, Trailer }
 import ./refusal { Refusal }
 import ./report
-import ./shipment { Shipment }
+import ./shipment { Awaited, Shipment }
 import ./store
 import ./typed
 import ./wall_clock { WallClock }
@@ -28,10 +28,15 @@ type Command =
   | release(trailer: Text)              // a trailer is no longer available
   | setup                               // show the settings, the lanes and the trailers
   // pallets came in, as 6x450 2x800 (kg each)
+  // a shipper says that freight is coming
+  | announce(shipment: Text, pallets: OneOrMore, Announcement)
   | arrive(shipment: Text, pallets: List<Text>, Details)
-  | clear(shipments: OneOrMore)  // paperwork has cleared
-  | block(shipments: OneOrMore)  // paperwork is no longer cleared
-  | floor                        // show the inventory
+  | clear(shipments: OneOrMore)       // paperwork has cleared
+  | block(shipments: OneOrMore)       // paperwork is no longer cleared
+  | cancel(shipment: Text)            // the pallets that are still expected aren't coming
+  | amend(shipment: Text, Amendment)  // change a shipment's times
+  | remove(shipment: Text)            // forget a shipment that was a mistake or went another way
+  | floor                             // show the inventory
 
 type OneOrMore = List<Text> where it.size > 0
 type Span = Duration where it >= 0s and it.seconds() % 60 == 0, "has to be whole minutes, 0 or more"
@@ -49,11 +54,24 @@ data TrailerOptions {
 
 // What a shipment needs when it's first entered.
 data Details {
-  shipper: Text?,     // who sent it
-  to: Text?,          // its stop
-  due: Text?,         // when it has to be at its stop
+  shipper: Text? = none,      // who sent it
+  to: Text? = none,           // its stop
+  due: Text? = none,          // when it has to be at its stop
+  indivisible: Bool = false,  // it has to travel whole
+}
+
+data Announcement {
+  shipper: Text,      // who is sending it
+  to: Text,           // its stop
+  eta: Text,          // when it should reach the dock
+  due: Text,          // when it has to be at its stop
   indivisible: Bool,  // it has to travel whole
 }
+
+data Amendment {
+  eta: Text?,  // when the rest of it should reach the dock
+  due: Text?,  // when it has to be at its stop
+} where eta is not none or due is not none, "give --eta or --due"
 
 Options is cli.Cli { at as "--at TIME", command as "COMMAND" }
 
@@ -61,6 +79,11 @@ Details is cli.Cli {
   shipper as "--shipper NAME", to as "--to STOP", due as "--due TIME"
 }
 
+Announcement is cli.Cli {
+  shipper as "--shipper NAME", to as "--to STOP", eta as "--eta TIME", due as "--due TIME"
+}
+
+Amendment is cli.Cli { eta as "--eta TIME", due as "--due TIME" }
 SettingOptions is cli.Cli
 TrailerOptions is cli.Cli
 
@@ -84,11 +107,57 @@ fn Details.new_shipment(self, id: Str, clock: WallClock) -> Shipment {
   }
 }
 
+fn announce(
+  edit dock: Dock,
+  id: Str,
+  pallets: [Text],
+  said: Announcement,
+  clock: WallClock,
+) -> Text {
+  details = Details {
+    shipper: said.shipper,
+    to: said.to,
+    due: said.due,
+    indivisible: said.indivisible,
+  }
+
+  awaited = Awaited { weights: typed.pallets(pallets), eta: clock.parse(said.eta) }
+  dock.add_shipment(Shipment { ..details.new_shipment(id, clock), awaited })
+  report.shipment_line(dock.shipment(id), clock)
+}
+
 fn arrive(edit dock: Dock, id: Str, pallets: [Text], details: Details, clock: WallClock) -> Text {
-  dock.add_shipment(details.new_shipment(id, clock))
-  if pallets.is_empty() { fail Refusal("say which pallets came, such as 6x450") }
-  dock.arrive(id, typed.pallets(pallets))
-  report.shipment_line(dock.shipment(id), clock) + report.floor_line(dock)
+  var weights = typed.pallets(pallets)
+  if dock.has_shipment(id) {
+    // This also catches an arrival that's entered twice.
+    awaited = dock.shipment(id).awaited else fail Refusal("all of {id} has already arrived")
+    if details != Details {} { fail Refusal("{id} was announced, so give only its pallets") }
+    if weights.is_empty() { weights = awaited.weights }
+  } else {
+    dock.add_shipment(details.new_shipment(id, clock))
+    if weights.is_empty() { fail Refusal("say which pallets came, such as 6x450") }
+  }
+
+  was_cleared = dock.shipment(id).is_cleared
+  dock.arrive(id, weights)
+  var reply = report.shipment_line(dock.shipment(id), clock)
+  if was_cleared and not dock.shipment(id).is_cleared {
+    reply += "More pallets came than were announced, so its paperwork has to clear again.\n"
+  }
+
+  reply + report.floor_line(dock)
+}
+
+fn cancel(edit dock: Dock, id: Str) -> Text {
+  missing = dock.awaited(id).weights.size
+  dock.cancel(id)
+  "No longer expecting {report.pallet_count(missing)} of {id}.\n"
+}
+
+fn amend(edit dock: Dock, id: Str, amendment: Amendment, clock: WallClock) -> Text {
+  if amendment.eta is some(eta) { dock.set_eta(id, clock.parse(eta)) }
+  if amendment.due is some(due) { dock.set_due(id, clock.parse(due)) }
+  report.shipment_line(dock.shipment(id), clock)
 }
 
 fn set_cleared(edit dock: Dock, ids: [Text], is_cleared: Bool, clock: WallClock) -> Text {
@@ -134,11 +203,21 @@ fn run(path: Path, command: Command, clock: WallClock) -> Text {
       "Trailer {typed.name(id)} is no longer available.\n"
     })
     :setup => report.setup(store.load(path))
+    :announce(id, pallets, said) => store.change(path, (edit dock) => {
+      announce(edit dock, typed.name(id), pallets, said, clock)
+    })
     :arrive(id, pallets, details) => store.change(path, (edit dock) => {
       arrive(edit dock, typed.name(id), pallets, details, clock)
     })
     :clear(ids) => store.change(path, (edit dock) => set_cleared(edit dock, ids, true, clock))
     :block(ids) => store.change(path, (edit dock) => set_cleared(edit dock, ids, false, clock))
+    :cancel(id) => store.change(path, (edit dock) => cancel(edit dock, typed.name(id)))
+    :amend(id, amendment) =>
+      store.change(path, (edit dock) => { amend(edit dock, typed.name(id), amendment, clock) })
+    :remove(id) => store.change(path, (edit dock) => {
+      dock.remove_shipment(typed.name(id))
+      "Removed {typed.name(id)}.\n" + report.floor_line(dock)
+    })
     :floor => report.floor(store.load(path), clock)
   }
 }

@@ -125,3 +125,46 @@ test "a faulty arrival or clearance changes nothing" with scenarios {
     expect refused("lane I35 Dallas=10h") == "S1 still has to go to LAREDO"
   })
 }
+
+test "announced freight can arrive in parts" with scenarios {
+  with_dock(() => {
+    expect ok("announce S1 2x400 3x900 --shipper Acme --to Austin --eta 10:00 --due 23:00")
+      == "S1 from ACME: due at AUSTIN Fri 8 Jan 23:00, 5 pallets expected Fri 8 Jan 10:00, "
+        + "paperwork not cleared.\n"
+    expect refused("arrive S1 --indivisible") == "S1 was announced, so give only its pallets"
+    _ = ok("arrive S1 3x880")
+    expect ok("--at 2027-01-08T11:00 floor").ends_with("2 overdue since Fri 8 Jan 10:00\n")
+    _ = ok("amend S1 --eta 12:00 --due 2027-01-09T06:00")
+    expect ok("floor").ends_with("Fri 8 Jan 23:00  not cleared  2 expected Fri 8 Jan 12:00\n")
+    expect ok("arrive S1").contains("5 pallets on the floor (3,440 kg), paperwork")
+    expect refused("arrive S1") == "all of S1 has already arrived"
+    expect refused(each("cancel S1", "amend S1 --eta 13:00")) == "no more of S1 is expected"
+  })
+}
+
+test "paperwork that cleared early covers only the announced pallets" with scenarios {
+  with_dock(() => {
+    for id in ["S1", "S2"] {
+      _ = ok("announce {id} 4x400 --shipper Acme --to Austin --eta 10:00 --due 23:00")
+    }
+
+    _ = ok("clear S1 S2")
+    expect ok("arrive S1 4x410").contains("paperwork cleared")
+    expect ok("arrive S2 5x400").contains("paperwork not cleared.\nMore pallets came than were")
+  })
+}
+
+test "canceling keeps the pallets that came, and removing doesn't" with scenarios {
+  with_dock(() => {
+    for id in ["S1", "S2"] {
+      _ = ok("announce {id} 4x400 --shipper Acme --to Austin --eta 10:00 --due 23:00")
+    }
+
+    _ = ok("arrive S1 1x400")
+    expect ok("cancel S1") == "No longer expecting 3 pallets of S1.\n"
+    expect ok("cancel S2") == "No longer expecting 4 pallets of S2.\n"
+    expect ok("floor").lines().map(line => line.cut(' ').0) == ["Floor:", "Shipment", "S1"]
+    expect ok("remove S1") == "Removed S1.\nFloor: 0 of 100 positions in use.\n"
+    expect refused("remove S1") == "there's no shipment S1"
+  })
+}

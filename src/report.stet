@@ -49,6 +49,10 @@ pub fn shipment_line(shipment: Shipment, clock: WallClock) -> Text {
     )
   }
 
+  if shipment.awaited is some(awaited) {
+    facts.push("{pallet_count(awaited.weights.size)} expected {clock.show(awaited.eta)}")
+  }
+
   if shipment.is_indivisible { facts.push("indivisible") }
   "{shipment.id} from {shipment.shipper}: {facts.join(", ")}, paperwork {paperwork(shipment)}.\n"
 }
@@ -58,6 +62,17 @@ pub fn floor_line(dock: Dock) -> Text {
   positions = dock.settings.floor_positions
   excess = if used > positions { ", which is {used - positions} too many" } else { "" }
   "Floor: {used} of {positions} positions in use{excess}.\n"
+}
+
+fn remarks(shipment: Shipment, clock: WallClock) -> Text {
+  var parts = List<Text>()
+  if shipment.is_indivisible { parts.push("indivisible") }
+  if shipment.awaited is some(awaited) {
+    state = if awaited.eta < clock.now { "overdue since" } else { "expected" }
+    parts.push("{awaited.weights.size} {state} {clock.show(awaited.eta)}")
+  }
+
+  parts.join(", ")
 }
 
 // The inventory, with what has to leave soonest at the top.
@@ -76,7 +91,7 @@ pub fn floor(dock: Dock, clock: WallClock) -> Text {
           shipment.floor_kg().with_commas(),
           clock.show(leave_by),
           paperwork(shipment),
-          if shipment.is_indivisible { "indivisible" } else { "" },
+          remarks(shipment, clock),
         ],
       )
     )
