@@ -25,6 +25,11 @@ pub fn Shipment.floor_kg(self) -> Int { @on_floor.sum(pallet => Int(pallet.kg)) 
 
 pub fn Shipment.awaited_count(self) -> Size { @awaited?.weights.size else 0 }
 
+// True when it has pallets that may be loaded now.
+pub fn Shipment.is_ready(self) -> Bool {
+  @is_cleared and not @on_floor.is_empty() and not (@is_indivisible and @awaited is not none)
+}
+
 // True when nothing is on the floor and nothing more is coming.
 pub fn Shipment.is_finished(self) -> Bool { @on_floor.is_empty() and @awaited is none }
 

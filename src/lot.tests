@@ -1,0 +1,27 @@
+import ./samples { dock_with, on_floor, start }
+import ./shipment { Awaited }
+
+fn queued(shipments: [Shipment]) -> List<Text> {
+  queue(dock_with([], shipments), start()).map(lot => "{lot.shipment.id}:{lot.pallets.size}")
+}
+
+test "freight that can still be saved comes first, then late freight, then the rest" {
+  shipments = [
+    on_floor("NEXT-WEEK", 1, "LAREDO", 168h),
+    on_floor("TOMORROW", 1, "DALLAS", 24h + 1m),
+    on_floor("LATE", 1, "DALLAS", -1m),
+    on_floor("TODAY", 1, "LAREDO", 24h),
+    on_floor("NOW", 1, "HOUSTON", 0s),
+  ]
+  expect queued(shipments) == ["NOW:1", "TODAY:1", "LATE:1", "TOMORROW:1", "NEXT-WEEK:1"]
+}
+
+test "only cleared freight is queued, and an indivisible shipment only once it's all here" {
+  loose = on_floor("LOOSE", 2, "LAREDO", 5h)
+  whole = on_floor("WHOLE", 3, "LAREDO", 5h, is_indivisible: true)
+  awaited = Awaited { weights: [500], eta: start() }
+  expect queued([loose, whole]) == ["WHOLE:3", "LOOSE:1", "LOOSE:1"]
+  expect queued([loose, whole].map(shipment => Shipment { ..shipment, is_cleared: false })) == []
+  expect queued([loose, whole].map(shipment => Shipment { ..shipment, awaited }))
+    == ["LOOSE:1", "LOOSE:1"]
+}

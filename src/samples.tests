@@ -1,0 +1,55 @@
+// Freight and docks for the tests.
+import ./dock { Dock, Settings }
+import ./freight { Kg, Lane, Positions, Stop, Trailer }
+import ./shipment { Shipment }
+
+// Friday, January 8, 2027, at 08:00 UTC.
+pub fn start() -> Moment { Moment.from_seconds(1_799_395_200) }
+
+pub fn empty_dock(floor_positions: Positions = 1000) -> Dock {
+  Dock {
+    settings: Settings { floor_positions },
+    lanes: [
+      Lane {
+        name: "I35",
+        stops: [Stop { name: "LAREDO", transit: 3h }, Stop { name: "DALLAS", transit: 10h }],
+      },
+      Lane { name: "GULF", stops: [Stop { name: "HOUSTON", transit: 8h }] },
+      Lane { name: "WEST", stops: [Stop { name: "TUCSON", transit: 14h }] },
+    ],
+  }
+}
+
+pub fn trailer(id: Str, positions: Positions = 26, max_kg: Kg = 20_000) -> Trailer {
+  Trailer { id, positions, max_kg }
+}
+
+// A cleared shipment on the floor, which has to leave within `slack` of the start.
+pub fn on_floor(
+  id: Str,
+  count: Size,
+  stop: Str,
+  slack: Duration,
+  kg: Kg = 500,
+  is_indivisible: Bool = false,
+) -> Shipment {
+  route = empty_dock().find_route(stop) else panic("the tests use only the sample stops")
+  var shipment = Shipment {
+    id,
+    shipper: "ACME",
+    stop,
+    due: start() + slack + route.transit,
+    is_indivisible,
+  }
+
+  shipment.receive(List.filled(count, kg))
+  Shipment { ..shipment, is_cleared: true }
+}
+
+pub fn dock_with(
+  trailers: [Trailer],
+  shipments: [Shipment],
+  floor_positions: Positions = 1000,
+) -> Dock {
+  Dock { ..empty_dock(floor_positions), trailers: copy trailers, shipments: copy shipments }
+}
