@@ -33,6 +33,13 @@ fn Load.add(edit self, lot: Lot) {
   @kg += lot.kg
 }
 
+pub fn Load.in_unloading_order(self) -> List<Lot> {
+  claim is_permutation(result, @lots)
+  claim every at in 1..result.size { result[at - 1].route.order <= result[at].route.order }
+
+  @lots.sorted_by(lot => (lot.route.order, lot.shipment.id[..]))
+}
+
 // True if the lot could go on this trailer once everything less pressing was taken off it.
 pub spec fn could_take(load: Load, lot: Lot) -> Bool {
   ahead = load.lots.filter(other => other.rank() <= lot.rank())

@@ -29,7 +29,7 @@ pub type Lot {
 // A lot with a lower rank gets a trailer first.
 pub fn Lot.rank(self) -> (Int, Moment) { (@urgency.order, @leave_by) }
 
-fn urgency_of(leave_by: Moment, now: Moment, trailer_notice: Duration) -> Urgency {
+pub fn urgency_of(leave_by: Moment, now: Moment, trailer_notice: Duration) -> Urgency {
   if leave_by < now {
     :late
   } else if leave_by <= now + trailer_notice {

@@ -5,6 +5,8 @@ import system
 import zone
 import ./dock { Dock, Settings }
 import ./freight { Kg, Lane, Positions, Trailer }
+import ./plan
+import ./plan_report
 import ./refusal { Refusal }
 import ./report
 import ./shipment { Awaited, Shipment }
@@ -36,6 +38,7 @@ type Command =
   | cancel(shipment: Text)            // the pallets that are still expected aren't coming
   | amend(shipment: Text, Amendment)  // change a shipment's times
   | remove(shipment: Text)            // forget a shipment that was a mistake or went another way
+  | plan                              // say what each trailer should carry
   | floor                             // show the inventory
 
 type OneOrMore = List<Text> where it.size > 0
@@ -218,6 +221,10 @@ fn run(path: Path, command: Command, clock: WallClock) -> Text {
       dock.remove_shipment(typed.name(id))
       "Removed {typed.name(id)}.\n" + report.floor_line(dock)
     })
+    :plan => {
+      dock = store.load(path)
+      plan_report.write(dock, plan.make(dock, clock.now), clock)
+    }
     :floor => report.floor(store.load(path), clock)
   }
 }

@@ -168,3 +168,45 @@ test "canceling keeps the pallets that came, and removing doesn't" with scenario
     expect refused("remove S1") == "there's no shipment S1"
   })
 }
+
+test "a plan lists each load in unloading order, and what stays behind" with scenarios {
+  with_dock(() => {
+    expect ok("plan").ends_with("\nNothing is ready to load.\n")
+    for command in [
+      "trailer T1 --positions 10 --kg 9000",
+      "trailer T2 --positions 1 --kg 100",
+      "arrive FAR 4x500 --shipper Acme --to Dallas --due 17:15",
+      "arrive NEAR 2x900 3x300 --shipper Acme --to Laredo --due 20:00",
+      "arrive MID 3x400 --shipper Acme --to Austin --due 2027-01-11T12:00",
+      "arrive BIG 12x400 --shipper Acme --to Houston --due 22:00 --indivisible",
+      "arrive STUCK 2x400 --shipper Acme --to Laredo --due 12:00",
+      "announce HALF 4x400 --shipper Acme --to Laredo --eta 07:00 --due +48h --indivisible",
+      "arrive HALF 2x400",
+      "clear FAR NEAR MID BIG HALF",
+    ] {
+      _ = ok(command)
+    }
+
+    expect ok("plan") == """
+      Plan for Fri 8 Jan 08:00
+      Floor: 28 of 100 positions in use.
+
+      SEND NOW T1 on lane I35: 10 of 10 positions, 5,100 of 9,000 kg
+        Unload  Stop    Shipment  Pallets     kg  Numbers  Due
+             1  LAREDO  NEAR            5  2,700  1-5      Fri 8 Jan 20:00
+             2  AUSTIN  MID             1    400  1        Mon 11 Jan 12:00
+             3  DALLAS  FAR             4  2,000  1-4      Fri 8 Jan 17:15   LATE by 45m
+
+      Cleared, but needs another trailer:
+        BIG  lane GULF  12 pallets, 4,800 kg, indivisible  must leave by Fri 8 Jan 14:00   URGENT
+        MID  lane I35   2 pallets, 800 kg                  must leave by Mon 11 Jan 05:00
+
+      Can't be loaded yet:
+        STUCK  paperwork not cleared                                                must leave by Fri 8 Jan 09:00   URGENT
+        HALF   indivisible and incomplete, 2 pallets overdue since Fri 8 Jan 07:00  must leave by Sun 10 Jan 05:00
+
+      Empty trailers: T2.
+
+      """
+  })
+}

@@ -37,6 +37,20 @@ pub fn setup(dock: Dock) -> Text {
 
 pub fn pallet_count(count: Int) -> Text { count.with_noun("pallet", "pallets") }
 
+// Writes pallet numbers, in their order, as 1-4,7.
+pub fn number_ranges(numbers: [Size]) -> Text {
+  var ranges = List<(Size, Size)>()
+  for number in numbers {
+    if edit ranges.last() is some(range) and range.1 + 1 == number {
+      range.1 = number
+    } else {
+      ranges.push((number, number))
+    }
+  }
+
+  ranges.map(((low, high)) => if low == high { "{low}" } else { "{low}-{high}" }).join(",")
+}
+
 fn paperwork(shipment: Shipment) -> Str {
   if shipment.is_cleared { "cleared" } else { "not cleared" }
 }
@@ -107,3 +121,4 @@ pub fn floor(dock: Dock, clock: WallClock) -> Text {
 }
 
 expect [span(0s), span(45m), span(2h), span(90m)] == ["0m", "45m", "2h", "1h30m"]
+expect number_ranges([1, 2, 3, 5, 7, 8]) == "1-3,5,7-8"

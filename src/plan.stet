@@ -1,0 +1,17 @@
+// Decides what each trailer should carry.
+import ./dock { Dock }
+import ./freight { Trailer }
+import ./loading { Load }
+import ./lot { Lot }
+
+// `left` is the freight that's ready but has no trailer, and `idle` the trailers with no freight.
+pub data Plan { loads: List<Load>, left: List<Lot>, idle: List<Trailer> }
+
+pub fn make(dock: Dock, now: Moment) -> Plan {
+  filled = loading.fill(lot.queue(dock, now), dock.trailers)
+  Plan {
+    loads: filled.loads.filter(load => not load.lots.is_empty()),
+    left: filled.left,
+    idle: filled.loads.filter(load => load.lots.is_empty()).map(load => load.trailer),
+  }
+}

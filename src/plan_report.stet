@@ -1,0 +1,130 @@
+// Words a plan for the dispatcher and the loading crew.
+import unicode
+import ./dock { Dock }
+import ./loading { Load }
+import ./lot { Lot }
+import ./plan { Plan }
+import ./report
+import ./shipment { Shipment }
+import ./wall_clock { WallClock }
+
+pub fn write(dock: Dock, advised: Plan, clock: WallClock) -> Text {
+  var sections: List<Text> = ["Plan for {clock.show(clock.now)}\n" + report.floor_line(dock)]
+  for load in advised.loads { sections.push(load_section(load, clock)) }
+  if advised.loads.is_empty() and advised.left.is_empty() {
+    sections.push("Nothing is ready to load.\n")
+  }
+
+  sections.push(left_section(advised.left, clock))
+  sections.push(not_ready_section(dock, clock))
+  if not advised.idle.is_empty() {
+    sections.push("Empty trailers: {advised.idle.map(trailer => trailer.id).join(", ")}.\n")
+  }
+
+  sections.filter(section => not section.is_empty()).join("\n")
+}
+
+fn load_section(load: Load, clock: WallClock) -> Text {
+  "SEND NOW {load.trailer.id} on lane {load.lots[0].route.lane}: "
+    + "{load.positions} of {load.trailer.positions} positions, "
+    + "{load.kg.with_commas()} of {load.trailer.max_kg.with_commas()} kg\n"
+    + load_list(load, clock)
+}
+
+// The first row goes by the doors, so the crew loads from the last row up.
+fn load_list(load: Load, clock: WallClock) -> Text {
+  var rows: List<List<Text>> = [["Unload", "Stop", "Shipment", "Pallets", "kg", "Numbers", "Due"]]
+  for lots in by_shipment(load.in_unloading_order()) {
+    first = lots[0]
+    numbers = lots.flat_map(lot => lot.pallets.map(pallet => pallet.number))
+    rows.push([
+      "{rows.size}",
+      first.shipment.stop,
+      first.shipment.id,
+      "{numbers.size}",
+      lots.sum(lot => lot.kg).with_commas(),
+      report.number_ranges(numbers),
+      clock.show(first.shipment.due),
+      lateness(first.leave_by, clock),
+    ])
+  }
+
+  indented(unicode.format_table(rows, [:right, :left, :left, :right, :right]))
+}
+
+fn left_section(left: [Lot], clock: WallClock) -> Text {
+  rows = by_shipment(left).map(lots => {
+    first = lots[0]
+    whole = if first.shipment.is_indivisible { ", indivisible" } else { "" }
+    row: List<Text> = [
+      first.shipment.id,
+      "lane {first.route.lane}",
+      "{report.pallet_count(lots.sum(lot => lot.pallets.size))}, {lots.sum(lot => lot.kg).with_commas()} kg{whole}",
+      "must leave by {clock.show(first.leave_by)}",
+      warning(first.leave_by, first.urgency, clock),
+    ]
+    row
+  })
+
+  section("Cleared, but needs another trailer:", rows)
+}
+
+// Freight that the dispatcher may have to chase: it's stuck on the floor, or it hasn't turned up.
+fn not_ready_section(dock: Dock, clock: WallClock) -> Text {
+  var rows = List<(Moment, List<Text>)>()
+  for shipment in dock.shipments {
+    leave_by = shipment.due - dock.route(shipment.stop).transit
+    reasons = obstacles(shipment, leave_by, clock)
+    if reasons.is_empty() { continue }
+
+    urgency = lot.urgency_of(leave_by, clock.now, dock.settings.trailer_notice)
+    rows.push(
+      (
+        leave_by,
+        [
+          shipment.id,
+          reasons.join(", "),
+          "must leave by {clock.show(leave_by)}",
+          warning(leave_by, urgency, clock),
+        ],
+      )
+    )
+  }
+
+  section("Can't be loaded yet:", rows.sorted_by(row => row.0).map(row => row.1))
+}
+
+fn obstacles(shipment: Shipment, leave_by: Moment, clock: WallClock) -> List<Text> {
+  var reasons = List<Text>()
+  is_here = not shipment.on_floor.is_empty()
+  if is_here and not shipment.is_cleared { reasons.push("paperwork not cleared") }
+  if shipment.awaited is some(awaited) {
+    missing = report.pallet_count(awaited.weights.size)
+    if is_here and shipment.is_indivisible { reasons.push("indivisible and incomplete") }
+    if awaited.eta < clock.now {
+      reasons.push("{missing} overdue since {clock.show(awaited.eta)}")
+    } else if awaited.eta > leave_by {
+      reasons.push("{missing} not expected until {clock.show(awaited.eta)}")
+    }
+  }
+
+  reasons
+}
+
+fn lateness(leave_by: Moment, clock: WallClock) -> Text {
+  if leave_by < clock.now { "LATE by {report.span(clock.now - leave_by)}" } else { "" }
+}
+
+fn warning(leave_by: Moment, urgency: lot.Urgency, clock: WallClock) -> Text {
+  if urgency is :urgent { "URGENT" } else { lateness(leave_by, clock) }
+}
+
+fn by_shipment(lots: [Lot]) -> List<List<Lot>> {
+  lots.group_by(lot => copy lot.shipment.id).values()
+}
+
+fn section(title: Str, rows: [List<Text>]) -> Text {
+  if rows.is_empty() { "" } else { "{title}\n{indented(unicode.format_table(rows, []))}" }
+}
+
+fn indented(text: Str) -> Text { text.lines().map(line => "  {line}\n").join("") }
