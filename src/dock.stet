@@ -1,6 +1,7 @@
 // All that the command remembers about a dock, and the entries that change it.
 import json { Json }
 import time
+import ./departure { Item, Totals }
 import ./freight { Kg, Lane, Positions, Trailer }
 import ./refusal { Refusal }
 import ./shipment { Awaited, Shipment }
@@ -18,6 +19,8 @@ pub data Dock {
   lanes: List<Lane> = [],
   trailers: List<Trailer> = [],
   shipments: List<Shipment> = [],
+  // What the latest plan put on each trailer. That's what the crew loads, whatever happens later.
+  load_lists: Map<Text, List<Item>> = Map(),
 }
 
 pub Dock is Json
@@ -87,6 +90,7 @@ pub fn Dock.add_trailer(edit self, trailer: Trailer) {
 pub fn Dock.release_trailer(edit self, id: Str) {
   _ = @trailer(id)
   @trailers.retain(trailer => trailer.id != id)
+  @load_lists.retain((trailer_id, _) => trailer_id != id)
 }
 
 pub fn Dock.floor_pallets(self) -> Int { @shipments.sum(shipment => shipment.on_floor.size) }
@@ -143,6 +147,34 @@ pub fn Dock.set_eta(edit self, id: Str, eta: Moment) {
 }
 
 // Forgets a shipment that was entered by mistake, or that left some other way.
-pub fn Dock.remove_shipment(edit self, id: Str) { _ = @shipments.remove(@find_shipment(id)) }
+pub fn Dock.remove_shipment(edit self, id: Str) {
+  _ = @shipments.remove(@find_shipment(id))
+  @forget_finished()
+}
 
-fn Dock.forget_finished(edit self) { @shipments.retain(shipment => not shipment.is_finished()) }
+pub fn Dock.load_list(self, trailer_id: Str) -> List<Item> {
+  _ = @trailer(trailer_id)
+  @load_lists.get(trailer_id)
+    else fail Refusal("{trailer_id} has no load list: run `dock plan`, or name what it took")
+}
+
+// Records that a trailer has left with these pallets.
+pub fn Dock.depart(edit self, trailer_id: Str, items: [Item]) -> Totals {
+  trailer = @trailer(trailer_id)
+  lanes = Set.of(items.map(item => @route(@shipment(item.shipment).stop).lane)).keys()
+  if lanes.size > 1 {
+    fail Refusal("a trailer runs one lane, not {lanes.join(" and ")}")
+  }
+
+  totals = departure.remove_load(edit @shipments, trailer, items)
+  @release_trailer(trailer_id)
+  @forget_finished()
+  totals
+}
+
+// A finished shipment's id may be used again, so a load list that names it has to go too.
+fn Dock.forget_finished(edit self) {
+  @shipments.retain(shipment => not shipment.is_finished())
+  ids = Set.of(@shipments.map(shipment => shipment.id))
+  @load_lists.retain((_, items) => items.all(item => ids.has(item.shipment)))
+}

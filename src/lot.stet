@@ -87,3 +87,12 @@ pub fn queue(dock: Dock, now: Moment) -> List<Lot> {
 
   lots.sorted_by(lot => (lot.rank(), -lot.pallets.size))
 }
+
+// Groups lots by shipment, in the order in which each shipment first appears.
+pub fn by_shipment(lots: [Lot]) -> List<List<Lot>> {
+  lots.group_by(lot => copy lot.shipment.id).values()
+}
+
+pub fn pallet_numbers(lots: [Lot]) -> List<Size> {
+  lots.flat_map(lot => lot.pallets.map(pallet => pallet.number))
+}

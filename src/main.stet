@@ -3,6 +3,7 @@ import cli
 import io
 import system
 import zone
+import ./departure { Item }
 import ./dock { Dock, Settings }
 import ./freight { Kg, Lane, Positions, Trailer }
 import ./plan
@@ -33,13 +34,14 @@ type Command =
   // a shipper says that freight is coming
   | announce(shipment: Text, pallets: OneOrMore, Announcement)
   | arrive(shipment: Text, pallets: List<Text>, Details)
-  | clear(shipments: OneOrMore)       // paperwork has cleared
-  | block(shipments: OneOrMore)       // paperwork is no longer cleared
-  | cancel(shipment: Text)            // the pallets that are still expected aren't coming
+  | clear(shipments: OneOrMore)  // paperwork has cleared
+  | block(shipments: OneOrMore)  // paperwork is no longer cleared
+  | cancel(shipment: Text)  // the pallets that are still expected aren't coming
   | amend(shipment: Text, Amendment)  // change a shipment's times
-  | remove(shipment: Text)            // forget a shipment that was a mistake or went another way
-  | plan                              // say what each trailer should carry
-  | floor                             // show the inventory
+  | remove(shipment: Text)  // forget a shipment that was a mistake or went another way
+  | plan  // say what each trailer should carry
+  | depart(trailer: Text, freight: List<Text>)  // a trailer left, as planned or with S1 S2:1-4
+  | floor  // show the inventory
 
 type OneOrMore = List<Text> where it.size > 0
 type Span = Duration where it >= 0s and it.seconds() % 60 == 0, "has to be whole minutes, 0 or more"
@@ -173,6 +175,33 @@ fn set_cleared(edit dock: Dock, ids: [Text], is_cleared: Bool, clock: WallClock)
   reply
 }
 
+fn depart(edit dock: Dock, id: Str, freight: [Text]) -> Text {
+  items = if freight.is_empty() {
+    dock.load_list(id)
+  } else {
+    freight.map(text => read_item(dock, text))
+  }
+
+  totals = dock.depart(id, items)
+  listed = items.map(item => "{item.shipment}:{report.number_ranges(item.numbers)}")
+  "{id} left with {report.pallet_count(totals.pallets)}, {totals.kg.with_commas()} kg: {listed.join(" ")}\n"
+    + report.floor_line(dock)
+}
+
+// Reads S1 for all of a shipment that's on the floor, or S1:1-4 for some of it.
+fn read_item(dock: Dock, text: Str) -> Item {
+  (id, chosen) = text.cut(':')
+  shipment = dock.shipment(typed.name(id))
+  if shipment.on_floor.is_empty() { fail Refusal("none of {shipment.id} is on the floor") }
+
+  numbers = match chosen {
+    some(ranges) => typed.pallet_numbers(ranges, shipment.received)
+    none => shipment.on_floor.map(pallet => pallet.number)
+  }
+
+  Item { shipment: shipment.id, numbers }
+}
+
 fn read_clock(at: Text?) -> WallClock {
   local_zone = zone.local(system.time_zone()) catch e { fail Refusal("{e}") }
   clock = WallClock { local_zone, now: Clock.now().round_down(1m) }
@@ -221,10 +250,13 @@ fn run(path: Path, command: Command, clock: WallClock) -> Text {
       dock.remove_shipment(typed.name(id))
       "Removed {typed.name(id)}.\n" + report.floor_line(dock)
     })
-    :plan => {
-      dock = store.load(path)
-      plan_report.write(dock, plan.make(dock, clock.now), clock)
-    }
+    :plan => store.change(path, (edit dock) => {
+      advised = plan.make(dock, clock.now)
+      dock.load_lists = advised.load_lists()
+      plan_report.write(dock, advised, clock)
+    })
+    :depart(id, freight) =>
+      store.change(path, (edit dock) => depart(edit dock, typed.name(id), freight))
     :floor => report.floor(store.load(path), clock)
   }
 }

@@ -210,3 +210,77 @@ test "a plan lists each load in unloading order, and what stays behind" with sce
       """
   })
 }
+
+// Two trailers of 10 positions and 5,000 kg, and cleared shipments A, B and C on lane I35.
+fn with_freight(scene: fn()) {
+  with_dock(() => {
+    for command in [
+      "trailer T1 --positions 10 --kg 5000",
+      "trailer T2 --positions 10 --kg 5000",
+      "arrive A 12x100 --shipper Acme --to Laredo --due 20:00",
+      "arrive B 4x1000 --shipper Acme --to Dallas --due +48h --indivisible",
+      "arrive C 2x1000 --shipper Acme --to Dallas --due +72h",
+      "clear A B C",
+    ] {
+      _ = ok(command)
+    }
+
+    scene()
+  })
+}
+
+test "a trailer leaves with the list that was printed, whatever has come since" with scenarios {
+  with_freight(() => {
+    expect refused("depart T1").starts_with("T1 has no load list")
+    _ = ok("plan")
+    _ = ok("arrive RUSH 3x100 --shipper Acme --to Laredo --due 12:00")
+    _ = ok("clear RUSH")
+    expect ok("depart T1")
+      == "T1 left with 10 pallets, 1,000 kg: A:1-10\nFloor: 11 of 100 positions in use.\n"
+    expect refused("depart T1") == "there's no trailer T1 at the dock"
+
+    _ = ok("block B")
+    expect refused("depart T2") == "B's paperwork isn't cleared"
+  })
+}
+
+test "a load list is forgotten along with its trailer or one of its shipments" with scenarios {
+  with_freight(() => {
+    _ = ok("plan")
+    _ = ok("release T1")
+    _ = ok("trailer T1 --positions 10 --kg 5000")
+    _ = ok("remove B")
+    _ = ok("arrive B 4x1000 --shipper Other --to Dallas --due +48h")
+    expect refused(each("depart T1", "depart T2")).contains("has no load list")
+  })
+}
+
+test "a departure that the dispatcher lists has to keep the loading rules" with scenarios {
+  with_freight(() => {
+    _ = ok("arrive D 1x100 --shipper Acme --to Houston --due +48h")
+    _ = ok("announce E 2x100 --shipper Acme --to Laredo --eta 12:00 --due +48h --indivisible")
+    expect refused("depart T1 D") == "D's paperwork isn't cleared"
+    _ = ok("clear D E")
+    expect refused("depart T1 E") == "none of E is on the floor"
+    _ = ok("arrive E 1x100")
+    expect refused("depart T1 E") == "E is indivisible, so all of it has to go together"
+    expect refused("depart T1 B:1-3") == "B is indivisible, so all of it has to go together"
+    expect refused("depart T1 A:1-11") == "that's 11 pallets, and T1 holds 10"
+    expect refused("depart T1 B C:1 A:1") == "that's 5,100 kg, and T1 carries 5,000"
+    expect refused("depart T1 A:1-3 A:3") == "pallet 3 of A is listed twice"
+    expect refused("depart T1 C D") == "a trailer runs one lane, not I35 and GULF"
+    expect refused("depart T1 Z") == "there's no shipment Z"
+
+    expect ok("depart T1 b c:2").starts_with("T1 left with 5 pallets, 5,000 kg: B:1-4 C:2\n")
+    expect refused("depart T2 C:2") == "pallet 2 of C isn't on the floor"
+    expect ok("depart T2 C").starts_with("T2 left with 1 pallet, 1,000 kg: C:1\n")
+  })
+}
+
+test "two departures at once can't take the same pallets" with scenarios {
+  with_freight(() => check_concurrent("depart T1 B", each("depart T2 B", "block B", "plan")))
+}
+
+test "whatever fails, a departure is recorded whole or not at all" with scenarios {
+  with_freight(() => check_all_or_nothing("depart T1 B C:1"))
+}

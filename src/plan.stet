@@ -1,4 +1,5 @@
 // Decides what each trailer should carry.
+import ./departure { Item }
 import ./dock { Dock }
 import ./freight { Trailer }
 import ./loading { Load }
@@ -14,4 +15,17 @@ pub fn make(dock: Dock, now: Moment) -> Plan {
     left: filled.left,
     idle: filled.loads.filter(load => load.lots.is_empty()).map(load => load.trailer),
   }
+}
+
+// Returns what each loaded trailer carries, by the trailer's id.
+pub fn Plan.load_lists(self) -> Map<Text, List<Item>> {
+  Map.of(
+    @loads,
+    load => (
+      load.trailer.id,
+      lot.by_shipment(load.lots).map(lots => {
+        Item { shipment: lots[0].shipment.id, numbers: lot.pallet_numbers(lots) }
+      }),
+    ),
+  )
 }

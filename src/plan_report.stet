@@ -2,7 +2,7 @@
 import unicode
 import ./dock { Dock }
 import ./loading { Load }
-import ./lot { Lot }
+import ./lot { Lot, by_shipment }
 import ./plan { Plan }
 import ./report
 import ./shipment { Shipment }
@@ -36,7 +36,7 @@ fn load_list(load: Load, clock: WallClock) -> Text {
   var rows: List<List<Text>> = [["Unload", "Stop", "Shipment", "Pallets", "kg", "Numbers", "Due"]]
   for lots in by_shipment(load.in_unloading_order()) {
     first = lots[0]
-    numbers = lots.flat_map(lot => lot.pallets.map(pallet => pallet.number))
+    numbers = lot.pallet_numbers(lots)
     rows.push([
       "{rows.size}",
       first.shipment.stop,
@@ -117,10 +117,6 @@ fn lateness(leave_by: Moment, clock: WallClock) -> Text {
 
 fn warning(leave_by: Moment, urgency: lot.Urgency, clock: WallClock) -> Text {
   if urgency is :urgent { "URGENT" } else { lateness(leave_by, clock) }
-}
-
-fn by_shipment(lots: [Lot]) -> List<List<Lot>> {
-  lots.group_by(lot => copy lot.shipment.id).values()
 }
 
 fn section(title: Str, rows: [List<Text>]) -> Text {

@@ -49,3 +49,22 @@ fn pallet_group(text: Str) -> (Size, Kg)? {
   kg = try Kg.of(try (try kg_text).parse_digits(10))
   if 1 <= count <= max_group { (Size(count), kg) } else { none }
 }
+
+// Reads pallet numbers as a load list prints them, such as 1-4,7. None may be above `highest`.
+pub fn pallet_numbers(text: Str, highest: Size) -> List<Size> {
+  var numbers = List<Size>()
+  for range in text.split(',') {
+    (low_text, high_text) = range.cut('-')
+    (some(low), some(high)) = (
+      low_text.parse_digits(10),
+      (high_text else low_text).parse_digits(10),
+    ) else fail Refusal("write pallet numbers as 1-4,7, not {text}")
+    if not (1 <= low <= high <= highest) {
+      fail Refusal("{range} isn't among the pallet numbers, which run from 1 to {highest}")
+    }
+
+    for number in low..=high { numbers.push(Size(number)) }
+  }
+
+  numbers
+}

@@ -15,3 +15,9 @@ test "pallets come in groups of one weight" {
   group = each("450", "x450", "2x", "0x450", "2x0", "-2x450", "2x450.5", "10001x5", "1x1000001")
   expect pallets([group]) fails Refusal { .. }
 }
+
+test "pallet numbers are single or in ranges" {
+  expect pallet_numbers("1-3,7", 7) == [1, 2, 3, 7]
+  text = each("", "0", "8", "3-1", "1-", "1,,2", "1-9999999999", "a")
+  expect pallet_numbers(text, 7) fails Refusal { .. }
+}
