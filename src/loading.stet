@@ -51,8 +51,20 @@ pub spec fn could_take(load: Load, lot: Lot) -> Bool {
 // `loads` has one for each trailer, and `left` has the lots that got none.
 pub data Loading { loads: List<Load>, left: List<Lot> }
 
-// Gives each lot in turn the first trailer that has room for it.
-pub fn fill(lots: [Lot], trailers: [Trailer]) -> Loading {
+// Returns the proposed trailer if it has room for the lot, and otherwise the first that has.
+fn place_for(loads: [Load], lot: Lot, proposed: Size?) -> Size? {
+  claim if result is some(chosen) { chosen < loads.size and loads[chosen].can_add(lot) }
+  claim if result is none {
+    every load in loads { not load.can_add(lot) }
+  }
+
+  if proposed is some(at) and loads.get(at) is some(load) and load.can_add(lot) { return at }
+  loads.find_where(load => load.can_add(lot))
+}
+
+// Gives each lot in turn a trailer. The claims hold whatever places are proposed.
+pub fn fill(lots: [Lot], trailers: [Trailer], proposed: [Size?]) -> Loading {
+  require proposed.size == lots.size
   require every at in 1..lots.size { lots[at - 1].rank() <= lots[at].rank() }
   claim result.loads.map(load => load.trailer) == trailers
 
@@ -90,7 +102,7 @@ pub fn fill(lots: [Lot], trailers: [Trailer]) -> Loading {
       every load in loads { not could_take(load, passed) }
     }
 
-    match loads.find_where(load => load.can_add(lot)) {
+    match place_for(loads, lot, proposed[at]) {
       some(chosen) => loads[chosen].add(lot)
       none => left.push(lot)
     }

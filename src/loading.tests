@@ -4,7 +4,11 @@ import ./shipment { Shipment }
 
 // Returns the pallets on each trailer, and the pallets that are left.
 fn filled(trailers: [Trailer], shipments: [Shipment]) -> (List<Int>, Int) {
-  loading = fill(queue(dock_with([], shipments), start()), trailers)
+  lots = queue(dock_with([], shipments), start())
+
+  // A proposal that can't be followed makes no difference.
+  proposal: Size? = each(none, 0, 9)
+  loading = fill(lots, trailers, List.filled(lots.size, proposal))
   (loading.loads.map(load => load.positions), loading.left.sum(lot => lot.pallets.size))
 }
 

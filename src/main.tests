@@ -235,20 +235,20 @@ test "a trailer leaves with the list that was printed, whatever has come since" 
     _ = ok("plan")
     _ = ok("arrive RUSH 3x100 --shipper Acme --to Laredo --due 12:00")
     _ = ok("clear RUSH")
-    expect ok("depart T1")
-      == "T1 left with 10 pallets, 1,000 kg: A:1-10\nFloor: 11 of 100 positions in use.\n"
-    expect refused("depart T1") == "there's no trailer T1 at the dock"
+    expect ok("depart T2")
+      == "T2 left with 10 pallets, 2,800 kg: A:1-8 C:1-2\nFloor: 11 of 100 positions in use.\n"
+    expect refused("depart T2") == "there's no trailer T2 at the dock"
 
     _ = ok("block B")
-    expect refused("depart T2") == "B's paperwork isn't cleared"
+    expect refused("depart T1") == "B's paperwork isn't cleared"
   })
 }
 
 test "a load list is forgotten along with its trailer or one of its shipments" with scenarios {
   with_freight(() => {
     _ = ok("plan")
-    _ = ok("release T1")
-    _ = ok("trailer T1 --positions 10 --kg 5000")
+    _ = ok("release T2")
+    _ = ok("trailer T2 --positions 10 --kg 5000")
     _ = ok("remove B")
     _ = ok("arrive B 4x1000 --shipper Other --to Dallas --due +48h")
     expect refused(each("depart T1", "depart T2")).contains("has no load list")

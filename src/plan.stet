@@ -4,12 +4,14 @@ import ./dock { Dock }
 import ./freight { Trailer }
 import ./loading { Load }
 import ./lot { Lot }
+import ./packing
 
 // `left` is the freight that's ready but has no trailer, and `idle` the trailers with no freight.
 pub data Plan { loads: List<Load>, left: List<Lot>, idle: List<Trailer> }
 
 pub fn make(dock: Dock, now: Moment) -> Plan {
-  filled = loading.fill(lot.queue(dock, now), dock.trailers)
+  lots = lot.queue(dock, now)
+  filled = loading.fill(lots, dock.trailers, packing.search(lots, dock.trailers).places())
   Plan {
     loads: filled.loads.filter(load => not load.lots.is_empty()),
     left: filled.left,

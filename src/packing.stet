@@ -1,0 +1,268 @@
+// Searches for a way to get as much of the queue onto trailers as can go, rearranging earlier lots
+// when a later one doesn't fit. It only proposes places. `loading.fill` keeps the rules, whatever
+// is proposed, so nothing here needs to be trusted.
+import ./freight { Trailer }
+import ./lot { Lot }
+
+// Packing is exponential at worst, so these limit the search. They count steps and not time, so
+// that the same dock always gets the same plan.
+const spare_steps_per_pack = 5_000
+const steps_per_reshare = 200_000
+const steps_per_plan = 3_000_000
+
+// A lot, by its place in the queue.
+data Piece { at: Size, positions: Int, kg: Int }
+
+// A trailer, by its place in the dock's list, with the room that's left on it.
+data Bin { trailer: Size, positions: Int, kg: Int, pieces: List<Piece> = [] }
+
+fn Bin.has_room(self, piece: Piece) -> Bool { piece.positions <= @positions and piece.kg <= @kg }
+
+fn Bin.put(edit self, piece: Piece) {
+  @positions -= piece.positions
+  @kg -= piece.kg
+  @pieces.push(piece)
+}
+
+fn Bin.take_last(edit self) {
+  piece = @pieces.pop() else panic("only what was put is taken")
+  @positions += piece.positions
+  @kg += piece.kg
+}
+
+fn Bin.emptied(self) -> Bin {
+  Bin {
+    trailer: @trailer,
+    positions: @positions + @pieces.sum(piece => piece.positions),
+    kg: @kg + @pieces.sum(piece => piece.kg),
+  }
+}
+
+fn Bin.room(self) -> (Int, Int) { (@positions, @kg) }
+
+// `fleet` has every trailer, empty, with the largest first.
+pub type Packing { lot_count: Size, fleet: List<Bin>, by_lane: Map<Text, List<Bin>> = Map() }
+
+pub fn search(lots: [Lot], trailers: [Trailer]) -> Packing {
+  var fleet = List<Bin>()
+  for at, trailer in trailers {
+    fleet.push(Bin { trailer: at, positions: trailer.positions, kg: trailer.max_kg })
+  }
+
+  var packing = Packing {
+    lot_count: lots.size,
+    fleet: fleet.sorted_by(bin => (-bin.positions, -bin.kg)),
+  }
+
+  // Saving a trailer has its own allowance, so that it can't use up the one for saving freight.
+  var saving_steps = steps_per_plan, resharing_steps = steps_per_plan
+  var passed_over = Map<Text, List<Piece>>()
+  for at, lot in lots {
+    lane = lot.route.lane
+    piece = Piece { at, positions: lot.pallets.size, kg: lot.kg }
+
+    // Where a smaller piece couldn't be fitted, this one can't either.
+    edit misfits = passed_over.get_or_insert(lane, [])
+    if misfits.any(misfit => misfit.positions <= piece.positions and misfit.kg <= piece.kg) {
+      continue
+    }
+
+    is_placed = packing.add_to_load(lane, piece)
+      or packing.repack_lane(lane, piece, edit saving_steps)
+      or packing.start_load(lane, piece)
+      or packing.reshare(lane, piece, edit resharing_steps)
+    if not is_placed { misfits.push(piece) }
+  }
+
+  packing
+}
+
+// Returns the trailer that's proposed for each lot.
+pub fn Packing.places(self) -> List<Size?> {
+  var places = List<Size?>.filled(@lot_count, none)
+  for _, bins in @by_lane {
+    for bin in bins {
+      for piece in bin.pieces { places[piece.at] = bin.trailer }
+    }
+  }
+
+  places
+}
+
+fn Packing.idle(self) -> List<Bin> {
+  var in_use = Set<Size>()
+  for _, bins in @by_lane { in_use.extend(bins.map(bin => bin.trailer)) }
+  @fleet.filter(bin => not in_use.has(bin.trailer))
+}
+
+fn Packing.add_to_load(edit self, lane: Str, piece: Piece) -> Bool {
+  edit bins = @by_lane.get(lane) else return false
+  chosen = bins.find_where(bin => bin.has_room(piece)) else return false
+  bins[chosen].put(piece)
+  true
+}
+
+// Rearranges the trailers that the lane already has.
+fn Packing.repack_lane(edit self, lane: Str, piece: Piece, edit steps: Int) -> Bool {
+  edit bins = @by_lane.get(lane) else return false
+  if steps <= 0 { return false }
+
+  bins = pack(Need.of(pieces_in(bins) + [piece]), bins.map(bin => bin.emptied()), edit steps)
+    else return false
+  true
+}
+
+fn Packing.start_load(edit self, lane: Str, piece: Piece) -> Bool {
+  var bin = @idle().first_where(idle => idle.has_room(piece)) else return false
+  bin.put(piece)
+  @by_lane.get_or_insert(lane, []).push(bin)
+  true
+}
+
+// Shares all the trailers out among the lanes again.
+fn Packing.reshare(edit self, lane: Str, piece: Piece, edit steps: Int) -> Bool {
+  if steps <= 0 or not @fleet.any(bin => bin.has_room(piece)) { return false }
+
+  var pieces = Map<Text, List<Piece>>()
+  pieces[lane] = [piece]
+  for name, bins in @by_lane { pieces.get_or_insert(name, []).append(pieces_in(bins)) }
+
+  var allowance = steps_per_reshare
+  shares = share(pieces.values().map(Need.of), @fleet, edit allowance)
+  steps -= steps_per_reshare - allowance
+  some(found) = shares else return false
+  for at, name in pieces.keys() { @by_lane[name] = found[at] }
+  true
+}
+
+fn pieces_in(bins: [Bin]) -> List<Piece> { bins.flat_map(bin => bin.pieces) }
+
+// One lane's pieces, largest first, and their totals.
+data Need { pieces: List<Piece>, positions: Int, kg: Int }
+
+fn Need.of(pieces: [Piece]) -> Need {
+  Need {
+    pieces: pieces.sorted_by(piece => (-piece.positions, -piece.kg, piece.at)),
+    positions: pieces.sum(piece => piece.positions),
+    kg: pieces.sum(piece => piece.kg),
+  }
+}
+
+// Returns the loaded trailers for each need, if it finds a way to meet them all from `free`.
+fn share(needs: [Need], free: [Bin], edit steps: Int) -> List<List<Bin>>? {
+  if needs.is_empty() { return [] }
+
+  // No lane can do with fewer trailers than if they were all as large as the largest.
+  most_positions = try free.map(bin => bin.positions).max()
+  most_kg = try free.map(bin => bin.kg).max()
+  fewest =
+    needs.map(need => max(need.positions.ceil_div(most_positions), need.kg.ceil_div(most_kg)))
+  if fewest.sum() > free.size { return none }
+
+  choose(needs, free, [], free, free.size - fewest[1..].sum(), edit steps)
+}
+
+// Adds trailers from `offered` to `chosen`, up to `limit` in all, until the first need is met. It
+// then shares the rest of `free` among the other needs.
+fn choose(
+  needs: [Need],
+  free: [Bin],
+  chosen: [Bin],
+  offered: [Bin],
+  limit: Int,
+  edit steps: Int,
+) -> List<List<Bin>>? {
+  if pack(needs[0], copy chosen, edit steps) is some(loaded) {
+    others = free.filter(bin => not loaded.any(used => used.trailer == bin.trailer))
+    var shares = try share(needs[1..], others, edit steps)
+    shares.insert(0, loaded)
+    return shares
+  }
+
+  for at, bin in offered {
+    if steps <= 0 or chosen.size >= limit { break }
+    if at > 0 and bin.room() == offered[at - 1].room() { continue }
+    if choose(needs, free, chosen + [bin], offered[at + 1..], limit, edit steps) is some(shares) {
+      return shares
+    }
+  }
+
+  none
+}
+
+// Puts all of a need into these empty trailers, by backtracking, and returns those that it used.
+fn pack(need: Need, take bins: List<Bin>, edit steps: Int) -> List<Bin>? {
+  steps -= 1
+  if need.positions > bins.sum(bin => bin.positions) or need.kg > bins.sum(bin => bin.kg) {
+    return none
+  }
+
+  pieces = need.pieces
+  remainders = Remainder.for_each(pieces)
+  steps -= pieces.size
+
+  // For each piece that's placed: where it is, and where it has yet to be tried.
+  var placed = List<Size>(), untried = List<List<Size>>()
+  for _ in 0..pieces.size + spare_steps_per_pack {
+    steps -= 1
+    at = placed.size
+    if untried.size == at {
+      untried.push(if remainders[at].may_fit(bins) { choices(bins, pieces[at]) } else { [] })
+    }
+
+    if untried[at].pop() is some(chosen) {
+      bins[chosen].put(pieces[at])
+      placed.push(chosen)
+      if placed.size == pieces.size { return bins.filter(bin => not bin.pieces.is_empty()) }
+    } else {
+      _ = untried.pop()
+      bins[try placed.pop()].take_last()
+    }
+  }
+
+  none
+}
+
+// Returns the bins to try for a piece, with the best last. Large pieces go where they fit most
+// tightly. Single pallets go where each free position has the most weight to spare, which mixes the
+// heavy ones with the light ones.
+fn choices(bins: [Bin], piece: Piece) -> List<Size> {
+  var found = List<Size>()
+  for at, bin in bins {
+    if bin.has_room(piece) and not found.any(other => bins[other].room() == bin.room()) {
+      found.push(at)
+    }
+  }
+
+  found.sorted_by(at => if piece.positions > 1 {
+    -bins[at].positions
+  } else {
+    bins[at].kg / bins[at].positions
+  })
+}
+
+// The pieces from some point on: their totals, and bounds on their weight per position.
+data Remainder { positions: Int, kg: Int, lightest: Int, heaviest: Int }
+
+fn Remainder.for_each(pieces: [Piece]) -> List<Remainder> {
+  var remainders = List<Remainder>()
+  var rest = Remainder { positions: 0, kg: 0, lightest: Int.max_value(), heaviest: 0 }
+  for piece in reverse pieces {
+    rest = Remainder {
+      positions: rest.positions + piece.positions,
+      kg: rest.kg + piece.kg,
+      lightest: min(rest.lightest, piece.kg / piece.positions),
+      heaviest: max(rest.heaviest, piece.kg.ceil_div(piece.positions)),
+    }
+
+    remainders.push(rest)
+  }
+
+  remainders.reversed()
+}
+
+// A position is of no use without weight to spare, nor is spare weight without a position.
+fn Remainder.may_fit(self, bins: [Bin]) -> Bool {
+  @positions <= bins.sum(bin => min(bin.positions, bin.kg / @lightest))
+    and @kg <= bins.sum(bin => min(bin.kg, bin.positions * @heaviest))
+}

@@ -1,0 +1,88 @@
+import ./loading
+import ./lot { queue }
+import ./samples { dock_with, on_floor, start, trailer }
+import ./shipment { Shipment }
+
+// Returns the pallets on each trailer, and the pallets that are left.
+fn packed(trailers: [Trailer], shipments: [Shipment]) -> (List<Int>, Int) {
+  lots = queue(dock_with([], shipments), start())
+  filled = loading.fill(lots, trailers, search(lots, trailers).places())
+  (filled.loads.map(load => load.positions), filled.left.sum(lot => lot.pallets.size))
+}
+
+test "loose pallets make way for indivisible shipments, which also saves a trailer" {
+  shipments = [
+    on_floor("LOOSE", 12, "LAREDO", 1h),
+    on_floor("A", 20, "LAREDO", 2h, is_indivisible: true),
+    on_floor("B", 20, "LAREDO", 3h, is_indivisible: true),
+  ]
+  expect packed([trailer("T1"), trailer("T2"), trailer("T3")], shipments) == ([26, 26, 0], 0)
+}
+
+test "heavy and light pallets are mixed" {
+  shipments = [
+    on_floor("HEAVY", 26, "LAREDO", 1h, kg: 1200),
+    on_floor("LIGHT", 26, "LAREDO", 2h, kg: 300),
+  ]
+  expect packed([trailer("T1"), trailer("T2")], shipments) == ([26, 26], 0)
+}
+
+test "the large trailer goes to the lane that needs it" {
+  shipments = [
+    on_floor("A", 3, "LAREDO", 1h),
+    on_floor("B", 15, "HOUSTON", 2h),
+    on_floor("C", 4, "TUCSON", 3h),
+  ]
+  trailers = [trailer("SMALL1", 8), trailer("LARGE"), trailer("SMALL2", 8)]
+  (counts, left) = packed(trailers, shipments)
+  expect counts[1] == 15 and left == 0
+}
+
+type Small = Int where 1 <= it <= 6
+type Weight = Int where 1 <= it <= 4
+type Heading = laredo | houston | tucson
+type Freight = List<(Small, Weight, Heading)> where it.size <= 6
+type Fleet = List<(Small, Small)> where it.size <= 3
+
+// Tries every way to put these lots on these trailers.
+fn can_all_go(lots: [Lot], trailers: [Trailer], chosen: [Size] = []) -> Bool {
+  for at, one in trailers {
+    var aboard = List<Lot>()
+    for index, place in chosen {
+      if place == at { aboard.push(lots[index]) }
+    }
+
+    if aboard.sum(lot => lot.pallets.size) > one.positions { return false }
+    if aboard.sum(lot => lot.kg) > one.max_kg { return false }
+    if aboard.any(lot => lot.route.lane != aboard[0].route.lane) { return false }
+  }
+
+  if chosen.size == lots.size { return true }
+
+  for at in 0..trailers.size {
+    if can_all_go(lots, trailers, chosen + [at]) { return true }
+  }
+
+  false
+}
+
+test "on a small dock, a lot stays only if no arrangement takes it with those ahead of it" (
+  freight: Freight,
+  fleet: Fleet,
+) {
+  var shipments = List<Shipment>()
+  for at, (count, kg, heading) in freight {
+    stop = heading.name.upper_ascii()
+    shipments.push(on_floor("S{at}", count, stop, 1h * at, kg, is_indivisible: true))
+  }
+
+  trailers = fleet.map(((size, strength)) => trailer("T", 2 * size, 5 * strength))
+  lots = queue(dock_with([], shipments), start())
+  var going = List<Lot>(), staying = List<Lot>()
+  for lot in lots {
+    if can_all_go(going + [lot], trailers) { going.push(lot) } else { staying.push(lot) }
+  }
+
+  left = loading.fill(lots, trailers, search(lots, trailers).places()).left
+  expect left.map(lot => lot.shipment.id) == staying.map(lot => lot.shipment.id)
+}
