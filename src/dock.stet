@@ -4,6 +4,7 @@ import time
 import ./departure { Item, Totals }
 import ./freight { Kg, Lane, Positions, Trailer }
 import ./refusal { Refusal }
+import ./reliability { Outcome, Record, remember }
 import ./shipment { Awaited, Shipment }
 
 pub data Settings {
@@ -21,6 +22,7 @@ pub data Dock {
   shipments: List<Shipment> = [],
   // What the latest plan put on each trailer. That's what the crew loads, whatever happens later.
   load_lists: Map<Text, List<Item>> = Map(),
+  shippers: Map<Text, Record> = Map(),
 }
 
 pub Dock is Json
@@ -110,18 +112,24 @@ pub fn Dock.add_shipment(edit self, shipment: Shipment) {
 }
 
 // Freight that has arrived is on the floor whether or not there's room, so that isn't checked.
-pub fn Dock.arrive(edit self, id: Str, weights: [Kg]) {
+pub fn Dock.arrive(edit self, id: Str, weights: [Kg], now: Moment) {
   claim if succeeds {
     @floor_pallets() == (old self).floor_pallets() + weights.size
   }
 
   at = @find_shipment(id)
-  @shipments[at].receive(weights)
+  if @shipments[at].receive(weights, now) is some(outcome) {
+    remember(edit @shippers.get_or_insert(@shipments[at].shipper, Record {}).arrivals, outcome)
+  }
 }
 
-pub fn Dock.set_cleared(edit self, id: Str, is_cleared: Bool) {
+pub fn Dock.set_cleared(edit self, id: Str, is_cleared: Bool, now: Moment) {
   at = @find_shipment(id)
-  @shipments[at].is_cleared = is_cleared
+  if not is_cleared { return @shipments[at].block(now) }
+
+  if @shipments[at].clear(now) is some(outcome) {
+    remember(edit @shippers.get_or_insert(@shipments[at].shipper, Record {}).paperwork, outcome)
+  }
 }
 
 pub fn Dock.awaited(self, id: Str) -> Awaited {
@@ -130,8 +138,9 @@ pub fn Dock.awaited(self, id: Str) -> Awaited {
 
 // Stops waiting for the pallets that haven't come. Those that have are now the whole shipment.
 pub fn Dock.cancel(edit self, id: Str) {
-  _ = @awaited(id)
+  outcome = @awaited(id).so_far
   at = @find_shipment(id)
+  remember(edit @shippers.get_or_insert(@shipments[at].shipper, Record {}).arrivals, outcome)
   @shipments[at].awaited = none
   @forget_finished()
 }
@@ -141,9 +150,9 @@ pub fn Dock.set_due(edit self, id: Str, due: Moment) {
   @shipments[at].due = due
 }
 
-pub fn Dock.set_eta(edit self, id: Str, eta: Moment) {
+pub fn Dock.set_eta(edit self, id: Str, eta: Moment, now: Moment) {
   at = @find_shipment(id)
-  @shipments[at].awaited = Awaited { ..@awaited(id), eta }
+  @shipments[at].awaited = @awaited(id).moved_to(eta, now)
 }
 
 // Forgets a shipment that was entered by mistake, or that left some other way.
@@ -177,4 +186,25 @@ fn Dock.forget_finished(edit self) {
   @shipments.retain(shipment => not shipment.is_finished())
   ids = Set.of(@shipments.map(shipment => shipment.id))
   @load_lists.retain((_, items) => items.all(item => ids.has(item.shipment)))
+}
+
+// Nobody may ever cancel freight that doesn't come, so after this long it counts as a no-show, for
+// as long as it's still missing. So does paperwork.
+const patience = 24h
+
+// Returns what's known of each shipper as of now.
+pub fn Dock.records(self, now: Moment) -> Map<Text, Record> {
+  var records = copy @shippers
+  for shipment in @shipments {
+    edit record = records.get_or_insert(shipment.shipper, Record {})
+    if shipment.awaited is some(awaited) and now - awaited.promised > patience {
+      remember(edit record.arrivals, awaited.so_far)
+    }
+
+    if shipment.stuck_since is some(since) and now - since > patience {
+      remember(edit record.paperwork, Outcome.no_show())
+    }
+  }
+
+  records
 }

@@ -41,6 +41,7 @@ type Command =
   | remove(shipment: Text)  // forget a shipment that was a mistake or went another way
   | plan  // say what each trailer should carry
   | depart(trailer: Text, freight: List<Text>)  // a trailer left, as planned or with S1 S2:1-4
+  | shippers  // show how reliable each shipper has been
   | floor  // show the inventory
 
 type OneOrMore = List<Text> where it.size > 0
@@ -126,7 +127,7 @@ fn announce(
     indivisible: said.indivisible,
   }
 
-  awaited = Awaited { weights: typed.pallets(pallets), eta: clock.parse(said.eta) }
+  awaited = Awaited(typed.pallets(pallets), clock.parse(said.eta))
   dock.add_shipment(Shipment { ..details.new_shipment(id, clock), awaited })
   report.shipment_line(dock.shipment(id), clock)
 }
@@ -144,7 +145,7 @@ fn arrive(edit dock: Dock, id: Str, pallets: [Text], details: Details, clock: Wa
   }
 
   was_cleared = dock.shipment(id).is_cleared
-  dock.arrive(id, weights)
+  dock.arrive(id, weights, clock.now)
   var reply = report.shipment_line(dock.shipment(id), clock)
   if was_cleared and not dock.shipment(id).is_cleared {
     reply += "More pallets came than were announced, so its paperwork has to clear again.\n"
@@ -160,7 +161,7 @@ fn cancel(edit dock: Dock, id: Str) -> Text {
 }
 
 fn amend(edit dock: Dock, id: Str, amendment: Amendment, clock: WallClock) -> Text {
-  if amendment.eta is some(eta) { dock.set_eta(id, clock.parse(eta)) }
+  if amendment.eta is some(eta) { dock.set_eta(id, clock.parse(eta), clock.now) }
   if amendment.due is some(due) { dock.set_due(id, clock.parse(due)) }
   report.shipment_line(dock.shipment(id), clock)
 }
@@ -168,7 +169,7 @@ fn amend(edit dock: Dock, id: Str, amendment: Amendment, clock: WallClock) -> Te
 fn set_cleared(edit dock: Dock, ids: [Text], is_cleared: Bool, clock: WallClock) -> Text {
   var reply = ""
   for id in ids {
-    dock.set_cleared(typed.name(id), is_cleared)
+    dock.set_cleared(typed.name(id), is_cleared, clock.now)
     reply += report.shipment_line(dock.shipment(typed.name(id)), clock)
   }
 
@@ -257,6 +258,7 @@ fn run(path: Path, command: Command, clock: WallClock) -> Text {
     })
     :depart(id, freight) =>
       store.change(path, (edit dock) => depart(edit dock, typed.name(id), freight))
+    :shippers => report.shippers(store.load(path), clock.now)
     :floor => report.floor(store.load(path), clock)
   }
 }

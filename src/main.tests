@@ -284,3 +284,42 @@ test "two departures at once can't take the same pallets" with scenarios {
 test "whatever fails, a departure is recorded whole or not at all" with scenarios {
   with_freight(() => check_all_or_nothing("depart T1 B C:1"))
 }
+
+test "each shipper is judged on what became of their announcements" with scenarios {
+  with_dock(() => {
+    expect ok("shippers") == "No shippers are known yet.\n"
+    for name in ["PROMPT", "SLOW", "SHORT", "ABSENT", "SILENT", "WARNED", "STALLED", "TYPO"] {
+      _ = ok("announce {name} 4x400 --shipper {name} --to Austin --eta 10:00 --due +99h")
+    }
+
+    for command in [
+      "clear PROMPT",
+      "arrive PROMPT",
+      "arrive SHORT 2x400",
+      "cancel SHORT",
+      "cancel ABSENT",
+      "remove TYPO",
+      "amend WARNED --eta 20:00",
+      "--at 2027-01-08T11:00 amend STALLED --eta 20:00",
+      "--at 2027-01-08T13:00 arrive SLOW",
+      "--at 2027-01-08T20:00 arrive WARNED",
+      "--at 2027-01-08T20:00 arrive STALLED",
+      "--at 2027-01-08T21:00 clear SLOW WARNED STALLED PROMPT",
+    ] {
+      _ = ok(command)
+    }
+
+    expect ok("--at 2027-01-09T12:00 shippers") == """
+      The chance that announced freight turns up, and that its paperwork then clears:
+      Shipper  Announcements  On time  Within 4h  At all  Clears in 4h
+      ABSENT               1      27%        53%     53%           80%
+      PROMPT               1      60%        87%     87%           87%
+      SHORT                1      43%        70%     70%           53%
+      SILENT               1      27%        53%     53%           80%
+      SLOW                 1      27%        87%     87%           53%
+      STALLED              1      27%        53%     87%           87%
+      WARNED               1      60%        87%     87%           87%
+
+      """
+  })
+}

@@ -2,6 +2,7 @@
 import unicode
 import ./dock { Dock, Settings }
 import ./freight { Lane, Trailer }
+import ./reliability { chance }
 import ./shipment { Shipment }
 import ./wall_clock { WallClock }
 
@@ -118,6 +119,32 @@ pub fn floor(dock: Dock, clock: WallClock) -> Text {
   ]
   lines.append(rows.sorted_by(row => row.0).map(row => row.1))
   floor_line(dock) + unicode.format_table(lines, [:left, :left, :left, :right, :right])
+}
+
+pub fn percent(share: F64) -> Text { "{(100.0 * share).to_fixed(0)}%" }
+
+// Shows the chances that plans use, which start from an assumption and follow the shipper's record.
+pub fn shippers(dock: Dock, now: Moment) -> Text {
+  records = dock.records(now).entry_list().sorted_by(entry => entry.key[..])
+  if records.is_empty() { return "No shippers are known yet.\n" }
+
+  var rows: List<List<Text>> = [
+    ["Shipper", "Announcements", "On time", "Within 4h", "At all", "Clears in 4h"],
+  ]
+  for entry in records {
+    arrivals = entry.value.arrivals
+    rows.push([
+      entry.key,
+      "{arrivals.size}",
+      percent(chance(arrivals, 0s, 0s)),
+      percent(chance(arrivals, 0s, 4h)),
+      percent(chance(arrivals, 0s, forever)),
+      percent(chance(entry.value.paperwork, 0s, 4h)),
+    ])
+  }
+
+  "The chance that announced freight turns up, and that its paperwork then clears:\n"
+    + unicode.format_table(rows, [:left, :right, :right, :right, :right, :right])
 }
 
 expect [span(0s), span(45m), span(2h), span(90m)] == ["0m", "45m", "2h", "1h30m"]

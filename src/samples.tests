@@ -42,8 +42,9 @@ pub fn on_floor(
     is_indivisible,
   }
 
-  shipment.receive(List.filled(count, kg))
-  Shipment { ..shipment, is_cleared: true }
+  _ = shipment.receive(List.filled(count, kg), start())
+  _ = shipment.clear(start())
+  shipment
 }
 
 pub fn dock_with(

@@ -1,11 +1,28 @@
 // One shipper's freight for one stop, under one set of paperwork.
 import ./freight { Kg }
+import ./reliability { Outcome }
 
 // A shipment's pallets are numbered from 1 as they arrive.
 pub data Pallet { number: Size, kg: Kg }
 
 // Announced pallets that haven't come yet, by their announced weights.
-pub data Awaited { weights: List<Kg>, eta: Moment } where weights.size > 0
+pub data Awaited {
+  weights: List<Kg>,
+  eta: Moment,
+  // Lateness is measured from this. It follows `eta`, except that a missed promise stays missed.
+  promised: Moment,
+  so_far: Outcome,
+} where weights.size > 0
+
+pub fn Awaited.new(weights: [Kg], eta: Moment) -> Awaited {
+  require weights.size > 0
+
+  Awaited { weights: copy weights, eta, promised: eta, so_far: Outcome { expected: weights.size } }
+}
+
+pub fn Awaited.moved_to(self, eta: Moment, now: Moment) -> Awaited {
+  Awaited { ..self, eta, promised: if @promised < now { @promised } else { eta } }
+}
 
 pub data Shipment {
   id: Text,
@@ -19,6 +36,8 @@ pub data Shipment {
   // How many pallets have arrived, including any that have left.
   received: Size = 0,
   awaited: Awaited? = none,
+  // Since when it has had pallets on the floor without cleared paperwork.
+  stuck_since: Moment? = none,
 }
 
 pub fn Shipment.floor_kg(self) -> Int { @on_floor.sum(pallet => Int(pallet.kg)) }
@@ -33,13 +52,15 @@ pub fn Shipment.is_ready(self) -> Bool {
 // True when nothing is on the floor and nothing more is coming.
 pub fn Shipment.is_finished(self) -> Bool { @on_floor.is_empty() and @awaited is none }
 
-pub fn Shipment.receive(edit self, weights: [Kg]) {
+// Returns what became of the announcement, if these are the last pallets that were awaited.
+pub fn Shipment.receive(edit self, weights: [Kg], now: Moment) -> Outcome? {
   claim @on_floor.size == (old @on_floor).size + weights.size
 
   // Paperwork doesn't cover pallets that nobody had announced when it cleared.
   claim @is_cleared == (old @is_cleared and weights.size <= (old self).awaited_count())
 
   if weights.size > @awaited_count() { @is_cleared = false }
+  if not @is_cleared and @stuck_since is none { @stuck_since = now }
 
   for at, kg in weights {
     invariant @on_floor.size == (old @on_floor).size + at
@@ -48,7 +69,23 @@ pub fn Shipment.receive(edit self, weights: [Kg]) {
     @on_floor.push(Pallet { number: @received, kg })
   }
 
-  if @awaited is some(awaited) { @awaited = awaited.without(weights) }
+  var awaited = try @awaited
+  awaited.so_far.add(min(weights.size, awaited.weights.size), now - awaited.promised)
+  @awaited = awaited.without(weights)
+  if @awaited is none { awaited.so_far } else { none }
+}
+
+// Returns how long the paperwork held the freight up, unless it had cleared already.
+pub fn Shipment.clear(edit self, now: Moment) -> Outcome? {
+  if @is_cleared { return none }
+
+  @is_cleared = true
+  Outcome.after(now - (@stuck_since.take() else now))
+}
+
+pub fn Shipment.block(edit self, now: Moment) {
+  if @is_cleared and not @on_floor.is_empty() { @stuck_since = now }
+  @is_cleared = false
 }
 
 // Each pallet that came stands for the announced one that's nearest to it in weight.
