@@ -13,6 +13,12 @@ pub type Load {
   claim @kg == @lots.sum(lot => lot.kg) and @kg <= @trailer.max_kg
   claim every lot in @lots { lot.route.lane == @lots[0].route.lane }
 
+pub fn Load.lane(self) -> Str {
+  require not @lots.is_empty()
+
+  @lots[0].route.lane
+}
+
 fn Load.can_add(self, lot: Lot) -> Bool {
   claim if @lots.all(other => other.rank() <= lot.rank()) { result == could_take(self, lot) }
 

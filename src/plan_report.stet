@@ -25,7 +25,7 @@ pub fn write(dock: Dock, advised: Plan, clock: WallClock) -> Text {
 }
 
 fn load_section(load: Load, clock: WallClock) -> Text {
-  "SEND NOW {load.trailer.id} on lane {load.lots[0].route.lane}: "
+  "SEND NOW {load.trailer.id} on lane {load.lane()}: "
     + "{load.positions} of {load.trailer.positions} positions, "
     + "{load.kg.with_commas()} of {load.trailer.max_kg.with_commas()} kg\n"
     + load_list(load, clock)

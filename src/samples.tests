@@ -1,7 +1,7 @@
 // Freight and docks for the tests.
 import ./dock { Dock, Settings }
 import ./freight { Kg, Lane, Positions, Stop, Trailer }
-import ./shipment { Shipment }
+import ./shipment { Awaited, Shipment }
 
 // Friday, January 8, 2027, at 08:00 UTC.
 pub fn start() -> Moment { Moment.from_seconds(1_799_395_200) }
@@ -45,6 +45,12 @@ pub fn on_floor(
   _ = shipment.receive(List.filled(count, kg), start())
   _ = shipment.clear(start())
   shipment
+}
+
+// A shipment with cleared paperwork and plenty of time, which should arrive `eta` after the start.
+pub fn announced(id: Str, count: Size, stop: Str, eta: Duration, kg: Kg = 500) -> Shipment {
+  awaited = Awaited(List.filled(count, kg), start() + eta)
+  Shipment { id, shipper: "ACME", stop, due: start() + 200h, is_cleared: true, awaited }
 }
 
 pub fn dock_with(

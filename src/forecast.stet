@@ -1,0 +1,141 @@
+// What's likely to reach the floor, and to become ready to load, over the next two days.
+import ./dock { Dock }
+import ./freight { Kg }
+import ./loading { Load }
+import ./reliability { Record, chance }
+import ./shipment { Shipment }
+
+// Chances are worked out for now, which is tick 0, and for each quarter of an hour after it.
+const tick_length = 15m
+pub const tick_count = 4 * 48 + 1
+
+// Pallets that can't be loaded yet. `ready` has the chance that they can be by each tick.
+data Prospect { shipment: Text, count: Int, kg_each: F64, is_whole: Bool, ready: List<F64> }
+
+pub type Forecast {
+  pub readonly now: Moment,
+  // How many more pallets are expected to have reached the floor by each tick.
+  pub readonly arrivals: List<F64>,
+  by_lane: Map<Text, List<Prospect>> = Map(),
+}
+
+pub fn Forecast.time_of(self, tick: Int) -> Moment { @now + tick_length * tick }
+
+pub fn Forecast.new(dock: Dock, now: Moment) -> Forecast {
+  records = dock.records(now)
+  var forecast = Forecast { now, arrivals: List.filled(tick_count, 0.0) }
+  for shipment in dock.shipments {
+    record = records.get(shipment.shipper) else panic("every shipment's shipper has a record")
+    forecast.add(shipment, dock.route(shipment.stop).lane, record)
+  }
+
+  forecast
+}
+
+fn Forecast.add(edit self, shipment: Shipment, lane: Str, record: Record) {
+  if shipment.is_cleared and shipment.awaited is none { return }
+
+  // Paperwork for freight that isn't here yet is timed from when the freight should be.
+  paperwork_start = shipment.stuck_since else max(shipment.awaited?.eta else @now, @now)
+  cleared = if shipment.is_cleared {
+    List.filled(tick_count, 1.0)
+  } else {
+    @chances(record.paperwork, paperwork_start)
+  }
+
+  here = shipment.on_floor.map(pallet => pallet.kg)
+  if not shipment.is_cleared and not (shipment.is_indivisible and shipment.awaited is not none) {
+    @add_prospect(lane, shipment, here, cleared)
+  }
+
+  awaited = shipment.awaited else return
+  arrived = @chances(record.arrivals, awaited.eta)
+  for tick, share in arrived { @arrivals[tick] += share * F64(awaited.weights.size) }
+  weights = if shipment.is_indivisible { here + awaited.weights } else { awaited.weights }
+  @add_prospect(
+    lane,
+    shipment,
+    weights,
+    List.filled_by(tick_count, tick => arrived[tick] * cleared[tick]),
+  )
+}
+
+fn Forecast.chances(self, outcomes: [reliability.Outcome], start: Moment) -> List<F64> {
+  List.filled_by(tick_count, tick => chance(outcomes, @now - start, @time_of(tick) - start))
+}
+
+fn Forecast.add_prospect(edit self, lane: Str, shipment: Shipment, weights: [Kg], ready: [F64]) {
+  if weights.is_empty() { return }
+
+  @by_lane.get_or_insert(lane, []).push(Prospect {
+    shipment: shipment.id,
+    count: weights.size,
+    kg_each: F64(weights.sum(kg => Int(kg))) / F64(weights.size),
+    is_whole: shipment.is_indivisible,
+    ready: copy ready,
+  })
+}
+
+// An amount of freight, or of room for it. It's fractional because it's an average over what may
+// happen.
+pub data Amount { pallets: F64 = 0.0, kg: F64 = 0.0 }
+
+fn room_on(load: Load) -> Amount {
+  Amount {
+    pallets: F64(load.trailer.positions - load.positions),
+    kg: F64(load.trailer.max_kg - load.kg),
+  }
+}
+
+fn Amount.add(edit self, pallets: F64, kg_each: F64) {
+  @pallets += pallets
+  @kg += pallets * kg_each
+}
+
+// How many of the pallets would fit in this room.
+fn Prospect.fitting(self, room: Amount) -> Int {
+  most = min(room.pallets, room.kg / @kg_each).floor().to_int_clamped(0, @count)
+  if @is_whole and most < @count { 0 } else { most }
+}
+
+// A shipment that a load could take `count` pallets of, with the chance that they're ready in time.
+pub data Hope { shipment: Text, count: Int, chance: F64 }
+
+pub fn Forecast.hopes(self, load: Load, tick: Size) -> List<Hope> {
+  prospects = @by_lane.get(load.lane()) else return []
+  prospects
+    .map(prospect => Hope {
+      shipment: prospect.shipment,
+      count: prospect.fitting(room_on(load)),
+      chance: prospect.ready[tick],
+    })
+    .filter(hope => hope.count > 0 and hope.chance > 0.0)
+}
+
+// Returns how much more the load can expect to get if it waits until this tick. Freight is cut down
+// to the room before its chance is applied, so a large shipment that's unlikely to come counts for
+// little.
+pub fn Forecast.gain(self, load: Load, tick: Size) -> Amount {
+  room = room_on(load)
+  var gain = Amount {}
+  prospects = @by_lane.get(load.lane()) else return gain
+  for prospect in prospects {
+    still_free = min(room.pallets - gain.pallets, (room.kg - gain.kg) / prospect.kg_each)
+    gain.add(prospect.ready[tick] * min(F64(prospect.fitting(room)), still_free), prospect.kg_each)
+  }
+
+  gain
+}
+
+// Sets aside the freight that a held load is waiting for, so that no other load waits for it too.
+pub fn Forecast.reserve(edit self, load: Load, tick: Size) {
+  var room = room_on(load)
+  edit prospects = @by_lane.get(load.lane()) else return
+  for edit prospect in prospects {
+    if prospect.ready[tick] == 0.0 { continue }
+
+    taken = prospect.fitting(room)
+    prospect.count -= taken
+    room.add(F64(-taken), prospect.kg_each)
+  }
+}

@@ -1,0 +1,60 @@
+import ./loading
+import ./lot { queue }
+import ./samples { announced, dock_with, on_floor, start, trailer }
+
+// A load with room for six more pallets, and 10,000 kg.
+fn load_and_forecast(others: [Shipment]) -> (Load, Forecast) {
+  loaded = on_floor("HERE", 20, "LAREDO", 30h)
+  lots = queue(dock_with([], [loaded]), start())
+  load = loading.fill(lots, [trailer("T1")], List.filled(lots.size, none)).loads[0]
+  (load, Forecast(dock_with([], [loaded] + others), start()))
+}
+
+// The pallets that the load can expect after so many hours. The shipper is a stranger.
+fn gain_after(hours: Size, others: [Shipment]) -> Text {
+  (load, forecast) = load_and_forecast(others)
+  forecast.gain(load, 4 * hours).pallets.to_fixed(2)
+}
+
+test "announced freight counts from its time, by its chance, and only on its own lane" {
+  coming = announced("A", 5, "DALLAS", 2h)
+  expect [1, 2, 3, 48].map(hours => gain_after(hours, [coming])) == ["0.00", "2.00", "3.00", "4.00"]
+  expect gain_after(48, [announced("A", 5, "HOUSTON", 2h)]) == "0.00"
+  expect gain_after(48, [announced("A", 5, "DALLAS", -5h)]) == "0.00"
+}
+
+test "freight counts only as far as it fits" {
+  large = announced("A", 26, "DALLAS", 2h)
+  expect gain_after(2, [large]) == "2.40"
+  expect gain_after(2, [large, Shipment { ..large, id: "B" }]) == "3.84"
+  expect gain_after(2, [Shipment { ..large, is_indivisible: true }]) == "0.00"
+  expect gain_after(2, [announced("A", 26, "DALLAS", 2h, kg: 4000)]) == "0.80"
+}
+
+test "paperwork has a chance of its own" {
+  expect gain_after(48, [Shipment { ..announced("A", 5, "DALLAS", 2h), is_cleared: false }])
+    == "3.20"
+
+  var stuck = on_floor("A", 5, "DALLAS", 30h)
+  stuck.block(start() - 30m)
+  expect [0, 1, 4].map(hours => gain_after(hours, [stuck])) == ["0.00", "1.67", "3.33"]
+}
+
+test "the pallets of an incomplete indivisible shipment are ready together" {
+  var partial = Shipment { ..announced("A", 5, "DALLAS", 2h), is_indivisible: true }
+  _ = partial.receive([500, 500, 500], start())
+  expect [1, 2].map(hours => gain_after(hours, [partial])) == ["0.00", "2.00"]
+}
+
+test "freight on every lane crowds the floor" {
+  (_, forecast) =
+    load_and_forecast([announced("A", 10, "DALLAS", 1h), announced("B", 20, "TUCSON", 2h)])
+  expect [0, 4, 8].map(tick => forecast.arrivals[tick].to_fixed(1)) == ["0.0", "4.0", "14.0"]
+}
+
+test "what one load is waiting for isn't offered to the next" {
+  var (load, forecast) = load_and_forecast([announced("A", 8, "DALLAS", 2h)])
+  expect forecast.hopes(load, 8).map(hope => hope.count) == [6]
+  forecast.reserve(load, 8)
+  expect forecast.hopes(load, 8).map(hope => hope.count) == [2]
+}
