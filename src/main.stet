@@ -39,7 +39,7 @@ type Command =
   | cancel(shipment: Text)  // the pallets that are still expected aren't coming
   | amend(shipment: Text, Amendment)  // change a shipment's times
   | remove(shipment: Text)  // forget a shipment that was a mistake or went another way
-  | plan  // say what each trailer should carry
+  | plan  // say which trailers to send and which to hold, with load lists
   | depart(trailer: Text, freight: List<Text>)  // a trailer left, as planned or with S1 S2:1-4
   | shippers  // show how reliable each shipper has been
   | floor  // show the inventory

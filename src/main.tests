@@ -192,6 +192,7 @@ test "a plan lists each load in unloading order, and what stays behind" with sce
       Floor: 28 of 100 positions in use.
 
       SEND NOW T1 on lane I35: 10 of 10 positions, 5,100 of 9,000 kg
+        FAR is already late.
         Unload  Stop    Shipment  Pallets     kg  Numbers  Due
              1  LAREDO  NEAR            5  2,700  1-5      Fri 8 Jan 20:00
              2  AUSTIN  MID             1    400  1        Mon 11 Jan 12:00
@@ -321,5 +322,36 @@ test "each shipper is judged on what became of their announcements" with scenari
       WARNED               1      60%        87%     87%           87%
 
       """
+  })
+}
+
+test "a held load has a latest departure, and leaves once it has filled" with scenarios {
+  with_dock(() => {
+    for command in [
+      "trailer T1 --positions 26 --kg 20000",
+      "arrive A 10x500 --shipper Acme --to Dallas --due 2027-01-09T06:00",
+      "announce B 16x400 --shipper Vidrio --to Austin --eta 10:00 --due +48h",
+      "clear A B",
+    ] {
+      _ = ok(command)
+    }
+
+    expect ok("plan") == """
+      Plan for Fri 8 Jan 08:00
+      Floor: 10 of 100 positions in use.
+
+      HOLD T1 on lane I35: 10 of 26 positions, 5,000 of 20,000 kg
+        Latest departure Fri 8 Jan 20:00, or A will be late.
+        Plan again by Fri 8 Jan 14:00. Waiting should add about 12.8 pallets:
+          16 pallets of B, 80% likely
+        Unload  Stop    Shipment  Pallets     kg  Numbers  Due
+             1  DALLAS  A              10  5,000  1-10     Sat 9 Jan 06:00
+
+      """
+    expect ok("--at 2027-01-08T14:30 plan").contains("\n  Nothing more that would fit is expected")
+
+    _ = ok("--at 2027-01-08T15:00 arrive B")
+    expect ok("--at 2027-01-08T15:00 plan").contains("SEND NOW T1 on lane I35: 26 of 26 positions")
+    expect ok("depart T1").starts_with("T1 left with 26 pallets, 11,400 kg: B:1-16 A:1-10\n")
   })
 }

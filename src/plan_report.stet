@@ -1,17 +1,21 @@
 // Words a plan for the dispatcher and the loading crew.
 import unicode
+import ./advice { Hold, Reason }
 import ./dock { Dock }
 import ./loading { Load }
 import ./lot { Lot, by_shipment }
-import ./plan { Plan }
+import ./plan { Plan, Trip }
 import ./report
 import ./shipment { Shipment }
 import ./wall_clock { WallClock }
 
 pub fn write(dock: Dock, advised: Plan, clock: WallClock) -> Text {
   var sections: List<Text> = ["Plan for {clock.show(clock.now)}\n" + report.floor_line(dock)]
-  for load in advised.loads { sections.push(load_section(load, clock)) }
-  if advised.loads.is_empty() and advised.left.is_empty() {
+  for trip in advised.trips.sorted_by(trip => departure_time(trip, clock)) {
+    sections.push(trip_section(trip, clock))
+  }
+
+  if advised.trips.is_empty() and advised.left.is_empty() {
     sections.push("Nothing is ready to load.\n")
   }
 
@@ -24,11 +28,49 @@ pub fn write(dock: Dock, advised: Plan, clock: WallClock) -> Text {
   sections.filter(section => not section.is_empty()).join("\n")
 }
 
-fn load_section(load: Load, clock: WallClock) -> Text {
-  "SEND NOW {load.trailer.id} on lane {load.lane()}: "
+fn departure_time(trip: Trip, clock: WallClock) -> Moment {
+  if trip.advice is :hold(hold) { hold.latest } else { clock.now }
+}
+
+fn trip_section(trip: Trip, clock: WallClock) -> Text {
+  load = trip.load
+  heading = "{load.trailer.id} on lane {load.lane()}: "
     + "{load.positions} of {load.trailer.positions} positions, "
     + "{load.kg.with_commas()} of {load.trailer.max_kg.with_commas()} kg\n"
-    + load_list(load, clock)
+  verdict = match trip.advice {
+    :send(reason) => "SEND NOW {heading}{indented(reason_text(reason))}"
+    :hold(hold) => "HOLD {heading}{indented(hold_text(hold, clock))}"
+  }
+
+  verdict + load_list(load, clock)
+}
+
+fn reason_text(reason: Reason) -> Text {
+  match reason {
+    :late(id) => "{id} is already late."
+    :deadline(id) => "{id} has no time to wait."
+    :trailers_short(id) => "Trailers are too short to hold one: {id} can't wait and has none."
+    :full => "It's full."
+    :nothing_coming => "Nothing more that would fit is expected in time."
+    :too_little_coming =>
+      "What may still come is too little, too far off or too unsure to wait for."
+    :crowded => "The floor is too crowded to wait."
+  }
+}
+
+fn hold_text(hold: Hold, clock: WallClock) -> Text {
+  otherwise = match hold.limit {
+    :shipment(id) => "{id} will be late"
+    :floor => "the floor is likely to overflow"
+  }
+
+  hopes = hold.hopes.map(hope => {
+    "  {report.pallet_count(hope.count)} of {hope.shipment}, {report.percent(hope.chance)} likely\n"
+  })
+
+  "Latest departure {clock.show(hold.latest)}, or {otherwise}.\n"
+    + "Plan again by {clock.show(hold.look_again)}. Waiting should add about {hold.extra_pallets.to_fixed(1)} pallets:\n"
+    + hopes.join("")
 }
 
 // The first row goes by the doors, so the crew loads from the last row up.

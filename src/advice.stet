@@ -1,0 +1,185 @@
+// Decides whether one load should leave now or wait for more.
+import ./dock { Settings }
+import ./forecast { Forecast, Hope, tick_count }
+import ./freight { Trailer }
+import ./loading { Load }
+import ./lot { Lot }
+
+pub type Advice = send(Reason) | hold(Hold)
+
+// Why a load should leave now. Each Text is a shipment's id.
+pub type Reason =
+  | late(Text)            // It's on this load, and already late.
+  | deadline(Text)        // It's on this load, and can't wait.
+  | trailers_short(Text)  // It's urgent or late, has no trailer, and would fit this one.
+  | full
+  | nothing_coming
+  | too_little_coming
+  | crowded
+
+pub data Hold {
+  // The trailer has to have left by then.
+  latest: Moment,
+  limit: Limit,
+  // The wait that pays best, and what it's expected to bring.
+  tick: Size,
+  look_again: Moment,
+  extra_pallets: F64,
+  hopes: List<Hope>,
+}
+
+// What sets a held load's latest departure.
+pub type Limit = shipment(Text) | floor
+
+// Waiting is weighed in points, where a point is one percent of a trailer's capacity.
+const points_to_hold_at_all = 3.0
+const points_per_hour = 1.0
+const points_for_all_the_slack = 15.0
+
+// Above this share of the floor, freight that stays starts to get in the way. On a full floor,
+// keeping a pallet costs as much as adding one to the trailer gains.
+const comfortable_floor = 0.7
+
+// `left` is the cleared freight that has no trailer.
+pub data Situation { settings: Settings, forecast: Forecast, left: List<Lot> }
+
+// True if waiting until `latest` makes none of the load late, and keeps the trailer from no freight
+// that's urgent or late.
+pub spec fn is_safe_to_hold(load: Load, latest: Moment, left: [Lot]) -> Bool {
+  load.lots.all(lot => latest <= lot.leave_by)
+    and left.all(
+      lot => lot.urgency is :ordinary
+        or lot.pallets.size > load.trailer.positions
+        or lot.kg > load.trailer.max_kg
+    )
+}
+
+// `floor_pallets` is what will be on the floor if this load stays.
+pub fn advise(load: Load, situation: Situation, floor_pallets: Int) -> Advice {
+  require not load.lots.is_empty()
+  claim if result is :hold(hold) {
+    is_safe_to_hold(load, hold.latest, situation.left) and hold.latest > situation.forecast.now
+  }
+
+  if reason_to_send(load, situation) is some(reason) { return :send(reason) }
+
+  tightest = most_pressing(load)
+  var latest = tightest.leave_by, limit = Limit.shipment(tightest.shipment.id)
+  if last_time_with_room(situation, floor_pallets) is some(moment) and moment < latest {
+    latest = moment
+    limit = :floor
+  }
+
+  forecast = situation.forecast
+  if latest <= forecast.now { return :send(:crowded) }
+
+  tick = best_wait(load, situation, latest, floor_pallets) else return :send(:crowded)
+  :hold(Hold {
+    latest,
+    limit,
+    tick,
+    look_again: forecast.time_of(tick),
+    extra_pallets: forecast.gain(load, tick).pallets,
+    hopes: forecast.hopes(load, tick),
+  })
+}
+
+// Returns why the load should leave however much room the floor has, if it should.
+pub fn reason_to_send(load: Load, situation: Situation) -> Reason? {
+  require not load.lots.is_empty()
+  claim if result is none {
+    situation.left.all(lot => not is_stranded_beside(lot, load.trailer))
+  }
+
+  now = situation.forecast.now
+  tightest = most_pressing(load)
+  if tightest.leave_by < now { return :late(tightest.shipment.id) }
+  if load.positions == load.trailer.positions or load.kg == load.trailer.max_kg { return :full }
+
+  ticks = ticks_until(situation, tightest.leave_by)
+  if ticks.is_empty() { return :deadline(tightest.shipment.id) }
+
+  if situation.left.first_where(lot => is_stranded_beside(lot, load.trailer)) is some(stranded) {
+    return :trailers_short(stranded.shipment.id)
+  }
+
+  if best_wait(load, situation, tightest.leave_by, none) is not none { return none }
+
+  is_any_coming = ticks.any(tick => situation.forecast.gain(load, tick).pallets > 0.0)
+  if is_any_coming { :too_little_coming } else { :nothing_coming }
+}
+
+fn is_stranded_beside(lot: Lot, trailer: Trailer) -> Bool {
+  lot.urgency is not :ordinary
+    and lot.pallets.size <= trailer.positions
+    and lot.kg <= trailer.max_kg
+}
+
+fn most_pressing(load: Load) -> Lot {
+  require not load.lots.is_empty()
+  claim every lot in load.lots { result.leave_by <= lot.leave_by }
+
+  load.lots.min_by(lot => lot.leave_by) else panic("the load isn't empty")
+}
+
+// Returns none if the floor isn't expected to overflow.
+fn last_time_with_room(situation: Situation, floor_pallets: Int) -> Moment? {
+  room = F64(situation.settings.floor_positions - floor_pallets)
+  overflow = try situation.forecast.arrivals.find_where(arrived => arrived > room)
+  situation.forecast.time_of(overflow - 1)
+}
+
+// The waits that still leave time to load the trailer by `latest`.
+fn ticks_until(situation: Situation, latest: Moment) -> List<Size> {
+  var ticks = List<Size>()
+  for tick in 1..tick_count {
+    if situation.forecast.time_of(tick) + situation.settings.loading > latest { break }
+    ticks.push(tick)
+  }
+
+  ticks
+}
+
+// Returns the wait whose gain most exceeds its cost, if any does. With no `floor_pallets`, crowding
+// is left out.
+fn best_wait(load: Load, situation: Situation, latest: Moment, floor_pallets: Int?) -> Size? {
+  forecast = situation.forecast
+  slack = most_pressing(load).leave_by - forecast.now
+  var best: Size? = none, best_points = 0.0
+  for tick in ticks_until(situation, latest) {
+    wait = forecast.time_of(tick) - forecast.now
+    var points = gain_points(load, forecast, tick) - delay_points(wait, slack)
+    if floor_pallets is some(pallets) {
+      points -= crowding_points(
+        load,
+        (F64(pallets) + forecast.arrivals[tick]) / F64(situation.settings.floor_positions),
+      )
+    }
+
+    if points > best_points {
+      best = tick
+      best_points = points
+    }
+  }
+
+  best
+}
+
+// Extra freight uses positions and weight, and counts by whichever it uses more of.
+fn gain_points(load: Load, forecast: Forecast, tick: Size) -> F64 {
+  gain = forecast.gain(load, tick)
+  100.0 * max(gain.pallets / F64(load.trailer.positions), gain.kg / F64(load.trailer.max_kg))
+}
+
+// Time is charged for itself, and again for the part of the slack that it uses up, since slack is
+// what absorbs a slow border crossing.
+fn delay_points(wait: Duration, slack: Duration) -> F64 {
+  points_to_hold_at_all
+    + points_per_hour * wait.float_seconds() / 3600.0
+    + points_for_all_the_slack * wait.float_seconds() / slack.float_seconds()
+}
+
+fn crowding_points(load: Load, floor_share: F64) -> F64 {
+  crowding = max(floor_share - comfortable_floor, 0.0) / (1.0 - comfortable_floor)
+  crowding * 100.0 * F64(load.positions) / F64(load.trailer.positions)
+}

@@ -1,0 +1,87 @@
+import ./reliability { Outcome, Record }
+import ./samples { announced, dock_with, on_floor, start, trailer }
+
+// Sums up the advice for each trailer, with a latest departure in minutes from now.
+fn advised(dock: Dock) -> List<Text> {
+  make(dock, start()).trips
+    .sorted_by(trip => trip.load.trailer.id[..])
+    .map(trip => match trip.advice {
+      :send(reason) => "send {reason}"
+      :hold(hold) => "hold {(hold.latest - start()) / 1m} {hold.limit}"
+    })
+}
+
+// Ten pallets are here, and twelve more are announced for two hours from now.
+fn part_load(slack: Duration = 20h) -> Dock {
+  dock_with([trailer("T1")], [on_floor("A", 10, "LAREDO", slack), announced("B", 12, "DALLAS", 2h)])
+}
+
+test "a part load waits for announced freight, until its first deadline" {
+  expect advised(part_load()) == [`hold 1200 shipment("A")`]
+  expect advised(part_load(4h)) == [`hold 240 shipment("A")`]
+}
+
+test "it doesn't wait for freight that would leave no time to load" {
+  expect advised(part_load(2h + 29m)) == ["send nothing_coming"]
+  expect advised(part_load(each(0s, 44m))) == [`send deadline("A")`]
+  expect advised(part_load(-1m)) == [`send late("A")`]
+}
+
+test "the same freight is worth waiting for from one shipper and not from another" {
+  var dock = part_load(2h + 30m)
+  dock.shippers["ACME"] = Record { arrivals: List.filled(10, Outcome.after(0s)) }
+  expect advised(dock) == [`hold 150 shipment("A")`]
+
+  dock = part_load()
+  dock.shippers["ACME"] = Record {
+    arrivals: List.filled(10, each(Outcome.no_show(), Outcome.after(30h))),
+  }
+
+  expect advised(dock) == ["send too_little_coming"]
+}
+
+test "a full trailer leaves, and so does a nearly full one" {
+  coming = announced("B", 12, "DALLAS", 2h)
+  full = each(on_floor("A", 26, "LAREDO", 20h), on_floor("A", 20, "LAREDO", 20h, kg: 1000))
+  expect advised(dock_with([trailer("T1")], [full, coming])) == ["send full"]
+  expect advised(dock_with([trailer("T1")], [on_floor("A", 25, "LAREDO", 20h), coming]))
+    == ["send too_little_coming"]
+}
+
+test "a crowded floor shortens a hold, and then ends it" {
+  var dock = part_load()
+  dock.settings.floor_positions = 40
+  dock.shipments.push(announced("FLOOD", 60, "HOUSTON", 8h))
+  expect advised(dock) == ["hold 465 floor"]
+
+  dock = part_load()
+  dock.settings.floor_positions = each(9, 10, 15)
+  expect advised(dock) == ["send crowded"]
+}
+
+test "a load that's leaving anyway makes room for another to wait" {
+  var dock = part_load()
+  dock.settings.floor_positions = 36
+  dock.shipments.push(on_floor("C", 26, "HOUSTON", 40h))
+  expect advised(dock) == ["send crowded"]
+  dock.trailers.push(trailer("T2"))
+  expect advised(dock) == [`hold 1200 shipment("A")`, "send full"]
+}
+
+test "no trailer waits beside urgent or late freight that it could carry" {
+  var dock = part_load()
+  dock.shipments.push(on_floor("C", 5, "HOUSTON", each(22h, -1h)))
+  expect advised(dock) == [`send trailers_short("C")`]
+
+  dock = part_load()
+  dock.shipments.push(
+    each(on_floor("C", 5, "HOUSTON", 25h), on_floor("C", 27, "HOUSTON", 1h, is_indivisible: true))
+  )
+  expect advised(dock) == [`hold 1200 shipment("A")`]
+}
+
+test "two trailers don't wait for the same freight" {
+  halves = ["A", "B"].map(id => on_floor(id, 14, "LAREDO", 20h, is_indivisible: true))
+  dock = dock_with([trailer("T1"), trailer("T2")], halves + [announced("C", 12, "DALLAS", 2h)])
+  expect advised(dock) == [`hold 1200 shipment("A")`, "send nothing_coming"]
+}
