@@ -89,6 +89,23 @@ pub fn Packing.places(self) -> List<Size?> {
   places
 }
 
+// Moves a trailer's load to the smallest idle trailer that holds it, if that's a smaller one.
+pub fn Packing.shrink(edit self, trailer: Size) {
+  idle = @idle()
+  for _, edit bins in @by_lane {
+    edit bin = bins.first_where(loaded => loaded.trailer == trailer) else continue
+    need = Need.of(bin.pieces)
+    var smaller = idle
+        .filter(other => other.positions >= need.positions and other.kg >= need.kg)
+        .min_by(other => other.room())
+      else return
+    if smaller.room() >= bin.emptied().room() { return }
+
+    for piece in bin.pieces { smaller.put(piece) }
+    bin = smaller
+  }
+}
+
 fn Packing.idle(self) -> List<Bin> {
   var in_use = Set<Size>()
   for _, bins in @by_lane { in_use.extend(bins.map(bin => bin.trailer)) }

@@ -15,14 +15,24 @@ pub data Plan { trips: List<Trip>, left: List<Lot>, idle: List<Trailer> }
 
 pub fn make(dock: Dock, now: Moment) -> Plan {
   lots = lot.queue(dock, now)
-  filled = loading.fill(lots, dock.trailers, packing.search(lots, dock.trailers).places())
-  loads = filled.loads.filter(load => not load.lots.is_empty())
-  situation = Situation {
-    settings: dock.settings,
-    forecast: Forecast(dock, now),
-    left: filled.left,
+  forecast = Forecast(dock, now)
+
+  // Loads start on the largest trailers, where they have the most to gain by waiting. Those that
+  // leave anyway then move to the smallest that will do, which keeps the large ones for later.
+  var packed = packing.search(lots, dock.trailers)
+  for trip in arrange(dock, lots, packed.places(), forecast).trips {
+    if trip.advice is :send(_) {
+      packed.shrink(dock.trailers.find(trip.load.trailer) else panic("it's the dock's trailer"))
+    }
   }
 
+  arrange(dock, lots, packed.places(), forecast)
+}
+
+fn arrange(dock: Dock, lots: [Lot], places: [Size?], forecast: Forecast) -> Plan {
+  filled = loading.fill(lots, dock.trailers, places)
+  loads = filled.loads.filter(load => not load.lots.is_empty())
+  situation = Situation { settings: dock.settings, forecast, left: filled.left }
   Plan {
     trips: advise_all(loads, situation, dock.floor_pallets()),
     left: filled.left,

@@ -85,3 +85,17 @@ test "two trailers don't wait for the same freight" {
   dock = dock_with([trailer("T1"), trailer("T2")], halves + [announced("C", 12, "DALLAS", 2h)])
   expect advised(dock) == [`hold 1200 shipment("A")`, "send nothing_coming"]
 }
+
+test "a load that leaves takes the smallest trailer that will do, and one that waits the largest" {
+  var dock = part_load()
+  dock.trailers = [
+    trailer("TINY", 9),
+    trailer("WEAK", 10, 4999),
+    trailer("SMALL", 12),
+    trailer("LARGE"),
+    trailer("MEDIUM", 18),
+  ]
+  expect make(dock, start()).trips.map(trip => trip.load.trailer.id) == ["LARGE"]
+  _ = dock.shipments.pop()
+  expect make(dock, start()).trips.map(trip => trip.load.trailer.id) == ["SMALL"]
+}
