@@ -26,6 +26,7 @@ pub data Hold {
   look_again: Moment,
   extra_pallets: F64,
   hopes: List<Hope>,
+  unannounced_pallets: F64,
 }
 
 // What sets a held load's latest departure.
@@ -81,6 +82,7 @@ pub fn advise(load: Load, situation: Situation, floor_pallets: Int) -> Advice {
     look_again: forecast.time_of(tick),
     extra_pallets: forecast.gain(load, tick).pallets,
     hopes: forecast.hopes(load, tick),
+    unannounced_pallets: forecast.usual_traffic(load, tick).pallets,
   })
 }
 
@@ -105,7 +107,9 @@ pub fn reason_to_send(load: Load, situation: Situation) -> Reason? {
 
   if best_wait(load, situation, tightest.leave_by, none) is not none { return none }
 
-  is_any_coming = ticks.any(tick => situation.forecast.gain(load, tick).pallets > 0.0)
+  last_tick = ticks[ticks.size - 1]
+  is_any_coming = not situation.forecast.hopes(load, last_tick).is_empty()
+    or situation.forecast.gain(load, last_tick).pallets >= 1.0
   if is_any_coming { :too_little_coming } else { :nothing_coming }
 }
 

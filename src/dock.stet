@@ -6,6 +6,7 @@ import ./freight { Kg, Lane, Positions, Trailer }
 import ./refusal { Refusal }
 import ./reliability { Outcome, Record, remember }
 import ./shipment { Awaited, Shipment }
+import ./traffic { Traffic }
 
 pub data Settings {
   floor_positions: Positions,
@@ -23,6 +24,7 @@ pub data Dock {
   // What the latest plan put on each trailer. That's what the crew loads, whatever happens later.
   load_lists: Map<Text, List<Item>> = Map(),
   shippers: Map<Text, Record> = Map(),
+  traffic: Traffic = Traffic {},
 }
 
 pub Dock is Json
@@ -121,6 +123,8 @@ pub fn Dock.arrive(edit self, id: Str, weights: [Kg], now: Moment) {
   if @shipments[at].receive(weights, now) is some(outcome) {
     remember(edit @shippers.get_or_insert(@shipments[at].shipper, Record {}).arrivals, outcome)
   }
+
+  @count_traffic(at, now)
 }
 
 pub fn Dock.set_cleared(edit self, id: Str, is_cleared: Bool, now: Moment) {
@@ -130,6 +134,13 @@ pub fn Dock.set_cleared(edit self, id: Str, is_cleared: Bool, now: Moment) {
   if @shipments[at].clear(now) is some(outcome) {
     remember(edit @shippers.get_or_insert(@shipments[at].shipper, Record {}).paperwork, outcome)
   }
+
+  @count_traffic(at, now)
+}
+
+fn Dock.count_traffic(edit self, at: Size, now: Moment) {
+  lane = @route(@shipments[at].stop).lane
+  @traffic.count(edit @shipments[at], lane, now)
 }
 
 pub fn Dock.awaited(self, id: Str) -> Awaited {
@@ -137,11 +148,12 @@ pub fn Dock.awaited(self, id: Str) -> Awaited {
 }
 
 // Stops waiting for the pallets that haven't come. Those that have are now the whole shipment.
-pub fn Dock.cancel(edit self, id: Str) {
+pub fn Dock.cancel(edit self, id: Str, now: Moment) {
   outcome = @awaited(id).so_far
   at = @find_shipment(id)
   remember(edit @shippers.get_or_insert(@shipments[at].shipper, Record {}).arrivals, outcome)
   @shipments[at].awaited = none
+  @count_traffic(at, now)
   @forget_finished()
 }
 
@@ -157,7 +169,7 @@ pub fn Dock.set_eta(edit self, id: Str, eta: Moment, now: Moment) {
 
 // Forgets a shipment that was entered by mistake, or that left some other way.
 pub fn Dock.remove_shipment(edit self, id: Str) {
-  _ = @shipments.remove(@find_shipment(id))
+  @traffic.forget(@shipments.remove(@find_shipment(id)))
   @forget_finished()
 }
 

@@ -4,6 +4,7 @@ import ./freight { Kg }
 import ./loading { Load }
 import ./reliability { Record, chance }
 import ./shipment { Shipment }
+import ./traffic { Amount }
 
 // Chances are worked out for now, which is tick 0, and for each quarter of an hour after it.
 const tick_length = 15m
@@ -17,6 +18,8 @@ pub type Forecast {
   // How many more pallets are expected to have reached the floor by each tick.
   pub readonly arrivals: List<F64>,
   by_lane: Map<Text, List<Prospect>> = Map(),
+  // For each lane and tick, the freight to expect that nobody has announced yet.
+  unannounced: Map<Text, List<Amount>> = Map(),
 }
 
 pub fn Forecast.time_of(self, tick: Int) -> Moment { @now + tick_length * tick }
@@ -27,6 +30,13 @@ pub fn Forecast.new(dock: Dock, now: Moment) -> Forecast {
   for shipment in dock.shipments {
     record = records.get(shipment.shipper) else panic("every shipment's shipper has a record")
     forecast.add(shipment, dock.route(shipment.stop).lane, record)
+  }
+
+  for lane in dock.lanes {
+    amounts =
+      dock.traffic.expected(lane.name, now, List.filled_by(tick_count, tick => tick_length * tick))
+    for tick, amount in amounts { forecast.arrivals[tick] += amount.pallets }
+    forecast.unannounced[lane.name] = amounts
   }
 
   forecast
@@ -76,20 +86,11 @@ fn Forecast.add_prospect(edit self, lane: Str, shipment: Shipment, weights: [Kg]
   })
 }
 
-// An amount of freight, or of room for it. It's fractional because it's an average over what may
-// happen.
-pub data Amount { pallets: F64 = 0.0, kg: F64 = 0.0 }
-
 fn room_on(load: Load) -> Amount {
   Amount {
     pallets: F64(load.trailer.positions - load.positions),
     kg: F64(load.trailer.max_kg - load.kg),
   }
-}
-
-fn Amount.add(edit self, pallets: F64, kg_each: F64) {
-  @pallets += pallets
-  @kg += pallets * kg_each
 }
 
 // How many of the pallets would fit in this room.
@@ -118,17 +119,36 @@ pub fn Forecast.hopes(self, load: Load, tick: Size) -> List<Hope> {
 pub fn Forecast.gain(self, load: Load, tick: Size) -> Amount {
   room = room_on(load)
   var gain = Amount {}
-  prospects = @by_lane.get(load.lane()) else return gain
-  for prospect in prospects {
-    still_free = min(room.pallets - gain.pallets, (room.kg - gain.kg) / prospect.kg_each)
-    gain.add(prospect.ready[tick] * min(F64(prospect.fitting(room)), still_free), prospect.kg_each)
+  if @by_lane.get(load.lane()) is some(prospects) {
+    for prospect in prospects {
+      count = min(F64(prospect.fitting(room)), still_free(room, gain, prospect.kg_each))
+      gain.add(prospect.ready[tick] * count, prospect.kg_each)
+    }
+  }
+
+  usual = @usual_traffic(load, tick)
+  if usual.pallets > 0.0 {
+    kg_each = usual.kg / usual.pallets
+    gain.add(min(usual.pallets, still_free(room, gain, kg_each)), kg_each)
   }
 
   gain
 }
 
+// How many more pallets of this weight fit in the room.
+fn still_free(room: Amount, taken: Amount, kg_each: F64) -> F64 {
+  min(room.pallets - taken.pallets, (room.kg - taken.kg) / kg_each)
+}
+
+// The freight to expect on the load's lane by this tick, besides what's been announced.
+pub fn Forecast.usual_traffic(self, load: Load, tick: Size) -> Amount {
+  amounts = @unannounced.get(load.lane()) else return Amount {}
+  amounts[tick]
+}
+
 // Sets aside the freight that a held load is waiting for, so that no other load waits for it too.
 pub fn Forecast.reserve(edit self, load: Load, tick: Size) {
+  _ = @unannounced.swap_remove(load.lane())
   var room = room_on(load)
   edit prospects = @by_lane.get(load.lane()) else return
   for edit prospect in prospects {

@@ -109,6 +109,7 @@ fn Details.new_shipment(self, id: Str, clock: WallClock) -> Shipment {
     shipper: typed.name(shipper),
     stop: typed.name(stop),
     due: clock.parse(due),
+    entered: clock.now,
     is_indivisible: @indivisible,
   }
 }
@@ -154,9 +155,9 @@ fn arrive(edit dock: Dock, id: Str, pallets: [Text], details: Details, clock: Wa
   reply + report.floor_line(dock)
 }
 
-fn cancel(edit dock: Dock, id: Str) -> Text {
+fn cancel(edit dock: Dock, id: Str, now: Moment) -> Text {
   missing = dock.awaited(id).weights.size
-  dock.cancel(id)
+  dock.cancel(id, now)
   "No longer expecting {report.pallet_count(missing)} of {id}.\n"
 }
 
@@ -244,7 +245,7 @@ fn run(path: Path, command: Command, clock: WallClock) -> Text {
     })
     :clear(ids) => store.change(path, (edit dock) => set_cleared(edit dock, ids, true, clock))
     :block(ids) => store.change(path, (edit dock) => set_cleared(edit dock, ids, false, clock))
-    :cancel(id) => store.change(path, (edit dock) => cancel(edit dock, typed.name(id)))
+    :cancel(id) => store.change(path, (edit dock) => cancel(edit dock, typed.name(id), clock.now))
     :amend(id, amendment) =>
       store.change(path, (edit dock) => { amend(edit dock, typed.name(id), amendment, clock) })
     :remove(id) => store.change(path, (edit dock) => {

@@ -342,7 +342,7 @@ test "a held load has a latest departure, and leaves once it has filled" with sc
 
       HOLD T1 on lane I35: 10 of 26 positions, 5,000 of 20,000 kg
         Latest departure Fri 8 Jan 20:00, or A will be late.
-        Plan again by Fri 8 Jan 14:00. Waiting should add about 12.8 pallets:
+        Plan again by Fri 8 Jan 14:00. Waiting should add about 13.0 pallets:
           16 pallets of B, 80% likely
         Unload  Stop    Shipment  Pallets     kg  Numbers  Due
              1  DALLAS  A              10  5,000  1-10     Sat 9 Jan 06:00
@@ -353,5 +353,33 @@ test "a held load has a latest departure, and leaves once it has filled" with sc
     _ = ok("--at 2027-01-08T15:00 arrive B")
     expect ok("--at 2027-01-08T15:00 plan").contains("SEND NOW T1 on lane I35: 26 of 26 positions")
     expect ok("depart T1").starts_with("T1 left with 26 pallets, 11,400 kg: B:1-16 A:1-10\n")
+  })
+}
+
+test "on a busy lane, a small load waits although nothing is announced" with scenarios {
+  with_dock(() => {
+    for day in 1..=7 {
+      at = "--at 2027-01-0{day}T09:00"
+      _ = ok("{at} arrive S 52x300 --shipper Acme --to Dallas --due +48h")
+      _ = ok("{at} clear S")
+      for half in ["1-26", "27-52"] {
+        _ = ok("{at} trailer T --positions 26 --kg 20000")
+        _ = ok("{at} depart T S:{half}")
+      }
+    }
+
+    for command in [
+      "trailer T1 --positions 26 --kg 20000",
+      "trailer T2 --positions 26 --kg 20000",
+      "arrive BUSY 4x500 --shipper Acme --to Dallas --due +72h",
+      "arrive QUIET 4x500 --shipper Acme --to Houston --due +72h",
+      "clear BUSY QUIET",
+    ] {
+      _ = ok(command)
+    }
+
+    printed = ok("plan")
+    expect printed.contains("SEND NOW T2 on lane GULF") and printed.contains("HOLD T1 on lane I35")
+    expect printed.contains("the lane's usual traffic, about 22.2 pallets not yet announced")
   })
 }

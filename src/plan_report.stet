@@ -64,9 +64,15 @@ fn hold_text(hold: Hold, clock: WallClock) -> Text {
     :floor => "the floor is likely to overflow"
   }
 
-  hopes = hold.hopes.map(hope => {
+  var hopes = hold.hopes.map(hope => {
     "  {report.pallet_count(hope.count)} of {hope.shipment}, {report.percent(hope.chance)} likely\n"
   })
+
+  if hold.unannounced_pallets >= 0.5 {
+    hopes.push(
+      "  the lane's usual traffic, about {hold.unannounced_pallets.to_fixed(1)} pallets not yet announced\n"
+    )
+  }
 
   "Latest departure {clock.show(hold.latest)}, or {otherwise}.\n"
     + "Plan again by {clock.show(hold.look_again)}. Waiting should add about {hold.extra_pallets.to_fixed(1)} pallets:\n"

@@ -39,6 +39,7 @@ pub fn on_floor(
     shipper: "ACME",
     stop,
     due: start() + slack + route.transit,
+    entered: start(),
     is_indivisible,
   }
 
@@ -50,7 +51,15 @@ pub fn on_floor(
 // A shipment with cleared paperwork and plenty of time, which should arrive `eta` after the start.
 pub fn announced(id: Str, count: Size, stop: Str, eta: Duration, kg: Kg = 500) -> Shipment {
   awaited = Awaited(List.filled(count, kg), start() + eta)
-  Shipment { id, shipper: "ACME", stop, due: start() + 200h, is_cleared: true, awaited }
+  Shipment {
+    id,
+    shipper: "ACME",
+    stop,
+    due: start() + 200h,
+    entered: start(),
+    is_cleared: true,
+    awaited,
+  }
 }
 
 pub fn dock_with(

@@ -30,11 +30,15 @@ pub data Shipment {
   stop: Text,
   // When it has to be at its stop.
   due: Moment,
+  // When the dock first heard of it.
+  entered: Moment,
   is_indivisible: Bool = false,
   is_cleared: Bool = false,
   on_floor: List<Pallet> = [],
   // How many pallets have arrived, including any that have left.
   received: Size = 0,
+  // How many of those have been counted in their lane's traffic.
+  counted: Size = 0,
   awaited: Awaited? = none,
   // Since when it has had pallets on the floor without cleared paperwork.
   stuck_since: Moment? = none,
