@@ -24,25 +24,42 @@ data Options {
 }
 
 type Command =
-  | init(SettingOptions)                // start a new dock
-  | set(SettingOptions)                 // change the dock's settings
-  | lane(name: Text, stops: OneOrMore)  // add or replace a lane: its stops in order, as Dallas=9h
-  | trailer(id: Text, TrailerOptions)   // an empty trailer is available
-  | release(trailer: Text)              // a trailer is no longer available
-  | setup                               // show the settings, the lanes and the trailers
-  // pallets came in, as 6x450 2x800 (kg each)
-  // a shipper says that freight is coming
+  // start a new dock
+  | init(SettingOptions)
+  // change the dock's settings
+  | set(SettingOptions)
+  // add or replace a lane, with its stops in unloading order, as in Laredo=3h Dallas=10h
+  | lane(name: Text, stops: OneOrMore)
+  // an empty trailer is available
+  | trailer(id: Text, TrailerOptions)
+  // a trailer is no longer available
+  | release(trailer: Text)
+  // a shipper says that pallets are coming, as in 6x450 2x800 (count x kg each)
   | announce(shipment: Text, pallets: OneOrMore, Announcement)
+  // pallets came in: all that were announced, or as in 6x450 2x800
   | arrive(shipment: Text, pallets: List<Text>, Details)
-  | clear(shipments: OneOrMore)  // paperwork has cleared
-  | block(shipments: OneOrMore)  // paperwork is no longer cleared
-  | cancel(shipment: Text)  // the pallets that are still expected aren't coming
-  | amend(shipment: Text, Amendment)  // change a shipment's times
-  | remove(shipment: Text)  // forget a shipment that was a mistake or went another way
-  | plan  // say which trailers to send and which to hold, with load lists
-  | depart(trailer: Text, freight: List<Text>)  // a trailer left, as planned or with S1 S2:1-4
-  | shippers  // show how reliable each shipper has been
-  | floor  // show the inventory
+  // paperwork has cleared
+  | clear(shipments: OneOrMore)
+  // paperwork is no longer cleared
+  | block(shipments: OneOrMore)
+  // the pallets that are still expected aren't coming
+  | cancel(shipment: Text)
+  // change a shipment's times
+  | amend(shipment: Text, Amendment)
+  // forget a shipment that was a mistake or went another way
+  | remove(shipment: Text)
+  // say which trailers to send and which to hold, with load lists
+  | plan
+  // a trailer left: with its latest load list, or with freight as in S1 S2:1-4
+  | depart(trailer: Text, freight: List<Text>)
+  // take back the latest entry
+  | undo
+  // show the inventory
+  | floor
+  // show how reliable each shipper has been
+  | shippers
+  // show the settings, the lanes and the trailers
+  | setup
 
 type OneOrMore = List<Text> where it.size > 0
 type Span = Duration where it >= 0s and it.seconds() % 60 == 0, "has to be whole minutes, 0 or more"
@@ -247,18 +264,19 @@ fn run(path: Path, command: Command, clock: WallClock) -> Text {
     :block(ids) => store.change(path, (edit dock) => set_cleared(edit dock, ids, false, clock))
     :cancel(id) => store.change(path, (edit dock) => cancel(edit dock, typed.name(id), clock.now))
     :amend(id, amendment) =>
-      store.change(path, (edit dock) => { amend(edit dock, typed.name(id), amendment, clock) })
+      store.change(path, (edit dock) => amend(edit dock, typed.name(id), amendment, clock))
     :remove(id) => store.change(path, (edit dock) => {
       dock.remove_shipment(typed.name(id))
       "Removed {typed.name(id)}.\n" + report.floor_line(dock)
     })
-    :plan => store.change(path, (edit dock) => {
+    :plan => store.replan(path, (edit dock) => {
       advised = plan.make(dock, clock.now)
       dock.load_lists = advised.load_lists()
       plan_report.write(dock, advised, clock)
     })
     :depart(id, freight) =>
       store.change(path, (edit dock) => depart(edit dock, typed.name(id), freight))
+    :undo => "Took back the entry that said:\n{report.indented(store.undo(path))}"
     :shippers => report.shippers(store.load(path), clock.now)
     :floor => report.floor(store.load(path), clock)
   }

@@ -383,3 +383,38 @@ test "on a busy lane, a small load waits although nothing is announced" with sce
     expect printed.contains("the lane's usual traffic, about 22.2 pallets not yet announced")
   })
 }
+
+test "undo takes back the latest entry, once" with scenarios {
+  with_freight(() => {
+    before = ok("floor") + ok("setup") + ok("shippers")
+    _ = ok(
+      each(
+        "depart T1 B C:1",
+        "remove A",
+        "block A",
+        "arrive D 1x5 --shipper New --to Laredo --due +5h",
+      )
+    )
+
+    // Neither a refusal nor an entry that changes nothing counts as the latest.
+    _ = refused("clear Z")
+    _ = ok("set")
+    expect ok("undo").starts_with("Took back the entry that said:\n  ")
+    expect ok("floor") + ok("setup") + ok("shippers") == before
+    expect refused("undo") == "there's nothing to undo"
+  })
+}
+
+test "undo reaches past a plan, and brings back no load list that the plan replaced"
+    with scenarios {
+  with_freight(() => {
+    _ = ok("plan")
+    left = ok("depart T1")
+    _ = ok("undo")
+    expect ok("depart T1") == left
+
+    _ = ok("plan")
+    expect ok("undo").contains("T1 left with")
+    expect refused(each("depart T1", "depart T2")).contains("has no load list")
+  })
+}

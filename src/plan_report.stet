@@ -5,7 +5,7 @@ import ./dock { Dock }
 import ./loading { Load }
 import ./lot { Lot, by_shipment }
 import ./plan { Plan, Trip }
-import ./report
+import ./report { indented }
 import ./shipment { Shipment }
 import ./wall_clock { WallClock }
 
@@ -170,5 +170,3 @@ fn warning(leave_by: Moment, urgency: lot.Urgency, clock: WallClock) -> Text {
 fn section(title: Str, rows: [List<Text>]) -> Text {
   if rows.is_empty() { "" } else { "{title}\n{indented(unicode.format_table(rows, []))}" }
 }
-
-fn indented(text: Str) -> Text { text.lines().map(line => "  {line}\n").join("") }

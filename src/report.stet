@@ -36,6 +36,8 @@ pub fn setup(dock: Dock) -> Text {
     + dock.trailers.map(trailer_line).join("")
 }
 
+pub fn indented(text: Str) -> Text { text.lines().map(line => "  {line}\n").join("") }
+
 pub fn pallet_count(count: Int) -> Text { count.with_noun("pallet", "pallets") }
 
 // Writes pallet numbers, in their order, as 1-4,7.
