@@ -62,6 +62,12 @@ pub fn advise(load: Load, situation: Situation, floor_pallets: Int) -> Advice {
     is_safe_to_hold(load, hold.latest, situation.left) and hold.latest > situation.forecast.now
   }
 
+  // The harm itself: freight that leaves at the latest departure still reaches its stop when it's
+  // due.
+  claim if result is :hold(hold) {
+    every lot in load.lots { hold.latest + lot.route.transit <= lot.shipment.due }
+  }
+
   if reason_to_send(load, situation) is some(reason) { return :send(reason) }
 
   tightest = most_pressing(load)

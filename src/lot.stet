@@ -48,6 +48,9 @@ pub fn lots_of(
 ) -> List<Lot> {
   claim result.flat_map(lot => lot.pallets)
     == if shipment.is_ready() { shipment.on_floor } else { [] }
+  claim every lot in result {
+    (lot.urgency is :ordinary) == (lot.leave_by > now + trailer_notice and lot.leave_by >= now)
+  }
 
   if not shipment.is_ready() { return [] }
 
@@ -80,6 +83,20 @@ pub fn lots_of(
 // Returns all that can be loaded now, by rank. Among equals, large lots come first, since they're
 // the hardest to fit, and then those that were entered first.
 pub fn queue(dock: Dock, now: Moment) -> List<Lot> {
+  claim if succeeds {
+    result.sum(lot => lot.pallets.size) == dock.shipments.sum(shipment => if shipment.is_ready() {
+      shipment.on_floor.size
+    } else {
+      0
+    })
+  }
+
+  claim if succeeds {
+    every lot in result {
+      if lot.urgency is :ordinary { lot.leave_by > now + dock.settings.trailer_notice }
+    }
+  }
+
   var lots = List<Lot>()
   for shipment in dock.shipments {
     lots.append(lots_of(shipment, dock.route(shipment.stop), now, dock.settings.trailer_notice))

@@ -1,10 +1,10 @@
 // Decides what each trailer should carry, and which should leave now.
-import ./advice { Advice, Situation }
+import ./advice { Advice, Situation, is_safe_to_hold }
 import ./departure { Item }
 import ./dock { Dock }
 import ./forecast { Forecast }
 import ./freight { Trailer }
-import ./loading { Load }
+import ./loading { Load, could_take }
 import ./lot { Lot }
 import ./packing
 
@@ -13,7 +13,44 @@ pub data Trip { load: Load, advice: Advice }
 // `left` is the freight that's ready but has no trailer, and `idle` the trailers with no freight.
 pub data Plan { trips: List<Trip>, left: List<Lot>, idle: List<Trailer> }
 
+spec fn holds_are_safe(trips: [Trip], left: [Lot], now: Moment) -> Bool {
+  every trip in trips {
+    if trip.advice is :hold(hold) {
+      hold.latest > now and is_safe_to_hold(trip.load, hold.latest, left)
+    }
+  }
+}
+
+// Freight has no trailer only if no trailer could take it without bumping something as pressing.
+spec fn nothing_is_passed_over(plan: Plan) -> Bool {
+  every lot in plan.left {
+    plan.trips.all(trip => not could_take(trip.load, lot))
+      and plan.idle.all(trailer => lot.pallets.size > trailer.positions or lot.kg > trailer.max_kg)
+  }
+}
+
+spec fn times_in(plan: Plan, lot: Lot) -> Int {
+  plan.trips.sum(trip => trip.load.lots.count(other => other == lot))
+    + plan.left.count(other => other == lot)
+}
+
 pub fn make(dock: Dock, now: Moment) -> Plan {
+  claim if succeeds {
+    holds_are_safe(result.trips, result.left, now) and nothing_is_passed_over(result)
+  }
+
+  claim if succeeds {
+    every trailer in dock.trailers {
+      result.idle.has(trailer) or result.trips.any(trip => trip.load.trailer == trailer)
+    }
+  }
+
+  claim if succeeds {
+    every one: Lot {
+      times_in(result, one) == lot.queue(dock, now).count(other => other == one)
+    }
+  }
+
   lots = lot.queue(dock, now)
   forecast = Forecast(dock, now)
 
@@ -30,11 +67,29 @@ pub fn make(dock: Dock, now: Moment) -> Plan {
 }
 
 fn arrange(dock: Dock, lots: [Lot], places: [Size?], forecast: Forecast) -> Plan {
+  claim holds_are_safe(result.trips, result.left, forecast.now) and nothing_is_passed_over(result)
+  claim every trailer in dock.trailers {
+    result.idle.has(trailer) or result.trips.any(trip => trip.load.trailer == trailer)
+  }
+
+  claim every one: Lot { times_in(result, one) == lots.count(other => other == one) }
+
   filled = loading.fill(lots, dock.trailers, places)
   loads = filled.loads.filter(load => not load.lots.is_empty())
   situation = Situation { settings: dock.settings, forecast, left: filled.left }
+  trips = advise_all(loads, situation, dock.floor_pallets())
+  prove every one: Lot {
+    loads.sum(load => load.lots.count(other => other == one))
+      == filled.loads.sum(load => load.lots.count(other => other == one))
+  }
+
+  prove every one: Lot {
+    trips.map(trip => trip.load).sum(load => load.lots.count(other => other == one))
+      == loads.sum(load => load.lots.count(other => other == one))
+  }
+
   Plan {
-    trips: advise_all(loads, situation, dock.floor_pallets()),
+    trips,
     left: filled.left,
     idle: filled.loads.filter(load => load.lots.is_empty()).map(load => load.trailer),
   }
@@ -43,8 +98,13 @@ fn arrange(dock: Dock, lots: [Lot], places: [Size?], forecast: Forecast) -> Plan
 // The loads that leave whatever the floor is like make room first. The rest are judged from the
 // fullest down, so that a crowded floor sends as few as it has to.
 fn advise_all(loads: [Load], take situation: Situation, take floor_pallets: Int) -> List<Trip> {
+  claim holds_are_safe(result, (old situation).left, (old situation).forecast.now)
+  claim is_permutation(result.map(trip => trip.load), loads)
+
   var trips = List<Trip>(), undecided = List<Load>()
-  for load in loads {
+  for at, load in loads {
+    invariant is_permutation(trips.map(trip => trip.load) + undecided, loads[..at])
+
     if advice.reason_to_send(load, situation) is some(reason) {
       floor_pallets -= load.positions
       trips.push(Trip { load, advice: :send(reason) })
@@ -53,7 +113,10 @@ fn advise_all(loads: [Load], take situation: Situation, take floor_pallets: Int)
     }
   }
 
-  for load in undecided.sorted_by(load => -load.positions) {
+  undecided.sort_by(load => -load.positions)
+  for at, load in undecided {
+    invariant is_permutation(trips.map(trip => trip.load) + undecided[at..], loads)
+
     given = advice.advise(load, situation, floor_pallets)
     match given {
       :send(_) => floor_pallets -= load.positions
