@@ -1,0 +1,50 @@
+#!/bin/sh
+# Plans for a dock far larger than a real one, where packing is hard: 600 shipments with about 5,000
+# pallets of mixed weights, on 12 lanes, and 120 trailers of many sizes, which are too few.
+set -eu
+export TZ=UTC
+
+dock() { "$PROGRAM" --at 2027-01-08T08:00 "$@"; }
+
+seed=1
+# Sets `drawn` to a number below $1, the same on every run.
+draw() {
+  seed=$(((seed * 1103515245 + 12345) % 2147483648))
+  drawn=$((seed / 65536 % $1))
+}
+
+dock init --floor 6000 > log
+for lane in $(seq 0 11); do dock lane "L$lane" "NEAR$lane=3h" "FAR$lane=9h" > log; done
+for trailer in $(seq 120); do
+  draw 5; positions=$((10 + 5 * drawn))
+  draw 300; dock trailer "T$trailer" --positions $positions --kg $((positions * (550 + drawn))) > log
+done
+
+for shipment in $(seq 600); do
+  draw 8; pallets="$((1 + drawn))x"; draw 900; pallets="$pallets$((200 + drawn))"
+  draw 8; pallets="$pallets $((1 + drawn))x"; draw 900; pallets="$pallets$((200 + drawn))"
+  draw 2; stop=NEAR; if [ $drawn = 0 ]; then stop=FAR; fi
+  draw 12; details="--shipper MAKER$drawn --to $stop$drawn"
+  draw 96; details="$details --due +$((8 + drawn))h"
+  draw 2; if [ $drawn = 0 ]; then details="$details --indivisible"; fi
+  draw 6
+  if [ $drawn = 0 ]; then
+    dock announce "S$shipment" $pallets $details --eta +3h > log
+  else
+    dock arrive "S$shipment" $pallets $details > log
+  fi
+done
+dock clear $(seq -f 'S%g' 600) > log
+
+timeout 60 "$PROGRAM" --at 2027-01-08T08:00 plan > plan
+[ "$(grep -cE '^(SEND NOW|HOLD) ' plan)" = 120 ]
+if sed -n '/^Cleared, but needs/,/^$/p' plan | grep -E 'URGENT|LATE'; then
+  echo "there was room for all the urgent freight"
+  exit 1
+fi
+
+# Each departure applies the loading rules again, and the floor goes down by just what was listed.
+before=$(dock floor | awk 'NR == 1 { print $2 }')
+sent=$(awk '/^SEND NOW/ { total += $7 } END { print total }' plan)
+for trailer in $(awk '/^SEND NOW/ { print $3 }' plan); do dock depart "$trailer" > log; done
+grep -q "^Floor: $((before - sent)) of" log
