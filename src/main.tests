@@ -239,7 +239,7 @@ test "a trailer leaves with the list that was printed, whatever has come since" 
     _ = ok("arrive RUSH 3x100 --shipper Acme --to Laredo --due 12:00")
     _ = ok("clear RUSH")
     expect ok("depart T2")
-      == "T2 left with 10 pallets, 2,800 kg: A:1-8 C:1-2\nFloor: 11 of 100 positions in use.\n"
+      == "T2 left with 8 pallets, 2,600 kg: A:7-12 C:1-2\nFloor: 13 of 100 positions in use.\n"
     expect refused("depart T2") == "there's no trailer T2 at the dock"
 
     _ = ok("block B")

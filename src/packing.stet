@@ -40,8 +40,13 @@ fn Bin.emptied(self) -> Bin {
 
 fn Bin.room(self) -> (Int, Int) { (@positions, @kg) }
 
-// `fleet` has every trailer, empty, with the largest first.
-pub type Packing { lot_count: Size, fleet: List<Bin>, by_lane: Map<Text, List<Bin>> = Map() }
+pub type Packing {
+  // The queue as runs of lots that could stand in for each other, by the size of each run.
+  runs: List<Size>,
+  // Every trailer, empty, with the largest first.
+  fleet: List<Bin>,
+  by_lane: Map<Text, List<Bin>> = Map(),
+}
 
 pub fn search(lots: [Lot], trailers: [Trailer]) -> Packing {
   var fleet = List<Bin>()
@@ -50,7 +55,7 @@ pub fn search(lots: [Lot], trailers: [Trailer]) -> Packing {
   }
 
   var packing = Packing {
-    lot_count: lots.size,
+    runs: lots.chunks_by(lot => (lot.shipment.id[..], lot.kg)).map(run => run.size),
     fleet: fleet.sorted_by(bin => (-bin.positions, -bin.kg)),
   }
 
@@ -79,11 +84,18 @@ pub fn search(lots: [Lot], trailers: [Trailer]) -> Packing {
 
 // Returns the trailer that's proposed for each lot.
 pub fn Packing.places(self) -> List<Size?> {
-  var places = List<Size?>.filled(@lot_count, none)
+  var places = List<Size?>.filled(@runs.sum(), none)
   for _, bins in @by_lane {
     for bin in bins {
       for piece in bin.pieces { places[piece.at] = bin.trailer }
     }
+  }
+
+  // Pallets that are alike swap places, so that the crew looks for 1-4 and not for 1,4,7,10.
+  var first = 0
+  for size in @runs {
+    places[first..first + size].sort_by(place => (place is none, place else 0))
+    first += size
   }
 
   places
@@ -189,7 +201,7 @@ fn choose(
   limit: Int,
   edit steps: Int,
 ) -> List<List<Bin>>? {
-  if pack(needs[0], copy chosen, edit steps) is some(loaded) {
+  if pack(needs[0], chosen, edit steps) is some(loaded) {
     others = free.filter(bin => not loaded.any(used => used.trailer == bin.trailer))
     var shares = try share(needs[1..], others, edit steps)
     shares.insert(0, loaded)
@@ -207,14 +219,26 @@ fn choose(
   none
 }
 
-// Puts all of a need into these empty trailers, by backtracking, and returns those that it used.
-fn pack(need: Need, take bins: List<Bin>, edit steps: Int) -> List<Bin>? {
+// Where a single pallet is tried first.
+type Tactic =
+  // Where it fits most tightly, which keeps a shipment together. Larger pieces always go this way.
+  | tight
+  // Where each free position has the most weight to spare, which mixes heavy pallets with light
+  // ones.
+  | balanced
+
+// Puts all of a need into these empty trailers, and returns those that it used.
+fn pack(need: Need, bins: [Bin], edit steps: Int) -> List<Bin>? {
   steps -= 1
   if need.positions > bins.sum(bin => bin.positions) or need.kg > bins.sum(bin => bin.kg) {
     return none
   }
 
-  pieces = need.pieces
+  backtrack(need.pieces, copy bins, :tight, edit steps)
+    else backtrack(need.pieces, copy bins, :balanced, edit steps)
+}
+
+fn backtrack(pieces: [Piece], take bins: List<Bin>, tactic: Tactic, edit steps: Int) -> List<Bin>? {
   remainders = Remainder.for_each(pieces)
   steps -= pieces.size
 
@@ -224,7 +248,9 @@ fn pack(need: Need, take bins: List<Bin>, edit steps: Int) -> List<Bin>? {
     steps -= 1
     at = placed.size
     if untried.size == at {
-      untried.push(if remainders[at].may_fit(bins) { choices(bins, pieces[at]) } else { [] })
+      untried.push(
+        if remainders[at].may_fit(bins) { choices(bins, pieces[at], tactic) } else { [] }
+      )
     }
 
     if untried[at].pop() is some(chosen) {
@@ -240,10 +266,8 @@ fn pack(need: Need, take bins: List<Bin>, edit steps: Int) -> List<Bin>? {
   none
 }
 
-// Returns the bins to try for a piece, with the best last. Large pieces go where they fit most
-// tightly. Single pallets go where each free position has the most weight to spare, which mixes the
-// heavy ones with the light ones.
-fn choices(bins: [Bin], piece: Piece) -> List<Size> {
+// Returns the bins to try for a piece, with the best last.
+fn choices(bins: [Bin], piece: Piece, tactic: Tactic) -> List<Size> {
   var found = List<Size>()
   for at, bin in bins {
     if bin.has_room(piece) and not found.any(other => bins[other].room() == bin.room()) {
@@ -251,7 +275,7 @@ fn choices(bins: [Bin], piece: Piece) -> List<Size> {
     }
   }
 
-  found.sorted_by(at => if piece.positions > 1 {
+  found.sorted_by(at => if tactic is :tight or piece.positions > 1 {
     -bins[at].positions
   } else {
     bins[at].kg / bins[at].positions

@@ -27,6 +27,15 @@ test "heavy and light pallets are mixed" {
   expect packed([trailer("T1"), trailer("T2")], shipments) == ([26, 26], 0)
 }
 
+test "a shipment that has to be split is split into runs of numbers" {
+  shipments = [
+    on_floor("HEAVY", 26, "LAREDO", 1h, kg: 1200),
+    on_floor("LIGHT", 26, "LAREDO", 2h, kg: 300),
+  ]
+  places = search(queue(dock_with([], shipments), start()), [trailer("T1"), trailer("T2")]).places()
+  expect places.chunks_by(place => place).size == 4
+}
+
 test "the large trailer goes to the lane that needs it" {
   shipments = [
     on_floor("A", 3, "LAREDO", 1h),
