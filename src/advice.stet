@@ -34,8 +34,11 @@ pub type Limit = shipment(Text) | floor
 
 // Waiting is weighed in points, where a point is one percent of a trailer's capacity.
 const points_to_hold_at_all = 3.0
-const points_per_hour = 1.0
-const points_for_all_the_slack = 15.0
+
+// These are for a full trailer. A part load pays its share, so the emptier it is, the longer it
+// waits.
+const points_per_hour = 1.5
+const points_for_all_the_slack = 20.0
 
 // Above this share of the floor, freight that stays starts to get in the way. On a full floor,
 // keeping a pallet costs as much as adding one to the trailer gains.
@@ -158,7 +161,7 @@ fn best_wait(load: Load, situation: Situation, latest: Moment, floor_pallets: In
   var best: Size? = none, best_points = 0.0
   for tick in ticks_until(situation, latest) {
     wait = forecast.time_of(tick) - forecast.now
-    var points = gain_points(load, forecast, tick) - delay_points(wait, slack)
+    var points = gain_points(load, forecast, tick) - delay_points(load, wait, slack)
     if floor_pallets is some(pallets) {
       points -= crowding_points(
         load,
@@ -183,13 +186,15 @@ fn gain_points(load: Load, forecast: Forecast, tick: Size) -> F64 {
 
 // Time is charged for itself, and again for the part of the slack that it uses up, since slack is
 // what absorbs a slow border crossing.
-fn delay_points(wait: Duration, slack: Duration) -> F64 {
-  points_to_hold_at_all
-    + points_per_hour * wait.float_seconds() / 3600.0
+fn delay_points(load: Load, wait: Duration, slack: Duration) -> F64 {
+  when_full = points_per_hour * wait.float_seconds() / 3600.0
     + points_for_all_the_slack * wait.float_seconds() / slack.float_seconds()
+  points_to_hold_at_all + when_full * share_of_positions(load)
 }
 
 fn crowding_points(load: Load, floor_share: F64) -> F64 {
   crowding = max(floor_share - comfortable_floor, 0.0) / (1.0 - comfortable_floor)
-  crowding * 100.0 * F64(load.positions) / F64(load.trailer.positions)
+  100.0 * crowding * share_of_positions(load)
 }
+
+fn share_of_positions(load: Load) -> F64 { F64(load.positions) / F64(load.trailer.positions) }

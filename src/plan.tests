@@ -48,6 +48,14 @@ test "a full trailer leaves, and so does a nearly full one" {
     == ["send too_little_coming"]
 }
 
+test "the emptier a trailer is, the longer it will wait for the same freight" {
+  coming = announced("B", 6, "DALLAS", 18h)
+  expect advised(dock_with([trailer("T1")], [on_floor("A", 3, "LAREDO", 48h), coming]))
+    == [`hold 2880 shipment("A")`]
+  expect advised(dock_with([trailer("T1")], [on_floor("A", 18, "LAREDO", 48h), coming]))
+    == ["send too_little_coming"]
+}
+
 test "a crowded floor shortens a hold, and then ends it" {
   var dock = part_load()
   dock.settings.floor_positions = 40
