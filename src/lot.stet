@@ -22,6 +22,7 @@ pub type Lot {
   pub readonly urgency: Urgency,
 }
   claim @shipment.is_cleared
+  claim every pallet in @pallets { @shipment.on_floor.has(pallet) }
   claim if @shipment.is_indivisible { @pallets == @shipment.on_floor and @shipment.awaited is none }
   claim @pallets.size > 0 and @kg == @pallets.sum(pallet => Int(pallet.kg))
   claim @leave_by == @shipment.due - @route.transit
@@ -39,6 +40,10 @@ pub fn urgency_of(leave_by: Moment, now: Moment, trailer_notice: Duration) -> Ur
   }
 }
 
+spec fn ready_count(shipment: Shipment) -> Int {
+  if shipment.is_ready() { shipment.on_floor.size } else { 0 }
+}
+
 // Returns the shipment's lots, or none at all if it can't be loaded yet.
 pub fn lots_of(
   shipment: Shipment,
@@ -48,6 +53,8 @@ pub fn lots_of(
 ) -> List<Lot> {
   claim result.flat_map(lot => lot.pallets)
     == if shipment.is_ready() { shipment.on_floor } else { [] }
+  claim result.sum(lot => lot.pallets.size) == ready_count(shipment)
+  claim every lot in result { lot.shipment.value == shipment }
   claim every lot in result {
     (lot.urgency is :ordinary) == (lot.leave_by > now + trailer_notice and lot.leave_by >= now)
   }
@@ -84,17 +91,17 @@ pub fn lots_of(
 // the hardest to fit, and then those that were entered first.
 pub fn queue(dock: Dock, now: Moment) -> List<Lot> {
   claim if succeeds {
-    result.sum(lot => lot.pallets.size) == dock.shipments.sum(shipment => if shipment.is_ready() {
-      shipment.on_floor.size
-    } else {
-      0
-    })
+    result.sum(lot => lot.pallets.size) == dock.shipments.sum(shipment => ready_count(shipment))
   }
 
   claim if succeeds {
     every lot in result {
       if lot.urgency is :ordinary { lot.leave_by > now + dock.settings.trailer_notice }
     }
+  }
+
+  claim if succeeds {
+    every lot in result { dock.shipments.has(lot.shipment.value) }
   }
 
   var lots = List<Lot>()

@@ -29,6 +29,10 @@ spec fn nothing_is_passed_over(plan: Plan) -> Bool {
   }
 }
 
+spec fn has_each_trailer_once(plan: Plan, trailers: [Trailer]) -> Bool {
+  is_permutation(plan.trips.map(trip => trip.load.trailer) + plan.idle, trailers)
+}
+
 spec fn times_in(plan: Plan, lot: Lot) -> Int {
   plan.trips.sum(trip => trip.load.lots.count(other => other == lot))
     + plan.left.count(other => other == lot)
@@ -39,11 +43,7 @@ pub fn make(dock: Dock, now: Moment) -> Plan {
     holds_are_safe(result.trips, result.left, now) and nothing_is_passed_over(result)
   }
 
-  claim if succeeds {
-    every trailer in dock.trailers {
-      result.idle.has(trailer) or result.trips.any(trip => trip.load.trailer == trailer)
-    }
-  }
+  claim if succeeds { has_each_trailer_once(result, dock.trailers) }
 
   claim if succeeds {
     every one: Lot {
@@ -68,10 +68,7 @@ pub fn make(dock: Dock, now: Moment) -> Plan {
 
 fn arrange(dock: Dock, lots: [Lot], places: [Size?], forecast: Forecast) -> Plan {
   claim holds_are_safe(result.trips, result.left, forecast.now) and nothing_is_passed_over(result)
-  claim every trailer in dock.trailers {
-    result.idle.has(trailer) or result.trips.any(trip => trip.load.trailer == trailer)
-  }
-
+  claim has_each_trailer_once(result, dock.trailers)
   claim every one: Lot { times_in(result, one) == lots.count(other => other == one) }
 
   filled = loading.fill(lots, dock.trailers, places)
@@ -88,11 +85,12 @@ fn arrange(dock: Dock, lots: [Lot], places: [Size?], forecast: Forecast) -> Plan
       == loads.sum(load => load.lots.count(other => other == one))
   }
 
-  Plan {
-    trips,
-    left: filled.left,
-    idle: filled.loads.filter(load => load.lots.is_empty()).map(load => load.trailer),
-  }
+  empty = filled.loads.filter(load => load.lots.is_empty())
+  prove is_permutation(trips.map(trip => trip.load) + empty, filled.loads)
+  proof permutation_map(trips.map(trip => trip.load) + empty, filled.loads, load => load.trailer)
+  prove (trips.map(trip => trip.load) + empty).map(load => load.trailer)
+    == trips.map(trip => trip.load.trailer) + empty.map(load => load.trailer)
+  Plan { trips, left: filled.left, idle: empty.map(load => load.trailer) }
 }
 
 // The loads that leave whatever the floor is like make room first. The rest are judged from the
