@@ -20,3 +20,40 @@
 5. Every pallet that came in is on the floor until it leaves, and it leaves once.
 6. A load list is in unloading order.
 7. An entry is saved whole or not at all, and one that's refused changes nothing.
+
+## Other rules
+Waiting
+- Freight has to leave by its due time less its stop's travel time. The dock is taken to be open at
+  all hours, so a latest departure can fall at night.
+- A wait is scored in percent of a trailer. It gains the extra freight that's expected. It costs 3,
+  plus, in proportion to how full the trailer is, 1.5 an hour, up to 20 for the slack that it uses,
+  and up to 100 as the floor goes from 70% to 100% full.
+- Waits of 15 minutes to 48 hours are tried, and have to leave time to load (`--loading`). A load is
+  held if one gains more than it costs. So with nothing to expect, even a small load is sent.
+- A latest departure is brought forward to before the floor is expected to overflow.
+- Two trailers never wait for the same freight. The fuller one chooses first.
+- Trailers go to lanes by deadline, not by how much freight each has. A load that's sent moves to the
+  smallest idle trailer that holds it.
+
+Learning
+- A shipper is judged on their last 30 announcements, pallet by pallet, and their last 30 clearances.
+  A stranger is assumed 40% on time, 60% within an hour and 80% within four, which counts as two.
+- Canceled pallets count as no-shows, and so do pallets or paperwork while over 24 hours overdue.
+  Moving an arrival time after it has passed doesn't excuse the lateness.
+- A removed shipment's open announcement isn't held against its shipper. What was already learned
+  from it stays.
+- Freight that isn't announced yet is expected at the lane's rate over the last two weeks.
+
+Entries
+- Names are kept in capitals, and can't have `:` or `=`. A shipment is forgotten once it has all left,
+  and its id can then be used again.
+- Paperwork can clear before the freight arrives. If more pallets come than were announced, it has to
+  clear again.
+- Only an announced shipment can arrive in parts. After `cancel`, what has come is the whole shipment,
+  even if it's indivisible.
+- Arrivals are accepted on a full floor. A departure that breaks a loading rule is refused.
+- A pallet takes one position. Weights are whole kg. To catch slips, a weight or a number of positions
+  is at most 1,000,000, a group at most 10,000 pallets, and a year from 2000 to 2999.
+- Times are to the minute, in the machine's time zone or TZ's, and so are due times at far stops. An
+  hour that the clocks repeat means the earlier one, and one that they skip is refused.
+- `undo` goes back one entry. A plan isn't an entry, but undoing past one needs a new plan.

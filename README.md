@@ -1,4 +1,108 @@
 # Send the Trailer or Wait
 
 `dock` remembers the freight waiting on a border dock, and says which partly filled trailers should
-leave now and which should wait for more. `dock --help` lists its commands.
+leave now and which should wait for more. It learns how reliably each shipper's announced freight
+turns up, and weighs a fuller trailer against deadlines and floor space.
+
+Build it with `stet build -o tmp/dock`, and put `tmp/dock` on your PATH. It keeps everything in
+`dock.json` in the current folder, or in the file that `--file` names.
+
+## A day on the dock
+
+Set up once. A lane lists its stops in unloading order, each with the time from the dock to that
+stop, border included.
+
+```sh
+dock init --floor 120
+dock lane I35 Laredo=3h Austin=7h Dallas=10h
+dock lane Gulf Houston=8h
+```
+
+Then enter things as they happen. `10x500` is ten pallets of 500 kg each. A time is
+`2027-01-09T06:00`, `14:00` for today, or `+6h`. `--at` is only for entering something after the
+fact, and is here so that the example always gives the same plan.
+
+```sh
+dock trailer T1 --positions 26 --kg 20000
+dock trailer T2 --positions 26 --kg 20000
+dock --at 2027-01-08T07:00 arrive A 10x500 --shipper Acme --to Dallas --due 2027-01-09T06:00
+dock --at 2027-01-08T07:00 arrive B 2x900 2x300 --shipper Acme --to Laredo --due +48h
+dock --at 2027-01-08T07:00 arrive C 9x700 --shipper Motores --to Houston --due 16:30 --indivisible
+dock --at 2027-01-08T07:30 announce D 12x400 --shipper Vidrio --to Austin --eta 10:00 --due +48h
+dock --at 2027-01-08T07:45 clear A B C
+dock --at 2027-01-08T08:00 plan
+```
+
+```text
+Plan for Fri 8 Jan 08:00
+Floor: 23 of 120 positions in use.
+
+SEND NOW T1 on lane GULF: 9 of 26 positions, 6,300 of 20,000 kg
+  C has no time to wait.
+  Unload  Stop     Shipment  Pallets     kg  Numbers  Due
+       1  HOUSTON  C               9  6,300  1-9      Fri 8 Jan 16:30
+
+HOLD T2 on lane I35: 14 of 26 positions, 7,400 of 20,000 kg
+  Latest departure Fri 8 Jan 20:00, or A will be late.
+  Plan again by Fri 8 Jan 14:00. Waiting should add about 7.9 pallets:
+    12 pallets of D, 64% likely
+  Unload  Stop    Shipment  Pallets     kg  Numbers  Due
+       1  LAREDO  B               4  2,400  1-4      Sun 10 Jan 07:00
+       2  DALLAS  A              10  5,000  1-10     Sat 9 Jan 06:00
+```
+
+Row 1 is unloaded first, so it's loaded last. A shipment's pallets are numbered as they arrive. A
+held trailer's pallets stay on the floor until it goes.
+
+```sh
+dock depart T1
+dock --at 2027-01-08T10:20 arrive D
+dock --at 2027-01-08T10:40 clear D
+dock --at 2027-01-08T10:40 plan
+dock depart T2 A B D:1-10
+```
+
+`depart T1` records the list that the latest plan printed for T1. If a trailer took something else,
+name it, as for T2.
+
+| To | Run |
+|-|-|
+| see the inventory, the shippers' records, or the lanes and trailers | `floor`, `shippers`, `setup` |
+| say that announced pallets aren't coming | `cancel D` |
+| change a time | `amend D --eta 15:00 --due +30h` |
+| withdraw a clearance | `block D` |
+| correct a mistake | `undo` for the latest entry, `remove D` for a shipment |
+| drop a trailer that's no longer available | `release T1` |
+| change a setting | `set --floor 150 --loading 45m --trailer-notice 12h` |
+
+Each command has a `--help`. The exit code is 1 for a refused entry, 2 for a wrong command line, 3 if
+the file can't be read or saved, and 4 if the work was done but the reply couldn't be printed.
+NOTES.md says how waiting is weighed.
+
+## What's proved
+
+For every plan:
+- It loads only freight with cleared paperwork, and an indivisible shipment only whole, once all of
+  it is here.
+- No trailer is over its positions or its weight, and each gets at most one load, for one lane.
+- The pallets on trailers and those listed as needing one add up to all that are ready to load.
+  Which shipments count as ready is only tested.
+- Ready freight goes without a trailer only if no trailer could take it, even after dropping all that
+  is less pressing. The order of what's pressing is only tested.
+- A held load's latest departure is after now, and gets all of the load to its stops when it's due.
+  No trailer is held while freight that it could carry has no trailer, and is late or has to leave
+  before another could be got. Looking up a stop's lane and travel time is only tested.
+- A load's pallets are sorted by their stops' order on the lane.
+
+When a departure takes pallets off the floor, they fit the trailer and have cleared paperwork, and
+they leave no part of an indivisible shipment behind. An arrival adds just as many pallets as came.
+
+## What's only tested
+
+- Reading entries, printing plans and load lists, and that each pallet leaves once. Generated shifts
+  check the printed plans and the departures against a model of the floor.
+- Rearranging loads so that more can go. On small docks it matches a search of every arrangement. On
+  large ones the search is cut off, and may miss an arrangement.
+- The chances, and whether a wait is worth it. The weights are judgment, and not fitted to a real dock.
+- Saving: kills, power cuts, a failing disk, and two commands at once.
+- Size: a dock with 600 shipments and 120 trailers, which is planned in under a second.
