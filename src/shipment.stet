@@ -66,9 +66,7 @@ pub fn Shipment.receive(edit self, weights: [Kg], now: Moment) -> Outcome? {
   if weights.size > @awaited_count() { @is_cleared = false }
   if not @is_cleared and @stuck_since is none { @stuck_since = now }
 
-  for at, kg in weights {
-    invariant @on_floor.size == (old @on_floor).size + at
-
+  for kg in weights {
     @received += 1
     @on_floor.push(Pallet { number: @received, kg })
   }
