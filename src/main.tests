@@ -13,6 +13,10 @@ fn ok(command: Str) -> Text {
   outcome.stdout
 }
 
+fn run_all(commands: [Str]) {
+  for command in commands { _ = ok(command) }
+}
+
 // Runs a command that has to be refused without changing anything, and returns the reason.
 fn refused(command: Str) -> Text {
   before = scenarios.read_file("dock.json")
@@ -50,6 +54,15 @@ test "a dock is started once, and keeps its settings" with scenarios {
       == "The floor has 80 positions. Loading takes 45m. Another trailer takes 6h to get.\n"
     expect run_command(each("set --floor 0", "set --loading=-1h", "set --loading 5s")).exit_code
       == 2
+  })
+}
+
+test "changing one setting leaves the others as they were" with scenarios {
+  with_no_dock(() => {
+    _ = ok("init --floor 80 --loading 45m --trailer-notice 48h")
+    _ = ok(each("set --floor 80", "set --loading 45m", "set --trailer-notice 48h"))
+    expect ok("setup")
+      == "The floor has 80 positions. Loading takes 45m. Another trailer takes 48h to get.\n"
   })
 }
 
@@ -153,6 +166,61 @@ test "paperwork that cleared early covers only the announced pallets" with scena
     _ = ok("clear S1 S2")
     expect ok("arrive S1 4x410").contains("paperwork cleared")
     expect ok("arrive S2 5x400").contains("paperwork not cleared.\nMore pallets came than were")
+  })
+}
+
+test "a clearance that's withdrawn before the freight arrives stays withdrawn" with scenarios {
+  with_dock(() => {
+    run_all([
+      "trailer T1 --positions 26 --kg 20000",
+      "announce A 4x400 --shipper Acme --to Austin --eta 10:00 --due 23:00",
+      "clear A",
+      "block A",
+      "arrive A",
+    ])
+    expect ok("plan").contains("Nothing is ready to load.")
+    expect refused("depart T1 A") == "A's paperwork isn't cleared"
+  })
+}
+
+test "canceling or amending a shipment doesn't clear its paperwork" with scenarios {
+  with_dock(() => {
+    run_all([
+      "trailer T1 --positions 26 --kg 20000",
+      "announce A 4x400 --shipper Acme --to Austin --eta 10:00 --due 23:00",
+      "arrive A 2x400",
+      each("cancel A", "amend A --eta 12:00", "amend A --due 22:00"),
+    ])
+    expect ok("plan").contains("Nothing is ready to load.")
+    expect refused("depart T1 A") == "A's paperwork isn't cleared"
+  })
+}
+
+test "pallets weigh what they weighed on arrival, and not what was announced" with scenarios {
+  with_dock(() => {
+    run_all([
+      "trailer T1 --positions 26 --kg 3000",
+      "announce A 4x400 --shipper Acme --to Austin --eta 10:00 --due 23:00",
+      "arrive A 4x1000",
+      "clear A",
+    ])
+    expect ok("plan").contains("T1 on lane I35: 3 of 26 positions, 3,000 of 3,000 kg")
+    expect refused("depart T1 A") == "that's 4,000 kg, and T1 carries 3,000"
+  })
+}
+
+test "a shipment's pallets are numbered on from those that have left" with scenarios {
+  with_dock(() => {
+    run_all([
+      "trailer T1 --positions 26 --kg 20000",
+      "trailer T2 --positions 26 --kg 20000",
+      "announce A 5x400 --shipper Acme --to Austin --eta 10:00 --due 23:00",
+      "clear A",
+      "arrive A 3x400",
+      "depart T1 A:1",
+      "arrive A",
+    ])
+    expect ok("depart T2 A").starts_with("T2 left with 4 pallets, 1,600 kg: A:2-5\n")
   })
 }
 
@@ -355,6 +423,23 @@ test "a held load has a latest departure, and leaves once it has filled" with sc
     _ = ok("--at 2027-01-08T15:00 arrive B")
     expect ok("--at 2027-01-08T15:00 plan").contains("SEND NOW T1 on lane I35: 26 of 26 positions")
     expect ok("depart T1").starts_with("T1 left with 26 pallets, 11,400 kg: B:1-16 A:1-10\n")
+  })
+}
+
+test "a hold follows a due time that's moved, whether earlier or later" with scenarios {
+  with_dock(() => {
+    run_all([
+      "trailer T1 --positions 26 --kg 20000",
+      "arrive A 10x500 --shipper Acme --to Dallas --due 2027-01-09T06:00",
+      "announce B 16x400 --shipper Vidrio --to Austin --eta 10:00 --due +48h",
+      "clear A B",
+      "amend A --due 2027-01-09T08:00",
+    ])
+    expect ok("plan").contains("Latest departure Fri 8 Jan 22:00, or A will be late.")
+    _ = ok("amend A --due 23:00")
+    expect ok("plan").contains("Latest departure Fri 8 Jan 13:00, or A will be late.")
+    _ = ok("amend A --due 18:30")
+    expect ok("plan").contains("SEND NOW T1")
   })
 }
 
