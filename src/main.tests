@@ -1,30 +1,8 @@
 // These tests run the real main on a simulated machine.
-import time
-import server/scenarios { CommandResult, check_all_or_nothing, check_concurrent, run_command }
-import ./samples
-
-// Runs a command on Friday, January 8, at 08:00 unless it has an --at of its own.
-fn run_at(command: Str) -> CommandResult { run_command("--at 2027-01-08T08:00 {command}") }
-
-// Runs a command that has to succeed, and returns what it printed.
-fn ok(command: Str) -> Text {
-  outcome = run_at(command)
-  expect (outcome.exit_code, outcome.stderr) == (0, "")
-  outcome.stdout
-}
-
-fn run_all(commands: [Str]) {
-  for command in commands { _ = ok(command) }
-}
-
-// Runs a command that has to be refused without changing anything, and returns the reason.
-fn refused(command: Str) -> Text {
-  before = scenarios.read_file("dock.json")
-  outcome = run_at(command)
-  expect (outcome.exit_code, outcome.stdout) == (1, "")
-  expect scenarios.read_file("dock.json") == before
-  outcome.stderr.trim_prefix("dock: ").trim()
-}
+import server/scenarios { check_all_or_nothing, check_concurrent, run_command }
+import ./commands { ok, refused, run_all }
+import ./model { Booking, Rig }
+import ./shift { Shift }
 
 fn with_no_dock(scene: fn()) {
   scenarios.run(main, autostart: false, settings: ["TZ=UTC"], scene)
@@ -506,16 +484,9 @@ test "undo reaches past a plan, and brings back no load list that the plan repla
   })
 }
 
-// The rest of this file runs generated shifts, and checks each printed plan against a model of the
-// floor that's kept from the entries alone.
+// The rest of this file runs generated shifts. `Shift` checks each step against the model.
 
-// `transit` is in hours, and matches the lanes in `with_dock`.
-table Town | lane: Str | transit: Int {
-  laredo   | "I35"     | 3
-  dallas   | "I35"     | 10
-  houston  | "GULF"    | 8
-}
-
+type Town = laredo | dallas | houston
 type Few = Int where 1 <= it <= 8
 type Hours = Int where 0 <= it <= 60
 
@@ -530,143 +501,40 @@ data Entry {
   is_stuck: Bool,
 }
 
-data Rig { positions: Few, strength: Few }
+data RigSize { positions: Few, strength: Few }
 type Entries = List<Entry> where 1 <= it.size <= 5
-type Rigs = List<Rig> where 1 <= it.size <= 2
+type Rigs = List<RigSize> where 1 <= it.size <= 2
 data Round { entries: Entries, rigs: Rigs, hours_later: Few }
-type Shift = List<Round> where 1 <= it.size <= 3
+type Rounds = List<Round> where 1 <= it.size <= 3
 
-data Stock { entry: Entry, leave_by: Moment, numbers: List<Int> }
-
-fn Stock.is_loadable(self) -> Bool {
-  not @entry.is_stuck and not (@entry.is_whole and @entry.awaited is not none)
-}
-
-fn Rig.holds(self, pallets: Int, kg: Int) -> Bool {
-  pallets <= 2 * @positions and kg <= 800 * @strength
-}
-
-// A load as it's printed: its trailer, its latest departure if it's held, and its rows.
-data Printed { trailer: Text, latest: Moment?, rows: List<(Text, List<Int>)> }
-
-fn number(text: Str) -> Int { text.to_int() else panic("{text} isn't a number") }
-
-fn printed_loads(printed: Str) -> List<Printed> {
-  var loads = List<Printed>()
-  for section in printed.split_text("\n\n") {
-    lines = section.lines().map(line => line.words().list())
-    trailer = match lines[0] {
-      ["SEND", "NOW", id, ..] | ["HOLD", id, ..] => id
-      else => continue
-    }
-
-    var load = Printed { trailer, latest: none, rows: [] }
-    if lines[1] is ["Latest", "departure", _, day, "Jan", clock, ..] {
-      load.latest = time.parse("2027-01-{number(day).zero_pad(2)}T{clock[..5]}:00Z")
-    }
-
-    expect (load.latest is not none) == (lines[0][0] == "HOLD")
-    header = lines.find_where(line => line[0] == "Unload") else panic("a load has a list")
-    for row in lines[header + 1..] {
-      var numbers = List<Int>()
-      for range in row[5].split(',') {
-        (low, high) = range.cut('-')
-        for one in number(low)..=number(high else low) { numbers.push(one) }
-      }
-
-      load.rows.push((row[2], numbers))
-    }
-
-    loads.push(load)
+fn enter(edit shift: Shift, id: Str, entry: Entry) {
+  booking = Booking {
+    stop: entry.town.name.upper_ascii(),
+    due: shift.now + 1h * entry.due_in,
+    is_whole: entry.is_whole,
   }
 
-  loads
+  announced = List<Int>.filled(entry.count + (entry.awaited else 0), 100 * entry.weight)
+  expect shift.enter(:announce(id, booking, announced, shift.now + 1h))
+  expect shift.enter(:arrive(id, announced[..entry.count]))
+  if not entry.is_stuck { expect shift.enter(:clear([id])) }
 }
 
-// Takes the load's pallets out of `unplanned`, which fails if one isn't there or is planned twice.
-fn check_load(load: Printed, rig: Rig, edit unplanned: Map<Text, Stock>, now: Moment) {
-  var pallets = 0, kg = 0, towns = List<Town>()
-  for (id, numbers) in load.rows {
-    edit stock = unplanned.get(id) else panic("{id} isn't on the floor")
-    expect stock.is_loadable() and numbers.all(one => stock.numbers.has(one))
-    if stock.entry.is_whole { expect numbers.size == stock.entry.count }
-    if load.latest is some(latest) { expect now < latest <= stock.leave_by }
-    stock.numbers.retain(one => not numbers.has(one))
-    pallets += numbers.size
-    kg += numbers.size * 100 * stock.entry.weight
-    towns.push(stock.entry.town)
-  }
-
-  expect rig.holds(pallets, kg)
-  expect towns.all(town => town.lane == towns[0].lane)
-    and towns.map(town => town.transit).is_sorted()
-}
-
-fn enter(id: Str, entry: Entry, at: Str) {
-  whole = if entry.is_whole { "--indivisible" } else { "" }
-  kg = 100 * entry.weight
-  details = "--shipper Acme --to {entry.town.name} --due +{entry.due_in}h {whole}"
-  _ = ok("{at} announce {id} {entry.count + (entry.awaited else 0)}x{kg} --eta +1h {details}")
-  _ = ok("{at} arrive {id} {entry.count}x{kg}")
-  if not entry.is_stuck { _ = ok("{at} clear {id}") }
-}
-
-test "every plan of a shift keeps the rules, and every pallet leaves once" (shift: Shift)
+test "every plan of a shift keeps the rules, and every pallet leaves once" (rounds: Rounds)
     with scenarios {
   with_dock(() => {
-    var now = samples.start(), floor = Map<Text, Stock>(), rigs = Map<Text, Rig>()
-    for turn, round in shift {
-      now += 1h * round.hours_later
-      at = "--at {zone.format("%Y-%m-%dT%H:%M", now)}"
-      for index, rig in round.rigs {
-        rigs["T{turn}{index}"] = rig
-        _ = ok(
-          "{at} trailer T{turn}{index} --positions {2 * rig.positions} --kg {800 * rig.strength}"
-        )
+    var shift = Shift()
+    for turn, round in rounds {
+      shift.wait(1h * round.hours_later)
+      for index, size in round.rigs {
+        rig = Rig { positions: 2 * size.positions, kg: 800 * size.strength }
+        expect shift.enter(:trailer("T{turn}{index}", rig))
       }
 
-      for index, entry in round.entries {
-        enter("S{turn}{index}", entry, at)
-        leave_by = now + 1h * (entry.due_in - entry.town.transit)
-        floor["S{turn}{index}"] = Stock {
-          entry,
-          leave_by,
-          numbers: List.filled_by(entry.count, i => i + 1),
-        }
+      for index, entry in round.entries { enter(edit shift, "S{turn}{index}", entry) }
+      for load in shift.plan() {
+        if load.hold is none { expect shift.enter(:depart(load.trailer, [])) }
       }
-
-      loads = printed_loads(ok("{at} plan"))
-      var unplanned = copy floor
-      for load in loads {
-        check_load(load, rigs.get(load.trailer) else panic("no such trailer"), edit unplanned, now)
-      }
-
-      // Cleared freight is never left beside an empty trailer that could take it, nor beside a held
-      // one if it has to leave within a day.
-      for id, rig in rigs {
-        load = loads.first_where(planned => planned.trailer == id)
-        if load is some(planned) and planned.latest is none { continue }
-
-        for _, stock in unplanned {
-          if stock.numbers.is_empty() or not stock.is_loadable() { continue }
-
-          count = if stock.entry.is_whole { stock.entry.count } else { 1 }
-          if rig.holds(count, count * 100 * stock.entry.weight) {
-            expect load is not none and stock.leave_by > now + 24h
-          }
-        }
-      }
-
-      for load in loads.filter(planned => planned.latest is none) {
-        _ = ok("{at} depart {load.trailer}")
-        _ = rigs.swap_remove(load.trailer)
-        for (id, numbers) in load.rows {
-          edit stock = floor.get(id) else panic("{id} isn't on the floor")
-          stock.numbers.retain(one => not numbers.has(one))
-        }
-      }
-
-      expect ok("floor").starts_with("Floor: {floor.values().sum(stock => stock.numbers.size)} of")
     }
   })
 }

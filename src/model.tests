@@ -1,0 +1,151 @@
+// A plain model of the dock, written from the spec and the notes. It has to stay apart from the
+// program's modules, or a slip in one would be in both.
+
+pub data Rig { positions: Int, kg: Int }
+
+pub fn Rig.holds(self, weights: [Int]) -> Bool {
+  weights.size <= @positions and weights.sum() <= @kg
+}
+
+pub data Town { name: Text, hours: Int }
+pub data Booking { stop: Text, due: Moment, is_whole: Bool }
+
+// Some of a shipment's pallets, by their numbers.
+pub data Pick { id: Text, numbers: List<Int> }
+
+// A `List<Int>` has each pallet's weight.
+pub type Step =
+  | trailer(Text, Rig)
+  | announce(Text, Booking, List<Int>, Moment)
+  | arrive(Text, List<Int>)
+  | clear(List<Text>)
+  // With no picks, the trailer takes its load list.
+  | depart(Text, List<Pick>)
+
+// A shipment. `came` has the weight of every pallet that has come, so pallet n is at n - 1.
+pub data Stock {
+  booking: Booking,
+  awaited: List<Int> = [],
+  eta: Moment? = none,
+  came: List<Int> = [],
+  gone: Set<Int> = Set(),
+  is_cleared: Bool = false,
+}
+
+pub fn Stock.here(self) -> List<Int> {
+  List.filled_by(@came.size, at => at + 1).filter(number => not @gone.has(number))
+}
+
+pub fn Stock.weights(self, numbers: [Int]) -> List<Int> { numbers.map(number => @came[number - 1]) }
+
+pub fn Stock.may_load(self) -> Bool {
+  @is_cleared and (@awaited.is_empty() or not @booking.is_whole)
+}
+
+fn Stock.receive(edit self, weights: [Int]) {
+  for kg in weights {
+    @came.push(kg)
+    _ = @awaited.pop()
+  }
+}
+
+// It starts as `with_dock` in main.tests leaves the dock.
+pub data Model {
+  floor: Int = 100,
+  loading: Duration = 30m,
+  notice: Duration = 24h,
+  lanes: Map<Text, List<Town>> = Map.of_pairs([
+    ("I35", towns([("LAREDO", 3), ("AUSTIN", 7), ("DALLAS", 10)])),
+    ("GULF", towns([("HOUSTON", 8)])),
+  ]),
+  rigs: Map<Text, Rig> = Map(),
+  stock: Map<Text, Stock> = Map(),
+  lists: Map<Text, List<Pick>> = Map(),
+}
+
+pub fn towns(stops: [(Str, Int)]) -> List<Town> {
+  stops.map(((name, hours)) => Town { name, hours })
+}
+
+pub data Place { lane: Text, hours: Int }
+
+pub fn Model.place(self, stop: Str) -> Place? {
+  for lane, stops in @lanes {
+    if stops.first_where(town => town.name == stop) is some(town) {
+      return Place { lane, hours: town.hours }
+    }
+  }
+
+  none
+}
+
+pub fn Model.leave_by(self, stock: Stock) -> Moment {
+  place = @place(stock.booking.stop) else panic("a shipment's stop is on a lane")
+  stock.booking.due - 1h * place.hours
+}
+
+type Refused {}
+
+// Returns the dock after an entry, or none if the entry has to be refused.
+pub fn Model.after(self, step: Step) -> Model? {
+  var next = copy self
+  next.apply(step) catch _ { return none }
+
+  next.stock.retain((_, stock) => not stock.here().is_empty() or not stock.awaited.is_empty())
+  known = Set.of(next.stock.keys())
+  next.lists.retain((_, picks) => picks.all(pick => known.has(pick.id)))
+  next
+}
+
+fn need(condition: Bool) {
+  if not condition { fail Refused {} }
+}
+
+fn Model.find(self, id: Str) -> edit Stock fails Refused { @stock.get(id) else fail Refused {} }
+
+fn Model.apply(edit self, step: Step) {
+  match step {
+    :trailer(id, rig) => {
+      need(not @rigs.has(id))
+      @rigs[id] = rig
+    }
+    :announce(id, booking, awaited, eta) => @book(id, Stock { booking, awaited, eta })
+    :arrive(id, weights) => @find(id).receive(weights)
+    :clear(ids) => for id in ids { @find(id).is_cleared = true }
+    :depart(id, named) => @depart(id, @cargo(id, named))
+  }
+}
+
+fn Model.book(edit self, id: Str, stock: Stock) {
+  need(not @stock.has(id) and @place(stock.booking.stop) is not none)
+  @stock[id] = stock
+}
+
+// Returns the pallets that a departure means.
+pub fn Model.cargo(self, trailer: Str, named: [Pick]) -> List<Pick> {
+  if named.is_empty() { return @lists.get(trailer) else [] }
+  copy named
+}
+
+fn Model.depart(edit self, trailer: Str, picks: [Pick]) {
+  rig = @rigs.swap_remove(trailer) else fail Refused {}
+  _ = @lists.swap_remove(trailer)
+  var weights = List<Int>(), lanes = Set<Text?>()
+  for pick in picks {
+    stock = @find(pick.id)
+    need(stock.may_load() and not pick.numbers.is_empty())
+    for number in pick.numbers {
+      need(@find(pick.id).here().has(number))
+      @find(pick.id).gone.add(number)
+    }
+
+    weights.append(stock.weights(pick.numbers))
+    lanes.add(@place(stock.booking.stop)?.lane)
+  }
+
+  for pick in picks {
+    need(not @find(pick.id).booking.is_whole or @find(pick.id).here().is_empty())
+  }
+
+  need(rig.holds(weights) and lanes.size == 1)
+}

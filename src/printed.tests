@@ -1,0 +1,136 @@
+// Reads a printed plan back, and checks it against the model.
+import time
+import ./model { Model, Pick, Stock }
+
+pub data Hold { latest: Moment, look_again: Moment }
+pub data Row { pick: Pick, stop: Text, pallets: Int, kg: Int }
+
+// `hold` is none if it's to be sent now.
+pub data Load { trailer: Text, lane: Text, pallets: Int, kg: Int, hold: Hold?, rows: List<Row> }
+
+// `left` has the pallets and the kg that need another trailer, by shipment.
+pub data Plan { loads: List<Load> = [], left: Map<Text, (Int, Int)> = Map(), idle: List<Text> = [] }
+
+fn number(text: Str) -> Int {
+  text.replace(",", "").to_int() else panic("{text} isn't a number")
+}
+
+fn moment(day: Str, clock: Str) -> Moment {
+  time.parse("2027-01-{number(day).zero_pad(2)}T{clock[..5]}:00Z") else panic("no time: {clock}")
+}
+
+// Reads 1-4,7.
+pub fn pallet_numbers(ranges: Str) -> List<Int> {
+  var numbers = List<Int>()
+  for range in ranges.split(',') {
+    (low, high) = range.cut('-')
+    for one in number(low)..=number(high else low) { numbers.push(one) }
+  }
+
+  numbers
+}
+
+pub fn read_plan(printed: Str) -> Plan {
+  var plan = Plan {}
+  for section in printed.split_text("\n\n") {
+    lines = section.lines().map(line => line.words().list())
+    match lines[0] {
+      ["SEND", "NOW", ..] => plan.loads.push(read_load(lines[0][2..], none, lines))
+      ["HOLD", ..] => plan.loads.push(read_load(lines[0][1..], read_hold(lines), lines))
+      ["Cleared,", ..] => for row in lines[1..] {
+        plan.left[row[0]] = (number(row[3]), number(row[5]))
+      }
+      ["Empty", ..] => plan.idle = lines[0][2..].map(id => copy id.trim_chars(punctuation))
+      else => {}
+    }
+  }
+
+  plan
+}
+
+const punctuation = ascii_set(",.:")
+
+fn read_hold(lines: [List<Str>]) -> Hold {
+  ["Latest", "departure", _, last_day, "Jan", latest, ..] = lines[1] else panic("no departure")
+  ["Plan", "again", "by", _, day, "Jan", again, ..] = lines[2] else panic("no time to plan again")
+  Hold { latest: moment(last_day, latest), look_again: moment(day, again) }
+}
+
+fn read_load(heading: [Str], hold: Hold?, lines: [List<Str>]) -> Load {
+  [trailer, "on", "lane", lane, pallets, "of", _, _, kg, ..] = heading else panic("no heading")
+  header = lines.find_where(line => line[0] == "Unload") else panic("a load has a list")
+  rows = lines[header + 1..].map(row => Row {
+    pick: Pick { id: row[2], numbers: pallet_numbers(row[5]) },
+    stop: row[1],
+    pallets: number(row[3]),
+    kg: number(row[4]),
+  })
+
+  Load {
+    trailer,
+    lane: lane.trim_chars(punctuation),
+    pallets: number(pallets),
+    kg: number(kg),
+    hold,
+    rows,
+  }
+}
+
+pub fn Plan.check(self, model: Model, now: Moment) {
+  expect (@loads.map(load => load.trailer) + @idle).sorted() == model.rigs.keys().sorted()
+
+  var unplanned = copy model.stock
+  for load in @loads { load.check(model, edit unplanned, now) }
+
+  unplanned.retain((_, stock) => stock.may_load() and not stock.here().is_empty())
+  expect @left == Map.of_pairs(unplanned.map((id, stock) => {
+    (copy id, (Int(stock.here().size), stock.weights(stock.here()).sum()))
+  }))
+
+  // Cleared freight is never left beside an empty trailer that could take it, nor beside a held one
+  // if it has to leave before another could be got.
+  for _, stock in unplanned {
+    weights = stock.weights(stock.here())
+    for id, rig in model.rigs {
+      fits = if stock.booking.is_whole {
+        rig.holds(weights)
+      } else {
+        weights.any(kg => rig.holds([kg]))
+      }
+
+      if not fits { continue }
+
+      load = @loads.first_where(planned => planned.trailer == id)
+      expect load is not none
+      if load?.hold is not none { expect model.leave_by(stock) > now + model.notice }
+    }
+  }
+}
+
+// Takes the load's pallets out of `unplanned`, which fails if one isn't there or is planned twice.
+fn Load.check(self, model: Model, edit unplanned: Map<Text, Stock>, now: Moment) {
+  var weights = List<Int>(), distances = List<Int>()
+  for row in @rows {
+    edit stock = unplanned.get(row.pick.id) else panic("{row.pick.id} isn't on the floor")
+    expect stock.may_load()
+    for one in row.pick.numbers {
+      expect stock.here().has(one)
+      stock.gone.add(one)
+    }
+
+    if stock.booking.is_whole { expect row.pick.numbers.size == stock.came.size }
+    if @hold is some(hold) { expect hold.latest <= model.leave_by(stock) }
+
+    picked = stock.weights(row.pick.numbers)
+    expect (row.stop, row.pallets, row.kg) == (stock.booking.stop, picked.size, picked.sum())
+    place = model.place(row.stop) else panic("{row.stop} is on no lane")
+    expect place.lane == @lane
+    weights.append(picked)
+    distances.push(place.hours)
+  }
+
+  rig = model.rigs.get(@trailer) else panic("there's no trailer {@trailer}")
+  expect rig.holds(weights) and (@pallets, @kg) == (weights.size, weights.sum())
+  expect distances.is_sorted()
+  if @hold is some(hold) { expect now < hold.look_again <= hold.latest - model.loading }
+}
