@@ -51,6 +51,8 @@ Entries
   clear again.
 - Only an announced shipment can arrive in parts. After `cancel`, what has come is the whole shipment,
   even if it's indivisible.
+- An `arrive` that lists no pallets takes the rest at their announced weights. Each pallet that came
+  before stands for the announced one that's nearest in weight, or on a tie the lighter one.
 - Arrivals are accepted on a full floor. A departure that breaks a loading rule is refused.
 - A pallet takes one position. Weights are whole kg. To catch slips, a weight or a number of positions
   is at most 1,000,000, a group at most 10,000 pallets, and a year from 2000 to 2999.

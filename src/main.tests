@@ -135,6 +135,16 @@ test "announced freight can arrive in parts" with scenarios {
   })
 }
 
+test "a pallet that's halfway between two announced weights leaves the heavier one to come"
+    with scenarios {
+  with_dock(() => {
+    announced = each("1x400 1x600", "1x600 1x400")
+    _ = ok("announce S1 {announced} --shipper Acme --to Austin --eta 10:00 --due 23:00")
+    _ = ok("arrive S1 1x500")
+    expect ok("arrive S1").contains("2 pallets on the floor (1,100 kg)")
+  })
+}
+
 test "paperwork that cleared early covers only the announced pallets" with scenarios {
   with_dock(() => {
     for id in ["S1", "S2"] {

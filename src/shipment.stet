@@ -90,13 +90,14 @@ pub fn Shipment.block(edit self, now: Moment) {
   @is_cleared = false
 }
 
-// Each pallet that came stands for the announced one that's nearest to it in weight.
+// Each pallet that came stands for the announced one that's nearest to it in weight. On a tie
+// that's the lighter one, so that what's still to come isn't taken for lighter than it may be.
 fn Awaited.without(self, came: [Kg]) -> Awaited? {
   if came.size >= @weights.size { return none }
 
   var weights = copy @weights
   for kg in came {
-    nearest = weights.find_min_by(announced => (announced - kg).abs())
+    nearest = weights.find_min_by(announced => ((announced - kg).abs(), announced))
       else panic("fewer came than were awaited")
     _ = weights.swap_remove(nearest)
   }
