@@ -1,6 +1,7 @@
 // These tests run the real main on a simulated machine.
 import server/scenarios { check_all_or_nothing, check_concurrent, run_command }
 import ./commands { ok, refused, run_all }
+import ./dispatcher { Action, Dispatcher }
 import ./model { Booking, Rig }
 import ./shift { Shift }
 
@@ -546,5 +547,24 @@ test "every plan of a shift keeps the rules, and every pallet leaves once" (roun
         if load.hold is none { expect shift.enter(:depart(load.trailer, [])) }
       }
     }
+  })
+}
+
+// Returns what was done in a shift of this many actions, and whether it was accepted.
+fn random_shift(seed: u64, length: Size) -> List<(Action, Bool)> {
+  var shift = Shift(), dispatcher = Dispatcher(seed)
+  List.filled_by(length, _ => dispatcher.act(edit shift))
+}
+
+test "entries of every kind, in any order, leave the dock as the model has it" (seed: u64)
+    with scenarios {
+  with_dock(() => _ = random_shift(seed, 60))
+}
+
+test "a long shift has every kind of entry accepted, and refused where it can be" with scenarios {
+  with_dock(() => {
+    done = random_shift(1, 500)
+    expect Action.all.filter(action => not done.has((action, true))) == []
+    expect Action.all.filter(action => action is not :set and not done.has((action, false))) == []
   })
 }

@@ -10,15 +10,24 @@ pub fn Rig.holds(self, weights: [Int]) -> Bool {
 pub data Town { name: Text, hours: Int }
 pub data Booking { stop: Text, due: Moment, is_whole: Bool }
 
-// Some of a shipment's pallets, by their numbers.
+// Some of a shipment's pallets, by their numbers. With no numbers, it's all that are on the floor.
 pub data Pick { id: Text, numbers: List<Int> }
 
 // A `List<Int>` has each pallet's weight.
 pub type Step =
+  | set(floor: Int?, loading: Duration?, notice: Duration?)
+  | lane(Text, List<Town>)
   | trailer(Text, Rig)
+  | release(Text)
   | announce(Text, Booking, List<Int>, Moment)
+  // With no weights, all that's awaited comes as it was announced.
   | arrive(Text, List<Int>)
+  | arrive_unannounced(Text, Booking, List<Int>)
   | clear(List<Text>)
+  | block(List<Text>)
+  | cancel(Text)
+  | amend(id: Text, eta: Moment?, due: Moment?)
+  | remove(Text)
   // With no picks, the trailer takes its load list.
   | depart(Text, List<Pick>)
 
@@ -43,9 +52,14 @@ pub fn Stock.may_load(self) -> Bool {
 }
 
 fn Stock.receive(edit self, weights: [Int]) {
-  for kg in weights {
+  need(not @awaited.is_empty())
+  if weights.size > @awaited.size { @is_cleared = false }
+
+  came = if weights.is_empty() { copy @awaited } else { copy weights }
+  for kg in came {
     @came.push(kg)
-    _ = @awaited.pop()
+    nearest = @awaited.find_min_by(announced => ((announced - kg).abs(), announced)) else continue
+    _ = @awaited.swap_remove(nearest)
   }
 }
 
@@ -105,13 +119,40 @@ fn Model.find(self, id: Str) -> edit Stock fails Refused { @stock.get(id) else f
 
 fn Model.apply(edit self, step: Step) {
   match step {
+    :set(floor, loading, notice) => {
+      if floor is some(positions) { @floor = positions }
+      if loading is some(length) { @loading = length }
+      if notice is some(length) { @notice = length }
+    }
+    :lane(name, stops) => {
+      need(stops.all(town => @place(town.name)?.lane is none or @place(town.name)?.lane == name))
+      need(stops.map(town => town.hours).is_sorted())
+      @lanes[name] = stops
+      need(@stock.all((_, stock) => @place(stock.booking.stop) is not none))
+    }
     :trailer(id, rig) => {
       need(not @rigs.has(id))
       @rigs[id] = rig
     }
+    :release(id) => _ = @release(id)
     :announce(id, booking, awaited, eta) => @book(id, Stock { booking, awaited, eta })
     :arrive(id, weights) => @find(id).receive(weights)
+    :arrive_unannounced(id, booking, came) => @book(id, Stock { booking, came })
     :clear(ids) => for id in ids { @find(id).is_cleared = true }
+    :block(ids) => for id in ids { @find(id).is_cleared = false }
+    :cancel(id) => {
+      need(not @find(id).awaited.is_empty())
+      @find(id).awaited = []
+    }
+    :amend(id, eta, due) => {
+      edit stock = @find(id)
+      if due is some(moment) { stock.booking.due = moment }
+      if eta is not none {
+        need(not stock.awaited.is_empty())
+        stock.eta = eta
+      }
+    }
+    :remove(id) => need(@stock.swap_remove(id) is not none)
     :depart(id, named) => @depart(id, @cargo(id, named))
   }
 }
@@ -124,12 +165,20 @@ fn Model.book(edit self, id: Str, stock: Stock) {
 // Returns the pallets that a departure means.
 pub fn Model.cargo(self, trailer: Str, named: [Pick]) -> List<Pick> {
   if named.is_empty() { return @lists.get(trailer) else [] }
-  copy named
+  named.map(pick => if pick.numbers.is_empty() {
+    Pick { id: pick.id, numbers: @stock.get(pick.id)?.here() else [] }
+  } else {
+    pick
+  })
+}
+
+fn Model.release(edit self, trailer: Str) -> Rig {
+  _ = @lists.swap_remove(trailer)
+  @rigs.swap_remove(trailer) else fail Refused {}
 }
 
 fn Model.depart(edit self, trailer: Str, picks: [Pick]) {
-  rig = @rigs.swap_remove(trailer) else fail Refused {}
-  _ = @lists.swap_remove(trailer)
+  rig = @release(trailer)
   var weights = List<Int>(), lanes = Set<Text?>()
   for pick in picks {
     stock = @find(pick.id)

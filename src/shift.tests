@@ -1,13 +1,24 @@
 // Makes each entry both on the real program and on the model, and expects them to agree.
 import zone
+import server/scenarios
 import ./commands { ok, refused }
 import ./model { Booking, Model, Pick, Step, Stock }
 import ./printed { Load, read_plan }
 import ./samples
 
-pub type Shift { pub readonly now: Moment, pub readonly model: Model = Model {} }
+pub type Shift {
+  pub readonly now: Moment,
+  pub readonly model: Model = Model {},
+  // What `undo` would go back to.
+  before: Model?,
+}
 
-pub fn Shift.new() -> Shift { Shift { now: samples.start() } }
+pub fn Shift.new() -> Shift {
+  // The latest entry that `with_dock` made was this lane.
+  var before = Model {}
+  _ = before.lanes.swap_remove("GULF")
+  Shift { now: samples.start(), before }
+}
 
 pub fn Shift.wait(edit self, length: Duration) { @now += length }
 
@@ -21,16 +32,42 @@ pub fn Shift.enter(edit self, step: Step) -> Bool {
 
   reply = ok(command)
   if step is :depart(id, named) { expect departed(reply) == @model.cargo(id, named) }
-  @model = next
-  @check_floor()
+  if next != @model { @before = replace(edit @model, next) }
+  @check()
+  true
+}
+
+pub fn Shift.undo(edit self) -> Bool {
+  @model = @before.take() else {
+    _ = refused("undo")
+    return false
+  }
+
+  _ = ok("undo")
+  @check()
   true
 }
 
 pub fn Shift.plan(edit self) -> List<Load> {
-  plan = read_plan(ok(@timed("plan")))
+  loads = @checked_plan("dock.json")
+  @model.lists = Map.of(loads, load => (load.trailer, load.rows.map(row => row.pick)))
+  if edit @before is some(before) { before.lists = Map() }
+  loads
+}
+
+fn Shift.checked_plan(self, file: Str) -> List<Load> {
+  plan = read_plan(ok(@timed("--file {file} plan")))
   plan.check(@model, @now)
-  @model.lists = Map.of(plan.loads, load => (load.trailer, load.rows.map(row => row.pick)))
   plan.loads
+}
+
+fn Shift.check(self) {
+  @check_floor()
+  @check_setup()
+
+  // A plan replaces the load lists, so this one is made from a copy.
+  scenarios.write_file("copy.json", scenarios.read_file("dock.json") else "")
+  _ = @checked_plan("copy.json")
 }
 
 fn Shift.timed(self, command: Str) -> Text { "--at {typed_time(@now)} {command}" }
@@ -41,13 +78,34 @@ fn shown_time(moment: Moment) -> Text { zone.format("%a %-d %b %H:%M", moment) }
 
 fn command_for(step: Step) -> Text {
   match step {
+    :set(floor, loading, notice) => "set"
+      + option("floor", floor.map(positions => "{positions}"))
+      + option("loading", loading.map(span))
+      + option("trailer-notice", notice.map(span))
+    :lane(name, stops) => "lane {name} {stops.map(town => "{town.name}={town.hours}h").join(" ")}"
+    :release(id) => "release {id}"
     :trailer(id, rig) => "trailer {id} --positions {rig.positions} --kg {rig.kg}"
     :announce(id, booking, weights, eta) =>
       "announce {id} {groups(weights)} --eta {typed_time(eta)} {details(booking)}"
     :arrive(id, weights) => "arrive {id} {groups(weights)}"
+    :arrive_unannounced(id, booking, weights) => "arrive {id} {groups(weights)} {details(booking)}"
     :clear(ids) => "clear {ids.join(" ")}"
+    :block(ids) => "block {ids.join(" ")}"
+    :cancel(id) => "cancel {id}"
+    :amend(id, eta, due) =>
+      "amend {id}" + option("eta", eta.map(typed_time)) + option("due", due.map(typed_time))
+    :remove(id) => "remove {id}"
     :depart(id, picks) => "depart {id} {picks.map(typed_pick).join(" ")}"
   }
+}
+
+fn option(name: Str, value: Text?) -> Text {
+  if value is some(text) { " --{name} {text}" } else { "" }
+}
+
+// The shifts use whole hours, or less than one.
+fn span(length: Duration) -> Text {
+  if length < 1h { "{length / 1m}m" } else { "{length / 1h}h" }
 }
 
 fn groups(weights: [Int]) -> Text {
@@ -59,7 +117,10 @@ fn details(booking: Booking) -> Text {
   "--shipper Acme --to {booking.stop} --due {typed_time(booking.due)} {whole}"
 }
 
-fn typed_pick(pick: Pick) -> Text { "{pick.id}:{pick.numbers.map(one => "{one}").join(",")}" }
+fn typed_pick(pick: Pick) -> Text {
+  if pick.numbers.is_empty() { return pick.id }
+  "{pick.id}:{pick.numbers.map(one => "{one}").join(",")}"
+}
 
 // Reads the pallets from a reply such as "T1 left with 5 pallets, 900 kg: B:1-4 C:2".
 fn departed(reply: Str) -> List<Pick> {
@@ -68,6 +129,21 @@ fn departed(reply: Str) -> List<Pick> {
     (id, ranges) = word.cut(':')
     Pick { id, numbers: printed.pallet_numbers(ranges else "") }
   })
+}
+
+fn Shift.check_setup(self) {
+  settings: Text = "The floor has {@model.floor} positions. Loading takes {span(@model.loading)}. "
+    + "Another trailer takes {span(@model.notice)} to get."
+  lanes = @model.lanes.map((name, stops) => {
+    "Lane {name}: {stops.map(town => "{town.name} ({town.hours}h)").join(", then ")}."
+  })
+
+  trailers = @model.rigs.map((id, rig) => {
+    "Trailer {id} is available: {rig.positions} positions, {rig.kg.with_commas()} kg."
+  })
+
+  expect ok("setup").lines().map(line => copy line).sorted()
+    == (lanes + trailers + [settings]).sorted()
 }
 
 fn Shift.check_floor(self) {
