@@ -58,6 +58,10 @@ pub spec fn is_safe_to_hold(load: Load, latest: Moment, left: [Lot]) -> Bool {
     )
 }
 
+pub spec fn leaves_time_to_load(hold: Hold, now: Moment, settings: Settings) -> Bool {
+  now < hold.look_again and hold.look_again + settings.loading <= hold.latest
+}
+
 // `floor_pallets` is what will be on the floor if this load stays.
 pub fn advise(load: Load, situation: Situation, floor_pallets: Int) -> Advice {
   require not load.lots.is_empty()
@@ -69,6 +73,11 @@ pub fn advise(load: Load, situation: Situation, floor_pallets: Int) -> Advice {
   // due.
   claim if result is :hold(hold) {
     every lot in load.lots { hold.latest + lot.route.transit <= lot.shipment.due }
+  }
+
+  // A dispatcher who plans again when told to still has time to load before the latest departure.
+  claim if result is :hold(hold) {
+    leaves_time_to_load(hold, situation.forecast.now, situation.settings)
   }
 
   if reason_to_send(load, situation) is some(reason) { return :send(reason) }
@@ -144,6 +153,10 @@ fn last_time_with_room(situation: Situation, floor_pallets: Int) -> Moment? {
 
 // The waits that still leave time to load the trailer by `latest`.
 fn ticks_until(situation: Situation, latest: Moment) -> List<Size> {
+  claim every tick in result {
+    tick > 0 and situation.forecast.time_of(tick) + situation.settings.loading <= latest
+  }
+
   var ticks = List<Size>()
   for tick in 1..tick_count {
     if situation.forecast.time_of(tick) + situation.settings.loading > latest { break }
@@ -156,6 +169,8 @@ fn ticks_until(situation: Situation, latest: Moment) -> List<Size> {
 // Returns the wait whose gain most exceeds its cost, if any does. With no `floor_pallets`, crowding
 // is left out.
 fn best_wait(load: Load, situation: Situation, latest: Moment, floor_pallets: Int?) -> Size? {
+  claim if result is some(tick) { ticks_until(situation, latest).has(tick) }
+
   forecast = situation.forecast
   slack = most_pressing(load).leave_by - forecast.now
   var best: Size? = none, best_points = 0.0

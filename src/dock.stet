@@ -32,7 +32,21 @@ pub Dock is Json
 // How freight gets to a stop. `order` is the stop's place on its lane.
 pub data Route { lane: Text, order: Size, transit: Duration }
 
+pub spec fn is_route_to(stop_name: Str, route: Route, lanes: [Lane]) -> Bool {
+  any lane in lanes {
+    lane.name == route.lane
+      and lane.stops.get(route.order) is some(stop)
+      and stop.name == stop_name
+      and stop.transit == route.transit
+  }
+}
+
 pub fn Dock.find_route(self, stop_name: Str) -> Route? {
+  claim if result is some(route) { is_route_to(stop_name, route, @lanes) }
+  claim if result is none {
+    every lane in @lanes { lane.stops.all(stop => stop.name != stop_name) }
+  }
+
   for lane in @lanes {
     for order, stop in lane.stops {
       if stop.name == stop_name {

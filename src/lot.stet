@@ -1,5 +1,5 @@
 // The freight that may be loaded, in the smallest pieces that may travel apart.
-import ./dock { Dock, Route }
+import ./dock { Dock, Route, is_route_to }
 import ./shipment { Pallet, Shipment }
 
 // In the order in which freight gets a trailer. Urgent freight can still be on time, but has to
@@ -30,6 +30,13 @@ pub type Lot {
 // A lot with a lower rank gets a trailer first.
 pub fn Lot.rank(self) -> (Int, Moment) { (@urgency.order, @leave_by) }
 
+// Urgent freight goes first, then late freight, then the rest, and each kind by its deadline.
+pub proof fn pressing_freight_ranks_first(a: Lot, b: Lot) {
+  claim if a.urgency is :urgent and b.urgency is not :urgent { a.rank() < b.rank() }
+  claim if a.urgency is :late and b.urgency is :ordinary { a.rank() < b.rank() }
+  claim if a.urgency == b.urgency { (a.rank() < b.rank()) == (a.leave_by < b.leave_by) }
+}
+
 pub fn urgency_of(leave_by: Moment, now: Moment, trailer_notice: Duration) -> Urgency {
   if leave_by < now {
     :late
@@ -40,8 +47,20 @@ pub fn urgency_of(leave_by: Moment, now: Moment, trailer_notice: Duration) -> Ur
   }
 }
 
-spec fn ready_count(shipment: Shipment) -> Int {
-  if shipment.is_ready() { shipment.on_floor.size } else { 0 }
+// The pallets that the spec lets a trailer take. This is kept apart from `Shipment.is_ready`, so
+// that a slip there can't change the claims too.
+spec fn loadable(shipment: Shipment) -> [Pallet] {
+  if not shipment.is_cleared { return [] }
+  if shipment.is_indivisible and shipment.awaited is not none { return [] }
+  shipment.on_floor
+}
+
+spec fn has_right_urgency(lot: Lot, now: Moment, trailer_notice: Duration) -> Bool {
+  match lot.urgency {
+    :late => lot.leave_by < now
+    :urgent => now <= lot.leave_by <= now + trailer_notice
+    :ordinary => lot.leave_by >= now and lot.leave_by > now + trailer_notice
+  }
 }
 
 // Returns the shipment's lots, or none at all if it can't be loaded yet.
@@ -51,13 +70,13 @@ pub fn lots_of(
   now: Moment,
   trailer_notice: Duration,
 ) -> List<Lot> {
-  claim result.flat_map(lot => lot.pallets)
-    == if shipment.is_ready() { shipment.on_floor } else { [] }
-  claim result.sum(lot => lot.pallets.size) == ready_count(shipment)
-  claim every lot in result { lot.shipment.value == shipment }
-  claim every lot in result {
-    (lot.urgency is :ordinary) == (lot.leave_by > now + trailer_notice and lot.leave_by >= now)
-  }
+  claim result.flat_map(lot => lot.pallets) == loadable(shipment)
+  claim result.sum(lot => lot.pallets.size) == loadable(shipment).size
+  claim every lot in result { lot.shipment.value == shipment and lot.route == route }
+  claim every lot in result { has_right_urgency(lot, now, trailer_notice) }
+
+  // Pallets are tied together only if their shipment is indivisible.
+  claim every lot in result { shipment.is_indivisible or lot.pallets.size == 1 }
 
   if not shipment.is_ready() { return [] }
 
@@ -91,17 +110,29 @@ pub fn lots_of(
 // the hardest to fit, and then those that were entered first.
 pub fn queue(dock: Dock, now: Moment) -> List<Lot> {
   claim if succeeds {
-    result.sum(lot => lot.pallets.size) == dock.shipments.sum(shipment => ready_count(shipment))
+    result.sum(lot => lot.pallets.size) == dock.shipments.sum(shipment => loadable(shipment).size)
   }
 
   claim if succeeds {
-    every lot in result {
-      if lot.urgency is :ordinary { lot.leave_by > now + dock.settings.trailer_notice }
-    }
+    every lot in result { has_right_urgency(lot, now, dock.settings.trailer_notice) }
   }
 
   claim if succeeds {
     every lot in result { dock.shipments.has(lot.shipment.value) }
+  }
+
+  // A lot's lane, place in the unloading order and travel time are those of its shipment's stop.
+  claim if succeeds {
+    every lot in result { is_route_to(lot.shipment.stop, lot.route, dock.lanes) }
+  }
+
+  // Each shipment's loadable pallets are all there.
+  claim if succeeds {
+    every shipment in dock.shipments {
+      every pallet in loadable(shipment) {
+        any lot in result { lot.shipment.value == shipment and lot.pallets.has(pallet) }
+      }
+    }
   }
 
   var lots = List<Lot>()

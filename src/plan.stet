@@ -1,7 +1,7 @@
 // Decides what each trailer should carry, and which should leave now.
-import ./advice { Advice, Situation, is_safe_to_hold }
+import ./advice { Advice, Situation, is_safe_to_hold, leaves_time_to_load }
 import ./departure { Item }
-import ./dock { Dock }
+import ./dock { Dock, Settings }
 import ./forecast { Forecast }
 import ./freight { Trailer }
 import ./loading { Load, could_take }
@@ -13,10 +13,12 @@ pub data Trip { load: Load, advice: Advice }
 // `left` is the freight that's ready but has no trailer, and `idle` the trailers with no freight.
 pub data Plan { trips: List<Trip>, left: List<Lot>, idle: List<Trailer> }
 
-spec fn holds_are_safe(trips: [Trip], left: [Lot], now: Moment) -> Bool {
+spec fn holds_are_safe(trips: [Trip], left: [Lot], now: Moment, settings: Settings) -> Bool {
   every trip in trips {
     if trip.advice is :hold(hold) {
-      hold.latest > now and is_safe_to_hold(trip.load, hold.latest, left)
+      hold.latest > now
+        and is_safe_to_hold(trip.load, hold.latest, left)
+        and leaves_time_to_load(hold, now, settings)
     }
   }
 }
@@ -40,7 +42,7 @@ spec fn times_in(plan: Plan, lot: Lot) -> Int {
 
 pub fn make(dock: Dock, now: Moment) -> Plan {
   claim if succeeds {
-    holds_are_safe(result.trips, result.left, now) and nothing_is_passed_over(result)
+    holds_are_safe(result.trips, result.left, now, dock.settings) and nothing_is_passed_over(result)
   }
 
   claim if succeeds { has_each_trailer_once(result, dock.trailers) }
@@ -67,7 +69,8 @@ pub fn make(dock: Dock, now: Moment) -> Plan {
 }
 
 fn arrange(dock: Dock, lots: [Lot], places: [Size?], forecast: Forecast) -> Plan {
-  claim holds_are_safe(result.trips, result.left, forecast.now) and nothing_is_passed_over(result)
+  claim holds_are_safe(result.trips, result.left, forecast.now, dock.settings)
+    and nothing_is_passed_over(result)
   claim has_each_trailer_once(result, dock.trailers)
   claim every one: Lot { times_in(result, one) == lots.count(other => other == one) }
 
@@ -96,7 +99,12 @@ fn arrange(dock: Dock, lots: [Lot], places: [Size?], forecast: Forecast) -> Plan
 // The loads that leave whatever the floor is like make room first. The rest are judged from the
 // fullest down, so that a crowded floor sends as few as it has to.
 fn advise_all(loads: [Load], take situation: Situation, take floor_pallets: Int) -> List<Trip> {
-  claim holds_are_safe(result, (old situation).left, (old situation).forecast.now)
+  claim holds_are_safe(
+    result,
+    (old situation).left,
+    (old situation).forecast.now,
+    (old situation).settings,
+  )
   claim is_permutation(result.map(trip => trip.load), loads)
 
   var trips = List<Trip>(), undecided = List<Load>()
