@@ -80,13 +80,13 @@ fn remove_pallets(edit shipment: Shipment, numbers: [Size]) -> Totals {
     }
   }
 
-  staying = shipment.on_floor.filter(pallet => not named.has(pallet.number))
-  if shipment.is_indivisible and (not staying.is_empty() or shipment.awaited is not none) {
+  is_all_named = shipment.on_floor.all(pallet => named.has(pallet.number))
+  if shipment.is_indivisible and (not is_all_named or shipment.awaited is not none) {
     fail Refusal("{shipment.id} is indivisible, so all of it has to go together")
   }
 
-  pallets = shipment.on_floor.size - staying.size
+  pallets_before = shipment.on_floor.size
   kg_before = shipment.floor_kg()
-  shipment.on_floor = staying
-  Totals { pallets, kg: kg_before - shipment.floor_kg() }
+  shipment.hand_over(named)
+  Totals { pallets: pallets_before - shipment.on_floor.size, kg: kg_before - shipment.floor_kg() }
 }

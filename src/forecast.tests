@@ -26,14 +26,15 @@ test "announced freight counts from its time, by its chance, and only on its own
 test "freight counts only as far as it fits" {
   large = announced("A", 26, "DALLAS", 2h)
   expect gain_after(2, [large]) == "2.40"
-  expect gain_after(2, [large, Shipment { ..large, id: "B" }]) == "3.84"
-  expect gain_after(2, [Shipment { ..large, is_indivisible: true }]) == "0.00"
+  expect gain_after(2, [large, announced("B", 26, "DALLAS", 2h)]) == "3.84"
+  expect gain_after(2, [announced("A", 26, "DALLAS", 2h, is_indivisible: true)]) == "0.00"
   expect gain_after(2, [announced("A", 26, "DALLAS", 2h, kg: 4000)]) == "0.80"
 }
 
 test "paperwork has a chance of its own" {
-  expect gain_after(48, [Shipment { ..announced("A", 5, "DALLAS", 2h), is_cleared: false }])
-    == "3.20"
+  var coming = announced("A", 5, "DALLAS", 2h)
+  coming.block(start())
+  expect gain_after(48, [coming]) == "3.20"
 
   var stuck = on_floor("A", 5, "DALLAS", 30h)
   stuck.block(start() - 30m)
@@ -41,7 +42,7 @@ test "paperwork has a chance of its own" {
 }
 
 test "the pallets of an incomplete indivisible shipment are ready together" {
-  var partial = Shipment { ..announced("A", 5, "DALLAS", 2h), is_indivisible: true }
+  var partial = announced("A", 5, "DALLAS", 2h, is_indivisible: true)
   _ = partial.receive([500, 500, 500], start())
   expect [1, 2].map(hours => gain_after(hours, [partial])) == ["0.00", "2.00"]
 }

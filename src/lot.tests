@@ -19,9 +19,11 @@ test "freight that can still be saved comes first, then late freight, then the r
 test "only cleared freight is queued, and an indivisible shipment only once it's all here" {
   loose = on_floor("LOOSE", 2, "LAREDO", 5h)
   whole = on_floor("WHOLE", 3, "LAREDO", 5h, is_indivisible: true)
-  awaited = Awaited([500], start())
   expect queued([loose, whole]) == ["WHOLE:3", "LOOSE:1", "LOOSE:1"]
-  expect queued([loose, whole].map(shipment => Shipment { ..shipment, is_cleared: false })) == []
-  expect queued([loose, whole].map(shipment => Shipment { ..shipment, awaited }))
-    == ["LOOSE:1", "LOOSE:1"]
+
+  var blocked: List<Shipment> = [loose, whole], incomplete: List<Shipment> = [loose, whole]
+  for edit shipment in blocked { shipment.block(start()) }
+  for edit shipment in incomplete { shipment.awaited = Awaited([500], start()) }
+  expect queued(blocked) == []
+  expect queued(incomplete) == ["LOOSE:1", "LOOSE:1"]
 }

@@ -121,14 +121,7 @@ fn SettingOptions.applied_to(self, settings: Settings) -> Settings {
 fn Details.new_shipment(self, id: Str, clock: WallClock) -> Shipment {
   (some(shipper), some(stop), some(due)) = (@shipper, @to, @due)
     else fail Refusal("{id} is a new shipment, so it needs --shipper, --to and --due")
-  Shipment {
-    id,
-    shipper: typed.name(shipper),
-    stop: typed.name(stop),
-    due: clock.parse(due),
-    entered: clock.now,
-    is_indivisible: @indivisible,
-  }
+  Shipment(id, typed.name(shipper), typed.name(stop), clock.parse(due), clock.now, @indivisible)
 }
 
 fn announce(
@@ -146,7 +139,9 @@ fn announce(
   }
 
   awaited = Awaited(typed.pallets(pallets), clock.parse(said.eta))
-  dock.add_shipment(Shipment { ..details.new_shipment(id, clock), awaited })
+  var shipment = details.new_shipment(id, clock)
+  shipment.awaited = awaited
+  dock.add_shipment(shipment)
   report.shipment_line(dock.shipment(id), clock)
 }
 

@@ -54,6 +54,31 @@ test "a damaged file is reported and left alone" with scenarios {
   })
 }
 
+// As the first release saved it, after pallet 2 had left and a fourth had come.
+const saved_dock = """
+  \{"dock": \{
+    "settings": \{"floor_positions": 10, "loading": 1800, "trailer_notice": 86400},
+    "lanes": [\{"name": "L", "stops": [\{"name": "X", "transit": 10800}]}],
+    "shipments": [\{
+      "id": "A", "shipper": "ACME", "stop": "X", "is_indivisible": false, "is_cleared": true,
+      "due": "2027-01-08T23:00:00.000Z", "entered": "2027-01-08T08:00:00.000Z",
+      "on_floor": [\{"number": 1, "kg": 400}, \{"number": 3, "kg": 400}, \{"number": 4, "kg": 700}],
+      "received": 4, "counted": 4
+    }]
+  }}
+  """
+
+test "a saved dock is read, unless its pallet numbers could be given out twice" with scenarios {
+  with_no_dock(() => {
+    scenarios.write_file("dock.json", saved_dock)
+    expect ok("floor").contains("3  1,500  Fri 8 Jan 20:00  cleared")
+
+    (right, wrong) = each((`"number": 3`, `"number": 1`), (`"received": 4`, `"received": 3`))
+    scenarios.write_file("dock.json", saved_dock.replace(right, wrong))
+    expect run_command("floor").exit_code == 3
+  })
+}
+
 test "two changes at once are both kept" with scenarios {
   with_dock(() => check_concurrent("set --floor 5", each("set --loading 1h", "setup")))
 }

@@ -34,32 +34,26 @@ pub fn on_floor(
   is_indivisible: Bool = false,
 ) -> Shipment {
   route = empty_dock().find_route(stop) else panic("the tests use only the sample stops")
-  var shipment = Shipment {
-    id,
-    shipper: "ACME",
-    stop,
-    due: start() + slack + route.transit,
-    entered: start(),
-    is_indivisible,
-  }
-
+  var shipment =
+    Shipment(id, "ACME", stop, start() + slack + route.transit, start(), is_indivisible)
   _ = shipment.receive(List.filled(count, kg), start())
   _ = shipment.clear(start())
   shipment
 }
 
 // A shipment with cleared paperwork and plenty of time, which should arrive `eta` after the start.
-pub fn announced(id: Str, count: Size, stop: Str, eta: Duration, kg: Kg = 500) -> Shipment {
-  awaited = Awaited(List.filled(count, kg), start() + eta)
-  Shipment {
-    id,
-    shipper: "ACME",
-    stop,
-    due: start() + 200h,
-    entered: start(),
-    is_cleared: true,
-    awaited,
-  }
+pub fn announced(
+  id: Str,
+  count: Size,
+  stop: Str,
+  eta: Duration,
+  kg: Kg = 500,
+  is_indivisible: Bool = false,
+) -> Shipment {
+  var shipment = Shipment(id, "ACME", stop, start() + 200h, start(), is_indivisible)
+  shipment.awaited = Awaited(List.filled(count, kg), start() + eta)
+  _ = shipment.clear(start())
+  shipment
 }
 
 pub fn dock_with(

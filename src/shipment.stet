@@ -1,4 +1,5 @@
 // One shipper's freight for one stop, under one set of paperwork.
+import json { Json }
 import ./freight { Kg }
 import ./reliability { Outcome }
 
@@ -24,24 +25,46 @@ pub fn Awaited.moved_to(self, eta: Moment, now: Moment) -> Awaited {
   Awaited { ..self, eta, promised: if @promised < now { @promised } else { eta } }
 }
 
-pub data Shipment {
-  id: Text,
-  shipper: Text,
-  stop: Text,
+pub type Shipment {
+  pub readonly id: Text,
+  pub readonly shipper: Text,
+  pub readonly stop: Text,
   // When it has to be at its stop.
-  due: Moment,
+  pub due: Moment,
   // When the dock first heard of it.
+  pub readonly entered: Moment,
+  pub readonly is_indivisible: Bool = false,
+  pub readonly is_cleared: Bool = false,
+  pub readonly on_floor: List<Pallet> = [],
+  // How many pallets have arrived, including any that have left.
+  pub readonly received: Size = 0,
+  // How many of those have been counted in their lane's traffic.
+  pub counted: Size = 0,
+  pub awaited: Awaited? = none,
+  // Since when it has had pallets on the floor without cleared paperwork.
+  pub readonly stuck_since: Moment? = none,
+}
+  // The numbers rise, so no two pallets share one.
+  claim every at in 1..@on_floor.size { @on_floor[at - 1].number < @on_floor[at].number }
+  claim @on_floor.all(pallet => 1 <= pallet.number <= @received)
+
+  // A number is never given out again, so a pallet that has left can't come back.
+  claim every method {
+    @received >= old @received
+      and @on_floor.all(pallet => (old @on_floor).has(pallet) or pallet.number > old @received)
+  }
+
+pub Shipment is Json
+
+pub fn Shipment.new(
+  id: Str,
+  shipper: Str,
+  stop: Str,
+  due: Moment,
   entered: Moment,
   is_indivisible: Bool = false,
-  is_cleared: Bool = false,
-  on_floor: List<Pallet> = [],
-  // How many pallets have arrived, including any that have left.
-  received: Size = 0,
-  // How many of those have been counted in their lane's traffic.
-  counted: Size = 0,
-  awaited: Awaited? = none,
-  // Since when it has had pallets on the floor without cleared paperwork.
-  stuck_since: Moment? = none,
+) -> Shipment {
+  Shipment { id, shipper, stop, due, entered, is_indivisible }
 }
 
 pub fn Shipment.floor_kg(self) -> Int { @on_floor.sum(pallet => Int(pallet.kg)) }
@@ -56,9 +79,16 @@ pub fn Shipment.is_ready(self) -> Bool {
 // True when nothing is on the floor and nothing more is coming.
 pub fn Shipment.is_finished(self) -> Bool { @on_floor.is_empty() and @awaited is none }
 
+// True if the pallets that were on the floor are followed by new ones with just these weights.
+pub spec fn has_gained(before: Shipment, after: Shipment, weights: [Kg]) -> Bool {
+  before.on_floor.is_prefix_of(after.on_floor)
+    and after.on_floor[before.on_floor.size..].map(pallet => pallet.kg) == weights
+}
+
 // Returns what became of the announcement, if these are the last pallets that were awaited.
 pub fn Shipment.receive(edit self, weights: [Kg], now: Moment) -> Outcome? {
   claim @on_floor.size == (old @on_floor).size + weights.size
+  claim has_gained(old self, self, weights)
 
   // Paperwork doesn't cover pallets that nobody had announced when it cleared.
   claim @is_cleared == (old @is_cleared and weights.size <= (old self).awaited_count())
@@ -88,6 +118,36 @@ pub fn Shipment.clear(edit self, now: Moment) -> Outcome? {
 pub fn Shipment.block(edit self, now: Moment) {
   if @is_cleared and not @on_floor.is_empty() { @stuck_since = now }
   @is_cleared = false
+}
+
+// Takes pallets off the floor. `departure` decides whether they may go.
+pub fn Shipment.hand_over(edit self, numbers: Set<Size>) {
+  proof the_rest_still_rise(@on_floor, pallet => not numbers.has(pallet.number))
+  @on_floor.retain(pallet => not numbers.has(pallet.number))
+}
+
+spec fn numbers_rise(pallets: [Pallet]) -> Bool {
+  every at in 1..pallets.size { pallets[at - 1].number < pallets[at].number }
+}
+
+proof fn the_last_is_highest(pallets: [Pallet]) {
+  require numbers_rise(pallets)
+  claim every at in 0..pallets.size - 1 { pallets[at].number < pallets[pallets.size - 1].number }
+
+  if pallets.size > 1 { the_last_is_highest(pallets[..pallets.size - 1]) }
+}
+
+proof fn the_rest_still_rise(pallets: [Pallet], stays: fn(Pallet) -> Bool) {
+  require numbers_rise(pallets)
+  claim numbers_rise(pallets.filter(stays))
+
+  last = pallets.last() else return
+  earlier = pallets[..pallets.size - 1]
+  the_rest_still_rise(earlier, stays)
+  the_last_is_highest(pallets)
+  prove every pallet in earlier.filter(stays) { pallet.number < last.number }
+  prove pallets == earlier + [last]
+  filter_join(earlier, [last], stays)
 }
 
 // Each pallet that came stands for the announced one that's nearest to it in weight. On a tie
