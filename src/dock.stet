@@ -5,7 +5,7 @@ import ./departure { Item, Totals }
 import ./freight { Kg, Lane, Positions, Trailer }
 import ./refusal { Refusal }
 import ./reliability { Outcome, Record, remember }
-import ./shipment { Awaited, Shipment }
+import ./shipment { Awaited, Pallet, Shipment, has_gained, has_pallet }
 import ./traffic { Traffic }
 
 pub data Settings {
@@ -16,18 +16,70 @@ pub data Settings {
   trailer_notice: time.Seconds = 24h,
 } where loading >= 0s and trailer_notice >= 0s
 
-pub data Dock {
-  settings: Settings,
-  lanes: List<Lane> = [],
-  trailers: List<Trailer> = [],
-  shipments: List<Shipment> = [],
+pub type Dock {
+  pub settings: Settings,
+  pub lanes: List<Lane> = [],
+  pub trailers: List<Trailer> = [],
+  pub readonly shipments: List<Shipment> = [],
   // What the latest plan put on each trailer. That's what the crew loads, whatever happens later.
-  load_lists: Map<Text, List<Item>> = Map(),
-  shippers: Map<Text, Record> = Map(),
-  traffic: Traffic = Traffic {},
+  pub load_lists: Map<Text, List<Item>> = Map(),
+  pub shippers: Map<Text, Record> = Map(),
+  pub traffic: Traffic = Traffic {},
 }
+  // These cover every entry, including any that's added later. The ones that are let off have
+  // claims of their own.
+  claim every method {
+    if ids_differ(old @shipments) { ids_differ(@shipments) }
+  }
+  claim every method except [add_shipment, arrive, depart, remove_shipment] {
+    every id: Text {
+      every pallet: Pallet {
+        has_pallet(@shipments, id, pallet) == has_pallet(old @shipments, id, pallet)
+      }
+    }
+  }
+
+  claim every method except [add_shipment, arrive, set_cleared] {
+    each_keeps(old @shipments, @shipments, shipment => shipment.is_cleared)
+  }
+
+  claim every method except [add_shipment, set_due] {
+    each_keeps(old @shipments, @shipments, shipment => shipment.due)
+  }
+
+  claim every method except [add_shipment, arrive, cancel] {
+    each_keeps(old @shipments, @shipments, shipment => shipment.awaited_count())
+  }
+
+  claim every method except [add_shipment] {
+    each_keeps(old @shipments, @shipments, shipment => (shipment.stop, shipment.is_indivisible))
+  }
 
 pub Dock is Json
+
+pub fn Dock.new(settings: Settings) -> Dock { Dock { settings } }
+
+spec fn ids_differ(shipments: [Shipment]) -> Bool {
+  shipments.all_distinct(shipment => shipment.id)
+}
+
+// True if each shipment that's there after an entry was there before, with the same `fact`.
+spec fn each_keeps<T: Exact>(
+  before: [Shipment],
+  after: [Shipment],
+  fact: fn(Shipment) -> T,
+) -> Bool {
+  every now in after {
+    any was in before { was.id == now.id and fact(was) == fact(now) }
+  }
+}
+
+// True if an entry has left the list as it was, but for what's in the shipment with this id.
+spec fn changes_only(before: [Shipment], after: [Shipment], id: Str) -> Bool {
+  after.size == before.size and every at in 0..after.size {
+    after[at].id == before[at].id and (after[at].id == id or after[at] == before[at])
+  }
+}
 
 // How freight gets to a stop. `order` is the stop's place on its lane.
 pub data Route { lane: Text, order: Size, transit: Duration }
@@ -106,6 +158,8 @@ pub fn Dock.add_trailer(edit self, trailer: Trailer) {
 
 // Forgets a trailer that's no longer available.
 pub fn Dock.release_trailer(edit self, id: Str) {
+  claim if succeeds { @trailers.all(trailer => trailer.id != id) }
+
   _ = @trailer(id)
   @trailers.retain(trailer => trailer.id != id)
   @load_lists.retain((trailer_id, _) => trailer_id != id)
@@ -122,6 +176,8 @@ fn Dock.find_shipment(self, id: Str) -> Size {
 pub fn Dock.shipment(self, id: Str) -> Shipment { @shipments[@find_shipment(id)] }
 
 pub fn Dock.add_shipment(edit self, shipment: Shipment) {
+  claim @shipments == if succeeds { old @shipments + [shipment] } else { old @shipments }
+
   if @has_shipment(shipment.id) { fail Refusal("there's already a shipment {shipment.id}") }
   _ = @route(shipment.stop)
   @shipments.push(shipment)
@@ -133,6 +189,17 @@ pub fn Dock.arrive(edit self, id: Str, weights: [Kg], now: Moment) {
     @floor_pallets() == (old self).floor_pallets() + weights.size
   }
 
+  claim changes_only(old @shipments, @shipments, id)
+  claim if succeeds {
+    any at in 0..@shipments.size {
+      was = (old @shipments)[at]
+      was.id == id
+        and has_gained(was, @shipments[at], weights)
+        and @shipments[at].is_cleared == (was.is_cleared and weights.size <= was.awaited_count())
+        and @shipments[at].awaited_count() == max(was.awaited_count() - weights.size, 0)
+    }
+  }
+
   at = @find_shipment(id)
   if @shipments[at].receive(weights, now) is some(outcome) {
     remember(edit @shippers.get_or_insert(@shipments[at].shipper, Record {}).arrivals, outcome)
@@ -142,6 +209,11 @@ pub fn Dock.arrive(edit self, id: Str, weights: [Kg], now: Moment) {
 }
 
 pub fn Dock.set_cleared(edit self, id: Str, is_cleared: Bool, now: Moment) {
+  claim changes_only(old @shipments, @shipments, id)
+  claim if succeeds {
+    @shipments.any(shipment => shipment.id == id and shipment.is_cleared == is_cleared)
+  }
+
   at = @find_shipment(id)
   if not is_cleared { return @shipments[at].block(now) }
 
@@ -163,6 +235,8 @@ pub fn Dock.awaited(self, id: Str) -> Awaited {
 
 // Stops waiting for the pallets that haven't come. Those that have are now the whole shipment.
 pub fn Dock.cancel(edit self, id: Str, now: Moment) {
+  claim every shipment in @shipments { shipment.id == id or (old @shipments).has(shipment) }
+
   outcome = @awaited(id).so_far
   at = @find_shipment(id)
   remember(edit @shippers.get_or_insert(@shipments[at].shipper, Record {}).arrivals, outcome)
@@ -172,6 +246,11 @@ pub fn Dock.cancel(edit self, id: Str, now: Moment) {
 }
 
 pub fn Dock.set_due(edit self, id: Str, due: Moment) {
+  claim changes_only(old @shipments, @shipments, id)
+  claim if succeeds {
+    @shipments.any(shipment => shipment.id == id and shipment.due == due)
+  }
+
   at = @find_shipment(id)
   @shipments[at].due = due
 }
@@ -183,6 +262,15 @@ pub fn Dock.set_eta(edit self, id: Str, eta: Moment, now: Moment) {
 
 // Forgets a shipment that was entered by mistake, or that left some other way.
 pub fn Dock.remove_shipment(edit self, id: Str) {
+  claim if succeeds and ids_differ(old @shipments) {
+    every other: Text {
+      every pallet: Pallet {
+        has_pallet(@shipments, other, pallet)
+          == (has_pallet(old @shipments, other, pallet) and other != id)
+      }
+    }
+  }
+
   @traffic.forget(@shipments.remove(@find_shipment(id)))
   @forget_finished()
 }
@@ -195,12 +283,32 @@ pub fn Dock.load_list(self, trailer_id: Str) -> List<Item> {
 
 // Records that a trailer has left with these pallets.
 pub fn Dock.depart(edit self, trailer_id: Str, items: [Item]) -> Totals {
+  // The named pallets leave, and every other one stays.
+  claim if succeeds { departure.has_lost_just(old @shipments, @shipments, items) }
+
+  // Each of them was on the floor, so none leaves twice, and its paperwork was cleared.
+  claim if succeeds {
+    every item in items { departure.is_loadable(item, old @shipments) }
+  }
+
+  // The trailer was at the dock and could carry them, and it can't leave again.
+  claim if succeeds {
+    any trailer in old @trailers {
+      trailer.id == trailer_id
+        and result.pallets <= trailer.positions
+        and result.kg <= trailer.max_kg
+    }
+  }
+
+  claim if succeeds { @trailers.all(trailer => trailer.id != trailer_id) }
+
   trailer = @trailer(trailer_id)
   lanes = Set.of(items.map(item => @route(@shipment(item.shipment).stop).lane)).keys()
   if lanes.size > 1 {
     fail Refusal("a trailer runs one lane, not {lanes.join(" and ")}")
   }
 
+  prove every item in items { @has_shipment(item.shipment) }
   totals = departure.remove_load(edit @shipments, trailer, items)
   @release_trailer(trailer_id)
   @forget_finished()

@@ -227,7 +227,7 @@ fn run(path: Path, command: Command, clock: WallClock) -> Text {
     :init(options) => {
       floor_positions = options.floor else fail Refusal("say how many pallets fit, with --floor")
       settings = options.applied_to(Settings { floor_positions })
-      store.create(path, Dock { settings })
+      store.create(path, Dock(settings))
       report.settings(settings)
     }
     :set(options) => store.change(path, (edit dock) => {

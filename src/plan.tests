@@ -59,7 +59,7 @@ test "the emptier a trailer is, the longer it will wait for the same freight" {
 test "a crowded floor shortens a hold, and then ends it" {
   var dock = part_load()
   dock.settings.floor_positions = 40
-  dock.shipments.push(announced("FLOOD", 60, "HOUSTON", 8h))
+  dock.add_shipment(announced("FLOOD", 60, "HOUSTON", 8h))
   expect advised(dock) == ["hold 465 floor"]
 
   dock = part_load()
@@ -70,7 +70,7 @@ test "a crowded floor shortens a hold, and then ends it" {
 test "a load that's leaving anyway makes room for another to wait" {
   var dock = part_load()
   dock.settings.floor_positions = 36
-  dock.shipments.push(on_floor("C", 26, "HOUSTON", 40h))
+  dock.add_shipment(on_floor("C", 26, "HOUSTON", 40h))
   expect advised(dock) == ["send crowded"]
   dock.trailers.push(trailer("T2"))
   expect advised(dock) == [`hold 1200 shipment("A")`, "send full"]
@@ -78,11 +78,11 @@ test "a load that's leaving anyway makes room for another to wait" {
 
 test "no trailer waits beside urgent or late freight that it could carry" {
   var dock = part_load()
-  dock.shipments.push(on_floor("C", 5, "HOUSTON", each(22h, -1h)))
+  dock.add_shipment(on_floor("C", 5, "HOUSTON", each(22h, -1h)))
   expect advised(dock) == [`send trailers_short("C")`]
 
   dock = part_load()
-  dock.shipments.push(
+  dock.add_shipment(
     each(on_floor("C", 5, "HOUSTON", 25h), on_floor("C", 27, "HOUSTON", 1h, is_indivisible: true))
   )
   expect advised(dock) == [`hold 1200 shipment("A")`]
@@ -104,6 +104,6 @@ test "a load that leaves takes the smallest trailer that will do, and one that w
     trailer("MEDIUM", 18),
   ]
   expect make(dock, start()).trips.map(trip => trip.load.trailer.id) == ["LARGE"]
-  _ = dock.shipments.pop()
+  dock.remove_shipment("B")
   expect make(dock, start()).trips.map(trip => trip.load.trailer.id) == ["SMALL"]
 }

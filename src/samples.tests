@@ -7,17 +7,16 @@ import ./shipment { Awaited, Shipment }
 pub fn start() -> Moment { Moment.from_seconds(1_799_395_200) }
 
 pub fn empty_dock(floor_positions: Positions = 1000) -> Dock {
-  Dock {
-    settings: Settings { floor_positions },
-    lanes: [
-      Lane {
-        name: "I35",
-        stops: [Stop { name: "LAREDO", transit: 3h }, Stop { name: "DALLAS", transit: 10h }],
-      },
-      Lane { name: "GULF", stops: [Stop { name: "HOUSTON", transit: 8h }] },
-      Lane { name: "WEST", stops: [Stop { name: "TUCSON", transit: 14h }] },
-    ],
-  }
+  var dock = Dock(Settings { floor_positions })
+  dock.lanes = [
+    Lane {
+      name: "I35",
+      stops: [Stop { name: "LAREDO", transit: 3h }, Stop { name: "DALLAS", transit: 10h }],
+    },
+    Lane { name: "GULF", stops: [Stop { name: "HOUSTON", transit: 8h }] },
+    Lane { name: "WEST", stops: [Stop { name: "TUCSON", transit: 14h }] },
+  ]
+  dock
 }
 
 pub fn trailer(id: Str, positions: Positions = 26, max_kg: Kg = 20_000) -> Trailer {
@@ -61,5 +60,8 @@ pub fn dock_with(
   shipments: [Shipment],
   floor_positions: Positions = 1000,
 ) -> Dock {
-  Dock { ..empty_dock(floor_positions), trailers: copy trailers, shipments: copy shipments }
+  var dock = empty_dock(floor_positions)
+  dock.trailers = copy trailers
+  for shipment in shipments { dock.add_shipment(shipment) }
+  dock
 }

@@ -67,6 +67,10 @@ pub fn Shipment.new(
   Shipment { id, shipper, stop, due, entered, is_indivisible }
 }
 
+pub spec fn has_pallet(shipments: [Shipment], id: Str, pallet: Pallet) -> Bool {
+  any shipment in shipments { shipment.id == id and shipment.on_floor.has(pallet) }
+}
+
 pub fn Shipment.floor_kg(self) -> Int { @on_floor.sum(pallet => Int(pallet.kg)) }
 
 pub fn Shipment.awaited_count(self) -> Size { @awaited?.weights.size else 0 }
