@@ -146,6 +146,15 @@ fn announce(
 }
 
 fn arrive(edit dock: Dock, id: Str, pallets: [Text], details: Details, clock: WallClock) -> Text {
+  // The weights that were typed are the ones that go on the floor, whatever was announced.
+  claim before Dock.arrive(_, arrived, recorded, _) {
+    arrived == id and any typed.pallets(groups) returned read {
+      groups == pallets and (read.is_empty() or recorded == read)
+    }
+  }
+
+  claim if succeeds { Dock.arrive.calls.size == 1 }
+
   var weights = typed.pallets(pallets)
   if dock.has_shipment(id) {
     // This also catches an arrival that's entered twice.
@@ -223,6 +232,18 @@ fn read_clock(at: Text?) -> WallClock {
 }
 
 fn run(path: Path, command: Command, clock: WallClock) -> Text {
+  // The dock's claims say which of its methods can change what. These say which command calls each.
+  claim before Dock.set_cleared(_, _, is_cleared, _) {
+    if is_cleared { command is :clear(_) } else { command is :block(_) }
+  }
+
+  claim before Dock.add_shipment(_, added) { not added.is_cleared and added.on_floor.is_empty() }
+  claim before Dock.arrive { command is :arrive(_, _, _) }
+  claim before Dock.cancel { command is :cancel(_) }
+  claim before Dock.set_due { command is :amend(_, _) }
+  claim before Dock.remove_shipment { command is :remove(_) }
+  claim before Dock.depart { command is :depart(_, _) }
+
   match command {
     :init(options) => {
       floor_positions = options.floor else fail Refusal("say how many pallets fit, with --floor")
