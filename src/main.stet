@@ -303,6 +303,10 @@ fn report_error(exit_code: u8, message: Str) -> u8 {
 }
 
 fn main() -> u8 {
+  // A command writes only by one update, which is saved whole or not at all.
+  claim never uses files except [files.read, io.update]
+  claim io.update.calls.size <= 1
+
   options = cli.read<Options>("dock") catch e { return cli.report(e) }
   path: Path = if options.file is some(file) { file.path() } else { "dock.json" }
   reply = run(path, options.command, read_clock(options.at)) catch e {

@@ -140,6 +140,8 @@ test "a faulty arrival or clearance changes nothing" with scenarios {
     expect refused("arrive S2 --shipper A --to Laredo --due 20:00").starts_with("say which pallets")
     expect refused("arrive S2 1x9 --shipper A --to Reno --due 20:00")
       == "RENO isn't a stop on any lane"
+    expect refused("announce S1 1x9 --shipper A --to Laredo --eta 10:00 --due 20:00")
+      == "there's already a shipment S1"
     expect refused("clear S1 S9") == "there's no shipment S9"
     expect refused("lane I35 Dallas=10h") == "S1 still has to go to LAREDO"
   })
@@ -368,6 +370,31 @@ test "two departures at once can't take the same pallets" with scenarios {
 
 test "whatever fails, a departure is recorded whole or not at all" with scenarios {
   with_freight(() => check_all_or_nothing("depart T1 B C:1"))
+}
+
+test "whatever fails, any other entry is saved whole or not at all" with scenarios {
+  with_freight(() => {
+    _ = ok("announce D 4x400 --shipper Acme --to Austin --eta 10:00 --due 23:00")
+    entry = each(
+      "arrive D",
+      "arrive E 2x400 --shipper Acme --to Austin --due 23:00",
+      "block A B",
+      "amend D --eta 12:00 --due 22:00",
+      "cancel D",
+      "remove A",
+      "plan",
+      "undo",
+    )
+    check_all_or_nothing("--at 2027-01-08T09:00 {entry}")
+  })
+}
+
+test "entries about one shipment at once take turns" with scenarios {
+  with_freight(() => {
+    _ = ok("announce D 4x400 --shipper Acme --to Austin --eta 10:00 --due 23:00")
+    other = each("arrive D 3x900", "clear D", "cancel D", "remove D", "undo")
+    check_concurrent("--at 2027-01-08T09:00 arrive D 2x400", "--at 2027-01-08T09:00 {other}")
+  })
 }
 
 test "each shipper is judged on what became of their announcements" with scenarios {
