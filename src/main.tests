@@ -92,6 +92,7 @@ test "a lane's stops are in order, and on no other lane" with scenarios {
     expect refused("lane West 'El Paso=9h' dallas=12h") == "DALLAS is already on lane I35"
     expect refused("lane West Tucson=9h tucson=12h") == "TUCSON is listed twice"
     expect refused("lane West Tucson=14h 'El Paso=9h'").starts_with("list the stops in unloading")
+    expect refused("lane West Tucson=9h 'El Paso=9h'").starts_with("list the stops in unloading")
     expect ok("lane gulf Victoria=5h Houston=8h30m")
       == "Lane GULF: VICTORIA (5h), then HOUSTON (8h30m).\n"
     expect ok("setup").lines()[1..] == [
@@ -342,6 +343,13 @@ test "a load list is forgotten along with its trailer or one of its shipments" w
   })
 }
 
+test "a trailer that the latest plan leaves empty has no load list" with scenarios {
+  with_freight(() => {
+    run_all(["plan", "block A B C", "plan", "clear A B C"])
+    expect refused(each("depart T1", "depart T2")).contains("has no load list")
+  })
+}
+
 test "a departure that the dispatcher lists has to keep the loading rules" with scenarios {
   with_freight(() => {
     _ = ok("arrive D 1x100 --shipper Acme --to Houston --due +48h")
@@ -481,6 +489,33 @@ test "a hold follows a due time that's moved, whether earlier or later" with sce
     expect ok("plan").contains("Latest departure Fri 8 Jan 13:00, or A will be late.")
     _ = ok("amend A --due 18:30")
     expect ok("plan").contains("SEND NOW T1")
+  })
+}
+
+test "a hold that the floor cuts short says so, and leaves time to load" with scenarios {
+  with_dock(() => {
+    run_all([
+      "trailer T1 --positions 26 --kg 20000",
+      "arrive A 10x500 --shipper Acme --to Dallas --due 2027-01-09T14:00",
+      "announce B 12x400 --shipper Vidrio --to Austin --eta 10:00 --due +48h",
+      "announce FLOOD 250x400 --shipper Motores --to Houston --eta 14:30 --due +48h",
+      "clear A B",
+    ])
+    printed = ok("plan")
+    expect printed.contains("Latest departure Fri 8 Jan 14:15, or the floor is likely to overflow.")
+    expect printed.contains("Plan again by Fri 8 Jan 11:00.")
+    _ = ok("set --floor 10")
+    expect ok("plan").contains("\n  The floor is too crowded to wait.\n")
+  })
+}
+
+test "with no --at, a plan is for this minute, in TZ's time zone" with scenarios {
+  scenarios.run(main, autostart: false, settings: ["TZ=CST6"], () => {
+    _ = ok("init --floor 100")
+    scenarios.wait(37m)
+
+    // The simulated clock starts at 09:00 UTC.
+    expect run_command("plan").stdout.starts_with("Plan for Mon 1 Mar 03:37\n")
   })
 }
 

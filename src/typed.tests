@@ -16,6 +16,14 @@ test "pallets come in groups of one weight" {
   expect pallets([group]) fails Refusal { .. }
 }
 
+type Count = Int where 1 <= it <= 10_000
+
+test "each pallet has just the weight that was typed" (count: Count, kg: Kg, other: Kg) {
+  weights = pallets(["{count}x{kg}", "1x{other}"])
+  expect weights.size == count + 1 and weights[count] == other
+  expect weights[..count].all(weight => weight == kg)
+}
+
 test "pallet numbers are single or in ranges" {
   expect pallet_numbers("1-3,7", 7) == [1, 2, 3, 7]
   text = each("", "0", "8", "3-1", "1-", "1,,2", "1-9999999999", "a")
