@@ -85,24 +85,47 @@ For every plan:
 - It loads only freight with cleared paperwork, and an indivisible shipment only whole, once all of
   it is here.
 - No trailer is over its positions or its weight, and each gets at most one load, for one lane.
-- The pallets on trailers and those listed as needing one add up to all that are ready to load.
-  Which shipments count as ready is only tested.
+- Every pallet that may be loaded is on a trailer or among those that need one, and they add up.
 - Ready freight goes without a trailer only if no trailer could take it, even after dropping all that
-  is less pressing. The order of what's pressing is only tested.
+  is less pressing. Urgent freight is the most pressing, then late freight, then the rest, each by
+  when it has to leave.
 - A held load's latest departure is after now, and gets all of the load to its stops when it's due.
-  No trailer is held while freight that it could carry has no trailer, and is late or has to leave
-  before another could be got. Looking up a stop's lane and travel time is only tested.
-- A load's pallets are sorted by their stops' order on the lane.
+  "Plan again by" is after now too, and leaves time to load before that departure.
+- No trailer is held while freight that it could carry has no trailer, and is late or has to leave
+  before another could be got.
+- A load's pallets are sorted by their stops' order on the lane. The lane, that order and the travel
+  time are the ones that the dock has for the shipment's stop.
 
-When a departure takes pallets off the floor, they fit the trailer and have cleared paperwork, and
-they leave no part of an indivisible shipment behind. An arrival adds just as many pallets as came.
+For every entry but `undo`, which puts back the dock as it was:
+- Only `clear` clears paperwork. `block` withdraws a clearance, whether or not the freight has come,
+  and so does an arrival of more pallets than were still expected. Nothing else changes it.
+- Only `arrive` adds pallets. Where their weights are given, it adds just those.
+- No two pallets of a shipment ever have the same number, even after some have left.
+- Only `depart` and `remove` take pallets off the floor, and `remove` takes just one shipment's.
+- A departure takes just the named pallets. Each was on the floor with cleared paperwork, together
+  they fit the trailer, and they leave no part of an indivisible shipment behind. The trailer is
+  then gone.
+- Only `amend` changes a due time, and it sets it whether that's earlier or later. Nothing changes a
+  shipment's stop, or whether it's indivisible.
+
+No command writes the file more than once, or in any way but an all-or-nothing update.
+
+The proofs start from the entry as it was read and the dock as it was loaded, and they stop at the
+plan before it's printed and the dock before it's saved. They cover the entries that are accepted,
+and don't say which ones are. A file in which a shipment's pallet numbers clash is refused as it's
+read. No entry can give two shipments one id, but a file that's edited by hand isn't checked for
+that.
 
 ## What's only tested
 
-- Reading entries, printing plans and load lists, and that each pallet leaves once. Generated shifts
-  check the printed plans and the departures against a model of the floor.
+- Reading entries, accepting or refusing them, and that each command passes on the ids, times and
+  pallet numbers that were typed. Also the settings, the lanes, the trailers, `undo`, the weights of
+  an arrival that gives none, the saved load lists, and all that's printed. Generated shifts make
+  every kind of entry, on the program and on a plain model of the dock. After each, they compare the
+  inventory and the setup, and check a printed plan against the rules.
 - Rearranging loads so that more can go. On small docks it matches a search of every arrangement. On
   large ones the search is cut off, and may miss an arrangement.
 - The chances, and whether a wait is worth it. The weights are judgment, and not fitted to a real dock.
-- Saving: kills, power cuts, a failing disk, and two commands at once.
+- Saving: that a refused entry changes nothing, kills, power cuts, a failing disk, and two commands
+  at once.
 - Size: a dock with 600 shipments and 120 trailers, which is planned in under a second.
