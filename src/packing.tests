@@ -1,3 +1,4 @@
+import ./freight { Kg }
 import ./loading
 import ./lot { queue }
 import ./samples { dock_with, on_floor, start, trailer }
@@ -25,6 +26,16 @@ test "heavy and light pallets are mixed" {
     on_floor("LIGHT", 26, "LAREDO", 2h, kg: 300),
   ]
   expect packed([trailer("T1"), trailer("T2")], shipments) == ([26, 26], 0)
+}
+
+test "two trailers take all of six shipments that only just fit" {
+  groups = [(13, 909), (13, 1061), (7, 815), (1, 767), (5, 100), (12, 618)]
+  var shipments = List<Shipment>()
+  for at, (count, kg) in groups {
+    shipments.push(on_floor("S{at}", Size(count), "LAREDO", 1h * at, Kg(kg)))
+  }
+
+  expect packed([trailer("T1"), trailer("T2")], shipments).1 == 0
 }
 
 test "a shipment that has to be split is split into runs of numbers" {
