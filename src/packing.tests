@@ -1,4 +1,5 @@
-import ./freight { Kg }
+import random
+import ./freight { Kg, Positions }
 import ./loading
 import ./lot { queue }
 import ./samples { dock_with, on_floor, start, trailer }
@@ -105,4 +106,35 @@ test "on a small dock, a lot stays only if no arrangement takes it with those ah
 
   left = loading.fill(lots, trailers, search(lots, trailers).places()).left
   expect left.map(lot => lot.shipment.id) == staying.map(lot => lot.shipment.id)
+}
+
+// Loads each trailer to its last position, for one of these stops, and returns the shipments that
+// did so with their deadlines in no order. So there's always a way to take them all.
+fn cut_from(trailers: [Trailer], stops: [Str], heaviest: Int, seed: u64) -> List<Shipment> {
+  var rng = random.new(seed), shipments = List<Shipment>()
+  for one in trailers {
+    stop = stops[rng.below(stops.size)]
+    var positions: Int = one.positions, kg: Int = one.max_kg
+    while positions > 0 {
+      count = min(positions, rng.between(4, 14))
+      positions -= count
+      kg_each = min(rng.between(200, heaviest), (kg - 100 * positions) / count)
+      kg -= count * kg_each
+      slack = 1h * rng.between(1, 20)
+      is_whole = rng.chance(0.4)
+      shipments.push(on_floor("S{shipments.size}", Size(count), stop, slack, Kg(kg_each), is_whole))
+    }
+  }
+
+  shipments
+}
+
+test "freight that can fill two trailers all goes, however tight the weight is" (seed: u64) {
+  trailers = [trailer("T1"), each(trailer("T2"), trailer("T2", 12, 9000))]
+  expect packed(trailers, cut_from(trailers, ["LAREDO"], 1200, seed)).1 == 0
+}
+
+test "light freight that can fill twelve trailers on three lanes all goes" (seed: u64) {
+  trailers = List.filled_by(12, at => trailer("T{at}", Positions(12 + at)))
+  expect packed(trailers, cut_from(trailers, ["LAREDO", "HOUSTON", "TUCSON"], 600, seed)).1 == 0
 }
