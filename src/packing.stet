@@ -6,9 +6,11 @@ import ./lot { Lot }
 
 // Packing is exponential at worst, so these limit the search. They count steps and not time, so
 // that the same dock always gets the same plan.
-const spare_steps_per_pack = 5_000
-const steps_per_reshare = 200_000
+const steps_per_reshare = 500_000
 const steps_per_plan = 3_000_000
+
+// How long one packing may backtrack. With more trailers, a step costs more and is less use.
+fn spare_steps(trailers: Size) -> Int { 1_000_000 / (trailers * trailers) }
 
 // A lot, by its place in the queue.
 data Piece { at: Size, positions: Int, kg: Int }
@@ -201,6 +203,9 @@ fn choose(
   limit: Int,
   edit steps: Int,
 ) -> List<List<Bin>>? {
+  steps -= 1
+  if not leaves_enough(chosen, free, needs[1..]) { return none }
+
   if pack(needs[0], chosen, edit steps) is some(loaded) {
     others = free.filter(bin => not loaded.any(used => used.trailer == bin.trailer))
     var shares = try share(needs[1..], others, edit steps)
@@ -217,6 +222,13 @@ fn choose(
   }
 
   none
+}
+
+// False if the other needs, taken together, are too much for what `chosen` leaves of `free`.
+fn leaves_enough(chosen: [Bin], free: [Bin], others: [Need]) -> Bool {
+  positions = free.sum(bin => bin.positions) - chosen.sum(bin => bin.positions)
+  kg = free.sum(bin => bin.kg) - chosen.sum(bin => bin.kg)
+  others.sum(need => need.positions) <= positions and others.sum(need => need.kg) <= kg
 }
 
 // Where a single pallet is tried first.
@@ -244,13 +256,15 @@ fn backtrack(pieces: [Piece], take bins: List<Bin>, tactic: Tactic, edit steps: 
 
   // For each piece that's placed: where it is, and where it has yet to be tried.
   var placed = List<Size>(), untried = List<List<Size>>()
-  for _ in 0..pieces.size + spare_steps_per_pack {
+
+  // Pallets that are alike can be placed in very many orders, which all leave the same room.
+  var dead_ends = Set<List<(Int, Int)>>()
+  for _ in 0..pieces.size + spare_steps(bins.size) {
     steps -= 1
     at = placed.size
     if untried.size == at {
-      untried.push(
-        if remainders[at].may_fit(bins) { choices(bins, pieces[at], tactic) } else { [] }
-      )
+      is_open = remainders[at].may_fit(bins) and not dead_ends.has(rooms(bins))
+      untried.push(if is_open { choices(bins, pieces[at], tactic) } else { [] })
     }
 
     if untried[at].pop() is some(chosen) {
@@ -258,6 +272,7 @@ fn backtrack(pieces: [Piece], take bins: List<Bin>, tactic: Tactic, edit steps: 
       placed.push(chosen)
       if placed.size == pieces.size { return bins.filter(bin => not bin.pieces.is_empty()) }
     } else {
+      dead_ends.add(rooms(bins))
       _ = untried.pop()
       bins[try placed.pop()].take_last()
     }
@@ -265,6 +280,9 @@ fn backtrack(pieces: [Piece], take bins: List<Bin>, tactic: Tactic, edit steps: 
 
   none
 }
+
+// The room that's left, whichever trailer has it. Its total tells which pieces are still to place.
+fn rooms(bins: [Bin]) -> List<(Int, Int)> { bins.map(bin => bin.room()).sorted() }
 
 // Returns the bins to try for a piece, with the best last.
 fn choices(bins: [Bin], piece: Piece, tactic: Tactic) -> List<Size> {
