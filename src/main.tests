@@ -475,6 +475,24 @@ test "a held load has a latest departure, and leaves once it has filled" with sc
   })
 }
 
+test "a dispatcher who plans again when told to can still send the awaited freight on time"
+    with scenarios {
+  with_dock(() => {
+    run_all([
+      "trailer T1 --positions 26 --kg 20000",
+      "arrive A 10x500 --shipper Acme --to Dallas --due +30h",
+      "announce B 16x400 --shipper Vidrio --to Laredo --eta 10:00 --due 14:30",
+      "clear A B",
+    ])
+
+    // B has to leave by 11:30, and loading takes half an hour.
+    expect ok("plan").contains("Plan again by Fri 8 Jan 11:00.")
+    _ = ok("--at 2027-01-08T10:00 arrive B")
+    printed = ok("--at 2027-01-08T11:00 plan")
+    expect printed.contains("SEND NOW T1 on lane I35: 26 of 26") and not printed.contains("LATE")
+  })
+}
+
 test "a hold follows a due time that's moved, whether earlier or later" with scenarios {
   with_dock(() => {
     run_all([
