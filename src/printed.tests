@@ -132,5 +132,18 @@ fn Load.check(self, model: Model, edit unplanned: Map<Text, Stock>, now: Moment)
   rig = model.rigs.get(@trailer) else panic("there's no trailer {@trailer}")
   expect rig.holds(weights) and (@pallets, @kg) == (weights.size, weights.sum())
   expect distances.is_sorted()
-  if @hold is some(hold) { expect now < hold.look_again <= hold.latest - model.loading }
+  if @hold is some(hold) { hold.check(@lane, model, now) }
+}
+
+// Whatever becomes ready on the lane meanwhile, there's time to load it after planning again,
+// unless it's too late for that already.
+fn Hold.check(self, lane: Str, model: Model, now: Moment) {
+  expect now < @look_again <= @latest - model.loading
+  for _, stock in model.stock {
+    is_to_come = not stock.is_cleared or not stock.awaited.is_empty()
+    load_by = model.leave_by(stock) - model.loading
+    if is_to_come and model.place(stock.booking.stop)?.lane == lane and load_by > now {
+      expect @look_again <= load_by
+    }
+  }
 }
