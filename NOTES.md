@@ -31,6 +31,8 @@ Waiting
 - Waits of 15 minutes to 48 hours are tried, and have to leave time to load (`--loading`). A load is
   held if one gains more than it costs. So with nothing to expect, even a small load is sent.
 - A latest departure is brought forward to before the floor is expected to overflow.
+- "Plan again by" is when the best wait ends, or sooner if freight on that lane that isn't ready yet
+  would have to start loading before then. It doesn't allow for other lanes.
 - Two trailers never wait for the same freight. The fuller one chooses first.
 - Trailers go to lanes by deadline, not by how much freight each has. A load that's sent moves to the
   smallest idle trailer that holds it.

@@ -127,6 +127,7 @@ that.
   indivisible shipments. It takes all of the freight that can fill two trailers, or twelve if the
   freight is light. The search is cut off, so with three or more trailers that are nearly full, it
   can leave freight that some arrangement would take.
+- That "Plan again by" leaves time to load the lane's freight that isn't ready yet.
 - The chances, and whether a wait is worth it. The weights are judgment, and not fitted to a real dock.
 - Saving: that a refused entry changes nothing, kills, power cuts, a failing disk, and two commands
   at once.

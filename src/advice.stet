@@ -21,9 +21,9 @@ pub data Hold {
   // The trailer has to have left by then.
   latest: Moment,
   limit: Limit,
+  look_again: Moment,
   // The wait that pays best, and what it's expected to bring.
   tick: Size,
-  look_again: Moment,
   extra_pallets: F64,
   hopes: List<Hope>,
   unannounced_pallets: F64,
@@ -96,12 +96,24 @@ pub fn advise(load: Load, situation: Situation, floor_pallets: Int) -> Advice {
   :hold(Hold {
     latest,
     limit,
+    look_again: time_to_look_again(load, situation, tick),
     tick,
-    look_again: forecast.time_of(tick),
     extra_pallets: forecast.gain(load, tick).pallets,
     hopes: forecast.hopes(load, tick),
     unannounced_pallets: forecast.usual_traffic(load, tick).pallets,
   })
+}
+
+// Freight that becomes ready during the wait may have to leave before it ends.
+fn time_to_look_again(load: Load, situation: Situation, tick: Size) -> Moment {
+  forecast = situation.forecast
+  var soonest = forecast.time_of(tick)
+  for leave_by in forecast.deadlines(load) {
+    load_by = leave_by - situation.settings.loading
+    if forecast.now < load_by < soonest { soonest = load_by }
+  }
+
+  soonest
 }
 
 // Returns why the load should leave however much room the floor has, if it should.

@@ -1,5 +1,5 @@
 // What's likely to reach the floor, and to become ready to load, over the next two days.
-import ./dock { Dock }
+import ./dock { Dock, Route }
 import ./freight { Kg }
 import ./loading { Load }
 import ./reliability { Record, chance }
@@ -11,7 +11,14 @@ const tick_length = 15m
 pub const tick_count = 4 * 48 + 1
 
 // Pallets that can't be loaded yet. `ready` has the chance that they can be by each tick.
-data Prospect { shipment: Text, count: Int, kg_each: F64, is_whole: Bool, ready: List<F64> }
+data Prospect {
+  shipment: Text,
+  leave_by: Moment,
+  count: Int,
+  kg_each: F64,
+  is_whole: Bool,
+  ready: List<F64>,
+}
 
 pub type Forecast {
   pub readonly now: Moment,
@@ -29,7 +36,7 @@ pub fn Forecast.new(dock: Dock, now: Moment) -> Forecast {
   var forecast = Forecast { now, arrivals: List.filled(tick_count, 0.0) }
   for shipment in dock.shipments {
     record = records.get(shipment.shipper) else panic("every shipment's shipper has a record")
-    forecast.add(shipment, dock.route(shipment.stop).lane, record)
+    forecast.add(shipment, dock.route(shipment.stop), record)
   }
 
   for lane in dock.lanes {
@@ -42,7 +49,7 @@ pub fn Forecast.new(dock: Dock, now: Moment) -> Forecast {
   forecast
 }
 
-fn Forecast.add(edit self, shipment: Shipment, lane: Str, record: Record) {
+fn Forecast.add(edit self, shipment: Shipment, route: Route, record: Record) {
   if shipment.is_cleared and shipment.awaited is none { return }
 
   // Paperwork for freight that isn't here yet is timed from when the freight should be.
@@ -55,7 +62,7 @@ fn Forecast.add(edit self, shipment: Shipment, lane: Str, record: Record) {
 
   here = shipment.on_floor.map(pallet => pallet.kg)
   if not shipment.is_cleared and not (shipment.is_indivisible and shipment.awaited is not none) {
-    @add_prospect(lane, shipment, here, cleared)
+    @add_prospect(route, shipment, here, cleared)
   }
 
   awaited = shipment.awaited else return
@@ -63,7 +70,7 @@ fn Forecast.add(edit self, shipment: Shipment, lane: Str, record: Record) {
   for tick, share in arrived { @arrivals[tick] += share * F64(awaited.weights.size) }
   weights = if shipment.is_indivisible { here + awaited.weights } else { awaited.weights }
   @add_prospect(
-    lane,
+    route,
     shipment,
     weights,
     List.filled_by(tick_count, tick => arrived[tick] * cleared[tick]),
@@ -74,16 +81,23 @@ fn Forecast.chances(self, outcomes: [reliability.Outcome], start: Moment) -> Lis
   List.filled_by(tick_count, tick => chance(outcomes, @now - start, @time_of(tick) - start))
 }
 
-fn Forecast.add_prospect(edit self, lane: Str, shipment: Shipment, weights: [Kg], ready: [F64]) {
+fn Forecast.add_prospect(edit self, route: Route, shipment: Shipment, weights: [Kg], ready: [F64]) {
   if weights.is_empty() { return }
 
-  @by_lane.get_or_insert(lane, []).push(Prospect {
+  @by_lane.get_or_insert(route.lane, []).push(Prospect {
     shipment: shipment.id,
+    leave_by: shipment.due - route.transit,
     count: weights.size,
     kg_each: F64(weights.sum(kg => Int(kg))) / F64(weights.size),
     is_whole: shipment.is_indivisible,
     ready: copy ready,
   })
+}
+
+// When each shipment on the load's lane that isn't all ready yet has to leave.
+pub fn Forecast.deadlines(self, load: Load) -> List<Moment> {
+  prospects = @by_lane.get(load.lane()) else return []
+  prospects.map(prospect => prospect.leave_by)
 }
 
 fn room_on(load: Load) -> Amount {
