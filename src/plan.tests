@@ -88,6 +88,17 @@ test "no trailer waits beside urgent or late freight that it could carry" {
   expect advised(dock) == [`hold 1200 shipment("A")`]
 }
 
+test "freight that another trailer would come too late to load is urgent" {
+  // Another trailer takes 24 hours to get, and half an hour to load.
+  pressed = on_floor("C", 5, "HOUSTON", 24h + 15m)
+  var dock = part_load()
+  dock.add_shipment(pressed)
+  expect advised(dock) == [`send trailers_short("C")`]
+
+  dock = dock_with([trailer("T1")], [on_floor("LATE", 5, "LAREDO", -1h), pressed])
+  expect make(dock, start()).trips.map(trip => copy trip.load.lane()) == ["GULF"]
+}
+
 test "two trailers don't wait for the same freight" {
   halves = ["A", "B"].map(id => on_floor(id, 14, "LAREDO", 20h, is_indivisible: true))
   dock = dock_with([trailer("T1"), trailer("T2")], halves + [announced("C", 12, "DALLAS", 2h)])
