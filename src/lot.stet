@@ -117,6 +117,16 @@ pub fn queue(dock: Dock, now: Moment) -> List<Lot> {
     every lot in result { has_right_urgency(lot, now, dock.settings.trailer_notice) }
   }
 
+  // The harm itself: freight that's left to wait for another trailer is still on time, once that
+  // has come and been loaded.
+  claim if succeeds {
+    every lot in result {
+      if lot.urgency is :ordinary {
+        now + dock.settings.trailer_notice + dock.settings.loading <= lot.leave_by
+      }
+    }
+  }
+
   claim if succeeds {
     every lot in result { dock.shipments.has(lot.shipment.value) }
   }

@@ -88,7 +88,7 @@ pub fn Plan.check(self, model: Model, now: Moment) {
   }))
 
   // Cleared freight is never left beside an empty trailer that could take it, nor beside a held one
-  // if it has to leave before another could be got.
+  // if it has to leave before another could be got and loaded.
   for _, stock in unplanned {
     weights = stock.weights(stock.here())
     for id, rig in model.rigs {
@@ -102,7 +102,9 @@ pub fn Plan.check(self, model: Model, now: Moment) {
 
       load = @loads.first_where(planned => planned.trailer == id)
       expect load is not none
-      if load?.hold is not none { expect model.leave_by(stock) > now + model.notice }
+      if load?.hold is not none {
+        expect model.leave_by(stock) > now + model.notice + model.loading
+      }
     }
   }
 }
