@@ -4,8 +4,8 @@
 - **When does waiting "make freight late" if the freight has no trailer at all?** That depends on
   when the next trailer comes, which the spec doesn't say. The dock has a setting for how long it
   takes to get one (`--trailer-notice`, 24 hours unless set). Freight that has to leave within that
-  time is *urgent*. No trailer is held while urgent freight that it could carry has no trailer, even
-  if it's taken by other freight that is more urgent still.
+  time, plus the time to load it, is *urgent*. No trailer is held while urgent freight that it could
+  carry has no trailer, even if it's taken by other freight that is more urgent still.
 - **Which goes first when trailers are short: freight that's already late, or freight that's about
   to be?** Urgent freight that can still be on time goes first, then late freight, then the rest.
 - **Can any trailer go anywhere?** Here it can, but it runs one lane on a trip, and each stop is on

@@ -92,7 +92,7 @@ For every plan:
 - A held load's latest departure is after now, and gets all of the load to its stops when it's due.
   "Plan again by" is after now too, and leaves time to load before that departure.
 - No trailer is held while freight that it could carry has no trailer, and is late or has to leave
-  before another could be got.
+  before another could be got and loaded.
 - A load's pallets are sorted by their stops' order on the lane. The lane, that order and the travel
   time are the ones that the dock has for the shipment's stop.
 

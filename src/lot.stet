@@ -3,7 +3,7 @@ import ./dock { Dock, Route, is_route_to }
 import ./shipment { Pallet, Shipment }
 
 // In the order in which freight gets a trailer. Urgent freight can still be on time, but has to
-// leave before another trailer could be got.
+// leave before another trailer could be got and loaded.
 pub table Urgency | order: Int {
   urgent          | 0
   late            | 1
@@ -37,14 +37,8 @@ pub proof fn pressing_freight_ranks_first(a: Lot, b: Lot) {
   claim if a.urgency == b.urgency { (a.rank() < b.rank()) == (a.leave_by < b.leave_by) }
 }
 
-pub fn urgency_of(leave_by: Moment, now: Moment, trailer_notice: Duration) -> Urgency {
-  if leave_by < now {
-    :late
-  } else if leave_by <= now + trailer_notice {
-    :urgent
-  } else {
-    :ordinary
-  }
+pub fn urgency_of(leave_by: Moment, now: Moment, lead_time: Duration) -> Urgency {
+  if leave_by < now { :late } else if leave_by <= now + lead_time { :urgent } else { :ordinary }
 }
 
 // The pallets that the spec lets a trailer take. This is kept apart from `Shipment.is_ready`, so
@@ -55,25 +49,20 @@ spec fn loadable(shipment: Shipment) -> [Pallet] {
   shipment.on_floor
 }
 
-spec fn has_right_urgency(lot: Lot, now: Moment, trailer_notice: Duration) -> Bool {
+spec fn has_right_urgency(lot: Lot, now: Moment, lead_time: Duration) -> Bool {
   match lot.urgency {
     :late => lot.leave_by < now
-    :urgent => now <= lot.leave_by <= now + trailer_notice
-    :ordinary => lot.leave_by >= now and lot.leave_by > now + trailer_notice
+    :urgent => now <= lot.leave_by <= now + lead_time
+    :ordinary => lot.leave_by >= now and lot.leave_by > now + lead_time
   }
 }
 
 // Returns the shipment's lots, or none at all if it can't be loaded yet.
-pub fn lots_of(
-  shipment: Shipment,
-  route: Route,
-  now: Moment,
-  trailer_notice: Duration,
-) -> List<Lot> {
+pub fn lots_of(shipment: Shipment, route: Route, now: Moment, lead_time: Duration) -> List<Lot> {
   claim result.flat_map(lot => lot.pallets) == loadable(shipment)
   claim result.sum(lot => lot.pallets.size) == loadable(shipment).size
   claim every lot in result { lot.shipment.value == shipment and lot.route == route }
-  claim every lot in result { has_right_urgency(lot, now, trailer_notice) }
+  claim every lot in result { has_right_urgency(lot, now, lead_time) }
 
   // Pallets are tied together only if their shipment is indivisible.
   claim every lot in result { shipment.is_indivisible or lot.pallets.size == 1 }
@@ -82,7 +71,7 @@ pub fn lots_of(
 
   shared = Frozen.of(shipment)
   leave_by = shipment.due - route.transit
-  urgency = urgency_of(leave_by, now, trailer_notice)
+  urgency = urgency_of(leave_by, now, lead_time)
   if shipment.is_indivisible {
     return [
       Lot {
@@ -114,7 +103,9 @@ pub fn queue(dock: Dock, now: Moment) -> List<Lot> {
   }
 
   claim if succeeds {
-    every lot in result { has_right_urgency(lot, now, dock.settings.trailer_notice) }
+    every lot in result {
+      has_right_urgency(lot, now, dock.settings.trailer_notice + dock.settings.loading)
+    }
   }
 
   // The harm itself: freight that's left to wait for another trailer is still on time, once that
@@ -146,8 +137,14 @@ pub fn queue(dock: Dock, now: Moment) -> List<Lot> {
   }
 
   var lots = List<Lot>()
-  for shipment in dock.shipments {
-    lots.append(lots_of(shipment, dock.route(shipment.stop), now, dock.settings.trailer_notice))
+  for at, shipment in dock.shipments {
+    invariant every done in dock.shipments[..at] {
+      every pallet in loadable(done) {
+        any lot in lots { lot.shipment.value == done and lot.pallets.has(pallet) }
+      }
+    }
+
+    lots.append(lots_of(shipment, dock.route(shipment.stop), now, dock.settings.lead_time()))
   }
 
   lots.sorted_by(lot => (lot.rank(), -lot.pallets.size))

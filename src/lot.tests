@@ -8,9 +8,9 @@ fn queued(shipments: [Shipment]) -> List<Text> {
 test "freight that can still be saved comes first, then late freight, then the rest" {
   shipments = [
     on_floor("NEXT-WEEK", 1, "LAREDO", 168h),
-    on_floor("TOMORROW", 1, "DALLAS", 24h + 1m),
+    on_floor("TOMORROW", 1, "DALLAS", 24h + 31m),
     on_floor("LATE", 1, "DALLAS", -1m),
-    on_floor("TODAY", 1, "LAREDO", 24h),
+    on_floor("TODAY", 1, "LAREDO", 24h + 30m),
     on_floor("NOW", 1, "HOUSTON", 0s),
   ]
   expect queued(shipments) == ["NOW:1", "TODAY:1", "LATE:1", "TOMORROW:1", "NEXT-WEEK:1"]

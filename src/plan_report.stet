@@ -125,7 +125,7 @@ fn not_ready_section(dock: Dock, clock: WallClock) -> Text {
     reasons = obstacles(shipment, leave_by, clock)
     if reasons.is_empty() { continue }
 
-    urgency = lot.urgency_of(leave_by, clock.now, dock.settings.trailer_notice)
+    urgency = lot.urgency_of(leave_by, clock.now, dock.settings.lead_time())
     rows.push(
       (
         leave_by,
