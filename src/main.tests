@@ -79,6 +79,17 @@ test "a saved dock is read, unless its pallet numbers could be given out twice" 
   })
 }
 
+test "a file in which two shipments, trailers or lanes have one name is refused" with scenarios {
+  with_freight(() => {
+    (right, wrong) = each((`"B"`, `"A"`), (`"T2"`, `"T1"`), (`"GULF"`, `"I35"`))
+    edited = (scenarios.read_file("dock.json") else "").replace(right, wrong)
+    scenarios.write_file("dock.json", edited)
+    outcome = run_command(each("floor", "plan", "depart T1 A:1-4"))
+    expect outcome.exit_code == 3 and outcome.stderr.contains("can't be read as a dock")
+    expect scenarios.read_file("dock.json") == edited
+  })
+}
+
 test "two changes at once are both kept" with scenarios {
   with_dock(() => check_concurrent("set --floor 5", each("set --loading 1h", "setup")))
 }
