@@ -112,9 +112,8 @@ No command writes the file more than once, or in any way but an all-or-nothing u
 
 The proofs start from the entry as it was read and the dock as it was loaded, and they stop at the
 plan before it's printed and the dock before it's saved. They cover the entries that are accepted,
-and don't say which ones are. A file in which a shipment's pallet numbers clash is refused as it's
-read. No entry can give two shipments one id, but a file that's edited by hand isn't checked for
-that.
+and don't say which ones are. No entry can give two shipments, two trailers or two lanes one name.
+A file that has them, or in which a shipment's pallet numbers clash, is refused as it's read.
 
 ## What's only tested
 

@@ -21,19 +21,32 @@ pub fn Settings.lead_time(self) -> Duration { @trailer_notice + @loading }
 
 pub type Dock {
   pub settings: Settings,
-  pub lanes: List<Lane> = [],
-  pub trailers: List<Trailer> = [],
+  pub readonly lanes: List<Lane> = [],
+  pub readonly trailers: List<Trailer> = [],
   pub readonly shipments: List<Shipment> = [],
   // What the latest plan put on each trailer. That's what the crew loads, whatever happens later.
   pub load_lists: Map<Text, List<Item>> = Map(),
   pub shippers: Map<Text, Record> = Map(),
   pub traffic: Traffic = Traffic {},
 }
+  // A name picks out one thing. A saved dock is tested for this as it's read.
+  // allow(slow-guard): a floor holds hundreds of shipments at most
+  claim every at in 0..@shipments.size {
+    every earlier in 0..at { @shipments[earlier].id != @shipments[at].id }
+  }
+
+  // allow(slow-guard): there are fewer trailers
+  claim every at in 0..@trailers.size {
+    every earlier in 0..at { @trailers[earlier].id != @trailers[at].id }
+  }
+
+  // allow(slow-guard): there are fewer lanes
+  claim every at in 0..@lanes.size {
+    every earlier in 0..at { @lanes[earlier].name != @lanes[at].name }
+  }
+
   // These cover every entry, including any that's added later. The ones that are let off have
   // claims of their own.
-  claim every method {
-    if ids_differ(old @shipments) { ids_differ(@shipments) }
-  }
   claim every method except [add_shipment, arrive, depart, remove_shipment] {
     every id: Text {
       every pallet: Pallet {
@@ -61,10 +74,6 @@ pub type Dock {
 pub Dock is Json
 
 pub fn Dock.new(settings: Settings) -> Dock { Dock { settings } }
-
-spec fn ids_differ(shipments: [Shipment]) -> Bool {
-  shipments.all_distinct(shipment => shipment.id)
-}
 
 // True if each shipment that's there after an entry was there before, with the same `fact`.
 spec fn each_keeps<T: Exact>(
@@ -265,7 +274,7 @@ pub fn Dock.set_eta(edit self, id: Str, eta: Moment, now: Moment) {
 
 // Forgets a shipment that was entered by mistake, or that left some other way.
 pub fn Dock.remove_shipment(edit self, id: Str) {
-  claim if succeeds and ids_differ(old @shipments) {
+  claim if succeeds {
     every other: Text {
       every pallet: Pallet {
         has_pallet(@shipments, other, pallet)

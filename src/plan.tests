@@ -72,7 +72,7 @@ test "a load that's leaving anyway makes room for another to wait" {
   dock.settings.floor_positions = 36
   dock.add_shipment(on_floor("C", 26, "HOUSTON", 40h))
   expect advised(dock) == ["send crowded"]
-  dock.trailers.push(trailer("T2"))
+  dock.add_trailer(trailer("T2"))
   expect advised(dock) == [`hold 1200 shipment("A")`, "send full"]
 }
 
@@ -107,13 +107,15 @@ test "two trailers don't wait for the same freight" {
 
 test "a load that leaves takes the smallest trailer that will do, and one that waits the largest" {
   var dock = part_load()
-  dock.trailers = [
+  dock.release_trailer("T1")
+  trailers = [
     trailer("TINY", 9),
     trailer("WEAK", 10, 4999),
     trailer("SMALL", 12),
     trailer("LARGE"),
     trailer("MEDIUM", 18),
   ]
+  for one in trailers { dock.add_trailer(one) }
   expect make(dock, start()).trips.map(trip => trip.load.trailer.id) == ["LARGE"]
   dock.remove_shipment("B")
   expect make(dock, start()).trips.map(trip => trip.load.trailer.id) == ["SMALL"]

@@ -8,7 +8,7 @@ pub fn start() -> Moment { Moment.from_seconds(1_799_395_200) }
 
 pub fn empty_dock(floor_positions: Positions = 1000) -> Dock {
   var dock = Dock(Settings { floor_positions })
-  dock.lanes = [
+  lanes = [
     Lane {
       name: "I35",
       stops: [Stop { name: "LAREDO", transit: 3h }, Stop { name: "DALLAS", transit: 10h }],
@@ -16,6 +16,7 @@ pub fn empty_dock(floor_positions: Positions = 1000) -> Dock {
     Lane { name: "GULF", stops: [Stop { name: "HOUSTON", transit: 8h }] },
     Lane { name: "WEST", stops: [Stop { name: "TUCSON", transit: 14h }] },
   ]
+  for lane in lanes { dock.set_lane(lane) }
   dock
 }
 
@@ -61,7 +62,7 @@ pub fn dock_with(
   floor_positions: Positions = 1000,
 ) -> Dock {
   var dock = empty_dock(floor_positions)
-  dock.trailers = copy trailers
+  for one in trailers { dock.add_trailer(one) }
   for shipment in shipments { dock.add_shipment(shipment) }
   dock
 }
