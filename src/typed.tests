@@ -10,6 +10,11 @@ test "a stop has a time from the dock, in whole minutes" {
   ) fails Refusal { .. }
 }
 
+test "a stop is at most 30 days away" {
+  expect stop("Anchorage=720h").transit == 720h
+  expect stop(each("Dallas=720h1m", "Dallas=1y", "Dallas=200000000h")) fails Refusal { .. }
+}
+
 test "pallets come in groups of one weight" {
   expect pallets(["2x450", "1X800"]) == [450, 450, 800]
   group = each("450", "x450", "2x", "0x450", "2x0", "-2x450", "2x450.5", "10001x5", "1x1000001")
