@@ -15,6 +15,13 @@ test "a stop is at most 30 days away" {
   expect stop(each("Dallas=720h1m", "Dallas=1y", "Dallas=200000000h")) fails Refusal { .. }
 }
 
+test "any travel time that's accepted gives a true time to leave" (hours: u32, minutes: u8) {
+  accepted = stop("Dallas={hours}h{minutes}m") catch Refusal(_) { return }
+  due = Moment.from_seconds(1_799_395_200)
+  leave_by = due - accepted.transit
+  expect (due - leave_by) / 1m == 60 * Int(hours) + Int(minutes) and time.date(leave_by).year > 0
+}
+
 test "pallets come in groups of one weight" {
   expect pallets(["2x450", "1X800"]) == [450, 450, 800]
   group = each("450", "x450", "2x", "0x450", "2x0", "-2x450", "2x450.5", "10001x5", "1x1000001")
