@@ -57,7 +57,8 @@ Entries
   before stands for the announced one that's nearest in weight, or on a tie the lighter one.
 - Arrivals are accepted on a full floor. A departure that breaks a loading rule is refused.
 - A pallet takes one position. Weights are whole kg. To catch slips, a weight or a number of positions
-  is at most 1,000,000, a group at most 10,000 pallets, and a year from 2000 to 2999.
+  is at most 1,000,000, a group at most 10,000 pallets, a travel time at most 30 days, and a year
+  from 2000 to 2999.
 - Times are to the minute, in the machine's time zone or TZ's, and so are due times at far stops. An
   hour that the clocks repeat means the earlier one, and one that they skip is refused.
 - `undo` goes back one entry. A plan isn't an entry, but undoing past one needs a new plan.

@@ -15,10 +15,17 @@ pub fn name(text: Str) -> Text {
   unicode.nfc(unicode.upper(trimmed))
 }
 
+// This only catches slips of the finger. No truck takes so long to cross the continent.
+const max_transit = 720h
+
 // Reads a stop with its time from the dock, such as Dallas=9h30m.
 pub fn stop(text: Str) -> Stop {
   (place, length) = text.cut('=')
   if length is some(written) and time.parse_duration(written) is some(transit) {
+    if transit > max_transit {
+      fail Refusal("a stop can be at most {max_transit / 1h}h from the dock, not {text}")
+    }
+
     if transit > 0s and transit.round_down(1m) == transit {
       return Stop { name: name(place), transit }
     }
