@@ -36,6 +36,13 @@ test "a dock is started once, and keeps its settings" with scenarios {
   })
 }
 
+test "a setting is in whole minutes" with scenarios {
+  with_dock(() => {
+    command = "set {each("--loading", "--trailer-notice")} {each("500ms", "60.5s", "90s")}"
+    expect run_command(command).exit_code == 2
+  })
+}
+
 test "changing one setting leaves the others as they were" with scenarios {
   with_no_dock(() => {
     _ = ok("init --floor 80 --loading 45m --trailer-notice 48h")
