@@ -62,7 +62,9 @@ type Command =
   | setup
 
 type OneOrMore = List<Text> where it.size > 0
-type Span = Duration where it >= 0s and it.seconds() % 60 == 0, "has to be whole minutes, 0 or more"
+
+type Span = Duration
+  where it >= 0s and it.round_down(1m) == it, "has to be whole minutes, 0 or more"
 
 data SettingOptions {
   floor: Positions?,      // how many pallets the floor holds
