@@ -68,13 +68,13 @@ pub fn remove_load(edit shipments: List<Shipment>, trailer: Trailer, items: [Ite
   totals
 }
 
-spec fn pallets_of(shipments: [Shipment]) -> Int {
+pub spec fn pallets_of(shipments: [Shipment]) -> Int {
   shipments.sum(shipment => shipment.on_floor.size)
 }
 
 spec fn weight(shipment: Shipment) -> Int { shipment.on_floor.sum(pallet => Int(pallet.kg)) }
 
-spec fn kg_of(shipments: [Shipment]) -> Int { shipments.sum(shipment => weight(shipment)) }
+pub spec fn kg_of(shipments: [Shipment]) -> Int { shipments.sum(shipment => weight(shipment)) }
 
 // Pallets leave only with cleared paperwork, and an indivisible shipment leaves nothing behind.
 spec fn is_allowed(before: Shipment, after: Shipment) -> Bool {

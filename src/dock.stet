@@ -248,6 +248,9 @@ pub fn Dock.awaited(self, id: Str) -> Awaited {
 // Stops waiting for the pallets that haven't come. Those that have are now the whole shipment.
 pub fn Dock.cancel(edit self, id: Str, now: Moment) {
   claim every shipment in @shipments { shipment.id == id or (old @shipments).has(shipment) }
+  claim if succeeds {
+    every shipment in @shipments { shipment.id != id or shipment.awaited is none }
+  }
 
   outcome = @awaited(id).so_far
   at = @find_shipment(id)
@@ -301,6 +304,24 @@ pub fn Dock.depart(edit self, trailer_id: Str, items: [Item]) -> Totals {
   // Each of them was on the floor, so none leaves twice, and its paperwork was cleared.
   claim if succeeds {
     every item in items { departure.is_loadable(item, old @shipments) }
+  }
+
+  // An indivisible shipment that's still here has all of its pallets, and one that left was
+  // complete.
+  claim if succeeds {
+    every was in old @shipments {
+      if was.is_indivisible
+          and was.on_floor.any(pallet => not has_pallet(@shipments, was.id, pallet)) {
+        was.awaited is none
+          and was.on_floor.all(pallet => not has_pallet(@shipments, was.id, pallet))
+      }
+    }
+  }
+
+  // What's reported, and held against the trailer's limits, is all that left the floor.
+  claim if succeeds {
+    result.pallets == departure.pallets_of(old @shipments) - departure.pallets_of(@shipments)
+      and result.kg == departure.kg_of(old @shipments) - departure.kg_of(@shipments)
   }
 
   // The trailer was at the dock and could carry them, and it can't leave again.
