@@ -53,6 +53,21 @@ test "freight on every lane crowds the floor" {
   expect [0, 4, 8].map(tick => forecast.arrivals[tick].to_fixed(1)) == ["0.0", "4.0", "14.0"]
 }
 
+// The pallets to expect on the floor by each tick, after a shipment of 140 came unannounced three
+// days ago, and its paperwork cleared so many hours later, if at all.
+fn crowding_after(hours_to_clear: Int?) -> List<Text> {
+  came = start() - 72h
+  var dock = dock_with([], [])
+  dock.add_shipment(Shipment("A", "ACME", "DALLAS", start() + 99h, came))
+  dock.arrive("A", List.filled(140, 500), came)
+  if hours_to_clear is some(hours) { dock.set_cleared("A", true, came + 1h * hours) }
+  Forecast(dock, start()).arrivals.map(pallets => pallets.to_fixed(1))
+}
+
+test "unannounced freight crowds the floor from when it comes, and not from when it clears" {
+  expect crowding_after(24)[4 * 24] == "10.0"
+}
+
 test "what one load is waiting for isn't offered to the next" {
   var (load, forecast) = load_and_forecast([announced("A", 8, "DALLAS", 2h)])
   expect forecast.hopes(load, 8).map(hope => hope.count) == [6]
