@@ -68,6 +68,12 @@ test "unannounced freight crowds the floor from when it comes, and not from when
   expect crowding_after(24)[4 * 24] == "10.0"
 }
 
+type Hours = Int where 0 <= it <= 72
+
+test "however long paperwork takes, the floor is expected to fill as fast" (hours: Hours?) {
+  expect crowding_after(hours) == crowding_after(0)
+}
+
 test "what one load is waiting for isn't offered to the next" {
   var (load, forecast) = load_and_forecast([announced("A", 8, "DALLAS", 2h)])
   expect forecast.hopes(load, 8).map(hope => hope.count) == [6]
