@@ -44,7 +44,8 @@ Learning
   Moving an arrival time after it has passed doesn't excuse the lateness.
 - A removed shipment's open announcement isn't held against its shipper. What was already learned
   from it stays.
-- Freight that isn't announced yet is expected at the lane's rate over the last two weeks.
+- Freight that isn't announced yet is expected at the lane's rate over the last two weeks. It
+  crowds the floor from when such freight has come, and adds to a load from when it has cleared.
 
 Entries
 - Names are kept in capitals, and can't have `:` or `=`. A shipment is forgotten once it has all left,

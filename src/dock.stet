@@ -217,6 +217,7 @@ pub fn Dock.arrive(edit self, id: Str, weights: [Kg], now: Moment) {
     remember(edit @shippers.get_or_insert(@shipments[at].shipper, Record {}).arrivals, outcome)
   }
 
+  @traffic.count_delivery(@shipments[at], weights.size, now)
   @count_traffic(at, now)
 }
 

@@ -39,11 +39,16 @@ pub fn Forecast.new(dock: Dock, now: Moment) -> Forecast {
     forecast.add(shipment, dock.route(shipment.stop), record)
   }
 
+  waits = List.filled_by(tick_count, tick => tick_length * tick)
   for lane in dock.lanes {
-    amounts =
-      dock.traffic.expected(lane.name, now, List.filled_by(tick_count, tick => tick_length * tick))
-    for tick, amount in amounts { forecast.arrivals[tick] += amount.pallets }
-    forecast.unannounced[lane.name] = amounts
+    forecast.unannounced[lane.name] = dock.traffic.expected(lane.name, now, waits)
+  }
+
+  // What's ready has reached the floor too, which matters in a file from before deliveries were
+  // kept.
+  ready = forecast.unannounced.values()
+  for tick, pallets in dock.traffic.expected_on_floor(now, waits) {
+    forecast.arrivals[tick] += max(pallets, ready.sum(amounts => amounts[tick].pallets))
   }
 
   forecast

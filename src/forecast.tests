@@ -74,6 +74,17 @@ test "however long paperwork takes, the floor is expected to fill as fast" (hour
   expect crowding_after(hours) == crowding_after(0)
 }
 
+test "freight that was only counted as ready crowds the floor, and removed freight doesn't" {
+  var dock = dock_with([], [on_floor("A", 140, "LAREDO", 5h)])
+  dock.set_cleared("A", true, start())
+  expect Forecast(dock, start()).arrivals[4 * 24].to_fixed(1) == "10.0"
+
+  dock.traffic.count_delivery(dock.shipment("A"), 140, start())
+  expect Forecast(dock, start() + 336h).arrivals[4 * 24] == 0.0
+  dock.remove_shipment("A")
+  expect Forecast(dock, start()).arrivals[4 * 24] == 0.0
+}
+
 test "what one load is waiting for isn't offered to the next" {
   var (load, forecast) = load_and_forecast([announced("A", 8, "DALLAS", 2h)])
   expect forecast.hopes(load, 8).map(hope => hope.count) == [6]

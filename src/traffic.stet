@@ -20,7 +20,10 @@ pub data Batch {
   kg: Int,
 }
 
-pub data Traffic { batches: List<Batch> = [] }
+// Pallets that reached the floor, whether or not they could be loaded.
+pub data Delivery { shipment: Text, entered: Moment, came: Moment, pallets: Size }
+
+pub data Traffic { batches: List<Batch> = [], deliveries: List<Delivery> = [] }
 
 // Two whole weeks, so that every weekday counts the same.
 const window = 336h
@@ -44,23 +47,45 @@ pub fn Traffic.count(edit self, edit shipment: Shipment, lane: Str, now: Moment)
   })
 }
 
+pub fn Traffic.count_delivery(edit self, shipment: Shipment, pallets: Size, now: Moment) {
+  @deliveries.retain(delivery => now - delivery.came < window)
+  @deliveries.push(Delivery {
+    shipment: shipment.id,
+    entered: shipment.entered,
+    came: now,
+    pallets,
+  })
+}
+
 pub fn Traffic.forget(edit self, shipment: Shipment) {
   @batches.retain(batch => batch.shipment != shipment.id or batch.entered != shipment.entered)
+  @deliveries.retain(one => one.shipment != shipment.id or one.entered != shipment.entered)
 }
 
 // Returns, for each wait, how much freight that nobody has heard of yet should be ready by its end.
-// Freight that usually gives a day's notice only adds to a wait of more than a day.
 pub fn Traffic.expected(self, lane: Str, now: Moment, waits: [Duration]) -> List<Amount> {
   recent = @batches.filter(batch => batch.lane == lane and 0s <= now - batch.ready < window)
   waits.map(wait => {
     var amount = Amount {}
     for batch in recent {
-      notice = max(batch.ready - batch.entered, 0s)
-      share = max(wait - notice, 0s).float_seconds() / window.float_seconds()
+      share = share_within(wait, batch.ready - batch.entered)
       amount.pallets += share * F64(batch.pallets)
       amount.kg += share * F64(batch.kg)
     }
 
     amount
   })
+}
+
+// Returns, for each wait, how many pallets that nobody has heard of yet should reach the floor.
+pub fn Traffic.expected_on_floor(self, now: Moment, waits: [Duration]) -> List<F64> {
+  recent = @deliveries.filter(delivery => 0s <= now - delivery.came < window)
+  waits.map(
+    wait => recent.sum(one => share_within(wait, one.came - one.entered) * F64(one.pallets))
+  )
+}
+
+// Freight that usually gives a day's notice only adds to a wait of more than a day.
+fn share_within(wait: Duration, notice: Duration) -> F64 {
+  max(wait - max(notice, 0s), 0s).float_seconds() / window.float_seconds()
 }
