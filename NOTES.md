@@ -8,6 +8,16 @@
   carry has no trailer, even if it's taken by other freight that is more urgent still.
 - **Which goes first when trailers are short: freight that's already late, or freight that's about
   to be?** Urgent freight that can still be on time goes first, then late freight, then the rest.
+- **Is freight already late when it has less time left than loading takes?** Here it isn't, since
+  the crew may have begun. So it can take the last trailer from freight that could surely be on time.
+  If it counted as late, a plan that's made during loading could give its trailer away.
+- **Should a trailer be kept for urgent freight that isn't ready yet?** Here it isn't. The last one
+  can leave with freight that's due next week, an hour before urgent freight comes or clears. A plan
+  warns of such freight only if it's stuck on the floor, overdue, or expected too late.
+- **May an indivisible shipment leave short?** After `cancel`, what has come is the whole shipment,
+  and its paperwork stays cleared. The alternative is that it has to clear again.
+- **Should `undo` skip an entry that changed nothing?** It does. So after `block A`, and then `clear B`
+  when B was cleared already, `undo` clears A again. It prints the entry that it took back.
 - **Can any trailer go anywhere?** Here it can, but it runs one lane on a trip, and each stop is on
   one lane. Axle weights, stacking, refrigeration and hazardous goods aren't considered.
 
@@ -52,8 +62,7 @@ Entries
   and its id can then be used again.
 - Paperwork can clear before the freight arrives. If more pallets come than were announced, it has to
   clear again.
-- Only an announced shipment can arrive in parts. After `cancel`, what has come is the whole shipment,
-  even if it's indivisible.
+- Only an announced shipment can arrive in parts.
 - An `arrive` that lists no pallets takes the rest at their announced weights. Each pallet that came
   before stands for the announced one that's nearest in weight, or on a tie the lighter one.
 - Arrivals are accepted on a full floor. A departure that breaks a loading rule is refused.
@@ -62,4 +71,6 @@ Entries
   from 2000 to 2999.
 - Times are to the minute, in the machine's time zone or TZ's, and so are due times at far stops. An
   hour that the clocks repeat means the earlier one, and one that they skip is refused.
+- A time with no date is today's, even for `--at`, which may be in the future. So just after midnight,
+  an entry for 23:50 needs yesterday's date.
 - `undo` goes back one entry. A plan isn't an entry, but undoing past one needs a new plan.
