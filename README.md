@@ -122,10 +122,10 @@ A file that has them, or in which a shipment's pallet numbers clash, is refused 
   an arrival that gives none, the saved load lists, and all that's printed. Generated shifts make
   every kind of entry, on the program and on a plain model of the dock. After each, they compare the
   inventory and the setup, and check a printed plan against the rules.
-- Rearranging loads so that more can go. It matches a search of every arrangement for six
-  indivisible shipments. It takes all of the freight that can fill two trailers, or twelve if the
-  freight is light. The search is cut off, so with three or more trailers that are nearly full, it
-  can leave freight that some arrangement would take.
+- Rearranging loads so that more can go. On generated docks, it matches a search of every
+  arrangement for six indivisible shipments, and takes all of the freight that can fill two trailers,
+  or twelve if the freight is light. The search is cut off, so it can leave freight that some
+  arrangement would take, most often when many trailers of different sizes are nearly full.
 - That "Plan again by" leaves time to load the lane's freight that isn't ready yet.
 - The chances, and whether a wait is worth it. The weights are judgment, and not fitted to a real dock.
 - Saving: that a refused entry changes nothing, kills, power cuts, a failing disk, and two commands
