@@ -7,6 +7,7 @@ import ./shift { Shift }
 pub table Action     | how_often: F64 {
   plan               | 3.0
   undo               | 2.0
+  repeat_and_undo    | 2.0
   set                | 2.0
   lane               | 1.5
   trailer            | 5.0
@@ -27,7 +28,7 @@ pub table Action     | how_often: F64 {
 const shipment_ids: List<Text> = ["A", "B", "C", "D", "E", "F"]
 const trailer_ids: List<Text> = ["T1", "T2", "T3"]
 
-pub type Dispatcher { rng: Rng }
+pub type Dispatcher { rng: Rng, last_step: Step = :set(none, none, none) }
 
 pub fn Dispatcher.new(seed: u64) -> Dispatcher { Dispatcher { rng: random.new(seed) } }
 
@@ -41,6 +42,12 @@ pub fn Dispatcher.act(edit self, edit shift: Shift) -> (Action, Bool) {
   step: Step = match action {
     :plan => return (action, not shift.plan().is_empty())
     :undo => return (action, shift.undo())
+    // An entry that's made twice is refused, or changes nothing, or happens again.
+    :repeat_and_undo => {
+      is_accepted = shift.enter(@last_step)
+      _ = shift.undo()
+      return (action, is_accepted)
+    }
     :set => :set(@perhaps([12, 40, 100]), @perhaps([0m, 30m, 2h]), @perhaps([0h, 6h, 24h, 48h]))
     :lane => @lane()
     :trailer => :trailer(
@@ -67,6 +74,7 @@ pub fn Dispatcher.act(edit self, edit shift: Shift) -> (Action, Bool) {
     )
   }
 
+  @last_step = step
   (action, shift.enter(step))
 }
 

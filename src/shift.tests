@@ -6,18 +6,21 @@ import ./model { Booking, Model, Pick, Step, Stock }
 import ./printed { Load, read_plan }
 import ./samples
 
+// An accepted entry: the dock before it, and what it printed.
+data Latest { before: Model, reply: Text }
+
 pub type Shift {
   pub readonly now: Moment,
   pub readonly model: Model = Model {},
-  // What `undo` would go back to.
-  before: Model?,
+  // What `undo` has to take back.
+  latest: Latest?,
 }
 
 pub fn Shift.new() -> Shift {
   // The latest entry that `with_dock` made was this lane.
   var before = Model {}
   _ = before.lanes.swap_remove("GULF")
-  Shift { now: samples.start(), before }
+  Shift { now: samples.start(), latest: Latest { before, reply: "Lane GULF: HOUSTON (8h).\n" } }
 }
 
 pub fn Shift.wait(edit self, length: Duration) { @now += length }
@@ -32,18 +35,20 @@ pub fn Shift.enter(edit self, step: Step) -> Bool {
 
   reply = ok(command)
   if step is :depart(id, named) { expect departed(reply) == @model.cargo(id, named) }
-  if next != @model { @before = replace(edit @model, next) }
+  @latest = Latest { before: replace(edit @model, next), reply }
   @check()
   true
 }
 
 pub fn Shift.undo(edit self) -> Bool {
-  @model = @before.take() else {
+  latest = @latest.take() else {
     _ = refused("undo")
     return false
   }
 
-  _ = ok("undo")
+  quoted = latest.reply.lines().map(line => "  {line}\n").join("")
+  expect ok("undo") == "Took back the entry that said:\n{quoted}"
+  @model = latest.before
   @check()
   true
 }
@@ -51,7 +56,7 @@ pub fn Shift.undo(edit self) -> Bool {
 pub fn Shift.plan(edit self) -> List<Load> {
   loads = @checked_plan("dock.json")
   @model.lists = Map.of(loads, load => (load.trailer, load.rows.map(row => row.pick)))
-  if edit @before is some(before) { before.lists = Map() }
+  if edit @latest is some(latest) { latest.before.lists = Map() }
   loads
 }
 
