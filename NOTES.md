@@ -16,8 +16,6 @@
   warns of such freight only if it's stuck on the floor, overdue, or expected too late.
 - **May an indivisible shipment leave short?** After `cancel`, what has come is the whole shipment,
   and its paperwork stays cleared. The alternative is that it has to clear again.
-- **Should `undo` skip an entry that changed nothing?** It does. So after `block A`, and then `clear B`
-  when B was cleared already, `undo` clears A again. It prints the entry that it took back.
 - **Can any trailer go anywhere?** Here it can, but it runs one lane on a trip, and each stop is on
   one lane. Axle weights, stacking, refrigeration and hazardous goods aren't considered.
 
@@ -30,6 +28,7 @@
 5. Every pallet that came in is on the floor until it leaves, and it leaves once.
 6. A load list is in unloading order.
 7. An entry is saved whole or not at all, and one that's refused changes nothing.
+8. `undo` never takes back anything but the last entry that I made.
 
 ## Other rules
 Waiting
@@ -73,4 +72,7 @@ Entries
   hour that the clocks repeat means the earlier one, and one that they skip is refused.
 - A time with no date is today's, even for `--at`, which may be in the future. So just after midnight,
   an entry for 23:50 needs yesterday's date.
-- `undo` goes back one entry. A plan isn't an entry, but undoing past one needs a new plan.
+- `undo` takes back the latest accepted entry, even one that changed nothing, such as a `set` with no
+  options, and prints that entry's reply. A second `undo` is refused, and so is one right after `init`.
+- Refused entries, plans and commands that only show things don't count for `undo`, but undoing past
+  a plan needs a new plan.

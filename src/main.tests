@@ -595,9 +595,9 @@ test "undo takes back the latest entry, once" with scenarios {
       )
     )
 
-    // Neither a refusal nor an entry that changes nothing counts as the latest.
+    // Neither a refusal nor a command that only shows things counts as the latest.
     _ = refused("clear Z")
-    _ = ok("set")
+    run_all(["floor", "setup", "shippers"])
     expect ok("undo").starts_with("Took back the entry that said:\n  ")
     expect ok("floor") + ok("setup") + ok("shippers") == before
     expect refused("undo") == "there's nothing to undo"

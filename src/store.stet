@@ -27,11 +27,12 @@ pub fn load(path: Path) -> Dock {
 }
 
 // Applies an entry to the saved dock, and returns the entry's reply. If it fails, nothing is saved.
+// One that changes nothing is still the latest, or `undo` would reach the one before it.
 pub fn change(path: Path, entry: pure fn(edit Dock) -> Text fails Refusal) -> Text {
   update(path, (edit saved) => {
     before = copy saved.dock
     reply = entry(edit saved.dock)
-    if saved.dock != before { saved.latest = LatestEntry { before, reply } }
+    saved.latest = LatestEntry { before, reply }
     reply
   })
 }
