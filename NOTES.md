@@ -1,23 +1,12 @@
 # Notes
 
 ## Open questions
-- **When does waiting "make freight late" if the freight has no trailer at all?** That depends on
-  when the next trailer comes, which the spec doesn't say. The dock has a setting for how long it
-  takes to get one (`--trailer-notice`, 24 hours unless set). Freight that has to leave within that
-  time, plus the time to load it, is *urgent*. No trailer is held while urgent freight that it could
-  carry has no trailer, even if it's taken by other freight that is more urgent still.
-- **Which goes first when trailers are short: freight that's already late, or freight that's about
-  to be?** Urgent freight that can still be on time goes first, then late freight, then the rest.
-- **Is freight already late when it has less time left than loading takes?** Here it isn't, since
-  the crew may have begun. So it can take the last trailer from freight that could surely be on time.
-  If it counted as late, a plan that's made during loading could give its trailer away.
-- **Should a trailer be kept for urgent freight that isn't ready yet?** Here it isn't. The last one
-  can leave with freight that's due next week, an hour before urgent freight comes or clears. A plan
-  warns of such freight only if it's stuck on the floor, overdue, or expected too late.
-- **May an indivisible shipment leave short?** After `cancel`, what has come is the whole shipment,
-  and its paperwork stays cleared. The alternative is that it has to clear again.
-- **Can any trailer go anywhere?** Here it can, but it runs one lane on a trip, and each stop is on
-  one lane. Axle weights, stacking, refrigeration and hazardous goods aren't considered.
+- **Should a `clear` count if it's entered after a `cancel`, but with an `--at` from before it?** Here
+  it does, as it would after a `block`: entries take effect in the order in which they're made, and
+  rule 9 goes by that order. So don't enter the old papers' clearance after cancelling the rest.
+- **Should a plan warn when the trailers that it leaves can't take the urgent freight?** Here any
+  empty or held trailer silences "This plan leaves no trailer", even one that's too small, or held
+  for another lane.
 
 ## Rules that must always hold
 1. No pallet is loaded without cleared paperwork.
@@ -29,11 +18,32 @@
 6. A load list is in unloading order.
 7. An entry is saved whole or not at all, and one that's refused changes nothing.
 8. `undo` never takes back anything but the last entry that I made.
+9. No part of an indivisible shipment leaves on paperwork that cleared before the rest was cancelled.
+10. Every urgent shipment that's on the floor or expected is named in the plan.
 
 ## Other rules
-Waiting
+Deadlines and trailers
 - Freight has to leave by its due time less its stop's travel time. The dock is taken to be open at
   all hours, so a latest departure can fall at night.
+- Freight is *late* only once its time to leave has passed, even with less time left than loading takes.
+- Until then, it's *urgent* if it has to leave within the time to get another trailer
+  (`--trailer-notice`, 24 hours unless set) plus the time to load it.
+- When trailers are short, urgent freight goes first, then late freight, then the rest.
+- No trailer is held while urgent freight that it could carry has no trailer, even if it's taken by
+  other freight that is more urgent still.
+- No trailer is kept for urgent freight that isn't ready yet. The plan only warns of it.
+- Any trailer can go anywhere, but it runs one lane on a trip, and each stop is on one lane. Axle
+  weights, stacking, refrigeration and hazardous goods aren't considered.
+
+"Can't be loaded yet"
+- It lists freight that's stuck on the floor, overdue, or not expected until after it must leave, and
+  each urgent shipment with pallets still expected, cleared or not. What must leave soonest is first.
+- An urgent shipment's last reason is as in `10 pallets expected Fri 8 Jan 09:00`, unless those
+  pallets are "overdue since" or "not expected until".
+- If a row is URGENT, and the plan has no empty trailer and no held one, the section ends with
+  `This plan leaves no trailer for the URGENT freight above.`
+
+Waiting
 - A wait is scored in percent of a trailer. It gains the extra freight that's expected. It costs 3,
   plus, in proportion to how full the trailer is, 1.5 an hour, up to 20 for the slack that it uses,
   and up to 100 as the floor goes from 70% to 100% full.
@@ -62,6 +72,9 @@ Entries
 - Paperwork can clear before the freight arrives. If more pallets come than were announced, it has to
   clear again.
 - Only an announced shipment can arrive in parts.
+- When `cancel` leaves part of an indivisible shipment on the floor, its clearance is withdrawn, as by
+  `block` at that time, and the reply says so if it was cleared. After `clear`, what has come travels
+  as the whole shipment.
 - An `arrive` that lists no pallets takes the rest at their announced weights. Each pallet that came
   before stands for the announced one that's nearest in weight, or on a tie the lighter one.
 - Arrivals are accepted on a full floor. A departure that breaks a loading rule is refused.
