@@ -68,7 +68,7 @@ name it, as for T2.
 | To | Run |
 |-|-|
 | see the inventory, the shippers' records, or the lanes and trailers | `floor`, `shippers`, `setup` |
-| say that announced pallets aren't coming | `cancel D` |
+| say that announced pallets aren't coming | `cancel D`, and if that leaves an indivisible shipment short, `clear D` once it has new papers |
 | change a time | `amend D --eta 15:00 --due +30h` |
 | withdraw a clearance | `block D` |
 | correct a mistake | `undo` for the latest entry, `remove D` for a shipment |
@@ -98,7 +98,9 @@ For every plan:
 
 For every entry but `undo`, which puts back the dock as it was:
 - Only `clear` clears paperwork. `block` withdraws a clearance, whether or not the freight has come,
-  and so does an arrival of more pallets than were still expected. Nothing else changes it.
+  and so do an arrival of more pallets than were still expected, and a `cancel` that leaves part of
+  an indivisible shipment. Nothing else changes it.
+- No entry leaves an indivisible shipment both smaller and cleared.
 - Only `arrive` adds pallets. Where their weights are given, it adds just those.
 - No two pallets of a shipment ever have the same number, even after some have left.
 - Only `depart` and `remove` take pallets off the floor, and `remove` takes just one shipment's.

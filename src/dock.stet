@@ -55,7 +55,7 @@ pub type Dock {
     }
   }
 
-  claim every method except [add_shipment, arrive, set_cleared] {
+  claim every method except [add_shipment, arrive, set_cleared, cancel] {
     each_keeps(old @shipments, @shipments, shipment => shipment.is_cleared)
   }
 
@@ -69,6 +69,19 @@ pub type Dock {
 
   claim every method except [add_shipment] {
     each_keeps(old @shipments, @shipments, shipment => (shipment.stop, shipment.is_indivisible))
+  }
+
+  // Papers for a whole machine don't cover part of it, so no entry leaves an indivisible shipment
+  // both smaller and cleared.
+  claim every method except [add_shipment] {
+    every now in @shipments {
+      if now.is_indivisible and now.is_cleared {
+        any was in old @shipments {
+          was.id == now.id
+            and was.received + was.awaited_count() <= now.received + now.awaited_count()
+        }
+      }
+    }
   }
 
 pub Dock is Json
@@ -246,17 +259,34 @@ pub fn Dock.awaited(self, id: Str) -> Awaited {
   @shipment(id).awaited else fail Refusal("no more of {id} is expected")
 }
 
-// Stops waiting for the pallets that haven't come. Those that have are now the whole shipment.
+// Stops waiting for the pallets that haven't come. Those that have are now the whole shipment, and
+// if it's indivisible, its paperwork has to clear again.
 pub fn Dock.cancel(edit self, id: Str, now: Moment) {
   claim every shipment in @shipments { shipment.id == id or (old @shipments).has(shipment) }
   claim if succeeds {
     every shipment in @shipments { shipment.id != id or shipment.awaited is none }
   }
 
+  // It clears nothing, and withdraws the clearance of just an indivisible shipment.
+  claim every after in @shipments {
+    any was in old @shipments {
+      was.id == after.id
+        and (was.is_cleared or not after.is_cleared)
+        and (was.is_indivisible or after.is_cleared == was.is_cleared)
+    }
+  }
+
+  claim if succeeds {
+    every shipment in @shipments {
+      if shipment.id == id and shipment.is_indivisible { not shipment.is_cleared }
+    }
+  }
+
   outcome = @awaited(id).so_far
   at = @find_shipment(id)
   remember(edit @shippers.get_or_insert(@shipments[at].shipper, Record {}).arrivals, outcome)
   @shipments[at].awaited = none
+  if @shipments[at].is_indivisible { @shipments[at].block(now) }
   @count_traffic(at, now)
   @forget_finished()
 }

@@ -180,8 +180,14 @@ fn arrive(edit dock: Dock, id: Str, pallets: [Text], details: Details, clock: Wa
 
 fn cancel(edit dock: Dock, id: Str, now: Moment) -> Text {
   missing = dock.awaited(id).weights.size
+  was_cleared = dock.shipment(id).is_cleared
   dock.cancel(id, now)
-  "No longer expecting {report.pallet_count(missing)} of {id}.\n"
+  var reply: Text = "No longer expecting {report.pallet_count(missing)} of {id}.\n"
+  if was_cleared and dock.has_shipment(id) and not dock.shipment(id).is_cleared {
+    reply += "{id} is indivisible and now short, so its paperwork has to clear again.\n"
+  }
+
+  reply
 }
 
 fn amend(edit dock: Dock, id: Str, amendment: Amendment, clock: WallClock) -> Text {

@@ -143,6 +143,7 @@ fn Model.apply(edit self, step: Step) {
     :cancel(id) => {
       need(not @find(id).awaited.is_empty())
       @find(id).awaited = []
+      if @find(id).booking.is_whole { @find(id).is_cleared = false }
     }
     :amend(id, eta, due) => {
       edit stock = @find(id)
