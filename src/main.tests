@@ -388,6 +388,32 @@ test "a plan lists each load in unloading order, and what stays behind" with sce
   })
 }
 
+test "what can't be loaded is listed by when it must leave, and is urgent within notice plus loading"
+    with scenarios {
+  with_dock(() => {
+    run_all([
+      "trailer T1 --positions 26 --kg 20000",
+      "arrive P 2x500 --shipper Acme --to Laredo --due 2027-01-09T11:31",
+      "arrive Q 2x500 --shipper Acme --to Laredo --due 2027-01-09T11:30",
+      "announce R 5x400 --shipper Vidrio --to Houston --eta 14:00 --due 20:00",
+    ])
+    expect ok("plan") == """
+      Plan for Fri 8 Jan 08:00
+      Floor: 4 of 100 positions in use.
+
+      Nothing is ready to load.
+
+      Can't be loaded yet:
+        R  5 pallets not expected until Fri 8 Jan 14:00  must leave by Fri 8 Jan 12:00  URGENT
+        Q  paperwork not cleared                         must leave by Sat 9 Jan 08:30  URGENT
+        P  paperwork not cleared                         must leave by Sat 9 Jan 08:31
+
+      Empty trailers: T1.
+
+      """
+  })
+}
+
 // Two trailers of 10 positions and 5,000 kg, and cleared shipments A, B and C on lane I35.
 fn with_freight(scene: fn()) {
   with_dock(() => {
