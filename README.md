@@ -52,7 +52,9 @@ HOLD T2 on lane I35: 14 of 26 positions, 7,400 of 20,000 kg
 ```
 
 Row 1 is unloaded first, so it's loaded last. A shipment's pallets are numbered as they arrive. A
-held trailer's pallets stay on the floor until it goes.
+held trailer's pallets stay on the floor until it goes. Under "Can't be loaded yet", a plan also lists
+freight that's stuck, overdue, or urgent and still to come, and warns if it leaves no trailer for
+what's urgent there.
 
 ```sh
 dock depart T1

@@ -414,6 +414,75 @@ test "what can't be loaded is listed by when it must leave, and is urgent within
   })
 }
 
+// A is due next week. U has to leave by noon, and is expected within the hour.
+fn with_urgent_freight_to_come(scene: fn()) {
+  with_dock(() => {
+    run_all([
+      "trailer T1 --positions 26 --kg 20000",
+      "arrive A 4x500 --shipper Acme --to Laredo --due 2027-01-15T08:00",
+      "announce U 10x500 --shipper Vidrio --to Houston --eta 09:00 --due 20:00",
+      "clear A U",
+    ])
+    scene()
+  })
+}
+
+test "a plan sends the last trailer, but warns of urgent freight that's still to come"
+    with scenarios {
+  with_urgent_freight_to_come(() => {
+    expect ok("plan") == """
+      Plan for Fri 8 Jan 08:00
+      Floor: 4 of 100 positions in use.
+
+      SEND NOW T1 on lane I35: 4 of 26 positions, 2,000 of 20,000 kg
+        Nothing more that would fit is expected in time.
+        Unload  Stop    Shipment  Pallets     kg  Numbers  Due
+             1  LAREDO  A               4  2,000  1-4      Fri 15 Jan 08:00
+
+      Can't be loaded yet:
+        U  10 pallets expected Fri 8 Jan 09:00  must leave by Fri 8 Jan 12:00  URGENT
+        This plan leaves no trailer for the URGENT freight above.
+
+      """
+  })
+}
+
+test "a plan with an empty or a held trailer doesn't say that it leaves none" with scenarios {
+  with_urgent_freight_to_come(() => {
+    (entry, kept) = each(
+      ("trailer T2 --positions 26 --kg 20000", "Empty trailers: T2."),
+      ("announce B 16x400 --shipper Vidrio --to Austin --eta 10:00 --due +48h", "HOLD T1"),
+    )
+    _ = ok(entry)
+    printed = ok("plan")
+    expect printed.contains("U  10 pallets expected Fri 8 Jan 09:00") and printed.contains(kept)
+    expect not printed.contains("leaves no trailer")
+  })
+}
+
+test "freight that's expected in time is listed only if it's urgent" with scenarios {
+  with_dock(() => {
+    run_all([
+      "announce V 3x400 --shipper Vidrio --to Laredo --eta 10:00 --due 2027-01-09T11:31",
+      "announce W 3x400 --shipper Vidrio --to Laredo --eta 10:00 --due 2027-01-09T11:30",
+      "announce X 3x700 --shipper Motores --to Houston --eta 12:00 --due 20:00 --indivisible",
+      "arrive X 2x700",
+    ])
+    expect ok("plan") == """
+      Plan for Fri 8 Jan 08:00
+      Floor: 2 of 100 positions in use.
+
+      Nothing is ready to load.
+
+      Can't be loaded yet:
+        X  paperwork not cleared, indivisible and incomplete, 1 pallet expected Fri 8 Jan 12:00  must leave by Fri 8 Jan 12:00  URGENT
+        W  3 pallets expected Fri 8 Jan 10:00                                                    must leave by Sat 9 Jan 08:30  URGENT
+        This plan leaves no trailer for the URGENT freight above.
+
+      """
+  })
+}
+
 // Two trailers of 10 positions and 5,000 kg, and cleared shipments A, B and C on lane I35.
 fn with_freight(scene: fn()) {
   with_dock(() => {

@@ -20,7 +20,7 @@ pub fn write(dock: Dock, advised: Plan, clock: WallClock) -> Text {
   }
 
   sections.push(left_section(advised.left, clock))
-  sections.push(not_ready_section(dock, clock))
+  sections.push(not_ready_section(dock, advised, clock))
   if not advised.idle.is_empty() {
     sections.push("Empty trailers: {advised.idle.map(trailer => trailer.id).join(", ")}.\n")
   }
@@ -117,15 +117,17 @@ fn left_section(left: [Lot], clock: WallClock) -> Text {
   section("Cleared, but needs another trailer:", rows)
 }
 
-// Freight that the dispatcher may have to chase: it's stuck on the floor, or it hasn't turned up.
-fn not_ready_section(dock: Dock, clock: WallClock) -> Text {
-  var rows = List<(Moment, List<Text>)>()
+// Freight that the dispatcher may have to chase: it's stuck on the floor, it hasn't turned up, or
+// it's urgent and still to come.
+fn not_ready_section(dock: Dock, advised: Plan, clock: WallClock) -> Text {
+  var rows = List<(Moment, List<Text>)>(), has_urgent = false
   for shipment in dock.shipments {
     leave_by = shipment.due - dock.route(shipment.stop).transit
-    reasons = obstacles(shipment, leave_by, clock)
+    urgency = lot.urgency_of(leave_by, clock.now, dock.settings.lead_time())
+    reasons = obstacles(shipment, leave_by, urgency, clock)
     if reasons.is_empty() { continue }
 
-    urgency = lot.urgency_of(leave_by, clock.now, dock.settings.lead_time())
+    if urgency is :urgent { has_urgent = true }
     rows.push(
       (
         leave_by,
@@ -139,10 +141,24 @@ fn not_ready_section(dock: Dock, clock: WallClock) -> Text {
     )
   }
 
-  section("Can't be loaded yet:", rows.sorted_by(row => row.0).map(row => row.1))
+  var listed = section("Can't be loaded yet:", rows.sorted_by(row => row.0).map(row => row.1))
+  if has_urgent and not leaves_a_trailer(advised) {
+    listed += indented("This plan leaves no trailer for the URGENT freight above.")
+  }
+
+  listed
 }
 
-fn obstacles(shipment: Shipment, leave_by: Moment, clock: WallClock) -> List<Text> {
+fn leaves_a_trailer(advised: Plan) -> Bool {
+  not advised.idle.is_empty() or advised.trips.any(trip => trip.advice is :hold(_))
+}
+
+fn obstacles(
+  shipment: Shipment,
+  leave_by: Moment,
+  urgency: lot.Urgency,
+  clock: WallClock,
+) -> List<Text> {
   var reasons = List<Text>()
   is_here = not shipment.on_floor.is_empty()
   if is_here and not shipment.is_cleared { reasons.push("paperwork not cleared") }
@@ -153,6 +169,8 @@ fn obstacles(shipment: Shipment, leave_by: Moment, clock: WallClock) -> List<Tex
       reasons.push("{missing} overdue since {clock.show(awaited.eta)}")
     } else if awaited.eta > leave_by {
       reasons.push("{missing} not expected until {clock.show(awaited.eta)}")
+    } else if urgency is :urgent {
+      reasons.push("{missing} expected {clock.show(awaited.eta)}")
     }
   }
 
