@@ -130,6 +130,9 @@ A file that has them, or in which a shipment's pallet numbers clash, is refused 
   arrangement for six indivisible shipments, and takes all of the freight that can fill two trailers,
   or twelve if the freight is light. The search is cut off, so it can leave freight that some
   arrangement would take, most often when many trailers of different sizes are nearly full.
+- That `undo` takes back just the latest accepted entry, even one that changed nothing.
+- That a plan names every urgent shipment that's on the floor or expected, and all that it says under
+  "Can't be loaded yet".
 - That "Plan again by" leaves time to load the lane's freight that isn't ready yet.
 - The chances, and whether a wait is worth it. The weights are judgment, and not fitted to a real dock.
 - Saving: that a refused entry changes nothing, kills, power cuts, a failing disk, and two commands

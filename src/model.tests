@@ -98,6 +98,10 @@ pub fn Model.leave_by(self, stock: Stock) -> Moment {
   stock.booking.due - 1h * place.hours
 }
 
+pub fn Model.is_urgent(self, stock: Stock, now: Moment) -> Bool {
+  0s <= @leave_by(stock) - now <= @notice + @loading
+}
+
 type Refused {}
 
 // Returns the dock after an entry, or none if the entry has to be refused.

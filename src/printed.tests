@@ -1,5 +1,6 @@
 // Reads a printed plan back, and checks it against the model.
 import time
+import zone
 import ./model { Model, Pick, Stock }
 
 pub data Hold { latest: Moment, look_again: Moment }
@@ -8,8 +9,14 @@ pub data Row { pick: Pick, stop: Text, pallets: Int, kg: Int }
 // `hold` is none if it's to be sent now.
 pub data Load { trailer: Text, lane: Text, pallets: Int, kg: Int, hold: Hold?, rows: List<Row> }
 
-// `left` has the pallets and the kg that need another trailer, by shipment.
-pub data Plan { loads: List<Load> = [], left: Map<Text, (Int, Int)> = Map(), idle: List<Text> = [] }
+// `left` has the pallets and the kg that need another trailer, by shipment. `not_ready` has the
+// lines under "Can't be loaded yet:", with one space between words.
+pub data Plan {
+  loads: List<Load> = [],
+  left: Map<Text, (Int, Int)> = Map(),
+  not_ready: List<Text> = [],
+  idle: List<Text> = [],
+}
 
 fn number(text: Str) -> Int {
   text.replace(",", "").to_int() else panic("{text} isn't a number")
@@ -17,6 +24,13 @@ fn number(text: Str) -> Int {
 
 fn moment(day: Str, clock: Str) -> Moment {
   time.parse("2027-01-{number(day).zero_pad(2)}T{clock[..5]}:00Z") else panic("no time: {clock}")
+}
+
+pub fn shown_time(at: Moment) -> Text { zone.format("%a %-d %b %H:%M", at) }
+
+pub fn span(length: Duration) -> Text {
+  (hours, minutes) = (length / 1h, length / 1m % 60)
+  if hours == 0 { "{minutes}m" } else if minutes == 0 { "{hours}h" } else { "{hours}h{minutes}m" }
 }
 
 // Reads 1-4,7.
@@ -40,6 +54,7 @@ pub fn read_plan(printed: Str) -> Plan {
       ["Cleared,", ..] => for row in lines[1..] {
         plan.left[row[0]] = (number(row[3]), number(row[5]))
       }
+      ["Can't", ..] => plan.not_ready = lines[1..].map(line => line.join(" "))
       ["Empty", ..] => plan.idle = lines[0][2..].map(id => copy id.trim_chars(punctuation))
       else => {}
     }
@@ -78,6 +93,15 @@ fn read_load(heading: [Str], hold: Hold?, lines: [List<Str>]) -> Load {
 
 pub fn Plan.check(self, model: Model, now: Moment) {
   expect (@loads.map(load => load.trailer) + @idle).sorted() == model.rigs.keys().sorted()
+  @check_not_ready(model, now)
+
+  // Urgent freight never goes unmentioned, whatever state it's in.
+  named = @loads.flat_map(load => load.rows.map(row => row.pick.id))
+    + @left.keys()
+    + @not_ready.map(shipment_of)
+  for id, stock in model.stock {
+    if model.is_urgent(stock, now) { expect named.has(id) }
+  }
 
   var unplanned = copy model.stock
   for load in @loads { load.check(model, edit unplanned, now) }
@@ -107,6 +131,53 @@ pub fn Plan.check(self, model: Model, now: Moment) {
       }
     }
   }
+}
+
+fn shipment_of(row: Text) -> Text { row.cut(' ').0 }
+
+fn Plan.check_not_ready(self, model: Model, now: Moment) {
+  expected = model.stock.filter_map((id, stock) => not_ready_row(id, stock, model, now))
+  var rows = copy @not_ready
+  has_urgent = expected.any(row => row.ends_with("URGENT"))
+  if has_urgent and @idle.is_empty() and @loads.all(load => load.hold is none) {
+    expect rows.pop() == "This plan leaves no trailer for the URGENT freight above."
+  }
+
+  expect rows.sorted() == expected.sorted()
+  listed = rows.map(row => model.stock.get(shipment_of(row)) else panic("it was expected"))
+  expect listed.map(stock => model.leave_by(stock)).is_sorted()
+}
+
+fn not_ready_row(id: Str, stock: Stock, model: Model, now: Moment) -> Text? {
+  leave_by = model.leave_by(stock)
+  is_urgent = model.is_urgent(stock, now)
+  var reasons = List<Text>()
+  if not stock.here().is_empty() {
+    if not stock.is_cleared { reasons.push("paperwork not cleared") }
+    if stock.booking.is_whole and not stock.awaited.is_empty() {
+      reasons.push("indivisible and incomplete")
+    }
+  }
+
+  if not stock.awaited.is_empty()
+      and stock.eta is some(eta)
+      and (is_urgent or not now <= eta <= leave_by) {
+    state = if eta < now {
+      "overdue since"
+    } else if eta > leave_by {
+      "not expected until"
+    } else {
+      "expected"
+    }
+
+    reasons.push("{stock.awaited.size.with_noun("pallet", "pallets")} {state} {shown_time(eta)}")
+  }
+
+  if reasons.is_empty() { return none }
+
+  row: Text = "{id} {reasons.join(", ")} must leave by {shown_time(leave_by)}"
+  if is_urgent { return "{row} URGENT" }
+  if leave_by < now { "{row} LATE by {span(now - leave_by)}" } else { row }
 }
 
 // Takes the load's pallets out of `unplanned`, which fails if one isn't there or is planned twice.

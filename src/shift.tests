@@ -3,7 +3,7 @@ import zone
 import server/scenarios
 import ./commands { ok, refused }
 import ./model { Booking, Model, Pick, Step, Stock }
-import ./printed { Load, read_plan }
+import ./printed { Load, read_plan, shown_time, span }
 import ./samples
 
 // An accepted entry: the dock before it, and what it printed.
@@ -79,8 +79,6 @@ fn Shift.timed(self, command: Str) -> Text { "--at {typed_time(@now)} {command}"
 
 fn typed_time(moment: Moment) -> Text { zone.format("%Y-%m-%dT%H:%M", moment) }
 
-fn shown_time(moment: Moment) -> Text { zone.format("%a %-d %b %H:%M", moment) }
-
 fn command_for(step: Step) -> Text {
   match step {
     :set(floor, loading, notice) => "set"
@@ -106,11 +104,6 @@ fn command_for(step: Step) -> Text {
 
 fn option(name: Str, value: Text?) -> Text {
   if value is some(text) { " --{name} {text}" } else { "" }
-}
-
-// The shifts use whole hours, or less than one.
-fn span(length: Duration) -> Text {
-  if length < 1h { "{length / 1m}m" } else { "{length / 1h}h" }
 }
 
 fn groups(weights: [Int]) -> Text {
