@@ -74,7 +74,8 @@ Entries
 - Only an announced shipment can arrive in parts.
 - When `cancel` leaves part of an indivisible shipment on the floor, its clearance is withdrawn, as by
   `block` at that time, and the reply says so if it was cleared. After `clear`, what has come travels
-  as the whole shipment.
+  as the whole shipment. A file doesn't show which shipments an earlier build left short, so those
+  stay cleared until they're blocked.
 - An `arrive` that lists no pallets takes the rest at their announced weights. Each pallet that came
   before stands for the announced one that's nearest in weight, or on a tie the lighter one.
 - Arrivals are accepted on a full floor. A departure that breaks a loading rule is refused.
