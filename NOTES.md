@@ -1,12 +1,11 @@
 # Notes
 
 ## Open questions
-- **Should a `clear` count if it's entered after a `cancel`, but with an `--at` from before it?** Here
-  it does, as it would after a `block`: entries take effect in the order in which they're made, and
-  rule 9 goes by that order. So don't enter the old papers' clearance after cancelling the rest.
-- **Should a plan warn when the trailers that it leaves can't take the urgent freight?** Here any
-  empty or held trailer silences "This plan leaves no trailer", even one that's too small, or held
-  for another lane.
+- **Should a first chance leave time to load?** Here it doesn't, just as SEND NOW doesn't. So a plan
+  made on Sunday can say SEND AT the minute that the dock opens, and "LATE by" counts from then.
+- **Should a SEND AT load crowd the floor until it goes?** Here it makes room at once, as a SEND NOW
+  load does. So while its crossing is shut and the dock is open, the floor can fill sooner than
+  another load's latest departure allows for.
 
 ## Rules that must always hold
 1. No pallet is loaded without cleared paperwork.
@@ -20,14 +19,36 @@
 8. `undo` never takes back anything but the last entry that I made.
 9. No part of an indivisible shipment leaves on paperwork that cleared before the rest was cancelled.
 10. Every urgent shipment that's on the floor or expected is named in the plan.
+11. I'm never told to send a trailer, or given a latest departure, at a time when it can't leave.
+12. Loaded freight that isn't marked LATE arrives on time if it leaves when the plan says.
+13. With no hours or holidays entered, every answer is what it was before there were hours, and a file
+    from then still opens.
 
 ## Other rules
+Hours
+- A trailer *can leave* when the dock and its lane are both open. *Open time* is time when the dock is
+  open, and only that counts toward loading.
+- A span has one day or a rising range within Mon to Sun, in any letter case, so `Mon-Mon` and
+  `Sat-Mon` are refused. Its times are HH:MM. It ends after it starts, by 24:00, and includes both
+  ends. Spans may share a day or overlap. `always`, in any letter case, has to stand alone.
+- Spans go by what the clock shows. So a time that the clocks repeat is open both times, and one that
+  they skip isn't open at all.
+- A holiday leaves the dock no spans on that date. A span that ends at 24:00 the day before still
+  includes that midnight, and so does `always`.
+- Hours that leave some lane no minute of the week in common with the dock are refused, and so is
+  removing a date that isn't a holiday. Replacing a lane keeps its hours.
+- `setup` ends with the dock's hours, each lane's and the holidays, but not those that are `always` or
+  `none`. Spans are shown as typed, and each holiday once, earliest first.
+
 Deadlines and trailers
-- Freight has to leave by its due time less its stop's travel time. The dock is taken to be open at
-  all hours, so a latest departure can fall at night.
+- Freight's time to leave is the last minute at which it can leave and still arrive when due.
 - Freight is *late* only once its time to leave has passed, even with less time left than loading takes.
-- Until then, it's *urgent* if it has to leave within the time to get another trailer
-  (`--trailer-notice`, 24 hours unless set) plus the time to load it.
+  "LATE by" is how late it would arrive, leaving at its first chance from now.
+- Until then, it's *urgent* if the open time from the end of the trailer notice until its time to
+  leave, if any, is no more than loading takes. The notice (`--trailer-notice`, 24 hours unless set)
+  runs by the clock.
+- A load to send that can't leave now is headed SEND AT, with its first chance, and is listed by that
+  time.
 - When trailers are short, urgent freight goes first, then late freight, then the rest.
 - No trailer is held while urgent freight that it could carry has no trailer, even if it's taken by
   other freight that is more urgent still.
@@ -41,7 +62,8 @@ Deadlines and trailers
 - An urgent shipment's last reason is as in `10 pallets expected Fri 8 Jan 09:00`, unless those
   pallets are "overdue since" or "not expected until".
 - If a row is URGENT, and the plan has no empty trailer and no held one, the section ends with
-  `This plan leaves no trailer for the URGENT freight above.`
+  `This plan leaves no trailer for the URGENT freight above.` Any empty or held trailer silences that
+  line, even one that's too small, or held for another lane.
 
 Waiting
 - A wait is scored in percent of a trailer. It gains the extra freight that's expected. It costs 3,
@@ -49,9 +71,12 @@ Waiting
   and up to 100 as the floor goes from 70% to 100% full.
 - Waits of 15 minutes to 48 hours are tried, and have to leave time to load (`--loading`). A load is
   held if one gains more than it costs. So with nothing to expect, even a small load is sent.
-- A latest departure is brought forward to before the floor is expected to overflow.
+- Waits and slack are measured in open time, both for those limits and for their cost.
+- A latest departure is brought forward to the trailer's last chance to leave before the floor is
+  expected to overflow.
 - "Plan again by" is when the best wait ends, or sooner if freight on that lane that isn't ready yet
-  would have to start loading before then. It doesn't allow for other lanes.
+  would have to start loading before then. It doesn't allow for other lanes. The dock is open then,
+  and there's open time to load before the latest departure.
 - Two trailers never wait for the same freight. The fuller one chooses first.
 - Trailers go to lanes by deadline, not by how much freight each has. A load that's sent moves to the
   smallest idle trailer that holds it.
@@ -63,10 +88,18 @@ Learning
   Moving an arrival time after it has passed doesn't excuse the lateness.
 - A removed shipment's open announcement isn't held against its shipper. What was already learned
   from it stays.
-- Freight that isn't announced yet is expected at the lane's rate over the last two weeks. It
-  crowds the floor from when such freight has come, and adds to a load from when it has cleared.
+- Freight that isn't announced yet is expected only in open time, at the lane's rate per open hour
+  over the last two weeks. It crowds the floor from when such freight has come, and adds to a load
+  from when it has cleared.
+- That rate counts all of the two weeks' freight, even what came while the dock was shut, and takes
+  their open hours from the hours that are set now. If they had none, no such freight is expected.
+- Shippers' delays and records go by the clock, and so does the notice that their freight usually
+  gives.
 
 Entries
+- Every entry, even `depart`, is accepted at any hour.
+- Entries take effect in the order in which they're made, whatever their `--at`. So a `clear` that's
+  entered after a `cancel` or a `block` clears, and rule 9 goes by that order.
 - Names are kept in capitals, and can't have `:` or `=`. A shipment is forgotten once it has all left,
   and its id can then be used again.
 - Paperwork can clear before the freight arrives. If more pallets come than were announced, it has to
