@@ -2,6 +2,7 @@
 // gets as far as later parts, holds and departures, and the rest are slips.
 import random { Rng }
 import ./model { Booking, Model, Pick, Rig, Step, Stock, towns }
+import ./model_hours { Opening }
 import ./shift { Shift }
 
 pub table Action     | how_often: F64 {
@@ -10,6 +11,7 @@ pub table Action     | how_often: F64 {
   repeat_and_undo    | 2.0
   set                | 2.0
   lane               | 1.5
+  hours              | 4.0
   trailer            | 5.0
   release            | 1.0
   announce           | 5.0
@@ -50,6 +52,7 @@ pub fn Dispatcher.act(edit self, edit shift: Shift) -> (Action, Bool) {
     }
     :set => :set(@perhaps([12, 40, 100]), @perhaps([0m, 30m, 2h]), @perhaps([0h, 6h, 24h, 48h]))
     :lane => @lane()
+    :hours => :hours(@perhaps<Text>(["I35", "I35", "GULF", "GULF", "UNKNOWN"]), @week())
     :trailer => :trailer(
       @usually(trailer_ids.filter(id => not model.rigs.has(id)), trailer_ids),
       Rig { positions: @rng.between(2, 14), kg: 500 * @rng.between(1, 16) },
@@ -148,4 +151,12 @@ fn Dispatcher.lane(edit self) -> Step {
     4 => :lane("GULF", towns([("HOUSTON", 8), ("AUSTIN", 11)]))
     else => :lane("GULF", towns([("HOUSTON", 6)]))
   }
+}
+
+fn Dispatcher.week(edit self) -> List<Opening> {
+  List.filled_by(@one_of([0, 1, 1, 2, 3]), _ => {
+    (first_day, last_day) = @one_of([(1, 7), (1, 7), (1, 5), (1, 5), (5, 6), (6, 6), (7, 7)])
+    from = @one_of([0, 6 * 60, 8 * 60, 8 * 60 + 10, 13 * 60])
+    Opening { first_day, last_day, from, to: @one_of([8 * 60, 13 * 60, 16 * 60, 20 * 60, 24 * 60]) }
+  })
 }

@@ -3,6 +3,7 @@ import json { Json }
 import time
 import ./departure { Item, Totals }
 import ./freight { Kg, Lane, Positions, Trailer }
+import ./hours { Hours, Week }
 import ./refusal { Refusal }
 import ./reliability { Outcome, Record, remember }
 import ./shipment { Awaited, Pallet, Shipment, has_gained, has_pallet }
@@ -28,6 +29,7 @@ pub type Dock {
   pub load_lists: Map<Text, List<Item>> = Map(),
   pub shippers: Map<Text, Record> = Map(),
   pub traffic: Traffic = Traffic {},
+  pub hours: Hours = Hours(),
 }
   // A name picks out one thing. A saved dock is tested for this as it's read.
   // allow(slow-guard): a floor holds hundreds of shipments at most
@@ -166,6 +168,11 @@ pub fn Dock.set_lane(edit self, lane: Lane) {
     some(at) => @lanes[at] = lane
     none => @lanes.push(lane)
   }
+}
+
+pub fn Dock.set_lane_hours(edit self, name: Str, week: Week) {
+  if not @lanes.any(lane => lane.name == name) { fail Refusal("there's no lane {name}") }
+  @hours.set_lane(name, week)
 }
 
 pub fn Dock.trailer(self, id: Str) -> Trailer {

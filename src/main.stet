@@ -30,6 +30,8 @@ type Command =
   | set(SettingOptions)
   // add or replace a lane, with its stops in unloading order, as in Laredo=3h Dallas=10h
   | lane(name: Text, stops: OneOrMore)
+  // say when the dock is open, as in Mon-Fri=06:00-20:00 Sat=08:00-13:00, or always
+  | hours(spans: OneOrMore, HoursOptions)
   // an empty trailer is available
   | trailer(id: Text, TrailerOptions)
   // a trailer is no longer available
@@ -58,7 +60,7 @@ type Command =
   | floor
   // show how reliable each shipper has been
   | shippers
-  // show the settings, the lanes and the trailers
+  // show the settings, the lanes, the trailers and the hours
   | setup
 
 type OneOrMore = List<Text> where it.size > 0
@@ -70,6 +72,10 @@ data SettingOptions {
   floor: Positions?,      // how many pallets the floor holds
   loading: Span?,         // how long it takes to load a trailer (30m at first)
   trailer_notice: Span?,  // how long it takes to get another trailer (24h at first)
+}
+
+data HoursOptions {
+  lane: Text?,  // say instead when trailers may leave for this lane's crossing
 }
 
 data TrailerOptions {
@@ -110,6 +116,7 @@ Announcement is cli.Cli {
 
 Amendment is cli.Cli { eta as "--eta TIME", due as "--due TIME" }
 SettingOptions is cli.Cli
+HoursOptions is cli.Cli { lane as "--lane NAME" }
 TrailerOptions is cli.Cli
 
 fn SettingOptions.applied_to(self, settings: Settings) -> Settings {
@@ -124,6 +131,17 @@ fn Details.new_shipment(self, id: Str, clock: WallClock) -> Shipment {
   (some(shipper), some(stop), some(due)) = (@shipper, @to, @due)
     else fail Refusal("{id} is a new shipment, so it needs --shipper, --to and --due")
   Shipment(id, typed.name(shipper), typed.name(stop), clock.parse(due), clock.now, @indivisible)
+}
+
+fn set_hours(edit dock: Dock, spans: OneOrMore, lane: Text?) -> Text {
+  week = typed.week(spans)
+  if lane is some(name) {
+    dock.set_lane_hours(typed.name(name), week)
+    report.lane_hours_line(typed.name(name), week)
+  } else {
+    dock.hours.set_dock(week)
+    report.dock_hours_line(week)
+  }
 }
 
 fn announce(
@@ -268,6 +286,8 @@ fn run(path: Path, command: Command, clock: WallClock) -> Text {
       dock.set_lane(lane)
       report.lane_line(lane)
     })
+    :hours(spans, options) =>
+      store.change(path, (edit dock) => set_hours(edit dock, spans, options.lane))
     :trailer(id, size) => store.change(path, (edit dock) => {
       trailer = Trailer { id: typed.name(id), positions: size.positions, max_kg: size.kg }
       dock.add_trailer(trailer)

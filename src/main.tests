@@ -101,6 +101,10 @@ test "two changes at once are both kept" with scenarios {
   with_dock(() => check_concurrent("set --floor 5", each("set --loading 1h", "setup")))
 }
 
+test "of two entries at once that would leave a lane never open, one is refused" with scenarios {
+  with_dock(() => check_concurrent("hours Mon=06:00-20:00", "hours --lane Gulf Tue=06:00-20:00"))
+}
+
 test "whatever fails, the settings are the old ones or the new ones" with scenarios {
   with_dock(() => check_all_or_nothing("set --floor 5", reads: ["setup"]))
 }
@@ -117,6 +121,51 @@ test "a lane's stops are in order, and on no other lane" with scenarios {
       "Lane I35: LAREDO (3h), then AUSTIN (7h), then DALLAS (10h).",
       "Lane GULF: VICTORIA (5h), then HOUSTON (8h30m).",
     ]
+  })
+}
+
+test "hours are shown as typed, and stay until they're replaced or lifted" with scenarios {
+  with_dock(() => {
+    before = ok("setup")
+    expect ok("hours --lane gulf sat=08:00-12:00") == "Lane GULF hours: sat=08:00-12:00.\n"
+    run_all([
+      "hours --lane I35 Tue=07:00-09:00",
+      "hours Tue-Sat=09:00-10:00",
+      "lane Gulf Houston=8h",
+    ])
+    expect ok("hours Sat=08:00-13:00 MON-sat=06:00-09:00")
+      == "Dock hours: Sat=08:00-13:00 MON-sat=06:00-09:00.\n"
+    expect ok("setup") == before + """
+      Dock hours: Sat=08:00-13:00 MON-sat=06:00-09:00.
+      Lane I35 hours: Tue=07:00-09:00.
+      Lane GULF hours: sat=08:00-12:00.
+
+      """
+    expect ok("hours always") == "Dock hours: always.\n"
+    expect ok("hours --lane Gulf always") == "Lane GULF hours: always.\n"
+    expect ok("setup") == before + "Lane I35 hours: Tue=07:00-09:00.\n"
+    expect refused("hours --lane West always") == "there's no lane WEST"
+    expect refused("hours Mon=06:00-20:00 Tue").ends_with("up to 24:00, not Tue")
+  })
+}
+
+test "each lane needs a minute of the week in common with the dock, and one is enough"
+    with scenarios {
+  with_dock(() => {
+    never_open = "lane GULF and the dock would never be open at the same time"
+    _ = ok("hours Mon=00:00-12:00")
+    expect refused("hours --lane Gulf {each("Mon=12:01-14:00", "Sun=20:00-23:59")}") == never_open
+    _ = ok("hours --lane Gulf {each("Mon=12:00-14:00", "Sun=20:00-24:00")}")
+    expect refused("hours Mon=00:01-11:59") == never_open
+  })
+}
+
+test "a file in which a lane is never open with the dock is refused" with scenarios {
+  with_dock(() => {
+    run_all(["hours Mon=06:00-12:00", "hours --lane Gulf Mon=11:00-14:00"])
+    saved = scenarios.read_file("dock.json") else ""
+    scenarios.write_file("dock.json", saved.replace(`"opens": 660`, `"opens": 721`))
+    expect run_command("floor").exit_code == 3
   })
 }
 
@@ -574,6 +623,7 @@ test "whatever fails, any other entry is saved whole or not at all" with scenari
       "amend D --eta 12:00 --due 22:00",
       "cancel D",
       "remove A",
+      "hours Mon-Fri=06:00-20:00",
       "plan",
       "undo",
     )

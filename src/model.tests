@@ -1,5 +1,6 @@
 // A plain model of the dock, written from the spec and the notes. It has to stay apart from the
 // program's modules, or a slip in one would be in both.
+import ./model_hours { Opening, Timetable }
 
 pub data Rig { positions: Int, kg: Int }
 
@@ -17,6 +18,8 @@ pub data Pick { id: Text, numbers: List<Int> }
 pub type Step =
   | set(floor: Int?, loading: Duration?, notice: Duration?)
   | lane(Text, List<Town>)
+  // With no lane, they're the dock's.
+  | hours(lane: Text?, week: List<Opening>)
   | trailer(Text, Rig)
   | release(Text)
   | announce(Text, Booking, List<Int>, Moment)
@@ -72,6 +75,7 @@ pub data Model {
     ("I35", towns([("LAREDO", 3), ("AUSTIN", 7), ("DALLAS", 10)])),
     ("GULF", towns([("HOUSTON", 8)])),
   ]),
+  timetable: Timetable = Timetable {},
   rigs: Map<Text, Rig> = Map(),
   stock: Map<Text, Stock> = Map(),
   lists: Map<Text, List<Pick>> = Map(),
@@ -133,6 +137,16 @@ fn Model.apply(edit self, step: Step) {
       need(stops.map(town => town.hours).is_sorted())
       @lanes[name] = stops
       need(@stock.all((_, stock) => @place(stock.booking.stop) is not none))
+    }
+    :hours(lane, week) => {
+      if lane is some(name) {
+        need(@lanes.has(name))
+        @timetable.lanes[name] = week
+      } else {
+        @timetable.dock = week
+      }
+
+      need(@timetable.is_valid())
     }
     :trailer(id, rig) => {
       need(not @rigs.has(id))

@@ -2,6 +2,7 @@
 import unicode
 import ./dock { Dock, Settings }
 import ./freight { Lane, Trailer }
+import ./hours { Week }
 import ./reliability { chance }
 import ./shipment { Shipment }
 import ./wall_clock { WallClock }
@@ -29,11 +30,26 @@ pub fn trailer_line(trailer: Trailer) -> Text {
     + "{trailer.max_kg.with_commas()} kg.\n"
 }
 
+fn week_text(week: Week) -> Text {
+  if week.is_always() { "always" } else { week.spans.map(one => one.as_typed).join(" ") }
+}
+
+pub fn dock_hours_line(week: Week) -> Text { "Dock hours: {week_text(week)}.\n" }
+
+pub fn lane_hours_line(lane: Str, week: Week) -> Text { "Lane {lane} hours: {week_text(week)}.\n" }
+
 // Everything but the freight.
 pub fn setup(dock: Dock) -> Text {
-  settings(dock.settings)
+  var text = settings(dock.settings)
     + dock.lanes.map(lane_line).join("")
     + dock.trailers.map(trailer_line).join("")
+  if not dock.hours.dock.is_always() { text += dock_hours_line(dock.hours.dock) }
+  for lane in dock.lanes {
+    week = dock.hours.lane(lane.name)
+    if not week.is_always() { text += lane_hours_line(lane.name, week) }
+  }
+
+  text
 }
 
 pub fn indented(text: Str) -> Text { text.lines().map(line => "  {line}\n").join("") }

@@ -3,6 +3,7 @@ import zone
 import server/scenarios
 import ./commands { ok, refused }
 import ./model { Booking, Model, Pick, Step, Stock }
+import ./model_hours { typed_week }
 import ./printed { Load, read_plan, shown_time, span }
 import ./samples
 
@@ -86,6 +87,7 @@ fn command_for(step: Step) -> Text {
       + option("loading", loading.map(span))
       + option("trailer-notice", notice.map(span))
     :lane(name, stops) => "lane {name} {stops.map(town => "{town.name}={town.hours}h").join(" ")}"
+    :hours(lane, week) => "hours{option("lane", lane)} {typed_week(week)}"
     :release(id) => "release {id}"
     :trailer(id, rig) => "trailer {id} --positions {rig.positions} --kg {rig.kg}"
     :announce(id, booking, weights, eta) =>
@@ -140,8 +142,20 @@ fn Shift.check_setup(self) {
     "Trailer {id} is available: {rig.positions} positions, {rig.kg.with_commas()} kg."
   })
 
-  expect ok("setup").lines().map(line => copy line).sorted()
-    == (lanes + trailers + [settings]).sorted()
+  hours = @hours_lines()
+  lines = ok("setup").lines().map(line => copy line)
+  expect lines.sorted() == (lanes + trailers + [settings] + hours).sorted()
+  expect lines.last_items(hours.size) == hours
+}
+
+fn Shift.hours_lines(self) -> List<Text> {
+  timetable = @model.timetable
+  var lines: List<Text> = ["Dock hours: {typed_week(timetable.dock)}."]
+  for name, _ in @model.lanes {
+    lines.push("Lane {name} hours: {typed_week(timetable.lanes.get(name) else [])}.")
+  }
+
+  lines.filter(line => not line.ends_with("always."))
 }
 
 fn Shift.check_floor(self) {

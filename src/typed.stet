@@ -2,6 +2,7 @@
 import time
 import unicode
 import ./freight { Kg, Stop }
+import ./hours { DayTime, Span, Week, Weekday }
 import ./refusal { Refusal }
 
 // Names are kept in capitals, so that "Acme" and "ACME" are one shipper.
@@ -74,4 +75,42 @@ pub fn pallet_numbers(text: Str, highest: Size) -> List<Size> {
   }
 
   numbers
+}
+
+// Reads spans such as Mon-Fri=06:00-20:00, or just "always".
+pub fn week(words: [Text]) -> Week {
+  require not words.is_empty()
+
+  if words is [word] and word.equals_no_case_ascii("always") { return Week {} }
+  Week {
+    spans: words.map(
+      word => span(word) else fail Refusal(
+        "write a span as Mon-Fri=06:00-20:00, with rising days from Mon to Sun and rising times up to 24:00, not {word}"
+      )
+    ),
+  }
+}
+
+fn span(text: Str) -> Span? {
+  (days, some(times)) = text.cut('=') else return none
+  (first, last) = days.cut('-')
+  (start, some(end)) = times.cut('-') else return none
+  (first_day, last_day) = (try weekday(first), try weekday(last else first))
+  (opens, closes) = (try day_time(start), try day_time(end))
+  if (last is not none and last_day <= first_day) or closes <= opens { return none }
+  Span { as_typed: text, first_day, last_day, opens, closes }
+}
+
+const day_names: [Str; 7] = ["Mon", "Tue", "Wed", "Thu", "Fri", "Sat", "Sun"]
+
+fn weekday(text: Str) -> Weekday? {
+  Weekday(try day_names.find_where(day => day.equals_no_case_ascii(text)))
+}
+
+fn day_time(text: Str) -> DayTime? {
+  (hour_text, some(minute_text)) = text.cut(':') else return none
+  if hour_text.size != 2 or minute_text.size != 2 { return none }
+
+  (hour, minute) = (try hour_text.parse_digits(10), try minute_text.parse_digits(10))
+  if minute < 60 { DayTime.of(60 * hour + minute) } else { none }
 }

@@ -41,3 +41,33 @@ test "pallet numbers are single or in ranges" {
   text = each("", "0", "8", "3-1", "1-", "1,,2", "1-9999999999", "a")
   expect pallet_numbers(text, 7) fails Refusal { .. }
 }
+
+test "a span has a day or a rising range of days, in any letter case, and ends by 24:00" {
+  expect week(["mON-fri=06:00-20:30", "Sun=00:00-24:00"]).spans == [
+    Span { as_typed: "mON-fri=06:00-20:30", first_day: 0, last_day: 4, opens: 360, closes: 1230 },
+    Span { as_typed: "Sun=00:00-24:00", first_day: 6, last_day: 6, opens: 0, closes: 1440 },
+  ]
+  expect week([each("always", "Always")]).is_always()
+  expect week(["always", "Mon=06:00-20:00"]) fails Refusal { .. }
+}
+
+test "a span with other days is refused" {
+  days = each("", "Monday", "Mon-", "-Fri", "Mon-Mon", "Sat-Mon", "Mon,Tue", "Mon-Wed-Fri")
+  expect week(["{days}=06:00-20:00"]) fails Refusal { .. }
+}
+
+test "a span with other times is refused" {
+  times = each(
+    "",
+    "06:00",
+    "06:00-06:00",
+    "20:00-06:00",
+    "06:00-24:01",
+    "06:60-20:00",
+    "6:00-20:00",
+    "+6:00-20:00",
+    "06:00:30-20:00",
+    "06:00-12:00-20:00",
+  )
+  expect week(["Mon={times}"]) fails Refusal { .. }
+}

@@ -1,0 +1,78 @@
+// When the dock and the lanes' crossings are open, by what the clock shows. A `minute` here is
+// counted on that clock from the start of 1970, and so is a `day`.
+import json { Json }
+import ./refusal { Refusal }
+
+pub const minutes_per_day = 24 * 60
+pub const minutes_per_week = 7 * minutes_per_day
+
+// Monday is 0.
+pub type Weekday = Int where 0 <= it <= 6
+
+// Minutes after midnight, up to 24:00.
+pub type DayTime = Int where 0 <= it <= minutes_per_day
+
+// It includes both of its ends, on each of its days.
+pub data Span {
+  as_typed: Text,
+  first_day: Weekday,
+  last_day: Weekday,
+  opens: DayTime,
+  closes: DayTime,
+} where first_day <= last_day and opens < closes
+
+// With no spans, it's always open.
+pub data Week { spans: List<Span> = [] }
+
+pub fn Week.is_always(self) -> Bool { @spans.is_empty() }
+
+// True if one span has all of that day's times from `from` to `to`.
+fn Week.covers(self, day: Int, from: Int, to: Int) -> Bool {
+  weekday = (day.floor_mod(7) + 3) % 7  // 1970 began on a Thursday.
+  @is_always() or @spans.any(span => {
+    span.first_day <= weekday <= span.last_day and span.opens <= from and to <= span.closes
+  })
+}
+
+// Midnight is also 24:00 of the day before.
+fn Week.is_open(self, minute: Int) -> Bool {
+  (day, time_of_day) = (minute.floor_div(minutes_per_day), minute.floor_mod(minutes_per_day))
+  @covers(day, time_of_day, time_of_day)
+    or (time_of_day == 0 and @covers(day - 1, minutes_per_day, minutes_per_day))
+}
+
+fn Week.meets(self, other: Week) -> Bool {
+  any minute in 0..minutes_per_week { @is_open(minute) and other.is_open(minute) }
+}
+
+pub type Hours {
+  pub readonly dock: Week = Week {},
+  // When trailers may leave for each lane's crossing.
+  lanes: Map<Text, Week> = Map(),
+}
+  // Without this, a search for a time to leave would never end. A saved dock is tested for it as
+  // it's read.
+  claim every _, week in @lanes { week.meets(@dock) }
+
+pub Hours is Json
+
+pub fn Hours.new() -> Hours { Hours {} }
+
+pub fn Hours.lane(self, name: Str) -> Week { @lanes.get(name) else Week {} }
+
+pub fn Hours.set_dock(edit self, week: Week) {
+  for name, lane_week in @lanes {
+    if not lane_week.meets(week) { fail never_open(name) }
+  }
+
+  @dock = week
+}
+
+pub fn Hours.set_lane(edit self, name: Str, week: Week) {
+  if not week.meets(@dock) { fail never_open(name) }
+  @lanes[name] = week
+}
+
+fn never_open(lane: Str) -> Refusal {
+  Refusal("lane {lane} and the dock would never be open at the same time")
+}
