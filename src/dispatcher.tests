@@ -1,6 +1,7 @@
 // A dispatcher who makes entries at random. Most of them suit the floor as it is, so that a shift
 // gets as far as later parts, holds and departures, and the rest are slips.
 import random { Rng }
+import time
 import ./model { Booking, Model, Pick, Rig, Step, Stock, towns }
 import ./model_hours { Opening }
 import ./shift { Shift }
@@ -12,6 +13,7 @@ pub table Action     | how_often: F64 {
   set                | 2.0
   lane               | 1.5
   hours              | 4.0
+  holiday            | 2.0
   trailer            | 5.0
   release            | 1.0
   announce           | 5.0
@@ -53,6 +55,7 @@ pub fn Dispatcher.act(edit self, edit shift: Shift) -> (Action, Bool) {
     :set => :set(@perhaps([12, 40, 100]), @perhaps([0m, 30m, 2h]), @perhaps([0h, 6h, 24h, 48h]))
     :lane => @lane()
     :hours => :hours(@perhaps<Text>(["I35", "I35", "GULF", "GULF", "UNKNOWN"]), @week())
+    :holiday => :holiday(time.date(now + 24h * @rng.between(-1, 3)), @rng.chance(0.4))
     :trailer => :trailer(
       @usually(trailer_ids.filter(id => not model.rigs.has(id)), trailer_ids),
       Rig { positions: @rng.between(2, 14), kg: 500 * @rng.between(1, 16) },

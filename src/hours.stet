@@ -1,6 +1,7 @@
 // When the dock and the lanes' crossings are open, by what the clock shows. A `minute` here is
 // counted on that clock from the start of 1970, and so is a `day`.
 import json { Json }
+import time { Date }
 import ./refusal { Refusal }
 
 pub const minutes_per_day = 24 * 60
@@ -49,6 +50,8 @@ pub type Hours {
   pub readonly dock: Week = Week {},
   // When trailers may leave for each lane's crossing.
   lanes: Map<Text, Week> = Map(),
+  // The dock has no spans on these dates.
+  pub readonly holidays: Set<Date> = Set(),
 }
   // Without this, a search for a time to leave would never end. A saved dock is tested for it as
   // it's read.
@@ -75,4 +78,10 @@ pub fn Hours.set_lane(edit self, name: Str, week: Week) {
 
 fn never_open(lane: Str) -> Refusal {
   Refusal("lane {lane} and the dock would never be open at the same time")
+}
+
+pub fn Hours.add_holiday(edit self, date: Date) { @holidays.add(date) }
+
+pub fn Hours.remove_holiday(edit self, date: Date) {
+  if not @holidays.swap_remove(date) { fail Refusal("{date} isn't a holiday") }
 }

@@ -32,6 +32,8 @@ type Command =
   | lane(name: Text, stops: OneOrMore)
   // say when the dock is open, as in Mon-Fri=06:00-20:00 Sat=08:00-13:00, or always
   | hours(spans: OneOrMore, HoursOptions)
+  // the dock is shut on a date, as in 2027-02-01
+  | holiday(date: Text, HolidayOptions)
   // an empty trailer is available
   | trailer(id: Text, TrailerOptions)
   // a trailer is no longer available
@@ -60,7 +62,7 @@ type Command =
   | floor
   // show how reliable each shipper has been
   | shippers
-  // show the settings, the lanes, the trailers and the hours
+  // show the settings, the lanes, the trailers, the hours and the holidays
   | setup
 
 type OneOrMore = List<Text> where it.size > 0
@@ -76,6 +78,10 @@ data SettingOptions {
 
 data HoursOptions {
   lane: Text?,  // say instead when trailers may leave for this lane's crossing
+}
+
+data HolidayOptions {
+  remove: Bool,  // take that holiday off
 }
 
 data TrailerOptions {
@@ -117,6 +123,7 @@ Announcement is cli.Cli {
 Amendment is cli.Cli { eta as "--eta TIME", due as "--due TIME" }
 SettingOptions is cli.Cli
 HoursOptions is cli.Cli { lane as "--lane NAME" }
+HolidayOptions is cli.Cli
 TrailerOptions is cli.Cli
 
 fn SettingOptions.applied_to(self, settings: Settings) -> Settings {
@@ -288,6 +295,11 @@ fn run(path: Path, command: Command, clock: WallClock) -> Text {
     })
     :hours(spans, options) =>
       store.change(path, (edit dock) => set_hours(edit dock, spans, options.lane))
+    :holiday(typed_date, options) => store.change(path, (edit dock) => {
+      date = wall_clock.parse_date(typed_date)
+      if options.remove { dock.hours.remove_holiday(date) } else { dock.hours.add_holiday(date) }
+      report.holidays_line(dock.hours)
+    })
     :trailer(id, size) => store.change(path, (edit dock) => {
       trailer = Trailer { id: typed.name(id), positions: size.positions, max_kg: size.kg }
       dock.add_trailer(trailer)

@@ -169,6 +169,21 @@ test "a file in which a lane is never open with the dock is refused" with scenar
   })
 }
 
+test "each holiday is listed once, earliest first, until it's taken off" with scenarios {
+  with_dock(() => {
+    run_all(["holiday 2027-03-15", "holiday 2027-02-01"])
+    expect ok("holiday 2027-02-01") == "Holidays: 2027-02-01 2027-03-15.\n"
+    expect ok("setup").ends_with("(8h).\nHolidays: 2027-02-01 2027-03-15.\n")
+    expect ok("holiday 2027-02-01 --remove") == "Holidays: 2027-03-15.\n"
+    expect refused("holiday 2027-02-01 --remove") == "2027-02-01 isn't a holiday"
+    expect ok("holiday --remove 2027-03-15") == "Holidays: none.\n"
+    expect ok("setup").ends_with("(8h).\n")
+
+    date = each("2027-02-30", "2027-2-1", "2027-02-01T08:00", "Mon", "0227-02-01", "3000-01-01")
+    expect refused("holiday {date}") == "write a date as 2027-02-01, not {date}"
+  })
+}
+
 test "a trailer is available until it's released" with scenarios {
   with_dock(() => {
     _ = ok("trailer t1 --positions 26 --kg 20000")
@@ -624,6 +639,7 @@ test "whatever fails, any other entry is saved whole or not at all" with scenari
       "cancel D",
       "remove A",
       "hours Mon-Fri=06:00-20:00",
+      "holiday 2027-02-01",
       "plan",
       "undo",
     )

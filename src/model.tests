@@ -1,5 +1,6 @@
 // A plain model of the dock, written from the spec and the notes. It has to stay apart from the
 // program's modules, or a slip in one would be in both.
+import time
 import ./model_hours { Opening, Timetable }
 
 pub data Rig { positions: Int, kg: Int }
@@ -20,6 +21,7 @@ pub type Step =
   | lane(Text, List<Town>)
   // With no lane, they're the dock's.
   | hours(lane: Text?, week: List<Opening>)
+  | holiday(date: time.Date, is_removed: Bool)
   | trailer(Text, Rig)
   | release(Text)
   | announce(Text, Booking, List<Int>, Moment)
@@ -147,6 +149,11 @@ fn Model.apply(edit self, step: Step) {
       }
 
       need(@timetable.is_valid())
+    }
+    :holiday(date, is_removed) => {
+      if is_removed { need(@timetable.holidays.has(date)) }
+      @timetable.holidays.retain(other => other != date)
+      if not is_removed { @timetable.holidays.push(date) }
     }
     :trailer(id, rig) => {
       need(not @rigs.has(id))

@@ -21,7 +21,11 @@ fn typed_minutes(minutes: Int) -> Text {
   "{(minutes / 60).zero_pad(2)}:{(minutes % 60).zero_pad(2)}"
 }
 
-pub data Timetable { dock: List<Opening> = [], lanes: Map<Text, List<Opening>> = Map() }
+pub data Timetable {
+  dock: List<Opening> = [],
+  lanes: Map<Text, List<Opening>> = Map(),
+  holidays: List<time.Date> = [],
+}
 
 // `shown` is what the clock shows, as if that were UTC.
 fn includes(week: [Opening], shown: Moment) -> Bool {

@@ -2,7 +2,7 @@
 import unicode
 import ./dock { Dock, Settings }
 import ./freight { Lane, Trailer }
-import ./hours { Week }
+import ./hours { Hours, Week }
 import ./reliability { chance }
 import ./shipment { Shipment }
 import ./wall_clock { WallClock }
@@ -38,6 +38,11 @@ pub fn dock_hours_line(week: Week) -> Text { "Dock hours: {week_text(week)}.\n" 
 
 pub fn lane_hours_line(lane: Str, week: Week) -> Text { "Lane {lane} hours: {week_text(week)}.\n" }
 
+pub fn holidays_line(hours: Hours) -> Text {
+  dates = hours.holidays.keys().sorted().map(date => "{date}")
+  "Holidays: {if dates.is_empty() { "none" } else { dates.join(" ") }}.\n"
+}
+
 // Everything but the freight.
 pub fn setup(dock: Dock) -> Text {
   var text = settings(dock.settings)
@@ -49,6 +54,7 @@ pub fn setup(dock: Dock) -> Text {
     if not week.is_always() { text += lane_hours_line(lane.name, week) }
   }
 
+  if not dock.hours.holidays.is_empty() { text += holidays_line(dock.hours) }
   text
 }
 

@@ -88,6 +88,7 @@ fn command_for(step: Step) -> Text {
       + option("trailer-notice", notice.map(span))
     :lane(name, stops) => "lane {name} {stops.map(town => "{town.name}={town.hours}h").join(" ")}"
     :hours(lane, week) => "hours{option("lane", lane)} {typed_week(week)}"
+    :holiday(date, is_removed) => "holiday {date} {if is_removed { "--remove" } else { "" }}"
     :release(id) => "release {id}"
     :trailer(id, rig) => "trailer {id} --positions {rig.positions} --kg {rig.kg}"
     :announce(id, booking, weights, eta) =>
@@ -155,6 +156,8 @@ fn Shift.hours_lines(self) -> List<Text> {
     lines.push("Lane {name} hours: {typed_week(timetable.lanes.get(name) else [])}.")
   }
 
+  holidays = timetable.holidays.map(date => "{date}").sorted()
+  if not holidays.is_empty() { lines.push("Holidays: {holidays.join(" ")}.") }
   lines.filter(line => not line.ends_with("always."))
 }
 

@@ -19,10 +19,17 @@ pub fn WallClock.parse(self, text: Str) -> Moment {
     }
   }
 
-  // A year such as 0227 is a slip, and one past 9999 couldn't be saved.
-  if not (2000 <= time.date(moment).year < 3000) { fail not_a_time(text) }
+  if not is_plausible(time.date(moment)) { fail not_a_time(text) }
   moment.round_down(1m)
 }
+
+pub fn parse_date(text: Str) -> time.Date {
+  if time.Date.parse(text) is some(date) and is_plausible(date) { return date }
+  fail Refusal("write a date as 2027-02-01, not {text}")
+}
+
+// A year such as 0227 is a slip, and one past 9999 couldn't be saved.
+fn is_plausible(date: time.Date) -> Bool { 2000 <= date.year < 3000 }
 
 fn WallClock.parse_local(self, text: Str) -> LocalTime? {
   match text.split_in(date_separators).list() {
