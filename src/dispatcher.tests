@@ -3,7 +3,7 @@
 import random { Rng }
 import time
 import ./model { Booking, Model, Pick, Rig, Step, Stock, towns }
-import ./model_hours { Opening }
+import ./model_hours { random_week }
 import ./shift { Shift }
 
 pub table Action     | how_often: F64 {
@@ -54,7 +54,8 @@ pub fn Dispatcher.act(edit self, edit shift: Shift) -> (Action, Bool) {
     }
     :set => :set(@perhaps([12, 40, 100]), @perhaps([0m, 30m, 2h]), @perhaps([0h, 6h, 24h, 48h]))
     :lane => @lane()
-    :hours => :hours(@perhaps<Text>(["I35", "I35", "GULF", "GULF", "UNKNOWN"]), @week())
+    :hours =>
+      :hours(@perhaps<Text>(["I35", "I35", "GULF", "GULF", "UNKNOWN"]), random_week(edit @rng))
     :holiday => :holiday(time.date(now + 24h * @rng.between(-1, 3)), @rng.chance(0.4))
     :trailer => :trailer(
       @usually(trailer_ids.filter(id => not model.rigs.has(id)), trailer_ids),
@@ -154,12 +155,4 @@ fn Dispatcher.lane(edit self) -> Step {
     4 => :lane("GULF", towns([("HOUSTON", 8), ("AUSTIN", 11)]))
     else => :lane("GULF", towns([("HOUSTON", 6)]))
   }
-}
-
-fn Dispatcher.week(edit self) -> List<Opening> {
-  List.filled_by(@one_of([0, 1, 1, 2, 3]), _ => {
-    (first_day, last_day) = @one_of([(1, 7), (1, 7), (1, 5), (1, 5), (5, 6), (6, 6), (7, 7)])
-    from = @one_of([0, 6 * 60, 8 * 60, 8 * 60 + 10, 13 * 60])
-    Opening { first_day, last_day, from, to: @one_of([8 * 60, 13 * 60, 16 * 60, 20 * 60, 24 * 60]) }
-  })
 }

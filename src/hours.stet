@@ -1,7 +1,7 @@
 // When the dock and the lanes' crossings are open, by what the clock shows. A `minute` here is
 // counted on that clock from the start of 1970, and so is a `day`.
 import json { Json }
-import time { Date }
+import time { Date, DayNumber }
 import ./refusal { Refusal }
 
 pub const minutes_per_day = 24 * 60
@@ -35,11 +35,32 @@ fn Week.covers(self, day: Int, from: Int, to: Int) -> Bool {
   })
 }
 
-// Midnight is also 24:00 of the day before.
-fn Week.is_open(self, minute: Int) -> Bool {
+// True if `has(day, time_of_day)` is, for this minute. Midnight is also 24:00 of the day before.
+fn is_in(minute: Int, has: fn(Int, Int) -> Bool) -> Bool {
   (day, time_of_day) = (minute.floor_div(minutes_per_day), minute.floor_mod(minutes_per_day))
-  @covers(day, time_of_day, time_of_day)
-    or (time_of_day == 0 and @covers(day - 1, minutes_per_day, minutes_per_day))
+  has(day, time_of_day) or (time_of_day == 0 and has(day - 1, minutes_per_day))
+}
+
+fn Week.is_open(self, minute: Int) -> Bool { is_in(minute, (day, at) => @covers(day, at, at)) }
+
+// The next time of day at which a span opens on any day, or else the end of the day.
+fn Week.next_opening(self, time_of_day: Int) -> Int {
+  var next = minutes_per_day
+  for span in @spans {
+    if time_of_day < span.opens < next { next = span.opens }
+  }
+
+  next
+}
+
+// The previous time of day at which a span closes on any day, or else the start of the day.
+fn Week.previous_closing(self, time_of_day: Int) -> Int {
+  var previous = 0
+  for span in @spans {
+    if previous < span.closes < time_of_day { previous = span.closes }
+  }
+
+  previous
 }
 
 fn Week.meets(self, other: Week) -> Bool {
@@ -84,4 +105,27 @@ pub fn Hours.add_holiday(edit self, date: Date) { @holidays.add(date) }
 
 pub fn Hours.remove_holiday(edit self, date: Date) {
   if not @holidays.swap_remove(date) { fail Refusal("{date} isn't a holiday") }
+}
+
+fn Hours.is_holiday(self, day: Int) -> Bool {
+  DayNumber.of(day) is some(number) and @holidays.has(Date.from_day_number(number))
+}
+
+// True if the dock is open, and so is a lane with this week.
+pub fn Hours.are_open(self, lane: Week, minute: Int) -> Bool {
+  lane.is_open(minute)
+    and is_in(minute, (day, at) => @dock.covers(day, at, at) and not @is_holiday(day))
+}
+
+// If the dock or the lane is shut, it stays shut for at least this long.
+pub fn Hours.minutes_to_opening(self, lane: Week, minute: Int) -> Int {
+  time_of_day = minute.floor_mod(minutes_per_day)
+  min(@dock.next_opening(time_of_day), lane.next_opening(time_of_day)) - time_of_day
+}
+
+// If the dock or the lane is shut, it was last open at least this long ago.
+pub fn Hours.minutes_since_closing(self, lane: Week, minute: Int) -> Int {
+  time_of_day = minute.floor_mod(minutes_per_day)
+  if time_of_day == 0 { return 1 }
+  time_of_day - max(@dock.previous_closing(time_of_day), lane.previous_closing(time_of_day))
 }

@@ -153,7 +153,7 @@ fn Shift.hours_lines(self) -> List<Text> {
   timetable = @model.timetable
   var lines: List<Text> = ["Dock hours: {typed_week(timetable.dock)}."]
   for name, _ in @model.lanes {
-    lines.push("Lane {name} hours: {typed_week(timetable.lanes.get(name) else [])}.")
+    lines.push("Lane {name} hours: {typed_week(timetable.lane(name))}.")
   }
 
   holidays = timetable.holidays.map(date => "{date}").sorted()

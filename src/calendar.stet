@@ -1,0 +1,64 @@
+// When a trailer can leave, as real times. A `minute` here is counted from the start of 1970 in
+// UTC.
+import zone { Zone }
+import ./hours { Hours, Week }
+
+pub type Calendar { hours: Hours, local_zone: Zone }
+
+pub fn Calendar.new(hours: Hours, local_zone: Zone) -> Calendar { Calendar { hours, local_zone } }
+
+fn minute_of(moment: Moment) -> Int { moment.seconds().floor_div(60) }
+
+fn start_of(minute: Int) -> Moment { Moment.from_seconds(60 * minute) }
+
+// The minute that the clock shows then.
+fn Calendar.shown(self, minute: Int) -> Int {
+  minute + @local_zone.offset_at(start_of(minute)).seconds.floor_div(60)
+}
+
+// True if the clocks don't change from one minute until a later one.
+fn Calendar.is_steady(self, from: Int, to: Int) -> Bool {
+  change = @local_zone.next_change(start_of(from)) else return true
+  change > start_of(to)
+}
+
+// True if the dock is open, and so is a lane with this week.
+fn Calendar.are_open(self, lane: Week, minute: Int) -> Bool {
+  @hours.are_open(lane, @shown(minute))
+}
+
+fn Calendar.first_open(self, lane: Week, from: Moment) -> Moment {
+  var minute = minute_of(from)
+  while not @are_open(lane, minute) {
+    next = minute + @hours.minutes_to_opening(lane, @shown(minute))
+    minute = if @is_steady(minute, next) { next } else { minute + 1 }
+  }
+
+  max(start_of(minute), from)
+}
+
+fn Calendar.last_open(self, lane: Week, until: Moment) -> Moment {
+  var minute = minute_of(until)
+  if @are_open(lane, minute) { return until }
+
+  while not @are_open(lane, minute) {
+    previous = minute - @hours.minutes_since_closing(lane, @shown(minute))
+    minute = if @is_steady(previous, minute) { previous } else { minute - 1 }
+  }
+
+  start_of(minute)
+}
+
+pub fn Calendar.can_leave(self, lane: Str, moment: Moment) -> Bool {
+  @are_open(@hours.lane(lane), minute_of(moment))
+}
+
+// The first time at which a trailer can leave on this lane, which may be `from` itself.
+pub fn Calendar.first_chance(self, lane: Str, from: Moment) -> Moment {
+  @first_open(@hours.lane(lane), from)
+}
+
+// The last minute at which a trailer can leave on this lane, which may be `until` itself.
+pub fn Calendar.last_chance(self, lane: Str, until: Moment) -> Moment {
+  @last_open(@hours.lane(lane), until)
+}

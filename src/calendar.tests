@@ -1,0 +1,88 @@
+import random
+import time
+import zone
+import ./model_hours { Opening, Timetable, random_week, typed_week }
+import ./typed
+
+// Nuevo Laredo's clocks skip 02:00 on March 14, and show 01:00 again on November 7.
+const border = "CST6CDT,M3.2.0,M11.1.0"
+
+fn zone_with(rule: Str) -> Zone { zone.parse_posix(rule) else panic("the rule is well formed") }
+
+fn at(text: Str) -> Moment { time.parse(text) else panic("a test's time is well formed") }
+
+fn week(text: Str) -> Week { typed.week(text.words().map(word => copy word)) }
+
+fn border_dock(spans: Str, holidays: [Str] = []) -> Calendar {
+  var hours = Hours()
+  hours.set_dock(week(spans))
+  for date in holidays {
+    hours.add_holiday(time.Date.parse(date) else panic("it's a date"))
+  }
+
+  Calendar(hours, zone_with(border))
+}
+
+test "a span includes both of its ends, in local time" {
+  calendar = border_dock("Mon-Fri=06:00-20:00")
+  (friday, monday) = (at("2027-01-08T20:00:00-06:00"), at("2027-01-11T06:00:00-06:00"))
+  expect [calendar.first_chance("L", friday), calendar.last_chance("L", monday)] == [friday, monday]
+  expect calendar.first_chance("L", friday + 1m) == monday
+  expect calendar.last_chance("L", monday - 1m) == friday
+}
+
+test "a holiday has no spans, but the day before can end at its midnight" {
+  calendar = border_dock(each("always", "Mon-Sun=00:00-24:00"), ["2027-02-01", "2027-02-02"])
+  noon = at("2027-02-01T12:00:00-06:00")
+  expect calendar.last_chance("L", noon) == noon - 12h
+  expect calendar.first_chance("L", noon) == noon + 36h
+}
+
+test "a time that the clocks skip isn't open, and one that they repeat is open twice" {
+  forward = at("2027-03-14T03:00:00-05:00")
+  expect border_dock("Sun=00:00-02:30").last_chance("L", forward + 5h) == forward - 1m
+  expect border_dock("Sun=02:30-05:00").first_chance("L", forward - 5h) == forward
+
+  back = at("2027-11-07T01:00:00-06:00")
+  expect border_dock("Sun=01:10-01:20").first_chance("L", back - 39m) == back + 10m
+  expect border_dock("Sun=01:10-01:20").last_chance("L", back + 9m) == back - 40m
+}
+
+// Some hours and holidays, in the program and in the model, and a time near a change of the clocks.
+data Trial { calendar: Calendar, model: Timetable, moment: Moment }
+
+fn random_trial(edit rng: random.Rng) -> Trial {
+  // The second changes at midnight, and the third by half an hour.
+  rules = [border, "CST5CDT,M3.2.0/0,M11.1.0/1", "<+1030>-10:30<+11>-11,M10.1.0,M4.1.0"]
+  local_zone = zone_with(rules[rng.below(3)])
+  change = local_zone.next_change(at("2027-01-01T00:00:00Z") + 24h * rng.below(365))
+    else panic("the clocks change every year")
+  holidays = List.filled_by(rng.below(3), _ => time.date(change + 24h * rng.between(-3, 3)))
+  var model = Timetable { holidays, local_zone }
+  loop {
+    model.dock = random_week(edit rng)
+    model.lanes["L"] = random_week(edit rng)
+    if model.is_valid() { break }
+  }
+
+  var hours = Hours()
+  hours.set_dock(week(typed_week(model.dock)))
+  hours.set_lane("L", week(typed_week(model.lane("L"))))
+  for date in holidays { hours.add_holiday(date) }
+  step = if rng.chance(0.5) { 1m } else { 30m }
+  Trial {
+    calendar: Calendar(hours, local_zone),
+    model,
+    moment: change + step * rng.between(-150, 150),
+  }
+}
+
+test "the chances to leave are those that trying every minute finds" (seed: u64) {
+  var rng = random.new(seed)
+  for _ in 0..5 {
+    Trial { calendar, model, moment } = random_trial(edit rng)
+    expect calendar.can_leave("L", moment) == model.can_leave("L", moment)
+    expect calendar.first_chance("L", moment) == model.first_chance("L", moment)
+    expect calendar.last_chance("L", moment) == model.last_chance("L", moment)
+  }
+}
