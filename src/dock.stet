@@ -1,6 +1,7 @@
 // All that the command remembers about a dock, and the entries that change it.
 import json { Json }
 import time
+import ./calendar { Calendar }
 import ./departure { Item, Totals }
 import ./freight { Kg, Lane, Positions, Trailer }
 import ./hours { Hours, Week }
@@ -8,6 +9,7 @@ import ./refusal { Refusal }
 import ./reliability { Outcome, Record, remember }
 import ./shipment { Awaited, Pallet, Shipment, has_gained, has_pallet }
 import ./traffic { Traffic }
+import ./wall_clock { WallClock }
 
 pub data Settings {
   floor_positions: Positions,
@@ -174,6 +176,8 @@ pub fn Dock.set_lane_hours(edit self, name: Str, week: Week) {
   if not @lanes.any(lane => lane.name == name) { fail Refusal("there's no lane {name}") }
   @hours.set_lane(name, week)
 }
+
+pub fn Dock.calendar(self, clock: WallClock) -> Calendar { Calendar(@hours, clock.local_zone) }
 
 pub fn Dock.trailer(self, id: Str) -> Trailer {
   @trailers.first_where(trailer => trailer.id == id)

@@ -1,10 +1,13 @@
 // What's likely to reach the floor, and to become ready to load, over the next two days.
+import ./calendar { Calendar }
 import ./dock { Dock, Route }
 import ./freight { Kg }
 import ./loading { Load }
+import ./lot { time_to_leave }
 import ./reliability { Record, chance }
 import ./shipment { Shipment }
 import ./traffic { Amount }
+import ./wall_clock { WallClock }
 
 // Chances are worked out for now, which is tick 0, and for each quarter of an hour after it.
 const tick_length = 15m
@@ -22,6 +25,7 @@ data Prospect {
 
 pub type Forecast {
   pub readonly now: Moment,
+  pub readonly calendar: Calendar,
   // How many more pallets are expected to have reached the floor by each tick.
   pub readonly arrivals: List<F64>,
   by_lane: Map<Text, List<Prospect>> = Map(),
@@ -31,9 +35,15 @@ pub type Forecast {
 
 pub fn Forecast.time_of(self, tick: Int) -> Moment { @now + tick_length * tick }
 
-pub fn Forecast.new(dock: Dock, now: Moment) -> Forecast {
+pub fn Forecast.new(dock: Dock, clock: WallClock) -> Forecast {
+  now = clock.now
   records = dock.records(now)
-  var forecast = Forecast { now, arrivals: List.filled(tick_count, 0.0) }
+  var forecast = Forecast {
+    now,
+    calendar: dock.calendar(clock),
+    arrivals: List.filled(tick_count, 0.0),
+  }
+
   for shipment in dock.shipments {
     record = records.get(shipment.shipper) else panic("every shipment's shipper has a record")
     forecast.add(shipment, dock.route(shipment.stop), record)
@@ -91,7 +101,7 @@ fn Forecast.add_prospect(edit self, route: Route, shipment: Shipment, weights: [
 
   @by_lane.get_or_insert(route.lane, []).push(Prospect {
     shipment: shipment.id,
-    leave_by: shipment.due - route.transit,
+    leave_by: time_to_leave(shipment, route, @calendar),
     count: weights.size,
     kg_each: F64(weights.sum(kg => Int(kg))) / F64(weights.size),
     is_whole: shipment.is_indivisible,

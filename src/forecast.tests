@@ -1,13 +1,13 @@
 import ./loading
 import ./lot { queue }
-import ./samples { announced, dock_with, on_floor, start, trailer }
+import ./samples { announced, clock, dock_with, on_floor, start, trailer }
 
 // A load with room for six more pallets, and 10,000 kg.
 fn load_and_forecast(others: [Shipment]) -> (Load, Forecast) {
   loaded = on_floor("HERE", 20, "LAREDO", 30h)
-  lots = queue(dock_with([], [loaded]), start())
+  lots = queue(dock_with([], [loaded]), clock())
   load = loading.fill(lots, [trailer("T1")], List.filled(lots.size, none)).loads[0]
-  (load, Forecast(dock_with([], [loaded] + others), start()))
+  (load, Forecast(dock_with([], [loaded] + others), clock()))
 }
 
 // The pallets that the load can expect after so many hours. The shipper is a stranger.
@@ -61,7 +61,7 @@ fn crowding_after(hours_to_clear: Int?) -> List<Text> {
   dock.add_shipment(Shipment("A", "ACME", "DALLAS", start() + 99h, came))
   dock.arrive("A", List.filled(140, 500), came)
   if hours_to_clear is some(hours) { dock.set_cleared("A", true, came + 1h * hours) }
-  Forecast(dock, start()).arrivals.map(pallets => pallets.to_fixed(1))
+  Forecast(dock, clock()).arrivals.map(pallets => pallets.to_fixed(1))
 }
 
 test "unannounced freight crowds the floor from when it comes, and not from when it clears" {
@@ -77,12 +77,12 @@ test "however long paperwork takes, the floor is expected to fill as fast" (hour
 test "freight that was only counted as ready crowds the floor, and removed freight doesn't" {
   var dock = dock_with([], [on_floor("A", 140, "LAREDO", 5h)])
   dock.set_cleared("A", true, start())
-  expect Forecast(dock, start()).arrivals[4 * 24].to_fixed(1) == "10.0"
+  expect Forecast(dock, clock()).arrivals[4 * 24].to_fixed(1) == "10.0"
 
   dock.traffic.count_delivery(dock.shipment("A"), 140, start())
-  expect Forecast(dock, start() + 336h).arrivals[4 * 24] == 0.0
+  expect Forecast(dock, clock(336h)).arrivals[4 * 24] == 0.0
   dock.remove_shipment("A")
-  expect Forecast(dock, start()).arrivals[4 * 24] == 0.0
+  expect Forecast(dock, clock()).arrivals[4 * 24] == 0.0
 }
 
 test "what one load is waiting for isn't offered to the next" {

@@ -1,10 +1,10 @@
 import ./lot { queue }
-import ./samples { dock_with, on_floor, start, trailer }
+import ./samples { clock, dock_with, on_floor, trailer }
 import ./shipment { Shipment }
 
 // Returns the pallets on each trailer, and the pallets that are left.
 fn filled(trailers: [Trailer], shipments: [Shipment]) -> (List<Int>, Int) {
-  lots = queue(dock_with([], shipments), start())
+  lots = queue(dock_with([], shipments), clock())
 
   // A proposal that can't be followed makes no difference.
   proposal: Size? = each(none, 0, 9)

@@ -1,6 +1,8 @@
 // The freight that may be loaded, in the smallest pieces that may travel apart.
+import ./calendar { Calendar }
 import ./dock { Dock, Route, is_route_to }
 import ./shipment { Pallet, Shipment }
+import ./wall_clock { WallClock }
 
 // In the order in which freight gets a trailer. Urgent freight can still be on time, but has to
 // leave before another trailer could be got and loaded.
@@ -17,7 +19,7 @@ pub type Lot {
   pub readonly pallets: List<Pallet>,
   pub readonly kg: Int,
   pub readonly route: Route,
-  // If it leaves after this, it's late.
+  // Its last chance to leave and be on time.
   pub readonly leave_by: Moment,
   pub readonly urgency: Urgency,
 }
@@ -25,7 +27,7 @@ pub type Lot {
   claim every pallet in @pallets { @shipment.on_floor.has(pallet) }
   claim if @shipment.is_indivisible { @pallets == @shipment.on_floor and @shipment.awaited is none }
   claim @pallets.size > 0 and @kg == @pallets.sum(pallet => Int(pallet.kg))
-  claim @leave_by == @shipment.due - @route.transit
+  claim @leave_by <= @shipment.due - @route.transit
 
 // A lot with a lower rank gets a trailer first.
 pub fn Lot.rank(self) -> (Int, Moment) { (@urgency.order, @leave_by) }
@@ -35,6 +37,11 @@ pub proof fn pressing_freight_ranks_first(a: Lot, b: Lot) {
   claim if a.urgency is :urgent and b.urgency is not :urgent { a.rank() < b.rank() }
   claim if a.urgency is :late and b.urgency is :ordinary { a.rank() < b.rank() }
   claim if a.urgency == b.urgency { (a.rank() < b.rank()) == (a.leave_by < b.leave_by) }
+}
+
+// The last minute at which it can leave and still arrive when it's due.
+pub fn time_to_leave(shipment: Shipment, route: Route, calendar: Calendar) -> Moment {
+  calendar.last_chance(route.lane, shipment.due - route.transit)
 }
 
 pub fn urgency_of(leave_by: Moment, now: Moment, lead_time: Duration) -> Urgency {
@@ -58,7 +65,13 @@ spec fn has_right_urgency(lot: Lot, now: Moment, lead_time: Duration) -> Bool {
 }
 
 // Returns the shipment's lots, or none at all if it can't be loaded yet.
-pub fn lots_of(shipment: Shipment, route: Route, now: Moment, lead_time: Duration) -> List<Lot> {
+pub fn lots_of(
+  shipment: Shipment,
+  route: Route,
+  calendar: Calendar,
+  now: Moment,
+  lead_time: Duration,
+) -> List<Lot> {
   claim result.flat_map(lot => lot.pallets) == loadable(shipment)
   claim result.sum(lot => lot.pallets.size) == loadable(shipment).size
   claim every lot in result { lot.shipment.value == shipment and lot.route == route }
@@ -70,7 +83,7 @@ pub fn lots_of(shipment: Shipment, route: Route, now: Moment, lead_time: Duratio
   if not shipment.is_ready() { return [] }
 
   shared = Frozen.of(shipment)
-  leave_by = shipment.due - route.transit
+  leave_by = time_to_leave(shipment, route, calendar)
   urgency = urgency_of(leave_by, now, lead_time)
   if shipment.is_indivisible {
     return [
@@ -97,14 +110,14 @@ pub fn lots_of(shipment: Shipment, route: Route, now: Moment, lead_time: Duratio
 
 // Returns all that can be loaded now, by rank. Among equals, large lots come first, since they're
 // the hardest to fit, and then those that were entered first.
-pub fn queue(dock: Dock, now: Moment) -> List<Lot> {
+pub fn queue(dock: Dock, clock: WallClock) -> List<Lot> {
   claim if succeeds {
     result.sum(lot => lot.pallets.size) == dock.shipments.sum(shipment => loadable(shipment).size)
   }
 
   claim if succeeds {
     every lot in result {
-      has_right_urgency(lot, now, dock.settings.trailer_notice + dock.settings.loading)
+      has_right_urgency(lot, clock.now, dock.settings.trailer_notice + dock.settings.loading)
     }
   }
 
@@ -113,7 +126,7 @@ pub fn queue(dock: Dock, now: Moment) -> List<Lot> {
   claim if succeeds {
     every lot in result {
       if lot.urgency is :ordinary {
-        now + dock.settings.trailer_notice + dock.settings.loading <= lot.leave_by
+        clock.now + dock.settings.trailer_notice + dock.settings.loading <= lot.leave_by
       }
     }
   }
@@ -136,6 +149,7 @@ pub fn queue(dock: Dock, now: Moment) -> List<Lot> {
     }
   }
 
+  calendar = dock.calendar(clock)
   var lots = List<Lot>()
   for at, shipment in dock.shipments {
     invariant every done in dock.shipments[..at] {
@@ -144,7 +158,9 @@ pub fn queue(dock: Dock, now: Moment) -> List<Lot> {
       }
     }
 
-    lots.append(lots_of(shipment, dock.route(shipment.stop), now, dock.settings.lead_time()))
+    lots.append(
+      lots_of(shipment, dock.route(shipment.stop), calendar, clock.now, dock.settings.lead_time())
+    )
   }
 
   lots.sorted_by(lot => (lot.rank(), -lot.pallets.size))

@@ -1,8 +1,8 @@
-import ./samples { dock_with, on_floor, start }
+import ./samples { clock, dock_with, on_floor, start }
 import ./shipment { Awaited }
 
 fn queued(shipments: [Shipment]) -> List<Text> {
-  queue(dock_with([], shipments), start()).map(lot => "{lot.shipment.id}:{lot.pallets.size}")
+  queue(dock_with([], shipments), clock()).map(lot => "{lot.shipment.id}:{lot.pallets.size}")
 }
 
 test "freight that can still be saved comes first, then late freight, then the rest" {

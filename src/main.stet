@@ -326,7 +326,7 @@ fn run(path: Path, command: Command, clock: WallClock) -> Text {
       "Removed {typed.name(id)}.\n" + report.floor_line(dock)
     })
     :plan => store.replan(path, (edit dock) => {
-      advised = plan.make(dock, clock.now)
+      advised = plan.make(dock, clock)
       dock.load_lists = advised.load_lists()
       plan_report.write(dock, advised, clock)
     })

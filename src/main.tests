@@ -893,6 +893,82 @@ test "undo reaches past a plan, and brings back no load list that the plan repla
   })
 }
 
+// It's Friday, January 29. The dock is shut from Saturday at 13:00 until Tuesday at 06:00, and
+// GULF's crossing from Friday at 16:00.
+fn with_long_weekend(scene: fn()) {
+  with_no_dock(() => {
+    for entry in [
+      "init --floor 120",
+      "lane I35 Laredo=3h Dallas=10h",
+      "lane Gulf Houston=8h",
+      "lane West ElPaso=11h",
+      "trailer T1 --positions 26 --kg 20000",
+      "trailer T2 --positions 26 --kg 20000",
+      "arrive A 10x500 --shipper Acme --to Dallas --due 2027-02-03T14:00",
+      "arrive C 9x700 --shipper Motores --to Houston --due 2027-02-01T12:00",
+      "clear A C",
+    ] {
+      _ = ok(entry)  // This is three weeks earlier, so it's not in the lanes' usual traffic.
+    }
+
+    for entry in [
+      "announce D 12x400 --shipper Vidrio --to Laredo --eta 2027-02-02T09:00 --due 2027-02-05T12:00",
+      "clear D",
+      "arrive E 4x500 --shipper Acme --to ElPaso --due 2027-02-02T17:30",
+      "arrive F 2x300 --shipper Acme --to ElPaso --due 2027-02-02T17:31",
+    ] {
+      _ = ok("--at 2027-01-29T09:00 {entry}")
+    }
+
+    expect ok("hours Mon-Fri=06:00-20:00 Sat=08:00-13:00")
+      == "Dock hours: Mon-Fri=06:00-20:00 Sat=08:00-13:00.\n"
+    expect ok("hours --lane Gulf Mon-Fri=08:00-16:00") == "Lane GULF hours: Mon-Fri=08:00-16:00.\n"
+    _ = refused("hours --lane Gulf Sat=14:00-18:00 Sun=08:00-12:00")
+    expect ok("holiday 2027-02-01") == "Holidays: 2027-02-01.\n"
+    scene()
+  })
+}
+
+test "freight has to leave while the dock and its crossing are both open" with scenarios {
+  with_long_weekend(() => {
+    expect ok("--at 2027-01-31T10:00 floor") == """
+      Floor: 25 of 120 positions in use.
+      Shipment  Shipper  Stop     Pallets     kg  Leave by          Paperwork
+      C         MOTORES  HOUSTON        9  6,300  Fri 29 Jan 16:00  cleared
+      E         ACME     ELPASO         4  2,000  Tue 2 Feb 06:30   not cleared
+      F         ACME     ELPASO         2    600  Tue 2 Feb 06:31   not cleared
+      A         ACME     DALLAS        10  5,000  Tue 2 Feb 20:00   cleared
+      D         VIDRIO   LAREDO         0      0  Fri 5 Feb 09:00   cleared      12 expected Tue 2 Feb 09:00
+
+      """
+    expect ok("setup") == """
+      The floor has 120 positions. Loading takes 30m. Another trailer takes 24h to get.
+      Lane I35: LAREDO (3h), then DALLAS (10h).
+      Lane GULF: HOUSTON (8h).
+      Lane WEST: ELPASO (11h).
+      Trailer T1 is available: 26 positions, 20,000 kg.
+      Trailer T2 is available: 26 positions, 20,000 kg.
+      Dock hours: Mon-Fri=06:00-20:00 Sat=08:00-13:00.
+      Lane GULF hours: Mon-Fri=08:00-16:00.
+      Holidays: 2027-02-01.
+
+      """
+  })
+}
+
+test "freight is as late as its first chance makes it, and can still depart at any hour"
+    with scenarios {
+  with_long_weekend(() => {
+    expect not ok("--at 2027-01-29T16:00 plan").contains("LATE")
+    expect ok("--at 2027-01-29T16:01 plan").contains("Mon 1 Feb 12:00  LATE by 28h\n")
+    expect ok("--at 2027-01-31T03:00 depart T1").starts_with("T1 left with 9 pallets")
+    _ = ok("undo")
+    run_all(["release T1", "release T2"])
+    expect ok("--at 2027-01-31T10:00 plan")
+      .contains("must leave by Fri 29 Jan 16:00  LATE by 28h\n")
+  })
+}
+
 // The rest of this file runs generated shifts. `Shift` checks each step against the model.
 
 type Town = laredo | dallas | houston

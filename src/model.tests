@@ -101,7 +101,13 @@ pub fn Model.place(self, stop: Str) -> Place? {
 
 pub fn Model.leave_by(self, stock: Stock) -> Moment {
   place = @place(stock.booking.stop) else panic("a shipment's stop is on a lane")
-  stock.booking.due - 1h * place.hours
+  @timetable.last_chance(place.lane, stock.booking.due - 1h * place.hours)
+}
+
+// How late it would arrive, leaving at its first chance.
+pub fn Model.lateness(self, stock: Stock, now: Moment) -> Duration {
+  place = @place(stock.booking.stop) else panic("a shipment's stop is on a lane")
+  @timetable.first_chance(place.lane, now) + 1h * place.hours - stock.booking.due
 }
 
 pub fn Model.is_urgent(self, stock: Stock, now: Moment) -> Bool {

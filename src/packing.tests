@@ -2,12 +2,12 @@ import random
 import ./freight { Kg, Positions }
 import ./loading
 import ./lot { queue }
-import ./samples { dock_with, on_floor, start, trailer }
+import ./samples { clock, dock_with, on_floor, trailer }
 import ./shipment { Shipment }
 
 // Returns the pallets on each trailer, and the pallets that are left.
 fn packed(trailers: [Trailer], shipments: [Shipment]) -> (List<Int>, Int) {
-  lots = queue(dock_with([], shipments), start())
+  lots = queue(dock_with([], shipments), clock())
   filled = loading.fill(lots, trailers, search(lots, trailers).places())
   (filled.loads.map(load => load.positions), filled.left.sum(lot => lot.pallets.size))
 }
@@ -44,7 +44,7 @@ test "a shipment that has to be split is split into runs of numbers" {
     on_floor("HEAVY", 26, "LAREDO", 1h, kg: 1200),
     on_floor("LIGHT", 26, "LAREDO", 2h, kg: 300),
   ]
-  places = search(queue(dock_with([], shipments), start()), [trailer("T1"), trailer("T2")]).places()
+  places = search(queue(dock_with([], shipments), clock()), [trailer("T1"), trailer("T2")]).places()
   expect places.chunks_by(place => place).size == 4
 }
 
@@ -98,7 +98,7 @@ test "on a small dock, a lot stays only if no arrangement takes it with those ah
   }
 
   trailers = fleet.map(((size, strength)) => trailer("T", 2 * size, 5 * strength))
-  lots = queue(dock_with([], shipments), start())
+  lots = queue(dock_with([], shipments), clock())
   var going = List<Lot>(), staying = List<Lot>()
   for lot in lots {
     if can_all_go(going + [lot], trailers) { going.push(lot) } else { staying.push(lot) }

@@ -7,6 +7,7 @@ import ./freight { Trailer }
 import ./loading { Load, could_take }
 import ./lot { Lot }
 import ./packing
+import ./wall_clock { WallClock }
 
 pub data Trip { load: Load, advice: Advice }
 
@@ -40,21 +41,22 @@ spec fn times_in(plan: Plan, lot: Lot) -> Int {
     + plan.left.count(other => other == lot)
 }
 
-pub fn make(dock: Dock, now: Moment) -> Plan {
+pub fn make(dock: Dock, clock: WallClock) -> Plan {
   claim if succeeds {
-    holds_are_safe(result.trips, result.left, now, dock.settings) and nothing_is_passed_over(result)
+    holds_are_safe(result.trips, result.left, clock.now, dock.settings)
+      and nothing_is_passed_over(result)
   }
 
   claim if succeeds { has_each_trailer_once(result, dock.trailers) }
 
   claim if succeeds {
     every one: Lot {
-      times_in(result, one) == lot.queue(dock, now).count(other => other == one)
+      times_in(result, one) == lot.queue(dock, clock).count(other => other == one)
     }
   }
 
-  lots = lot.queue(dock, now)
-  forecast = Forecast(dock, now)
+  lots = lot.queue(dock, clock)
+  forecast = Forecast(dock, clock)
 
   // Loads start on the largest trailers, where they have the most to gain by waiting. Those that
   // leave anyway then move to the smallest that will do, which keeps the large ones for later.

@@ -1,9 +1,9 @@
 import ./reliability { Outcome, Record }
-import ./samples { announced, dock_with, on_floor, start, trailer }
+import ./samples { announced, clock, dock_with, on_floor, start, trailer }
 
 // Sums up the advice for each trailer, with a latest departure in minutes from now.
 fn advised(dock: Dock) -> List<Text> {
-  make(dock, start()).trips
+  make(dock, clock()).trips
     .sorted_by(trip => trip.load.trailer.id[..])
     .map(trip => match trip.advice {
       :send(reason) => "send {reason}"
@@ -96,7 +96,7 @@ test "freight that another trailer would come too late to load is urgent" {
   expect advised(dock) == [`send trailers_short("C")`]
 
   dock = dock_with([trailer("T1")], [on_floor("LATE", 5, "LAREDO", -1h), pressed])
-  expect make(dock, start()).trips.map(trip => copy trip.load.lane()) == ["GULF"]
+  expect make(dock, clock()).trips.map(trip => copy trip.load.lane()) == ["GULF"]
 }
 
 test "two trailers don't wait for the same freight" {
@@ -116,7 +116,7 @@ test "a load that leaves takes the smallest trailer that will do, and one that w
     trailer("MEDIUM", 18),
   ]
   for one in trailers { dock.add_trailer(one) }
-  expect make(dock, start()).trips.map(trip => trip.load.trailer.id) == ["LARGE"]
+  expect make(dock, clock()).trips.map(trip => trip.load.trailer.id) == ["LARGE"]
   dock.remove_shipment("B")
-  expect make(dock, start()).trips.map(trip => trip.load.trailer.id) == ["SMALL"]
+  expect make(dock, clock()).trips.map(trip => trip.load.trailer.id) == ["SMALL"]
 }

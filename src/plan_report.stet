@@ -1,26 +1,28 @@
 // Words a plan for the dispatcher and the loading crew.
 import unicode
 import ./advice { Hold, Reason }
-import ./dock { Dock }
+import ./calendar { Calendar }
+import ./dock { Dock, Route }
 import ./loading { Load }
-import ./lot { Lot, by_shipment }
+import ./lot { Lot, Urgency, by_shipment }
 import ./plan { Plan, Trip }
 import ./report { indented }
 import ./shipment { Shipment }
 import ./wall_clock { WallClock }
 
 pub fn write(dock: Dock, advised: Plan, clock: WallClock) -> Text {
+  calendar = dock.calendar(clock)
   var sections: List<Text> = ["Plan for {clock.show(clock.now)}\n" + report.floor_line(dock)]
   for trip in advised.trips.sorted_by(trip => departure_time(trip, clock)) {
-    sections.push(trip_section(trip, clock))
+    sections.push(trip_section(trip, calendar, clock))
   }
 
   if advised.trips.is_empty() and advised.left.is_empty() {
     sections.push("Nothing is ready to load.\n")
   }
 
-  sections.push(left_section(advised.left, clock))
-  sections.push(not_ready_section(dock, advised, clock))
+  sections.push(left_section(advised.left, calendar, clock))
+  sections.push(not_ready_section(dock, advised, calendar, clock))
   if not advised.idle.is_empty() {
     sections.push("Empty trailers: {advised.idle.map(trailer => trailer.id).join(", ")}.\n")
   }
@@ -32,7 +34,7 @@ fn departure_time(trip: Trip, clock: WallClock) -> Moment {
   if trip.advice is :hold(hold) { hold.latest } else { clock.now }
 }
 
-fn trip_section(trip: Trip, clock: WallClock) -> Text {
+fn trip_section(trip: Trip, calendar: Calendar, clock: WallClock) -> Text {
   load = trip.load
   heading = "{load.trailer.id} on lane {load.lane()}: "
     + "{load.positions} of {load.trailer.positions} positions, "
@@ -42,7 +44,7 @@ fn trip_section(trip: Trip, clock: WallClock) -> Text {
     :hold(hold) => "HOLD {heading}{indented(hold_text(hold, clock))}"
   }
 
-  verdict + load_list(load, clock)
+  verdict + load_list(load, calendar, clock)
 }
 
 fn reason_text(reason: Reason) -> Text {
@@ -80,7 +82,7 @@ fn hold_text(hold: Hold, clock: WallClock) -> Text {
 }
 
 // The first row goes by the doors, so the crew loads from the last row up.
-fn load_list(load: Load, clock: WallClock) -> Text {
+fn load_list(load: Load, calendar: Calendar, clock: WallClock) -> Text {
   var rows: List<List<Text>> = [["Unload", "Stop", "Shipment", "Pallets", "kg", "Numbers", "Due"]]
   for lots in by_shipment(load.in_unloading_order()) {
     first = lots[0]
@@ -93,14 +95,18 @@ fn load_list(load: Load, clock: WallClock) -> Text {
       lots.sum(lot => lot.kg).with_commas(),
       report.number_ranges(numbers),
       clock.show(first.shipment.due),
-      lateness(first.leave_by, clock),
+      if first.urgency is :late {
+        lateness(first.shipment, first.route, calendar, clock.now)
+      } else {
+        ""
+      },
     ])
   }
 
   indented(unicode.format_table(rows, [:right, :left, :left, :right, :right]))
 }
 
-fn left_section(left: [Lot], clock: WallClock) -> Text {
+fn left_section(left: [Lot], calendar: Calendar, clock: WallClock) -> Text {
   rows = by_shipment(left).map(lots => {
     first = lots[0]
     whole = if first.shipment.is_indivisible { ", indivisible" } else { "" }
@@ -109,7 +115,7 @@ fn left_section(left: [Lot], clock: WallClock) -> Text {
       "lane {first.route.lane}",
       "{report.pallet_count(lots.sum(lot => lot.pallets.size))}, {lots.sum(lot => lot.kg).with_commas()} kg{whole}",
       "must leave by {clock.show(first.leave_by)}",
-      warning(first.leave_by, first.urgency, clock),
+      warning(first.urgency, first.shipment, first.route, calendar, clock.now),
     ]
     row
   })
@@ -119,10 +125,11 @@ fn left_section(left: [Lot], clock: WallClock) -> Text {
 
 // Freight that the dispatcher may have to chase: it's stuck on the floor, it hasn't turned up, or
 // it's urgent and still to come.
-fn not_ready_section(dock: Dock, advised: Plan, clock: WallClock) -> Text {
+fn not_ready_section(dock: Dock, advised: Plan, calendar: Calendar, clock: WallClock) -> Text {
   var rows = List<(Moment, List<Text>)>(), has_urgent = false
   for shipment in dock.shipments {
-    leave_by = shipment.due - dock.route(shipment.stop).transit
+    route = dock.route(shipment.stop)
+    leave_by = lot.time_to_leave(shipment, route, calendar)
     urgency = lot.urgency_of(leave_by, clock.now, dock.settings.lead_time())
     reasons = obstacles(shipment, leave_by, urgency, clock)
     if reasons.is_empty() { continue }
@@ -135,7 +142,7 @@ fn not_ready_section(dock: Dock, advised: Plan, clock: WallClock) -> Text {
           shipment.id,
           reasons.join(", "),
           "must leave by {clock.show(leave_by)}",
-          warning(leave_by, urgency, clock),
+          warning(urgency, shipment, route, calendar, clock.now),
         ],
       )
     )
@@ -156,7 +163,7 @@ fn leaves_a_trailer(advised: Plan) -> Bool {
 fn obstacles(
   shipment: Shipment,
   leave_by: Moment,
-  urgency: lot.Urgency,
+  urgency: Urgency,
   clock: WallClock,
 ) -> List<Text> {
   var reasons = List<Text>()
@@ -177,12 +184,23 @@ fn obstacles(
   reasons
 }
 
-fn lateness(leave_by: Moment, clock: WallClock) -> Text {
-  if leave_by < clock.now { "LATE by {report.span(clock.now - leave_by)}" } else { "" }
+fn lateness(shipment: Shipment, route: Route, calendar: Calendar, now: Moment) -> Text {
+  arrival = calendar.first_chance(route.lane, now) + route.transit
+  "LATE by {report.span(arrival - shipment.due)}"
 }
 
-fn warning(leave_by: Moment, urgency: lot.Urgency, clock: WallClock) -> Text {
-  if urgency is :urgent { "URGENT" } else { lateness(leave_by, clock) }
+fn warning(
+  urgency: Urgency,
+  shipment: Shipment,
+  route: Route,
+  calendar: Calendar,
+  now: Moment,
+) -> Text {
+  match urgency {
+    :urgent => "URGENT"
+    :late => lateness(shipment, route, calendar, now)
+    :ordinary => ""
+  }
 }
 
 fn section(title: Str, rows: [List<Text>]) -> Text {

@@ -4,7 +4,7 @@ import zone
 import ./model { Model, Pick, Stock }
 
 pub data Hold { latest: Moment, look_again: Moment }
-pub data Row { pick: Pick, stop: Text, pallets: Int, kg: Int }
+pub data Row { pick: Pick, stop: Text, pallets: Int, kg: Int, late_by: Text? }
 
 // `hold` is none if it's to be sent now.
 pub data Load { trailer: Text, lane: Text, pallets: Int, kg: Int, hold: Hold?, rows: List<Row> }
@@ -79,6 +79,7 @@ fn read_load(heading: [Str], hold: Hold?, lines: [List<Str>]) -> Load {
     stop: row[1],
     pallets: number(row[3]),
     kg: number(row[4]),
+    late_by: if row is [.., "LATE", "by", length] { length } else { none },
   })
 
   Load {
@@ -177,7 +178,8 @@ fn not_ready_row(id: Str, stock: Stock, model: Model, now: Moment) -> Text? {
 
   row: Text = "{id} {reasons.join(", ")} must leave by {shown_time(leave_by)}"
   if is_urgent { return "{row} URGENT" }
-  if leave_by < now { "{row} LATE by {span(now - leave_by)}" } else { row }
+  late_by = model.lateness(stock, now)
+  if late_by > 0m { "{row} LATE by {span(late_by)}" } else { row }
 }
 
 // Takes the load's pallets out of `unplanned`, which fails if one isn't there or is planned twice.
@@ -193,6 +195,8 @@ fn Load.check(self, model: Model, edit unplanned: Map<Text, Stock>, now: Moment)
 
     if stock.booking.is_whole { expect row.pick.numbers.size == stock.came.size }
     if @hold is some(hold) { expect hold.latest <= model.leave_by(stock) }
+    late_by = model.lateness(stock, now)
+    expect row.late_by == if late_by > 0m { span(late_by) } else { none }
 
     picked = stock.weights(row.pick.numbers)
     expect (row.stop, row.pallets, row.kg) == (stock.booking.stop, picked.size, picked.sum())

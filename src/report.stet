@@ -3,6 +3,7 @@ import unicode
 import ./dock { Dock, Settings }
 import ./freight { Lane, Trailer }
 import ./hours { Hours, Week }
+import ./lot { time_to_leave }
 import ./reliability { chance }
 import ./shipment { Shipment }
 import ./wall_clock { WallClock }
@@ -116,9 +117,10 @@ fn remarks(shipment: Shipment, clock: WallClock) -> Text {
 
 // The inventory, with what has to leave soonest at the top.
 pub fn floor(dock: Dock, clock: WallClock) -> Text {
+  calendar = dock.calendar(clock)
   var rows = List<(Moment, List<Text>)>()
   for shipment in dock.shipments {
-    leave_by = shipment.due - dock.route(shipment.stop).transit
+    leave_by = time_to_leave(shipment, dock.route(shipment.stop), calendar)
     rows.push(
       (
         leave_by,

@@ -1,10 +1,16 @@
 // Freight and docks for the tests.
+import zone { Zone }
 import ./dock { Dock, Settings }
 import ./freight { Kg, Lane, Positions, Stop, Trailer }
 import ./shipment { Awaited, Shipment }
+import ./wall_clock { WallClock }
 
 // Friday, January 8, 2027, at 08:00 UTC.
 pub fn start() -> Moment { Moment.from_seconds(1_799_395_200) }
+
+pub fn clock(since_start: Duration = 0s) -> WallClock {
+  WallClock { local_zone: Zone.new_utc(), now: start() + since_start }
+}
 
 pub fn empty_dock(floor_positions: Positions = 1000) -> Dock {
   var dock = Dock(Settings { floor_positions })
