@@ -83,13 +83,14 @@ pub fn advise(load: Load, situation: Situation, floor_pallets: Int) -> Advice {
   if reason_to_send(load, situation) is some(reason) { return :send(reason) }
 
   tightest = most_pressing(load)
-  var latest = tightest.leave_by, limit = Limit.shipment(tightest.shipment.id)
-  if last_time_with_room(situation, floor_pallets) is some(moment) and moment < latest {
-    latest = moment
+  var deadline = tightest.leave_by, limit = Limit.shipment(tightest.shipment.id)
+  if last_time_with_room(situation, floor_pallets) is some(moment) and moment < deadline {
+    deadline = moment
     limit = :floor
   }
 
   forecast = situation.forecast
+  latest = forecast.calendar.last_chance(load.lane(), deadline)
   if latest <= forecast.now { return :send(:crowded) }
 
   tick = best_wait(load, situation, latest, floor_pallets) else return :send(:crowded)

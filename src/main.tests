@@ -772,6 +772,12 @@ test "a hold that the floor cuts short says so, and leaves time to load" with sc
     printed = ok("plan")
     expect printed.contains("Latest departure Fri 8 Jan 14:15, or the floor is likely to overflow.")
     expect printed.contains("Plan again by Fri 8 Jan 11:00.")
+    _ = ok("hours --lane I35 Fri=06:00-12:00 Fri=15:00-20:00")
+    expect ok("plan")
+      .contains("Latest departure Fri 8 Jan 12:00, or the floor is likely to overflow.")
+    _ = ok("hours --lane I35 Fri=15:00-20:00")
+    expect ok("plan").contains("SEND AT Fri 8 Jan 15:00 T1")
+    _ = ok("hours --lane I35 always")
     _ = ok("set --floor 10")
     expect ok("plan").contains("\n  The floor is too crowded to wait.\n")
   })
@@ -966,6 +972,26 @@ test "freight is as late as its first chance makes it, and can still depart at a
     run_all(["release T1", "release T2"])
     expect ok("--at 2027-01-31T10:00 plan")
       .contains("must leave by Fri 29 Jan 16:00  LATE by 28h\n")
+  })
+}
+
+test "a load that can't leave now is sent at its first chance, and listed by that time"
+    with scenarios {
+  with_dock(() => {
+    run_all([
+      "hours --lane Gulf Mon=08:00-16:00",
+      "trailer T1 --positions 26 --kg 20000",
+      "trailer T2 --positions 26 --kg 20000",
+      "arrive A 26x500 --shipper Acme --to Houston --due 2027-01-12T00:00",
+      "arrive B 10x500 --shipper Acme --to Dallas --due 2027-01-12T00:00",
+      "announce C 16x400 --shipper Vidrio --to Austin --eta 10:00 --due +99h",
+      "clear A B C",
+    ])
+    send_at = "SEND AT Mon 11 Jan 08:00 T2 on lane GULF: 26 of 26 positions, 13,000 of 20,000 kg"
+    expect ok("plan").contains("in use.\n\n{send_at}\n  It's full.\n")
+    _ = ok("amend B --due 2027-01-11T17:59")
+    printed = ok("plan")
+    expect printed.contains("in use.\n\nHOLD T1") and printed.contains(send_at)
   })
 }
 

@@ -1,4 +1,4 @@
-// Decides what each trailer should carry, and which should leave now.
+// Decides what each trailer should carry, and which should leave at once.
 import ./advice { Advice, Situation, is_safe_to_hold, leaves_time_to_load }
 import ./departure { Item }
 import ./dock { Dock, Settings }
@@ -9,7 +9,17 @@ import ./lot { Lot }
 import ./packing
 import ./wall_clock { WallClock }
 
-pub data Trip { load: Load, advice: Advice }
+// `departure` is a held load's latest departure, and any other's first chance to leave.
+pub data Trip { load: Load, advice: Advice, departure: Moment }
+
+fn Trip.new(load: Load, given: Advice, forecast: Forecast) -> Trip {
+  departure = match given {
+    :send(_) => forecast.calendar.first_chance(load.lane(), forecast.now)
+    :hold(hold) => hold.latest
+  }
+
+  Trip { load, advice: given, departure }
+}
 
 // `left` is the freight that's ready but has no trailer, and `idle` the trailers with no freight.
 pub data Plan { trips: List<Trip>, left: List<Lot>, idle: List<Trailer> }
@@ -115,7 +125,7 @@ fn advise_all(loads: [Load], take situation: Situation, take floor_pallets: Int)
 
     if advice.reason_to_send(load, situation) is some(reason) {
       floor_pallets -= load.positions
-      trips.push(Trip { load, advice: :send(reason) })
+      trips.push(Trip(load, :send(reason), situation.forecast))
     } else {
       undecided.push(load)
     }
@@ -131,7 +141,7 @@ fn advise_all(loads: [Load], take situation: Situation, take floor_pallets: Int)
       :hold(hold) => situation.forecast.reserve(load, hold.tick)
     }
 
-    trips.push(Trip { load, advice: given })
+    trips.push(Trip(load, given, situation.forecast))
   }
 
   trips

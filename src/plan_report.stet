@@ -13,7 +13,7 @@ import ./wall_clock { WallClock }
 pub fn write(dock: Dock, advised: Plan, clock: WallClock) -> Text {
   calendar = dock.calendar(clock)
   var sections: List<Text> = ["Plan for {clock.show(clock.now)}\n" + report.floor_line(dock)]
-  for trip in advised.trips.sorted_by(trip => departure_time(trip, clock)) {
+  for trip in advised.trips.sorted_by(trip => trip.departure) {
     sections.push(trip_section(trip, calendar, clock))
   }
 
@@ -30,17 +30,21 @@ pub fn write(dock: Dock, advised: Plan, clock: WallClock) -> Text {
   sections.filter(section => not section.is_empty()).join("\n")
 }
 
-fn departure_time(trip: Trip, clock: WallClock) -> Moment {
-  if trip.advice is :hold(hold) { hold.latest } else { clock.now }
-}
-
 fn trip_section(trip: Trip, calendar: Calendar, clock: WallClock) -> Text {
   load = trip.load
   heading = "{load.trailer.id} on lane {load.lane()}: "
     + "{load.positions} of {load.trailer.positions} positions, "
     + "{load.kg.with_commas()} of {load.trailer.max_kg.with_commas()} kg\n"
   verdict = match trip.advice {
-    :send(reason) => "SEND NOW {heading}{indented(reason_text(reason))}"
+    :send(reason) => {
+      when: Text = if trip.departure == clock.now {
+        "NOW"
+      } else {
+        "AT {clock.show(trip.departure)}"
+      }
+
+      "SEND {when} {heading}{indented(reason_text(reason))}"
+    }
     :hold(hold) => "HOLD {heading}{indented(hold_text(hold, clock))}"
   }
 

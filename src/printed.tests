@@ -1,13 +1,22 @@
 // Reads a printed plan back, and checks it against the model.
-import time
 import zone
 import ./model { Model, Pick, Stock }
 
 pub data Hold { latest: Moment, look_again: Moment }
 pub data Row { pick: Pick, stop: Text, pallets: Int, kg: Int, late_by: Text? }
 
-// `hold` is none if it's to be sent now.
-pub data Load { trailer: Text, lane: Text, pallets: Int, kg: Int, hold: Hold?, rows: List<Row> }
+// `hold` is none if it's to be sent, and `send_at` is none too if that's now.
+pub data Load {
+  trailer: Text,
+  lane: Text,
+  pallets: Int,
+  kg: Int,
+  hold: Hold?,
+  send_at: Moment? = none,
+  rows: List<Row>,
+}
+
+fn Load.departure(self, now: Moment) -> Moment { @hold?.latest else @send_at else now }
 
 // `left` has the pallets and the kg that need another trailer, by shipment. `not_ready` has the
 // lines under "Can't be loaded yet:", with one space between words.
@@ -22,8 +31,9 @@ fn number(text: Str) -> Int {
   text.replace(",", "").to_int() else panic("{text} isn't a number")
 }
 
-fn moment(day: Str, clock: Str) -> Moment {
-  time.parse("2027-01-{number(day).zero_pad(2)}T{clock[..5]}:00Z") else panic("no time: {clock}")
+fn moment(day: Str, month: Str, clock: Str) -> Moment {
+  zone.parse("%Y %-d %b %R %Z", "2027 {day} {month} {clock[..5]} UTC")?.moment()
+    else panic("no time: {clock}")
 }
 
 pub fn shown_time(at: Moment) -> Text { zone.format("%a %-d %b %H:%M", at) }
@@ -50,6 +60,10 @@ pub fn read_plan(printed: Str) -> Plan {
     lines = section.lines().map(line => line.words().list())
     match lines[0] {
       ["SEND", "NOW", ..] => plan.loads.push(read_load(lines[0][2..], none, lines))
+      ["SEND", "AT", _, day, month, clock, ..] => plan.loads.push(Load {
+        ..read_load(lines[0][6..], none, lines),
+        send_at: moment(day, month, clock),
+      })
       ["HOLD", ..] => plan.loads.push(read_load(lines[0][1..], read_hold(lines), lines))
       ["Cleared,", ..] => for row in lines[1..] {
         plan.left[row[0]] = (number(row[3]), number(row[5]))
@@ -66,9 +80,9 @@ pub fn read_plan(printed: Str) -> Plan {
 const punctuation = ascii_set(",.:")
 
 fn read_hold(lines: [List<Str>]) -> Hold {
-  ["Latest", "departure", _, last_day, "Jan", latest, ..] = lines[1] else panic("no departure")
-  ["Plan", "again", "by", _, day, "Jan", again, ..] = lines[2] else panic("no time to plan again")
-  Hold { latest: moment(last_day, latest), look_again: moment(day, again) }
+  ["Latest", "departure", _, last_day, last_month, latest, ..] = lines[1] else panic("no departure")
+  ["Plan", "again", "by", _, day, month, again, ..] = lines[2] else panic("no time to plan again")
+  Hold { latest: moment(last_day, last_month, latest), look_again: moment(day, month, again) }
 }
 
 fn read_load(heading: [Str], hold: Hold?, lines: [List<Str>]) -> Load {
@@ -94,6 +108,7 @@ fn read_load(heading: [Str], hold: Hold?, lines: [List<Str>]) -> Load {
 
 pub fn Plan.check(self, model: Model, now: Moment) {
   expect (@loads.map(load => load.trailer) + @idle).sorted() == model.rigs.keys().sorted()
+  expect @loads.map(load => load.departure(now)).is_sorted()
   @check_not_ready(model, now)
 
   // Urgent freight never goes unmentioned, whatever state it's in.
@@ -184,6 +199,12 @@ fn not_ready_row(id: Str, stock: Stock, model: Model, now: Moment) -> Text? {
 
 // Takes the load's pallets out of `unplanned`, which fails if one isn't there or is planned twice.
 fn Load.check(self, model: Model, edit unplanned: Map<Text, Stock>, now: Moment) {
+  expect model.timetable.can_leave(@lane, @departure(now))
+  if @hold is none {
+    first_chance = model.timetable.first_chance(@lane, now)
+    expect @send_at == if first_chance == now { none } else { first_chance }
+  }
+
   var weights = List<Int>(), distances = List<Int>()
   for row in @rows {
     edit stock = unplanned.get(row.pick.id) else panic("{row.pick.id} isn't on the floor")
@@ -202,6 +223,10 @@ fn Load.check(self, model: Model, edit unplanned: Map<Text, Stock>, now: Moment)
     expect (row.stop, row.pallets, row.kg) == (stock.booking.stop, picked.size, picked.sum())
     place = model.place(row.stop) else panic("{row.stop} is on no lane")
     expect place.lane == @lane
+    if row.late_by is none {
+      expect @departure(now) + 1h * place.hours <= stock.booking.due
+    }
+
     weights.append(picked)
     distances.push(place.hours)
   }
