@@ -1,11 +1,18 @@
-// When a trailer can leave, as real times. A `minute` here is counted from the start of 1970 in
-// UTC.
+// When a trailer can leave, and how long the dock is open, as real times. A `minute` here is
+// counted from the start of 1970 in UTC.
 import zone { Zone }
-import ./hours { Hours, Week }
+import ./hours { Hours, Week, minutes_per_day, minutes_per_week }
 
-pub type Calendar { hours: Hours, local_zone: Zone }
+pub type Calendar {
+  hours: Hours,
+  local_zone: Zone,
+  // With these, whole weeks are counted at once, since a due time may be centuries away.
+  week_totals: Frozen<List<Int>>,
+}
 
-pub fn Calendar.new(hours: Hours, local_zone: Zone) -> Calendar { Calendar { hours, local_zone } }
+pub fn Calendar.new(hours: Hours, local_zone: Zone) -> Calendar {
+  Calendar { hours, local_zone, week_totals: Frozen.of(hours.dock.running_totals()) }
+}
 
 fn minute_of(moment: Moment) -> Int { moment.seconds().floor_div(60) }
 
@@ -61,4 +68,37 @@ pub fn Calendar.first_chance(self, lane: Str, from: Moment) -> Moment {
 // The last minute at which a trailer can leave on this lane, which may be `until` itself.
 pub fn Calendar.last_chance(self, lane: Str, until: Moment) -> Moment {
   @last_open(@hours.lane(lane), until)
+}
+
+// How long the dock is open from one time until another, which is none if that's no later.
+pub fn Calendar.open_time(self, from: Moment, to: Moment) -> Duration {
+  if to <= from { return 0s }
+  if @hours.dock_never_shuts() { return to - from }
+
+  var minute = minute_of(from), open = 0
+  while minute < minute_of(to) {
+    change = @local_zone.next_change(start_of(minute)) else to
+    length = min(minute_of(change.round_up(1m)), minute_of(to)) - minute
+    open += @open_minutes(@shown(minute), @shown(minute) + length)
+    minute += length
+  }
+
+  1m * open
+}
+
+// How many minutes the dock is open while the clock runs from showing one minute to another.
+fn Calendar.open_minutes(self, from: Int, to: Int) -> Int {
+  var open = @total_by(to) - @total_by(from)
+  for date in @hours.holidays {
+    midnight = date.day_number() * minutes_per_day
+    (start, end) = (max(from, midnight), min(to, midnight + minutes_per_day))
+    if start < end { open -= @total_by(end) - @total_by(start) }
+  }
+
+  open
+}
+
+fn Calendar.total_by(self, shown: Int) -> Int {
+  shown.floor_div(minutes_per_week) * @week_totals[minutes_per_week]
+    + @week_totals[shown.floor_mod(minutes_per_week)]
 }

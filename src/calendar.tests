@@ -48,6 +48,27 @@ test "a time that the clocks skip isn't open, and one that they repeat is open t
   expect border_dock("Sun=01:10-01:20").last_chance("L", back + 9m) == back - 40m
 }
 
+test "open time counts overlaps once, and follows the clock when it changes" {
+  saturday = at(each("2027-01-09T12:00:00Z", "2027-03-13T12:00:00Z", "2027-11-06T12:00:00Z"))
+  by_day = border_dock("Sun=08:00-12:00 Sun=10:00-14:00 Sun=14:01-15:00")
+  expect by_day.open_time(saturday, saturday + 48h) == 6h + 59m
+  expect by_day.open_time(saturday + 48h, saturday) == 0m
+
+  by_night = border_dock("Sun=00:00-04:00")
+  expect by_night.open_time(saturday, saturday + 48h) == match time.date(saturday).month {
+    3 => 3h
+    11 => 5h
+    else => 4h
+  }
+}
+
+test "open time is counted over centuries" {
+  (from, to) = (at("2000-01-03T06:00:00Z"), at("2999-12-30T06:00:00Z"))  // Both start a Monday.
+  expect border_dock("Mon-Sun=00:00-24:00").open_time(from, to) == to - from
+  expect border_dock("Mon-Fri=06:00-20:00", ["2027-02-01", "2027-02-06"]).open_time(from, to)
+    == 70h * ((to - from) / 168h) - 14h
+}
+
 // Some hours and holidays, in the program and in the model, and a time near a change of the clocks.
 data Trial { calendar: Calendar, model: Timetable, moment: Moment }
 
@@ -85,4 +106,12 @@ test "the chances to leave are those that trying every minute finds" (seed: u64)
     expect calendar.first_chance("L", moment) == model.first_chance("L", moment)
     expect calendar.last_chance("L", moment) == model.last_chance("L", moment)
   }
+}
+
+test "open time is what counting every minute gives" (seed: u64) {
+  var rng = random.new(seed)
+  Trial { calendar, model, moment } = random_trial(edit rng)
+  length = 1m * rng.below(if rng.chance(0.5) { 600 } else { 20_000 })
+  expect calendar.open_time(moment, moment + length) == model.open_time(moment, moment + length)
+  expect calendar.open_time(moment - length, moment) == model.open_time(moment - length, moment)
 }

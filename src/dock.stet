@@ -19,9 +19,6 @@ pub data Settings {
   trailer_notice: time.Seconds = 24h,
 } where loading >= 0s and trailer_notice >= 0s
 
-// How soon freight that has no trailer can leave on another.
-pub fn Settings.lead_time(self) -> Duration { @trailer_notice + @loading }
-
 pub type Dock {
   pub settings: Settings,
   pub readonly lanes: List<Lane> = [],

@@ -63,6 +63,17 @@ fn Week.previous_closing(self, time_of_day: Int) -> Int {
   previous
 }
 
+// For each minute of 1970's first week, and for its end, how many minutes it's been open by then.
+pub fn Week.running_totals(self) -> List<Int> {
+  var totals: List<Int> = [0]
+  for minute in 0..minutes_per_week {
+    (day, time_of_day) = (minute / minutes_per_day, minute % minutes_per_day)
+    totals.push(totals[minute] + if @covers(day, time_of_day, time_of_day + 1) { 1 } else { 0 })
+  }
+
+  totals
+}
+
 fn Week.meets(self, other: Week) -> Bool {
   any minute in 0..minutes_per_week { @is_open(minute) and other.is_open(minute) }
 }
@@ -106,6 +117,8 @@ pub fn Hours.add_holiday(edit self, date: Date) { @holidays.add(date) }
 pub fn Hours.remove_holiday(edit self, date: Date) {
   if not @holidays.swap_remove(date) { fail Refusal("{date} isn't a holiday") }
 }
+
+pub fn Hours.dock_never_shuts(self) -> Bool { @dock.is_always() and @holidays.is_empty() }
 
 fn Hours.is_holiday(self, day: Int) -> Bool {
   DayNumber.of(day) is some(number) and @holidays.has(Date.from_day_number(number))

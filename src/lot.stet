@@ -1,6 +1,6 @@
 // The freight that may be loaded, in the smallest pieces that may travel apart.
 import ./calendar { Calendar }
-import ./dock { Dock, Route, is_route_to }
+import ./dock { Dock, Route, Settings, is_route_to }
 import ./shipment { Pallet, Shipment }
 import ./wall_clock { WallClock }
 
@@ -44,8 +44,16 @@ pub fn time_to_leave(shipment: Shipment, route: Route, calendar: Calendar) -> Mo
   calendar.last_chance(route.lane, shipment.due - route.transit)
 }
 
-pub fn urgency_of(leave_by: Moment, now: Moment, lead_time: Duration) -> Urgency {
-  if leave_by < now { :late } else if leave_by <= now + lead_time { :urgent } else { :ordinary }
+pub fn urgency_of(
+  leave_by: Moment,
+  calendar: Calendar,
+  now: Moment,
+  settings: Settings,
+) -> Urgency {
+  if leave_by < now { return :late }
+
+  to_load = calendar.open_time(now + settings.trailer_notice, leave_by)
+  if to_load <= settings.loading { :urgent } else { :ordinary }
 }
 
 // The pallets that the spec lets a trailer take. This is kept apart from `Shipment.is_ready`, so
@@ -56,11 +64,12 @@ spec fn loadable(shipment: Shipment) -> [Pallet] {
   shipment.on_floor
 }
 
-spec fn has_right_urgency(lot: Lot, now: Moment, lead_time: Duration) -> Bool {
+spec fn has_right_urgency(lot: Lot, calendar: Calendar, now: Moment, settings: Settings) -> Bool {
+  to_load = calendar.open_time(now + settings.trailer_notice, lot.leave_by)
   match lot.urgency {
     :late => lot.leave_by < now
-    :urgent => now <= lot.leave_by <= now + lead_time
-    :ordinary => lot.leave_by >= now and lot.leave_by > now + lead_time
+    :urgent => lot.leave_by >= now and to_load <= settings.loading
+    :ordinary => lot.leave_by >= now and to_load > settings.loading
   }
 }
 
@@ -70,12 +79,12 @@ pub fn lots_of(
   route: Route,
   calendar: Calendar,
   now: Moment,
-  lead_time: Duration,
+  settings: Settings,
 ) -> List<Lot> {
   claim result.flat_map(lot => lot.pallets) == loadable(shipment)
   claim result.sum(lot => lot.pallets.size) == loadable(shipment).size
   claim every lot in result { lot.shipment.value == shipment and lot.route == route }
-  claim every lot in result { has_right_urgency(lot, now, lead_time) }
+  claim every lot in result { has_right_urgency(lot, calendar, now, settings) }
 
   // Pallets are tied together only if their shipment is indivisible.
   claim every lot in result { shipment.is_indivisible or lot.pallets.size == 1 }
@@ -84,7 +93,7 @@ pub fn lots_of(
 
   shared = Frozen.of(shipment)
   leave_by = time_to_leave(shipment, route, calendar)
-  urgency = urgency_of(leave_by, now, lead_time)
+  urgency = urgency_of(leave_by, calendar, now, settings)
   if shipment.is_indivisible {
     return [
       Lot {
@@ -117,7 +126,7 @@ pub fn queue(dock: Dock, clock: WallClock) -> List<Lot> {
 
   claim if succeeds {
     every lot in result {
-      has_right_urgency(lot, clock.now, dock.settings.trailer_notice + dock.settings.loading)
+      has_right_urgency(lot, dock.calendar(clock), clock.now, dock.settings)
     }
   }
 
@@ -126,7 +135,9 @@ pub fn queue(dock: Dock, clock: WallClock) -> List<Lot> {
   claim if succeeds {
     every lot in result {
       if lot.urgency is :ordinary {
-        clock.now + dock.settings.trailer_notice + dock.settings.loading <= lot.leave_by
+        has_come = clock.now + dock.settings.trailer_notice
+        has_come <= lot.leave_by
+          and dock.calendar(clock).open_time(has_come, lot.leave_by) >= dock.settings.loading
       }
     }
   }
@@ -158,9 +169,7 @@ pub fn queue(dock: Dock, clock: WallClock) -> List<Lot> {
       }
     }
 
-    lots.append(
-      lots_of(shipment, dock.route(shipment.stop), calendar, clock.now, dock.settings.lead_time())
-    )
+    lots.append(lots_of(shipment, dock.route(shipment.stop), calendar, clock.now, dock.settings))
   }
 
   lots.sorted_by(lot => (lot.rank(), -lot.pallets.size))

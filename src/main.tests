@@ -995,6 +995,20 @@ test "a load that can't leave now is sent at its first chance, and listed by tha
   })
 }
 
+test "freight is urgent if the notice leaves no more open time than loading takes" with scenarios {
+  with_long_weekend(() => {
+    rows = """
+        E  paperwork not cleared  must leave by Tue 2 Feb 06:30  URGENT
+        F  paperwork not cleared  must leave by Tue 2 Feb 06:31
+      """
+
+    // The notice ends when the dock shuts on Saturday, or when it opens on Tuesday.
+    expect ok("--at {each("2027-01-29T13:00", "2027-02-01T06:00")} plan").contains(rows + "\n")
+    expect not ok("--at 2027-01-29T12:59 plan").contains("URGENT")
+    expect ok("--at 2027-02-01T06:01 plan").contains(rows + "  URGENT\n")
+  })
+}
+
 // The rest of this file runs generated shifts. `Shift` checks each step against the model.
 
 type Town = laredo | dallas | houston

@@ -111,7 +111,8 @@ pub fn Model.lateness(self, stock: Stock, now: Moment) -> Duration {
 }
 
 pub fn Model.is_urgent(self, stock: Stock, now: Moment) -> Bool {
-  0s <= @leave_by(stock) - now <= @notice + @loading
+  leave_by = @leave_by(stock)
+  now <= leave_by and @timetable.open_time(now + @notice, leave_by) <= @loading
 }
 
 type Refused {}

@@ -91,3 +91,13 @@ pub fn Timetable.last_chance(self, lane: Str, until: Moment) -> Moment {
   while not @can_leave(lane, moment) { moment -= 1m }
   moment
 }
+
+pub fn Timetable.open_time(self, from: Moment, to: Moment) -> Duration {
+  var moment = from, open = 0m
+  while moment < to {
+    if includes(@dock, @holidays, @shown(moment), 1m) { open += 1m }
+    moment += 1m
+  }
+
+  open
+}

@@ -134,7 +134,7 @@ fn not_ready_section(dock: Dock, advised: Plan, calendar: Calendar, clock: WallC
   for shipment in dock.shipments {
     route = dock.route(shipment.stop)
     leave_by = lot.time_to_leave(shipment, route, calendar)
-    urgency = lot.urgency_of(leave_by, clock.now, dock.settings.lead_time())
+    urgency = lot.urgency_of(leave_by, calendar, clock.now, dock.settings)
     reasons = obstacles(shipment, leave_by, urgency, clock)
     if reasons.is_empty() { continue }
 

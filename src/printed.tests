@@ -143,7 +143,7 @@ pub fn Plan.check(self, model: Model, now: Moment) {
       load = @loads.first_where(planned => planned.trailer == id)
       expect load is not none
       if load?.hold is not none {
-        expect model.leave_by(stock) > now + model.notice + model.loading
+        expect model.timetable.open_time(now + model.notice, model.leave_by(stock)) > model.loading
       }
     }
   }
