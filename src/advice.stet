@@ -1,6 +1,7 @@
 // Decides whether one load should leave now or wait for more.
+import ./calendar { Calendar }
 import ./dock { Settings }
-import ./forecast { Forecast, Hope, tick_count }
+import ./forecast { Forecast, Hope, tick_count, tick_length }
 import ./freight { Trailer }
 import ./loading { Load }
 import ./lot { Lot }
@@ -58,8 +59,14 @@ pub spec fn is_safe_to_hold(load: Load, latest: Moment, left: [Lot]) -> Bool {
     )
 }
 
-pub spec fn leaves_time_to_load(hold: Hold, now: Moment, settings: Settings) -> Bool {
-  now < hold.look_again and hold.look_again + settings.loading <= hold.latest
+pub spec fn leaves_time_to_load(
+  hold: Hold,
+  calendar: Calendar,
+  now: Moment,
+  settings: Settings,
+) -> Bool {
+  calendar.load_by(hold.latest, settings.loading, now) is some(load_by)
+    and now < hold.look_again <= load_by
 }
 
 // `floor_pallets` is what will be on the floor if this load stays.
@@ -77,7 +84,9 @@ pub fn advise(load: Load, situation: Situation, floor_pallets: Int) -> Advice {
 
   // A dispatcher who plans again when told to still has time to load before the latest departure.
   claim if result is :hold(hold) {
-    leaves_time_to_load(hold, situation.forecast.now, situation.settings)
+    leaves_time_to_load(
+      hold, situation.forecast.calendar, situation.forecast.now, situation.settings,
+    )
   }
 
   if reason_to_send(load, situation) is some(reason) { return :send(reason) }
@@ -110,7 +119,8 @@ fn time_to_look_again(load: Load, situation: Situation, tick: Size) -> Moment {
   forecast = situation.forecast
   var soonest = forecast.time_of(tick)
   for leave_by in forecast.deadlines(load) {
-    load_by = leave_by - situation.settings.loading
+    load_by =
+      forecast.calendar.load_by(leave_by, situation.settings.loading, forecast.now) else continue
     if forecast.now < load_by < soonest { soonest = load_by }
   }
 
@@ -161,18 +171,17 @@ fn most_pressing(load: Load) -> Lot {
 fn last_time_with_room(situation: Situation, floor_pallets: Int) -> Moment? {
   room = F64(situation.settings.floor_positions - floor_pallets)
   overflow = try situation.forecast.arrivals.find_where(arrived => arrived > room)
-  situation.forecast.time_of(overflow - 1)
+  if overflow == 0 { situation.forecast.now } else { situation.forecast.time_of(overflow - 1) }
 }
 
 // The waits that still leave time to load the trailer by `latest`.
 fn ticks_until(situation: Situation, latest: Moment) -> List<Size> {
-  claim every tick in result {
-    tick > 0 and situation.forecast.time_of(tick) + situation.settings.loading <= latest
-  }
-
+  forecast = situation.forecast
+  load_by =
+    forecast.calendar.load_by(latest, situation.settings.loading, forecast.now) else return []
   var ticks = List<Size>()
   for tick in 1..tick_count {
-    if situation.forecast.time_of(tick) + situation.settings.loading > latest { break }
+    if forecast.time_of(tick) > load_by { break }
     ticks.push(tick)
   }
 
@@ -185,10 +194,10 @@ fn best_wait(load: Load, situation: Situation, latest: Moment, floor_pallets: In
   claim if result is some(tick) { ticks_until(situation, latest).has(tick) }
 
   forecast = situation.forecast
-  slack = most_pressing(load).leave_by - forecast.now
+  slack = forecast.calendar.open_time(forecast.now, most_pressing(load).leave_by)
   var best: Size? = none, best_points = 0.0
   for tick in ticks_until(situation, latest) {
-    wait = forecast.time_of(tick) - forecast.now
+    wait = tick_length * tick
     var points = gain_points(load, forecast, tick) - delay_points(load, wait, slack)
     if floor_pallets is some(pallets) {
       points -= crowding_points(
@@ -212,8 +221,8 @@ fn gain_points(load: Load, forecast: Forecast, tick: Size) -> F64 {
   100.0 * max(gain.pallets / F64(load.trailer.positions), gain.kg / F64(load.trailer.max_kg))
 }
 
-// Time is charged for itself, and again for the part of the slack that it uses up, since slack is
-// what absorbs a slow border crossing.
+// Open time is charged for itself, and again for the part of the slack that it uses up, since slack
+// is what absorbs a slow border crossing.
 fn delay_points(load: Load, wait: Duration, slack: Duration) -> F64 {
   when_full = points_per_hour * wait.float_seconds() / 3600.0
     + points_for_all_the_slack * wait.float_seconds() / slack.float_seconds()

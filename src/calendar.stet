@@ -56,6 +56,8 @@ fn Calendar.last_open(self, lane: Week, until: Moment) -> Moment {
   start_of(minute)
 }
 
+pub fn Calendar.is_dock_open(self, moment: Moment) -> Bool { @are_open(Week {}, minute_of(moment)) }
+
 pub fn Calendar.can_leave(self, lane: Str, moment: Moment) -> Bool {
   @are_open(@hours.lane(lane), minute_of(moment))
 }
@@ -101,4 +103,29 @@ fn Calendar.open_minutes(self, from: Int, to: Int) -> Int {
 fn Calendar.total_by(self, shown: Int) -> Int {
   shown.floor_div(minutes_per_week) * @week_totals[minutes_per_week]
     + @week_totals[shown.floor_mod(minutes_per_week)]
+}
+
+// The first time at which the dock is open, and has been for this long in all since `from`.
+pub fn Calendar.end_of_wait(self, from: Moment, length: Duration) -> Moment {
+  var moment = from + length
+  loop {
+    moment = @first_open(Week {}, moment)
+    missing = length - @open_time(from, moment)
+    if missing <= 0s { return moment }
+    moment += missing
+  }
+}
+
+// The last time at which the dock is open, and will be for as long as `loading` takes before
+// `departure`. Returns none if there's less open time than that from `now`.
+pub fn Calendar.load_by(self, departure: Moment, loading: Duration, now: Moment) -> Moment? {
+  if @open_time(now, departure) < loading { return none }
+
+  var moment = departure - loading
+  loop {
+    moment = @last_open(Week {}, moment)
+    missing = loading - @open_time(moment, departure)
+    if missing <= 0s { return moment }
+    moment -= missing
+  }
 }

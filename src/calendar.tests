@@ -115,3 +115,16 @@ test "open time is what counting every minute gives" (seed: u64) {
   expect calendar.open_time(moment, moment + length) == model.open_time(moment, moment + length)
   expect calendar.open_time(moment - length, moment) == model.open_time(moment - length, moment)
 }
+
+test "a wait ends, and loading starts, where counting every minute says" (seed: u64) {
+  var rng = random.new(seed)
+  Trial { calendar, model, moment } = random_trial(edit rng)
+  length = 15m * rng.below(9)
+  expect calendar.end_of_wait(moment, length) == model.end_of_wait(moment, length)
+
+  load_by = model.load_by(moment, length)
+  expect calendar.load_by(moment, length, load_by) == load_by
+  if length > 0m {
+    expect calendar.load_by(moment, length, load_by + 1m) is none
+  }
+}

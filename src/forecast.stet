@@ -1,4 +1,4 @@
-// What's likely to reach the floor, and to become ready to load, over the next two days.
+// What's likely to reach the floor, and to become ready to load, over the next 48 open hours.
 import ./calendar { Calendar }
 import ./dock { Dock, Route }
 import ./freight { Kg }
@@ -9,8 +9,9 @@ import ./shipment { Shipment }
 import ./traffic { Amount }
 import ./wall_clock { WallClock }
 
-// Chances are worked out for now, which is tick 0, and for each quarter of an hour after it.
-const tick_length = 15m
+// Chances are worked out for now, which is tick 0, and for each quarter of an hour of open time
+// after it.
+pub const tick_length = 15m
 pub const tick_count = 4 * 48 + 1
 
 // Pallets that can't be loaded yet. `ready` has the chance that they can be by each tick.
@@ -26,6 +27,7 @@ data Prospect {
 pub type Forecast {
   pub readonly now: Moment,
   pub readonly calendar: Calendar,
+  times: List<Moment>,
   // How many more pallets are expected to have reached the floor by each tick.
   pub readonly arrivals: List<F64>,
   by_lane: Map<Text, List<Prospect>> = Map(),
@@ -33,14 +35,25 @@ pub type Forecast {
   unannounced: Map<Text, List<Amount>> = Map(),
 }
 
-pub fn Forecast.time_of(self, tick: Int) -> Moment { @now + tick_length * tick }
+pub fn Forecast.time_of(self, tick: Size) -> Moment { @times[tick] }
+
+fn tick_times(calendar: Calendar, now: Moment) -> List<Moment> {
+  var times: List<Moment> = [now]
+  for tick in 1..tick_count {
+    times.push(calendar.end_of_wait(times[tick - 1], tick_length))
+  }
+
+  times
+}
 
 pub fn Forecast.new(dock: Dock, clock: WallClock) -> Forecast {
   now = clock.now
+  calendar = dock.calendar(clock)
   records = dock.records(now)
   var forecast = Forecast {
     now,
-    calendar: dock.calendar(clock),
+    calendar,
+    times: tick_times(calendar, now),
     arrivals: List.filled(tick_count, 0.0),
   }
 

@@ -1009,6 +1009,64 @@ test "freight is urgent if the notice leaves no more open time than loading take
   })
 }
 
+test "a long weekend sends what can't wait, and doesn't stop a hold for the freight after it"
+    with scenarios {
+  with_long_weekend(() => {
+    expect ok("--at 2027-01-29T15:30 plan") == """
+      Plan for Fri 29 Jan 15:30
+      Floor: 25 of 120 positions in use.
+
+      SEND NOW T1 on lane GULF: 9 of 26 positions, 6,300 of 20,000 kg
+        C has no time to wait.
+        Unload  Stop     Shipment  Pallets     kg  Numbers  Due
+             1  HOUSTON  C               9  6,300  1-9      Mon 1 Feb 12:00
+
+      HOLD T2 on lane I35: 10 of 26 positions, 5,000 of 20,000 kg
+        Latest departure Tue 2 Feb 20:00, or A will be late.
+        Plan again by Tue 2 Feb 13:00. Waiting should add about 9.6 pallets:
+          12 pallets of D, 80% likely
+        Unload  Stop    Shipment  Pallets     kg  Numbers  Due
+             1  DALLAS  A              10  5,000  1-10     Wed 3 Feb 14:00
+
+      Can't be loaded yet:
+        E  paperwork not cleared  must leave by Tue 2 Feb 06:30  URGENT
+        F  paperwork not cleared  must leave by Tue 2 Feb 06:31
+
+      """
+    expect ok("--at 2027-01-31T10:00 plan") == """
+      Plan for Sun 31 Jan 10:00
+      Floor: 25 of 120 positions in use.
+
+      SEND AT Tue 2 Feb 08:00 T1 on lane GULF: 9 of 26 positions, 6,300 of 20,000 kg
+        C is already late.
+        Unload  Stop     Shipment  Pallets     kg  Numbers  Due
+             1  HOUSTON  C               9  6,300  1-9      Mon 1 Feb 12:00  LATE by 28h
+
+      HOLD T2 on lane I35: 10 of 26 positions, 5,000 of 20,000 kg
+        Latest departure Tue 2 Feb 20:00, or A will be late.
+        Plan again by Tue 2 Feb 13:00. Waiting should add about 9.6 pallets:
+          12 pallets of D, 80% likely
+        Unload  Stop    Shipment  Pallets     kg  Numbers  Due
+             1  DALLAS  A              10  5,000  1-10     Wed 3 Feb 14:00
+
+      Can't be loaded yet:
+        E  paperwork not cleared  must leave by Tue 2 Feb 06:30  URGENT
+        F  paperwork not cleared  must leave by Tue 2 Feb 06:31
+
+      """
+  })
+}
+
+test "a dispatcher is told to plan again while the dock is open, in time to load" with scenarios {
+  with_long_weekend(() => {
+    // Half of the loading has to be done before the dock shuts on Saturday.
+    _ = ok("arrive G 2x500 --shipper Acme --to Laredo --due 2027-02-02T09:15")
+    expect ok("--at 2027-01-29T15:30 plan").contains("Plan again by Sat 30 Jan 12:45.")
+    _ = ok("amend G --due 2027-02-02T09:30")
+    expect ok("--at 2027-01-29T15:30 plan").contains("Plan again by Tue 2 Feb 06:00.")
+  })
+}
+
 // The rest of this file runs generated shifts. `Shift` checks each step against the model.
 
 type Town = laredo | dallas | houston

@@ -101,3 +101,23 @@ pub fn Timetable.open_time(self, from: Moment, to: Moment) -> Duration {
 
   open
 }
+
+pub fn Timetable.load_by(self, departure: Moment, loading: Duration) -> Moment {
+  var moment = departure, open = 0m
+  while open < loading or not @is_open(moment) {
+    open += @open_time(moment - 1m, moment)
+    moment -= 1m
+  }
+
+  moment
+}
+
+pub fn Timetable.end_of_wait(self, from: Moment, length: Duration) -> Moment {
+  var moment = from, open = 0m
+  while open < length or not @is_open(moment) {
+    open += @open_time(moment, moment + 1m)
+    moment += 1m
+  }
+
+  moment
+}

@@ -1,5 +1,6 @@
 // Decides what each trailer should carry, and which should leave at once.
 import ./advice { Advice, Situation, is_safe_to_hold, leaves_time_to_load }
+import ./calendar { Calendar }
 import ./departure { Item }
 import ./dock { Dock, Settings }
 import ./forecast { Forecast }
@@ -24,12 +25,18 @@ fn Trip.new(load: Load, given: Advice, forecast: Forecast) -> Trip {
 // `left` is the freight that's ready but has no trailer, and `idle` the trailers with no freight.
 pub data Plan { trips: List<Trip>, left: List<Lot>, idle: List<Trailer> }
 
-spec fn holds_are_safe(trips: [Trip], left: [Lot], now: Moment, settings: Settings) -> Bool {
+spec fn holds_are_safe(
+  trips: [Trip],
+  left: [Lot],
+  calendar: Calendar,
+  now: Moment,
+  settings: Settings,
+) -> Bool {
   every trip in trips {
     if trip.advice is :hold(hold) {
       hold.latest > now
         and is_safe_to_hold(trip.load, hold.latest, left)
-        and leaves_time_to_load(hold, now, settings)
+        and leaves_time_to_load(hold, calendar, now, settings)
     }
   }
 }
@@ -53,7 +60,7 @@ spec fn times_in(plan: Plan, lot: Lot) -> Int {
 
 pub fn make(dock: Dock, clock: WallClock) -> Plan {
   claim if succeeds {
-    holds_are_safe(result.trips, result.left, clock.now, dock.settings)
+    holds_are_safe(result.trips, result.left, dock.calendar(clock), clock.now, dock.settings)
       and nothing_is_passed_over(result)
   }
 
@@ -81,7 +88,7 @@ pub fn make(dock: Dock, clock: WallClock) -> Plan {
 }
 
 fn arrange(dock: Dock, lots: [Lot], places: [Size?], forecast: Forecast) -> Plan {
-  claim holds_are_safe(result.trips, result.left, forecast.now, dock.settings)
+  claim holds_are_safe(result.trips, result.left, forecast.calendar, forecast.now, dock.settings)
     and nothing_is_passed_over(result)
   claim has_each_trailer_once(result, dock.trailers)
   claim every one: Lot { times_in(result, one) == lots.count(other => other == one) }
@@ -114,6 +121,7 @@ fn advise_all(loads: [Load], take situation: Situation, take floor_pallets: Int)
   claim holds_are_safe(
     result,
     (old situation).left,
+    (old situation).forecast.calendar,
     (old situation).forecast.now,
     (old situation).settings,
   )

@@ -1,4 +1,5 @@
 import ./reliability { Outcome, Record }
+import ./typed
 import ./samples { announced, clock, dock_with, on_floor, start, trailer }
 
 // Sums up the advice for each trailer, with a latest departure in minutes from now.
@@ -119,4 +120,27 @@ test "a load that leaves takes the smallest trailer that will do, and one that w
   expect make(dock, clock()).trips.map(trip => trip.load.trailer.id) == ["LARGE"]
   dock.remove_shipment("B")
   expect make(dock, clock()).trips.map(trip => trip.load.trailer.id) == ["SMALL"]
+}
+
+test "a wait costs just its open time, and may last 48 open hours" {
+  // Friday has 16 open hours left, and Monday 24. Tuesday at 08:00 is 96 hours away.
+  weekdays = typed.week(["Mon-Fri=00:00-24:00"])
+  here = on_floor("A", 3, "LAREDO", 120h)
+  var dock = dock_with([trailer("T1")], [here, announced("B", 23, "DALLAS", 96h)])
+  expect advised(dock) == ["send nothing_coming"]
+  dock.hours.set_dock(weekdays)
+  expect advised(dock) == [`hold 7200 shipment("A")`]
+  dock.set_eta("B", start() + 96h + 1m, start())
+  expect advised(dock) == ["send nothing_coming"]
+}
+
+test "slack is open time too, so a deadline after a weekend is no reason to wait longer" {
+  // Each has to leave 6 open hours from now, and the wait would use up most of that.
+  (slack, spans) = each((6h, "Mon-Sun=00:00-24:00"), (72h, "Mon-Fri=08:00-14:00"))
+  here = on_floor("A", 20, "LAREDO", slack)
+  var dock = dock_with([trailer("T1")], [here, announced("B", 6, "DALLAS", 4h)])
+  dock.hours.set_dock(typed.week([spans]))
+  expect advised(dock) == ["send too_little_coming"]
+  dock.set_due("A", start() + 123h)
+  expect advised(dock) == [`hold 7200 shipment("A")`]
 }

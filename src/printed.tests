@@ -240,12 +240,15 @@ fn Load.check(self, model: Model, edit unplanned: Map<Text, Stock>, now: Moment)
 // Whatever becomes ready on the lane meanwhile, there's time to load it after planning again,
 // unless it's too late for that already.
 fn Hold.check(self, lane: Str, model: Model, now: Moment) {
-  expect now < @look_again <= @latest - model.loading
+  timetable = model.timetable
+  expect now < @look_again <= @latest and timetable.is_open(@look_again)
+  expect timetable.open_time(@look_again, @latest) >= model.loading
+  expect timetable.open_time(now, @look_again) <= 48h
   for _, stock in model.stock {
     is_to_come = not stock.is_cleared or not stock.awaited.is_empty()
-    load_by = model.leave_by(stock) - model.loading
-    if is_to_come and model.place(stock.booking.stop)?.lane == lane and load_by > now {
-      expect @look_again <= load_by
-    }
+    if not is_to_come or model.place(stock.booking.stop)?.lane != lane { continue }
+
+    load_by = timetable.load_by(model.leave_by(stock), model.loading)
+    if load_by > now { expect @look_again <= load_by }
   }
 }
