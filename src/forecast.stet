@@ -64,13 +64,13 @@ pub fn Forecast.new(dock: Dock, clock: WallClock) -> Forecast {
 
   waits = List.filled_by(tick_count, tick => tick_length * tick)
   for lane in dock.lanes {
-    forecast.unannounced[lane.name] = dock.traffic.expected(lane.name, now, waits)
+    forecast.unannounced[lane.name] = dock.traffic.expected(lane.name, calendar, now, waits)
   }
 
   // What's ready has reached the floor too, which matters in a file from before deliveries were
   // kept.
   ready = forecast.unannounced.values()
-  for tick, pallets in dock.traffic.expected_on_floor(now, waits) {
+  for tick, pallets in dock.traffic.expected_on_floor(calendar, now, waits) {
     forecast.arrivals[tick] += max(pallets, ready.sum(amounts => amounts[tick].pallets))
   }
 

@@ -1,5 +1,6 @@
 import ./loading
 import ./lot { queue }
+import ./typed
 import ./samples { announced, clock, dock_with, on_floor, start, trailer }
 
 // A load with room for six more pallets, and 10,000 kg.
@@ -90,4 +91,22 @@ test "what one load is waiting for isn't offered to the next" {
   expect forecast.hopes(load, 8).map(hope => hope.count) == [6]
   forecast.reserve(load, 8)
   expect forecast.hopes(load, 8).map(hope => hope.count) == [2]
+}
+
+test "unannounced freight reaches the floor only in open time, at its rate per open hour" {
+  var dock = dock_with([], [on_floor("A", 1, "LAREDO", 5h)])
+  dock.traffic.count_delivery(dock.shipment("A"), 140, start())
+  dock.hours.set_dock(typed.week(["Mon-Fri=08:00-18:00"]))
+  forecast = Forecast(dock, clock())
+  expect [40, 44].map(
+    tick => (forecast.time_of(tick) - start(), forecast.arrivals[tick].to_fixed(1))
+  ) == [(10h, "14.0"), (73h, "15.4")]
+}
+
+test "a shipper's delay runs by the clock, even while the dock is shut" {
+  // It's promised for closing time, and the next tick is on Monday.
+  var dock = dock_with([], [announced("A", 10, "DALLAS", 10h)])
+  dock.hours.set_dock(typed.week(["Mon-Fri=08:00-18:00"]))
+  expect Forecast(dock, clock()).arrivals[39..42].map(pallets => pallets.to_fixed(1))
+    == ["0.0", "4.0", "8.0"]
 }

@@ -1,4 +1,5 @@
 // Learns how much freight each lane usually gets, to allow for what nobody has announced yet.
+import ./calendar { Calendar }
 import ./shipment { Shipment }
 
 // An amount of freight, or of room for it. It's fractional because it's an average over what may
@@ -62,13 +63,22 @@ pub fn Traffic.forget(edit self, shipment: Shipment) {
   @deliveries.retain(one => one.shipment != shipment.id or one.entered != shipment.entered)
 }
 
-// Returns, for each wait, how much freight that nobody has heard of yet should be ready by its end.
-pub fn Traffic.expected(self, lane: Str, now: Moment, waits: [Duration]) -> List<Amount> {
+// Returns, for each wait in open time, how much freight that nobody has heard of yet should be
+// ready by its end.
+pub fn Traffic.expected(
+  self,
+  lane: Str,
+  calendar: Calendar,
+  now: Moment,
+  waits: [Duration],
+) -> List<Amount> {
   recent = @batches.filter(batch => batch.lane == lane and 0s <= now - batch.ready < window)
+  notices = recent.map(batch => calendar.open_time(now, now + (batch.ready - batch.entered)))
+  open_window = calendar.open_time(now - window, now)
   waits.map(wait => {
     var amount = Amount {}
-    for batch in recent {
-      share = share_within(wait, batch.ready - batch.entered)
+    for at, batch in recent {
+      share = share_within(wait, notices[at], open_window)
       amount.pallets += share * F64(batch.pallets)
       amount.kg += share * F64(batch.kg)
     }
@@ -77,15 +87,27 @@ pub fn Traffic.expected(self, lane: Str, now: Moment, waits: [Duration]) -> List
   })
 }
 
-// Returns, for each wait, how many pallets that nobody has heard of yet should reach the floor.
-pub fn Traffic.expected_on_floor(self, now: Moment, waits: [Duration]) -> List<F64> {
-  recent = @deliveries.filter(delivery => 0s <= now - delivery.came < window)
+// Returns, for each wait in open time, how many pallets that nobody has heard of yet should reach
+// the floor.
+pub fn Traffic.expected_on_floor(
+  self,
+  calendar: Calendar,
+  now: Moment,
+  waits: [Duration],
+) -> List<F64> {
+  recent = @deliveries
+    .filter(delivery => 0s <= now - delivery.came < window)
+    .map(one => (calendar.open_time(now, now + (one.came - one.entered)), F64(one.pallets)))
+  open_window = calendar.open_time(now - window, now)
   waits.map(
-    wait => recent.sum(one => share_within(wait, one.came - one.entered) * F64(one.pallets))
+    wait => recent.sum(((notice, pallets)) => share_within(wait, notice, open_window) * pallets)
   )
 }
 
-// Freight that usually gives a day's notice only adds to a wait of more than a day.
-fn share_within(wait: Duration, notice: Duration) -> F64 {
-  max(wait - max(notice, 0s), 0s).float_seconds() / window.float_seconds()
+// Freight that usually gives a day's notice only adds to a wait that ends more than a day from now.
+// `notice` is the open time in that day.
+fn share_within(wait: Duration, notice: Duration, open_window: Duration) -> F64 {
+  // A dock that's been shut for the whole two weeks has no rate to go by.
+  if open_window == 0s { return 0.0 }
+  max(wait - notice, 0s).float_seconds() / open_window.float_seconds()
 }
