@@ -67,6 +67,7 @@ pub spec fn leaves_time_to_load(
 ) -> Bool {
   calendar.load_by(hold.latest, settings.loading, now) is some(load_by)
     and now < hold.look_again <= load_by
+    and calendar.is_dock_open(hold.look_again)
 }
 
 // `floor_pallets` is what will be on the floor if this load stays.
@@ -74,6 +75,10 @@ pub fn advise(load: Load, situation: Situation, floor_pallets: Int) -> Advice {
   require not load.lots.is_empty()
   claim if result is :hold(hold) {
     is_safe_to_hold(load, hold.latest, situation.left) and hold.latest > situation.forecast.now
+  }
+
+  claim if result is :hold(hold) {
+    situation.forecast.calendar.can_leave(load.lane(), hold.latest)
   }
 
   // The harm itself: freight that leaves at the latest departure still reaches its stop when it's
@@ -116,6 +121,10 @@ pub fn advise(load: Load, situation: Situation, floor_pallets: Int) -> Advice {
 
 // Freight that becomes ready during the wait may have to leave before it ends.
 fn time_to_look_again(load: Load, situation: Situation, tick: Size) -> Moment {
+  claim result == situation.forecast.time_of(tick)
+    or (situation.forecast.now < result < situation.forecast.time_of(tick)
+      and situation.forecast.calendar.is_dock_open(result))
+
   forecast = situation.forecast
   var soonest = forecast.time_of(tick)
   for leave_by in forecast.deadlines(load) {
@@ -176,6 +185,14 @@ fn last_time_with_room(situation: Situation, floor_pallets: Int) -> Moment? {
 
 // The waits that still leave time to load the trailer by `latest`.
 fn ticks_until(situation: Situation, latest: Moment) -> List<Size> {
+  claim every tick in result {
+    tick > 0
+      and situation.forecast.calendar.load_by(
+        latest, situation.settings.loading, situation.forecast.now,
+      ) is some(load_by)
+      and situation.forecast.time_of(tick) <= load_by
+  }
+
   forecast = situation.forecast
   load_by =
     forecast.calendar.load_by(latest, situation.settings.loading, forecast.now) else return []

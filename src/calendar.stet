@@ -35,8 +35,16 @@ fn Calendar.are_open(self, lane: Week, minute: Int) -> Bool {
 }
 
 fn Calendar.first_open(self, lane: Week, from: Moment) -> Moment {
+  claim result >= from and @are_open(lane, minute_of(result))
+  claim every moment: Moment {
+    if from <= moment < result { not @are_open(lane, minute_of(moment)) }
+  }
+
   var minute = minute_of(from)
   while not @are_open(lane, minute) {
+    invariant minute >= minute_of(from)
+    invariant every tried in minute_of(from)..minute { not @are_open(lane, tried) }
+
     next = minute + @hours.minutes_to_opening(lane, @shown(minute))
     minute = if @is_steady(minute, next) { next } else { minute + 1 }
   }
@@ -45,10 +53,19 @@ fn Calendar.first_open(self, lane: Week, from: Moment) -> Moment {
 }
 
 fn Calendar.last_open(self, lane: Week, until: Moment) -> Moment {
+  claim result <= until and @are_open(lane, minute_of(result))
+  claim if @are_open(lane, minute_of(until)) { result == until }
+  claim every moment: Moment {
+    if moment <= until and moment - result >= 1m { not @are_open(lane, minute_of(moment)) }
+  }
+
   var minute = minute_of(until)
   if @are_open(lane, minute) { return until }
 
   while not @are_open(lane, minute) {
+    invariant minute <= minute_of(until)
+    invariant every tried in minute + 1..minute_of(until) + 1 { not @are_open(lane, tried) }
+
     previous = minute - @hours.minutes_since_closing(lane, @shown(minute))
     minute = if @is_steady(previous, minute) { previous } else { minute - 1 }
   }
@@ -64,16 +81,29 @@ pub fn Calendar.can_leave(self, lane: Str, moment: Moment) -> Bool {
 
 // The first time at which a trailer can leave on this lane, which may be `from` itself.
 pub fn Calendar.first_chance(self, lane: Str, from: Moment) -> Moment {
+  claim result >= from and @can_leave(lane, result)
+  claim every moment: Moment {
+    if from <= moment < result { not @can_leave(lane, moment) }
+  }
+
   @first_open(@hours.lane(lane), from)
 }
 
 // The last minute at which a trailer can leave on this lane, which may be `until` itself.
 pub fn Calendar.last_chance(self, lane: Str, until: Moment) -> Moment {
+  claim result <= until and @can_leave(lane, result)
+  claim if @can_leave(lane, until) { result == until }
+  claim every moment: Moment {
+    if moment <= until and moment - result >= 1m { not @can_leave(lane, moment) }
+  }
+
   @last_open(@hours.lane(lane), until)
 }
 
 // How long the dock is open from one time until another, which is none if that's no later.
 pub fn Calendar.open_time(self, from: Moment, to: Moment) -> Duration {
+  claim if to <= from { result == 0s }
+
   if to <= from { return 0s }
   if @hours.dock_never_shuts() { return to - from }
 
@@ -107,6 +137,8 @@ fn Calendar.total_by(self, shown: Int) -> Int {
 
 // The first time at which the dock is open, and has been for this long in all since `from`.
 pub fn Calendar.end_of_wait(self, from: Moment, length: Duration) -> Moment {
+  claim result >= from + length and @is_dock_open(result)
+
   var moment = from + length
   loop {
     moment = @first_open(Week {}, moment)
@@ -119,6 +151,13 @@ pub fn Calendar.end_of_wait(self, from: Moment, length: Duration) -> Moment {
 // The last time at which the dock is open, and will be for as long as `loading` takes before
 // `departure`. Returns none if there's less open time than that from `now`.
 pub fn Calendar.load_by(self, departure: Moment, loading: Duration, now: Moment) -> Moment? {
+  require loading >= 0s
+  claim if result is some(start) {
+    start <= departure - loading
+      and @is_dock_open(start)
+      and @open_time(start, departure) >= loading
+  }
+
   if @open_time(now, departure) < loading { return none }
 
   var moment = departure - loading

@@ -34,10 +34,19 @@ pub type Forecast {
   // For each lane and tick, the freight to expect that nobody has announced yet.
   unannounced: Map<Text, List<Amount>> = Map(),
 }
+  claim are_tick_times(@times, @calendar, @now)
+
+spec fn are_tick_times(times: [Moment], calendar: Calendar, now: Moment) -> Bool {
+  every tick in 1..times.size {
+    times[tick] >= now + tick_length and calendar.is_dock_open(times[tick])
+  }
+}
 
 pub fn Forecast.time_of(self, tick: Size) -> Moment { @times[tick] }
 
 fn tick_times(calendar: Calendar, now: Moment) -> List<Moment> {
+  claim are_tick_times(result, calendar, now)
+
   var times: List<Moment> = [now]
   for tick in 1..tick_count {
     times.push(calendar.end_of_wait(times[tick - 1], tick_length))
@@ -47,6 +56,10 @@ fn tick_times(calendar: Calendar, now: Moment) -> List<Moment> {
 }
 
 pub fn Forecast.new(dock: Dock, clock: WallClock) -> Forecast {
+  claim if succeeds {
+    result.now == clock.now and identical(result.calendar, dock.calendar(clock))
+  }
+
   now = clock.now
   calendar = dock.calendar(clock)
   records = dock.records(now)

@@ -45,6 +45,9 @@ fn Week.is_open(self, minute: Int) -> Bool { is_in(minute, (day, at) => @covers(
 
 // The next time of day at which a span opens on any day, or else the end of the day.
 fn Week.next_opening(self, time_of_day: Int) -> Int {
+  claim result <= minutes_per_day and (time_of_day < result or result == minutes_per_day)
+  claim every span in @spans { not time_of_day < span.opens < result }
+
   var next = minutes_per_day
   for span in @spans {
     if time_of_day < span.opens < next { next = span.opens }
@@ -55,6 +58,9 @@ fn Week.next_opening(self, time_of_day: Int) -> Int {
 
 // The previous time of day at which a span closes on any day, or else the start of the day.
 fn Week.previous_closing(self, time_of_day: Int) -> Int {
+  claim result >= 0 and (result < time_of_day or result == 0)
+  claim every span in @spans { not result < span.closes < time_of_day }
+
   var previous = 0
   for span in @spans {
     if previous < span.closes < time_of_day { previous = span.closes }
@@ -132,12 +138,22 @@ pub fn Hours.are_open(self, lane: Week, minute: Int) -> Bool {
 
 // If the dock or the lane is shut, it stays shut for at least this long.
 pub fn Hours.minutes_to_opening(self, lane: Week, minute: Int) -> Int {
+  claim 0 < result <= minutes_per_day
+  claim every later: Int {
+    if minute <= later < minute + result and @are_open(lane, later) { @are_open(lane, minute) }
+  }
+
   time_of_day = minute.floor_mod(minutes_per_day)
   min(@dock.next_opening(time_of_day), lane.next_opening(time_of_day)) - time_of_day
 }
 
 // If the dock or the lane is shut, it was last open at least this long ago.
 pub fn Hours.minutes_since_closing(self, lane: Week, minute: Int) -> Int {
+  claim 0 < result <= minutes_per_day
+  claim every earlier: Int {
+    if minute - result < earlier <= minute and @are_open(lane, earlier) { @are_open(lane, minute) }
+  }
+
   time_of_day = minute.floor_mod(minutes_per_day)
   if time_of_day == 0 { return 1 }
   time_of_day - max(@dock.previous_closing(time_of_day), lane.previous_closing(time_of_day))

@@ -64,6 +64,18 @@ spec fn loadable(shipment: Shipment) -> [Pallet] {
   shipment.on_floor
 }
 
+// It can leave at its time to leave, and at no later minute that would get it there when it's due.
+spec fn has_right_time_to_leave(lot: Lot, calendar: Calendar) -> Bool {
+  just_in_time = lot.shipment.due - lot.route.transit
+  calendar.can_leave(lot.route.lane, lot.leave_by)
+    and (lot.leave_by == just_in_time or not calendar.can_leave(lot.route.lane, just_in_time))
+    and every later: Moment {
+      if later - lot.leave_by >= 1m and later <= just_in_time {
+        not calendar.can_leave(lot.route.lane, later)
+      }
+    }
+}
+
 spec fn has_right_urgency(lot: Lot, calendar: Calendar, now: Moment, settings: Settings) -> Bool {
   to_load = calendar.open_time(now + settings.trailer_notice, lot.leave_by)
   match lot.urgency {
@@ -84,6 +96,7 @@ pub fn lots_of(
   claim result.flat_map(lot => lot.pallets) == loadable(shipment)
   claim result.sum(lot => lot.pallets.size) == loadable(shipment).size
   claim every lot in result { lot.shipment.value == shipment and lot.route == route }
+  claim every lot in result { has_right_time_to_leave(lot, calendar) }
   claim every lot in result { has_right_urgency(lot, calendar, now, settings) }
 
   // Pallets are tied together only if their shipment is indivisible.
@@ -128,6 +141,10 @@ pub fn queue(dock: Dock, clock: WallClock) -> List<Lot> {
     every lot in result {
       has_right_urgency(lot, dock.calendar(clock), clock.now, dock.settings)
     }
+  }
+
+  claim if succeeds {
+    every lot in result { has_right_time_to_leave(lot, dock.calendar(clock)) }
   }
 
   // The harm itself: freight that's left to wait for another trailer is still on time, once that

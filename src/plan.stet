@@ -41,6 +41,22 @@ spec fn holds_are_safe(
   }
 }
 
+// Each trailer can leave when it's told to. One that isn't held has no chance to leave sooner.
+spec fn departures_are_possible(trips: [Trip], calendar: Calendar, now: Moment) -> Bool {
+  every trip in trips {
+    trip.departure >= now
+      and trip.load.lots.all(lot => calendar.can_leave(lot.route.lane, trip.departure))
+      and match trip.advice {
+        :hold(hold) => trip.departure == hold.latest
+        :send(_) => every lot in trip.load.lots {
+          every sooner: Moment {
+            if now <= sooner < trip.departure { not calendar.can_leave(lot.route.lane, sooner) }
+          }
+        }
+      }
+  }
+}
+
 // Freight has no trailer only if no trailer could take it without bumping something as pressing.
 spec fn nothing_is_passed_over(plan: Plan) -> Bool {
   every lot in plan.left {
@@ -64,6 +80,20 @@ pub fn make(dock: Dock, clock: WallClock) -> Plan {
       and nothing_is_passed_over(result)
   }
 
+  claim if succeeds {
+    departures_are_possible(result.trips, dock.calendar(clock), clock.now)
+  }
+
+  // The harm itself: loaded freight that isn't marked late is on time if it leaves when it's told
+  // to.
+  claim if succeeds {
+    every trip in result.trips {
+      every one in trip.load.lots {
+        one.urgency is :late or trip.departure + one.route.transit <= one.shipment.due
+      }
+    }
+  }
+
   claim if succeeds { has_each_trailer_once(result, dock.trailers) }
 
   claim if succeeds {
@@ -84,12 +114,18 @@ pub fn make(dock: Dock, clock: WallClock) -> Plan {
     }
   }
 
-  arrange(dock, lots, packed.places(), forecast)
+  plan = arrange(dock, lots, packed.places(), forecast)
+  prove every trip in plan.trips {
+    every one in trip.load.lots { times_in(plan, one) > 0 and lots.has(one) }
+  }
+
+  plan
 }
 
 fn arrange(dock: Dock, lots: [Lot], places: [Size?], forecast: Forecast) -> Plan {
   claim holds_are_safe(result.trips, result.left, forecast.calendar, forecast.now, dock.settings)
     and nothing_is_passed_over(result)
+  claim departures_are_possible(result.trips, forecast.calendar, forecast.now)
   claim has_each_trailer_once(result, dock.trailers)
   claim every one: Lot { times_in(result, one) == lots.count(other => other == one) }
 
@@ -124,6 +160,11 @@ fn advise_all(loads: [Load], take situation: Situation, take floor_pallets: Int)
     (old situation).forecast.calendar,
     (old situation).forecast.now,
     (old situation).settings,
+  )
+  claim departures_are_possible(
+    result,
+    (old situation).forecast.calendar,
+    (old situation).forecast.now,
   )
   claim is_permutation(result.map(trip => trip.load), loads)
 
