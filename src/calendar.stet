@@ -79,9 +79,15 @@ pub fn Calendar.can_leave(self, lane: Str, moment: Moment) -> Bool {
   @are_open(@hours.lane(lane), minute_of(moment))
 }
 
+// True if nothing that's been entered limits this lane. Its times then go just by the clock.
+spec fn Calendar.has_no_hours(self, lane: Str) -> Bool {
+  @hours.dock_never_shuts() and @hours.lane(lane).is_always()
+}
+
 // The first time at which a trailer can leave on this lane, which may be `from` itself.
 pub fn Calendar.first_chance(self, lane: Str, from: Moment) -> Moment {
   claim result >= from and @can_leave(lane, result)
+  claim if @has_no_hours(lane) { result == from }
   claim every moment: Moment {
     if from <= moment < result { not @can_leave(lane, moment) }
   }
@@ -92,7 +98,7 @@ pub fn Calendar.first_chance(self, lane: Str, from: Moment) -> Moment {
 // The last minute at which a trailer can leave on this lane, which may be `until` itself.
 pub fn Calendar.last_chance(self, lane: Str, until: Moment) -> Moment {
   claim result <= until and @can_leave(lane, result)
-  claim if @can_leave(lane, until) { result == until }
+  claim if @has_no_hours(lane) or @can_leave(lane, until) { result == until }
   claim every moment: Moment {
     if moment <= until and moment - result >= 1m { not @can_leave(lane, moment) }
   }
@@ -102,7 +108,7 @@ pub fn Calendar.last_chance(self, lane: Str, until: Moment) -> Moment {
 
 // How long the dock is open from one time until another, which is none if that's no later.
 pub fn Calendar.open_time(self, from: Moment, to: Moment) -> Duration {
-  claim if to <= from { result == 0s }
+  claim if to <= from { result == 0s } else if @hours.dock_never_shuts() { result == to - from }
 
   if to <= from { return 0s }
   if @hours.dock_never_shuts() { return to - from }
@@ -138,6 +144,7 @@ fn Calendar.total_by(self, shown: Int) -> Int {
 // The first time at which the dock is open, and has been for this long in all since `from`.
 pub fn Calendar.end_of_wait(self, from: Moment, length: Duration) -> Moment {
   claim result >= from + length and @is_dock_open(result)
+  claim if @hours.dock_never_shuts() { result == from + length }
 
   var moment = from + length
   loop {
@@ -156,6 +163,10 @@ pub fn Calendar.load_by(self, departure: Moment, loading: Duration, now: Moment)
     start <= departure - loading
       and @is_dock_open(start)
       and @open_time(start, departure) >= loading
+  }
+
+  claim if @hours.dock_never_shuts() and departure - now >= loading {
+    result == departure - loading
   }
 
   if @open_time(now, departure) < loading { return none }
