@@ -43,6 +43,20 @@ if sed -n '/^Cleared, but needs/,/^$/p' plan | grep -E 'URGENT|LATE'; then
   exit 1
 fi
 
+# With hours, and a holiday on Monday, every trailer waits from Sunday until its crossing opens.
+cp dock.json hours.json
+dock --file hours.json hours Mon-Fri=06:00-20:00 Sat=08:00-13:00 > log
+dock --file hours.json holiday 2027-01-11 > log
+for lane in $(seq 0 11); do dock --file hours.json hours --lane "L$lane" Mon-Fri=08:00-16:00 > log; done
+timeout 60 "$PROGRAM" --file hours.json --at 2027-01-10T10:00 plan > sunday
+[ "$(grep -c '^SEND AT Tue 12 Jan 08:00 ' sunday)" = 120 ]
+
+# Open time is counted up to the last year that can be typed, through every change of the clocks.
+sed 's/"due": "2027/"due": "2999/' hours.json > far.json
+TZ=CST6CDT,M3.2.0,M11.1.0 timeout 60 "$PROGRAM" --file far.json --at 2027-01-10T10:00 plan > far
+[ "$(grep -cE '^(SEND AT Tue 12 Jan 08:00|HOLD) ' far)" = 120 ]
+grep -q ' 2999 ' far
+
 # Each departure applies the loading rules again, and the floor goes down by just what was listed.
 before=$(dock floor | awk 'NR == 1 { print $2 }')
 sent=$(awk '/^SEND NOW/ { total += $7 } END { print total }' plan)
