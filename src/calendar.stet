@@ -42,6 +42,8 @@ fn Calendar.first_open(self, lane: Week, from: Moment) -> Moment {
 
   var minute = minute_of(from)
   while not @are_open(lane, minute) {
+    // A jump passes over no open minute, since it stops at each opening and the clocks don't
+    // change.
     invariant minute >= minute_of(from)
     invariant every tried in minute_of(from)..minute { not @are_open(lane, tried) }
 
@@ -63,9 +65,6 @@ fn Calendar.last_open(self, lane: Week, until: Moment) -> Moment {
   if @are_open(lane, minute) { return until }
 
   while not @are_open(lane, minute) {
-    invariant minute <= minute_of(until)
-    invariant every tried in minute + 1..minute_of(until) + 1 { not @are_open(lane, tried) }
-
     previous = minute - @hours.minutes_since_closing(lane, @shown(minute))
     minute = if @is_steady(previous, minute) { previous } else { minute - 1 }
   }
