@@ -18,6 +18,16 @@ dock lane I35 Laredo=3h Austin=7h Dallas=10h
 dock lane Gulf Houston=8h
 ```
 
+The dock and the crossings are taken to be always open until you give their hours. A plan then only
+sends a trailer while both are open, with `SEND AT` and its first chance if that isn't now, and counts
+only the dock's open time toward loading and waiting. The rest of this example leaves these out.
+
+```sh
+dock hours Mon-Fri=06:00-20:00 Sat=08:00-13:00
+dock hours --lane Gulf Mon-Fri=08:00-16:00
+dock holiday 2027-02-01
+```
+
 Then enter things as they happen. `10x500` is ten pallets of 500 kg each. A time is
 `2027-01-09T06:00`, `14:00` for today, or `+6h`. `--at` is only for entering something after the
 fact, and is here so that the example always gives the same plan.
@@ -69,12 +79,13 @@ name it, as for T2.
 
 | To | Run |
 |-|-|
-| see the inventory, the shippers' records, or the lanes and trailers | `floor`, `shippers`, `setup` |
+| see the inventory, the shippers' records, or the lanes, trailers and hours | `floor`, `shippers`, `setup` |
 | say that announced pallets aren't coming | `cancel D`, and if that leaves an indivisible shipment short, `clear D` once it has new papers |
 | change a time | `amend D --eta 15:00 --due +30h` |
 | withdraw a clearance | `block D` |
 | correct a mistake | `undo` for the latest entry, `remove D` for a shipment |
 | drop a trailer that's no longer available | `release T1` |
+| lift hours, or take a holiday off | `hours always`, `hours --lane Gulf always`, `holiday 2027-02-01 --remove` |
 | change a setting | `set --floor 150 --loading 45m --trailer-notice 12h` |
 
 Each command has a `--help`. The exit code is 1 for a refused entry, 2 for a wrong command line, 3 if
@@ -91,12 +102,20 @@ For every plan:
 - Ready freight goes without a trailer only if no trailer could take it, even after dropping all that
   is less pressing. Urgent freight is the most pressing, then late freight, then the rest, each by
   when it has to leave.
-- A held load's latest departure is after now, and gets all of the load to its stops when it's due.
-  "Plan again by" is after now too, and leaves time to load before that departure.
+- Ready freight's time to leave is the last minute at which it can leave and still arrive when due.
+- A load that's sent goes at its first chance to leave. A held load's latest departure is after now,
+  at a time when it can leave, and gets all of the load to its stops when it's due.
+- Loaded freight that isn't counted as late arrives on time if it leaves when the plan says.
+- "Plan again by" is after now, while the dock is open, and no later than a time that leaves enough
+  open time to load before the latest departure.
 - No trailer is held while freight that it could carry has no trailer, and is late or has to leave
   before another could be got and loaded.
 - A load's pallets are sorted by their stops' order on the lane. The lane, that order and the travel
   time are the ones that the dock has for the shipment's stop.
+
+These take as given which minutes are open, and how much open time lies between two times. Working
+those out from the spans, the holidays and the time zone is only tested. With no hours or holidays,
+it's proved that a trailer can leave at any time, and that all time is open time.
 
 For every entry but `undo`, which puts back the dock as it was:
 - Only `clear` clears paperwork. `block` withdraws a clearance, whether or not the freight has come,
@@ -116,16 +135,21 @@ No command writes the file more than once, or in any way but an all-or-nothing u
 
 The proofs start from the entry as it was read and the dock as it was loaded, and they stop at the
 plan before it's printed and the dock before it's saved. They cover the entries that are accepted,
-and don't say which ones are. No entry can give two shipments, two trailers or two lanes one name.
-A file that has them, or in which a shipment's pallet numbers clash, is refused as it's read.
+and don't say which ones are. No entry can give two shipments, two trailers or two lanes one name,
+or leave a lane no minute of the week in common with the dock. A file that has such a fault, or in
+which a shipment's pallet numbers clash, is refused as it's read.
 
 ## What's only tested
 
 - Reading entries, accepting or refusing them, and that each command passes on the ids, times and
-  pallet numbers that were typed. Also the settings, the lanes, the trailers, `undo`, the weights of
-  an arrival that gives none, the saved load lists, and all that's printed. Generated shifts make
-  every kind of entry, on the program and on a plain model of the dock. After each, they compare the
-  inventory and the setup, and check a printed plan against the rules.
+  pallet numbers that were typed. Also the settings, the lanes, the hours, the holidays, the
+  trailers, `undo`, the weights of an arrival that gives none, the saved load lists, and all that's
+  printed, such as "LATE by". Generated shifts make every kind of entry, on the program and on a plain
+  model of the dock. After each, they compare the inventory and the setup, and check a printed plan
+  against the rules.
+- Which minutes are open, and counting open time. On generated hours and holidays, around changes of
+  the clocks in three time zones, both match a model that goes a minute at a time.
+- That a file from before there were hours opens, and that with none entered, the answers are the same.
 - Rearranging loads so that more can go. On generated docks, it matches a search of every
   arrangement for six indivisible shipments, and takes all of the freight that can fill two trailers,
   or twelve if the freight is light. The search is cut off, so it can leave freight that some
@@ -134,7 +158,9 @@ A file that has them, or in which a shipment's pallet numbers clash, is refused 
 - That a plan names every urgent shipment that's on the floor or expected, and all that it says under
   "Can't be loaded yet".
 - That "Plan again by" leaves time to load the lane's freight that isn't ready yet.
-- The chances, and whether a wait is worth it. The weights are judgment, and not fitted to a real dock.
+- The chances, the rate per open hour, and whether a wait is worth it. The weights are judgment, and
+  not fitted to a real dock.
 - Saving: that a refused entry changes nothing, kills, power cuts, a failing disk, and two commands
   at once.
-- Size: a dock with 600 shipments and 120 trailers, which is planned in under a second.
+- Size: a dock with 600 shipments and 120 trailers, which is planned in under a second, with or
+  without hours.
