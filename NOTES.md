@@ -1,11 +1,9 @@
 # Notes
 
 ## Open questions
-- **Should a first chance leave time to load?** Here it doesn't, just as SEND NOW doesn't. So a plan
-  made on Sunday can say SEND AT the minute that the dock opens, and "LATE by" counts from then.
-- **Should a SEND AT load crowd the floor until it goes?** Here it makes room at once, as a SEND NOW
-  load does. So while its crossing is shut and the dock is open, the floor can fill sooner than
-  another load's latest departure allows for.
+- **Should a thin load wait on a smaller trailer, if a wait is worth it only there?** With no least
+  load, a load that isn't worth holding on its large trailer moves to a smaller one, where a pallet or
+  two more can be worth a hold. Here a thin load stays on the large one, held for the least load.
 
 ## Rules that must always hold
 1. No pallet is loaded without cleared paperwork.
@@ -23,6 +21,9 @@
 12. Loaded freight that isn't marked LATE arrives on time if it leaves when the plan says.
 13. With no hours or holidays entered, every answer is what it was before there were hours, and a file
     from then still opens.
+14. A load that isn't thin is never held for the least load.
+15. With a least load of 0, every answer is what it was before there was one, and a file from then
+    still opens.
 
 ## Other rules
 Hours
@@ -49,6 +50,10 @@ Deadlines and trailers
   runs by the clock.
 - A load to send that can't leave now is headed SEND AT, with its first chance, and is listed by that
   time.
+- A first chance leaves no time to load, just as SEND NOW doesn't. So a plan made on Sunday can say
+  SEND AT the minute that the dock opens, and "LATE by" counts from then.
+- A SEND AT load makes room on the floor at once, as a SEND NOW load does, even while its crossing is
+  shut.
 - When trailers are short, urgent freight goes first, then late freight, then the rest.
 - No trailer is held while urgent freight that it could carry has no trailer, even if it's taken by
   other freight that is more urgent still.
@@ -70,16 +75,32 @@ Waiting
   plus, in proportion to how full the trailer is, 1.5 an hour, up to 20 for the slack that it uses,
   and up to 100 as the floor goes from 70% to 100% full.
 - Waits of 15 minutes to 48 hours are tried, and have to leave time to load (`--loading`). A load is
-  held if one gains more than it costs. So with nothing to expect, even a small load is sent.
+  held if one gains more than it costs. So with nothing to expect, a load is sent unless it's thin.
 - Waits and slack are measured in open time, both for those limits and for their cost.
 - A latest departure is brought forward to the trailer's last chance to leave before the floor is
   expected to overflow.
-- "Plan again by" is when the best wait ends, or sooner if freight on that lane that isn't ready yet
+- "Plan again by" is when the chosen wait ends, or sooner if freight on that lane that isn't ready yet
   would have to start loading before then. It doesn't allow for other lanes. The dock is open then,
   and there's open time to load before the latest departure.
 - Two trailers never wait for the same freight. The fuller one chooses first.
 - Trailers go to lanes by deadline, not by how much freight each has. A load that's sent moves to the
   smallest idle trailer that holds it.
+
+The least load
+- `--least-load` is a whole percentage from 0 to 100, and 0 until it's set. The settings line gives it
+  only while it's above 0.
+- A load is *thin* if it uses less than that share of its trailer's positions, and also less than that
+  share of its weight. `depart` accepts a thin load.
+- A thin load for which no wait is worth it, crowding included, is held for the longest wait that
+  leaves time to load. That hold says `It's under the least load of 50%.`, and lists no expected
+  freight. It sets none aside either, so another trailer on its lane may wait for that freight.
+- A thin load is still sent if it's late, if it has no time to wait, or if urgent or late freight that
+  its trailer could carry has none.
+- Crowding sends a thin load only if the expected overflow leaves it no wait at all. Loads are judged
+  from the fullest down, thin or not, and each counts as on the floor until it's been judged to go.
+- A load is judged thin or not on the trailer that it would wait on, which is the largest that it can
+  get, and a thin one is held there. A load that's sent still moves to a smaller trailer. It isn't
+  held for being thin just on that one, and a thin load that crowding sent keeps that reason.
 
 Learning
 - A shipper is judged on their last 30 announcements, pallet by pallet, and their last 30 clearances.
