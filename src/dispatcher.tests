@@ -32,7 +32,7 @@ pub table Action     | how_often: F64 {
 const shipment_ids: List<Text> = ["A", "B", "C", "D", "E", "F"]
 const trailer_ids: List<Text> = ["T1", "T2", "T3"]
 
-pub type Dispatcher { rng: Rng, last_step: Step = :set(none, none, none) }
+pub type Dispatcher { rng: Rng, last_step: Step = :set(none, none, none, none) }
 
 pub fn Dispatcher.new(seed: u64) -> Dispatcher { Dispatcher { rng: random.new(seed) } }
 
@@ -52,7 +52,12 @@ pub fn Dispatcher.act(edit self, edit shift: Shift) -> (Action, Bool) {
       _ = shift.undo()
       return (action, is_accepted)
     }
-    :set => :set(@perhaps([12, 40, 100]), @perhaps([0m, 30m, 2h]), @perhaps([0h, 6h, 24h, 48h]))
+    :set => :set(
+      @perhaps([12, 40, 100]),
+      @perhaps([0m, 30m, 2h]),
+      @perhaps([0h, 6h, 24h, 48h]),
+      @perhaps([0, 25, 50, 75, 100]),
+    )
     :lane => @lane()
     :hours =>
       :hours(@perhaps<Text>(["I35", "I35", "GULF", "GULF", "UNKNOWN"]), random_week(edit @rng))

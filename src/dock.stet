@@ -11,12 +11,16 @@ import ./shipment { Awaited, Pallet, Shipment, has_gained, has_pallet }
 import ./traffic { Traffic }
 import ./wall_clock { WallClock }
 
+pub type Percent = Int where 0 <= it <= 100
+
 pub data Settings {
   floor_positions: Positions,
   // How long it takes to load a trailer and get it off the dock.
   loading: time.Seconds = 30m,
   // How long it takes to get another trailer.
   trailer_notice: time.Seconds = 24h,
+  // A load that uses less of its trailer than this is thin, and waits for a chance to fill.
+  least_load: Percent = 0,
 } where loading >= 0s and trailer_notice >= 0s
 
 pub type Dock {

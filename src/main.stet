@@ -4,7 +4,7 @@ import io
 import system
 import zone
 import ./departure { Item }
-import ./dock { Dock, Settings }
+import ./dock { Dock, Percent, Settings }
 import ./freight { Kg, Lane, Positions, Trailer }
 import ./plan
 import ./plan_report
@@ -74,6 +74,7 @@ data SettingOptions {
   floor: Positions?,      // how many pallets the floor holds
   loading: Span?,         // how long it takes to load a trailer (30m at first)
   trailer_notice: Span?,  // how long it takes to get another trailer (24h at first)
+  least_load: Percent?,   // hold a load that uses under this percentage of its trailer (0 at first)
 }
 
 data HoursOptions {
@@ -131,6 +132,7 @@ fn SettingOptions.applied_to(self, settings: Settings) -> Settings {
     floor_positions: @floor else settings.floor_positions,
     loading: @loading else settings.loading,
     trailer_notice: @trailer_notice else settings.trailer_notice,
+    least_load: @least_load else settings.least_load,
   }
 }
 

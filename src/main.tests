@@ -52,6 +52,30 @@ test "changing one setting leaves the others as they were" with scenarios {
   })
 }
 
+test "the least load is shown while it's above 0, and stays until it's set again" with scenarios {
+  with_no_dock(() => {
+    others = "The floor has 120 positions. Loading takes 30m. Another trailer takes 24h to get."
+    percent = each(1, 100)
+    expect ok("init --floor 120 --least-load {percent}")
+      == "{others} The least load is {percent}%.\n"
+    expect ok("set --least-load 50") == "{others} The least load is 50%.\n"
+    _ = ok("set --loading 30m")
+    expect ok("setup") == "{others} The least load is 50%.\n"
+    expect ok("set --least-load 0") == "{others}\n"
+  })
+}
+
+test "the least load is a whole percentage from 0 to 100" with scenarios {
+  with_dock(() => {
+    before = scenarios.read_file("dock.json")
+    command = each("set", "init --floor 5")
+    outcome = run_command("{command} --least-load {each("101", "-1", "50.5", "50%", "half", "''")}")
+    expect (outcome.exit_code, outcome.stdout) == (2, "")
+    expect outcome.stderr.contains("--least-load")
+    expect scenarios.read_file("dock.json") == before
+  })
+}
+
 test "a damaged file is reported and left alone" with scenarios {
   with_no_dock(() => {
     scenarios.write_file("dock.json", "\{\"dock\":")
@@ -83,6 +107,14 @@ test "a saved dock is read, unless its pallet numbers could be given out twice" 
     (right, wrong) = each((`"number": 3`, `"number": 1`), (`"received": 4`, `"received": 3`))
     scenarios.write_file("dock.json", saved_dock.replace(right, wrong))
     expect run_command("floor").exit_code == 3
+  })
+}
+
+test "a file from before the least load has one of 0" with scenarios {
+  with_no_dock(() => {
+    scenarios.write_file("dock.json", saved_dock)
+    expect store.load("dock.json").settings.least_load == 0
+    expect ok("set --least-load 50").ends_with(" to get. The least load is 50%.\n")
   })
 }
 

@@ -17,7 +17,7 @@ pub data Pick { id: Text, numbers: List<Int> }
 
 // A `List<Int>` has each pallet's weight.
 pub type Step =
-  | set(floor: Int?, loading: Duration?, notice: Duration?)
+  | set(floor: Int?, loading: Duration?, notice: Duration?, least_load: Int?)
   | lane(Text, List<Town>)
   // With no lane, they're the dock's.
   | hours(lane: Text?, week: List<Opening>)
@@ -73,6 +73,7 @@ pub data Model {
   floor: Int = 100,
   loading: Duration = 30m,
   notice: Duration = 24h,
+  least_load: Int = 0,
   lanes: Map<Text, List<Town>> = Map.of_pairs([
     ("I35", towns([("LAREDO", 3), ("AUSTIN", 7), ("DALLAS", 10)])),
     ("GULF", towns([("HOUSTON", 8)])),
@@ -136,10 +137,11 @@ fn Model.find(self, id: Str) -> edit Stock fails Refused { @stock.get(id) else f
 
 fn Model.apply(edit self, step: Step) {
   match step {
-    :set(floor, loading, notice) => {
+    :set(floor, loading, notice, least_load) => {
       if floor is some(positions) { @floor = positions }
       if loading is some(length) { @loading = length }
       if notice is some(length) { @notice = length }
+      if least_load is some(percent) { @least_load = percent }
     }
     :lane(name, stops) => {
       need(stops.all(town => @place(town.name)?.lane is none or @place(town.name)?.lane == name))

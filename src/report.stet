@@ -16,9 +16,10 @@ pub fn span(length: Duration) -> Text {
 }
 
 pub fn settings(chosen: Settings) -> Text {
+  least: Text = if chosen.least_load > 0 { " The least load is {chosen.least_load}%." } else { "" }
   "The floor has {chosen.floor_positions.with_noun("position", "positions")}. "
     + "Loading takes {span(chosen.loading)}. "
-    + "Another trailer takes {span(chosen.trailer_notice)} to get.\n"
+    + "Another trailer takes {span(chosen.trailer_notice)} to get.{least}\n"
 }
 
 pub fn lane_line(lane: Lane) -> Text {

@@ -82,10 +82,11 @@ fn typed_time(moment: Moment) -> Text { zone.format("%Y-%m-%dT%H:%M", moment) }
 
 fn command_for(step: Step) -> Text {
   match step {
-    :set(floor, loading, notice) => "set"
+    :set(floor, loading, notice, least_load) => "set"
       + option("floor", floor.map(positions => "{positions}"))
       + option("loading", loading.map(span))
       + option("trailer-notice", notice.map(span))
+      + option("least-load", least_load.map(percent => "{percent}"))
     :lane(name, stops) => "lane {name} {stops.map(town => "{town.name}={town.hours}h").join(" ")}"
     :hours(lane, week) => "hours{option("lane", lane)} {typed_week(week)}"
     :holiday(date, is_removed) => "holiday {date} {if is_removed { "--remove" } else { "" }}"
@@ -133,8 +134,10 @@ fn departed(reply: Str) -> List<Pick> {
 }
 
 fn Shift.check_setup(self) {
-  settings: Text = "The floor has {@model.floor} positions. Loading takes {span(@model.loading)}. "
-    + "Another trailer takes {span(@model.notice)} to get."
+  var settings: Text =
+    "The floor has {@model.floor} positions. Loading takes {span(@model.loading)}. "
+      + "Another trailer takes {span(@model.notice)} to get."
+  if @model.least_load != 0 { settings += " The least load is {@model.least_load}%." }
   lanes = @model.lanes.map((name, stops) => {
     "Lane {name}: {stops.map(town => "{town.name} ({town.hours}h)").join(", then ")}."
   })
