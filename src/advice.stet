@@ -1,6 +1,6 @@
 // Decides whether one load should leave now or wait for more.
 import ./calendar { Calendar }
-import ./dock { Settings }
+import ./dock { Percent, Settings }
 import ./forecast { Forecast, Hope, tick_count, tick_length }
 import ./freight { Trailer }
 import ./loading { Load }
@@ -23,12 +23,14 @@ pub data Hold {
   latest: Moment,
   limit: Limit,
   look_again: Moment,
-  // The wait that pays best, and what it's expected to bring.
-  tick: Size,
-  extra_pallets: F64,
-  hopes: List<Hope>,
-  unannounced_pallets: F64,
+  purpose: Purpose,
 }
+
+// A load waits for freight that's worth it, or else because it's under this least load.
+pub type Purpose = freight(Outlook) | least_load(Percent)
+
+// The wait that pays best, and what it's expected to bring.
+pub data Outlook { tick: Size, extra_pallets: F64, hopes: List<Hope>, unannounced_pallets: F64 }
 
 // What sets a held load's latest departure.
 pub type Limit = shipment(Text) | floor
@@ -107,16 +109,36 @@ pub fn advise(load: Load, situation: Situation, floor_pallets: Int) -> Advice {
   latest = forecast.calendar.last_chance(load.lane(), deadline)
   if latest <= forecast.now { return :send(:crowded) }
 
-  tick = best_wait(load, situation, latest, floor_pallets) else return :send(:crowded)
-  :hold(Hold {
-    latest,
-    limit,
-    look_again: time_to_look_again(load, situation, tick),
-    tick,
-    extra_pallets: forecast.gain(load, tick).pallets,
-    hopes: forecast.hopes(load, tick),
-    unannounced_pallets: forecast.usual_traffic(load, tick).pallets,
-  })
+  (tick, purpose) = choose_wait(load, situation, latest, floor_pallets) else return :send(:crowded)
+  :hold(Hold { latest, limit, look_again: time_to_look_again(load, situation, tick), purpose })
+}
+
+// Returns the wait that pays best. If none pays, a thin load takes the longest.
+fn choose_wait(
+  load: Load,
+  situation: Situation,
+  latest: Moment,
+  floor_pallets: Int,
+) -> (Size, Purpose)? {
+  forecast = situation.forecast
+  if best_wait(load, situation, latest, floor_pallets) is some(tick) {
+    outlook = Outlook {
+      tick,
+      extra_pallets: forecast.gain(load, tick).pallets,
+      hopes: forecast.hopes(load, tick),
+      unannounced_pallets: forecast.usual_traffic(load, tick).pallets,
+    }
+
+    return (tick, :freight(outlook))
+  }
+
+  if not is_thin(load, situation.settings) { return none }
+  (try ticks_until(situation, latest).last(), :least_load(situation.settings.least_load))
+}
+
+fn is_thin(load: Load, settings: Settings) -> Bool {
+  100 * load.positions < settings.least_load * load.trailer.positions
+    and 100 * load.kg < settings.least_load * load.trailer.max_kg
 }
 
 // Freight that becomes ready during the wait may have to leave before it ends.
@@ -155,6 +177,7 @@ pub fn reason_to_send(load: Load, situation: Situation) -> Reason? {
     return :trailers_short(stranded.shipment.id)
   }
 
+  if is_thin(load, situation.settings) { return none }
   if best_wait(load, situation, tightest.leave_by, none) is not none { return none }
 
   last_tick = ticks[ticks.size - 1]

@@ -187,7 +187,9 @@ fn advise_all(loads: [Load], take situation: Situation, take floor_pallets: Int)
     given = advice.advise(load, situation, floor_pallets)
     match given {
       :send(_) => floor_pallets -= load.positions
-      :hold(hold) => situation.forecast.reserve(load, hold.tick)
+      :hold(hold) => if hold.purpose is :freight(outlook) {
+        situation.forecast.reserve(load, outlook.tick)
+      }
     }
 
     trips.push(Trip(load, given, situation.forecast))

@@ -1,3 +1,4 @@
+import ./dock { Percent }
 import ./reliability { Outcome, Record }
 import ./typed
 import ./samples { announced, clock, dock_with, on_floor, start, trailer }
@@ -8,7 +9,10 @@ fn advised(dock: Dock) -> List<Text> {
     .sorted_by(trip => trip.load.trailer.id[..])
     .map(trip => match trip.advice {
       :send(reason) => "send {reason}"
-      :hold(hold) => "hold {(hold.latest - start()) / 1m} {hold.limit}"
+      :hold(hold) => {
+        verb = if hold.purpose is :least_load(_) { "hold thin" } else { "hold" }
+        "{verb} {(hold.latest - start()) / 1m} {hold.limit}"
+      }
     })
 }
 
@@ -143,4 +147,69 @@ test "slack is open time too, so a deadline after a weekend is no reason to wait
   expect advised(dock) == ["send too_little_coming"]
   dock.set_due("A", start() + 123h)
   expect advised(dock) == [`hold 7200 shipment("A")`]
+}
+
+fn with_least_load(percent: Percent, take dock: Dock) -> Dock {
+  dock.settings.least_load = percent
+  dock
+}
+
+// Four pallets are here, nothing is expected, and the least load is 50%.
+fn thin_load(slack: Duration = 20h) -> Dock {
+  with_least_load(50, dock_with([trailer("T1")], [on_floor("A", 4, "LAREDO", slack)]))
+}
+
+test "a load is thin only if it's under the least load in both positions and weight" {
+  (percent, count, kg, expected) = each(
+    (50, 12, 833, `hold thin 1200 shipment("A")`),
+    (50, 13, 1, "send nothing_coming"),
+    (50, 1, 10_000, "send nothing_coming"),
+    (47, 12, 1, `hold thin 1200 shipment("A")`),
+    (46, 12, 1, "send nothing_coming"),
+    (100, 25, 799, `hold thin 1200 shipment("A")`),
+    (100, 26, 1, "send full"),
+    (0, 1, 1, "send nothing_coming"),
+  )
+  dock = dock_with([trailer("T1")], [on_floor("A", count, "LAREDO", 20h, kg)])
+  expect advised(with_least_load(percent, dock)) == [expected]
+}
+
+test "a thin load is sent if it's late, has no time to wait, or keeps a trailer from urgent freight" {
+  expect advised(thin_load(45m)) == [`hold thin 45 shipment("A")`]
+  expect advised(thin_load(each(0s, 44m))) == [`send deadline("A")`]
+  expect advised(thin_load(-1m)) == [`send late("A")`]
+
+  var dock = thin_load()
+  dock.add_shipment(on_floor("C", 5, "HOUSTON", each(22h, -1h)))
+  expect advised(dock) == [`send trailers_short("C")`]
+}
+
+test "a thin load waits on a crowded floor, until that would overflow" {
+  var dock = with_least_load(50, part_load())
+  expect advised(dock) == [`hold 1200 shipment("A")`]
+  dock.settings.floor_positions = 15
+  expect advised(dock) == ["hold thin 165 floor"]
+  dock.settings.floor_positions = 9
+  expect advised(dock) == ["send crowded"]
+}
+
+test "a thin load that's held stays on the floor, and crowds the others" {
+  var dock = part_load()
+  dock.settings.floor_positions = 25
+  dock.add_trailer(trailer("T2"))
+  dock.add_shipment(on_floor("C", 9, "HOUSTON", 40h))
+  expect advised(dock) == [`hold 1200 shipment("A")`, "send nothing_coming"]
+  expect advised(with_least_load(35, dock)) == ["send crowded", `hold thin 2400 shipment("C")`]
+}
+
+test "a load that's held for being thin leaves the expected freight to another" {
+  // The freight is worth waiting for only to the emptier trailer.
+  here = [
+    on_floor("A", 24, "LAREDO", 40h, is_indivisible: true),
+    on_floor("B", 3, "LAREDO", 40h, is_indivisible: true),
+  ]
+  dock = dock_with([trailer("T1"), trailer("T2")], here + [announced("C", 2, "DALLAS", 2h)])
+  expect advised(dock) == ["send too_little_coming", `hold 2400 shipment("B")`]
+  expect advised(with_least_load(100, dock))
+    == [`hold thin 2400 shipment("A")`, `hold 2400 shipment("B")`]
 }

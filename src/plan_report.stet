@@ -1,6 +1,6 @@
 // Words a plan for the dispatcher and the loading crew.
 import unicode
-import ./advice { Hold, Reason }
+import ./advice { Hold, Outlook, Reason }
 import ./calendar { Calendar }
 import ./dock { Dock, Route }
 import ./loading { Load }
@@ -70,19 +70,27 @@ fn hold_text(hold: Hold, clock: WallClock) -> Text {
     :floor => "the floor is likely to overflow"
   }
 
-  var hopes = hold.hopes.map(hope => {
-    "  {report.pallet_count(hope.count)} of {hope.shipment}, {report.percent(hope.chance)} likely\n"
-  })
-
-  if hold.unannounced_pallets >= 0.5 {
-    hopes.push(
-      "  the lane's usual traffic, about {hold.unannounced_pallets.to_fixed(1)} pallets not yet announced\n"
-    )
+  purpose: Text = match hold.purpose {
+    :freight(outlook) => outlook_text(outlook)
+    :least_load(percent) => "It's under the least load of {percent}%.\n"
   }
 
   "Latest departure {clock.show(hold.latest)}, or {otherwise}.\n"
-    + "Plan again by {clock.show(hold.look_again)}. Waiting should add about {hold.extra_pallets.to_fixed(1)} pallets:\n"
-    + hopes.join("")
+    + "Plan again by {clock.show(hold.look_again)}. {purpose}"
+}
+
+fn outlook_text(outlook: Outlook) -> Text {
+  var hopes = outlook.hopes.map(hope => {
+    "  {report.pallet_count(hope.count)} of {hope.shipment}, {report.percent(hope.chance)} likely\n"
+  })
+
+  if outlook.unannounced_pallets >= 0.5 {
+    hopes.push(
+      "  the lane's usual traffic, about {outlook.unannounced_pallets.to_fixed(1)} pallets not yet announced\n"
+    )
+  }
+
+  "Waiting should add about {outlook.extra_pallets.to_fixed(1)} pallets:\n" + hopes.join("")
 }
 
 // The first row goes by the doors, so the crew loads from the last row up.
