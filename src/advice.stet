@@ -47,8 +47,18 @@ const points_for_all_the_slack = 20.0
 // keeping a pallet costs as much as adding one to the trailer gains.
 const comfortable_floor = 0.7
 
-// `left` is the cleared freight that has no trailer.
-pub data Situation { settings: Settings, forecast: Forecast, left: List<Lot> }
+// A load was to be sent for this reason, and so has moved down from the trailer that it would wait
+// on.
+pub data Move { from: Trailer, reason: Reason }
+
+pub data Situation {
+  settings: Settings,
+  forecast: Forecast,
+  // The cleared freight that has no trailer.
+  left: List<Lot>,
+  // These go by the id of the trailer that each load has moved to.
+  moves: Map<Text, Move>,
+}
 
 // True if waiting until `latest` makes none of the load late, and keeps the trailer from no freight
 // that's urgent or late.
@@ -132,13 +142,28 @@ fn choose_wait(
     return (tick, :freight(outlook))
   }
 
-  if not is_thin(load, situation.settings) { return none }
+  if not is_thin(load, situation) { return none }
   (try ticks_until(situation, latest).last(), :least_load(situation.settings.least_load))
 }
 
-fn is_thin(load: Load, settings: Settings) -> Bool {
-  100 * load.positions < settings.least_load * load.trailer.positions
-    and 100 * load.kg < settings.least_load * load.trailer.max_kg
+// A trailer with fewer positions may carry more weight, but moving to it doesn't make a load thin.
+fn is_thin(load: Load, situation: Situation) -> Bool {
+  judged_on = situation.moves.get(load.trailer.id)?.from else load.trailer
+  is_thin_on(judged_on, load, situation.settings)
+    and is_thin_on(load.trailer, load, situation.settings)
+}
+
+fn is_thin_on(trailer: Trailer, load: Load, settings: Settings) -> Bool {
+  100 * load.positions < settings.least_load * trailer.positions
+    and 100 * load.kg < settings.least_load * trailer.max_kg
+}
+
+// Only the floor kept such a load from being held, however well it fills the trailer that it has
+// now.
+fn was_thin_and_crowded_out(load: Load, situation: Situation) -> Bool {
+  situation.moves.get(load.trailer.id) is some(move)
+    and move.reason is :crowded
+    and is_thin_on(move.from, load, situation.settings)
 }
 
 // Freight that becomes ready during the wait may have to leave before it ends.
@@ -168,6 +193,7 @@ pub fn reason_to_send(load: Load, situation: Situation) -> Reason? {
   now = situation.forecast.now
   tightest = most_pressing(load)
   if tightest.leave_by < now { return :late(tightest.shipment.id) }
+  if was_thin_and_crowded_out(load, situation) { return :crowded }
   if load.positions == load.trailer.positions or load.kg == load.trailer.max_kg { return :full }
 
   ticks = ticks_until(situation, tightest.leave_by)
@@ -177,7 +203,7 @@ pub fn reason_to_send(load: Load, situation: Situation) -> Reason? {
     return :trailers_short(stranded.shipment.id)
   }
 
-  if is_thin(load, situation.settings) { return none }
+  if is_thin(load, situation) { return none }
   if best_wait(load, situation, tightest.leave_by, none) is not none { return none }
 
   last_tick = ticks[ticks.size - 1]

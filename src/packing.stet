@@ -103,8 +103,9 @@ pub fn Packing.places(self) -> List<Size?> {
   places
 }
 
-// Moves a trailer's load to the smallest idle trailer that holds it, if that's a smaller one.
-pub fn Packing.shrink(edit self, trailer: Size) {
+// Moves a trailer's load to the smallest idle trailer that holds it, if that's a smaller one, and
+// returns it.
+pub fn Packing.shrink(edit self, trailer: Size) -> Size? {
   idle = @idle()
   for _, edit bins in @by_lane {
     edit bin = bins.first_where(loaded => loaded.trailer == trailer) else continue
@@ -112,12 +113,15 @@ pub fn Packing.shrink(edit self, trailer: Size) {
     var smaller = idle
         .filter(other => other.positions >= need.positions and other.kg >= need.kg)
         .min_by(other => other.room())
-      else return
-    if smaller.room() >= bin.emptied().room() { return }
+      else return none
+    if smaller.room() >= bin.emptied().room() { return none }
 
     for piece in bin.pieces { smaller.put(piece) }
     bin = smaller
+    return bin.trailer
   }
+
+  none
 }
 
 fn Packing.idle(self) -> List<Bin> {

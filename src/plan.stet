@@ -1,5 +1,5 @@
 // Decides what each trailer should carry, and which should leave at once.
-import ./advice { Advice, Situation, is_safe_to_hold, leaves_time_to_load }
+import ./advice { Advice, Move, Situation, is_safe_to_hold, leaves_time_to_load }
 import ./calendar { Calendar }
 import ./departure { Item }
 import ./dock { Dock, Settings }
@@ -107,14 +107,16 @@ pub fn make(dock: Dock, clock: WallClock) -> Plan {
 
   // Loads start on the largest trailers, where they have the most to gain by waiting. Those that
   // leave anyway then move to the smallest that will do, which keeps the large ones for later.
-  var packed = packing.search(lots, dock.trailers)
-  for trip in arrange(dock, lots, packed.places(), forecast).trips {
-    if trip.advice is :send(_) {
-      packed.shrink(dock.trailers.find(trip.load.trailer) else panic("it's the dock's trailer"))
+  var packed = packing.search(lots, dock.trailers), moves = Map<Text, Move>()
+  for trip in arrange(dock, lots, packed.places(), forecast, Map()).trips {
+    :send(reason) = trip.advice else continue
+    from = trip.load.trailer
+    if packed.shrink(dock.trailers.find(from) else panic("it's the dock's trailer")) is some(to) {
+      moves[dock.trailers[to].id] = Move { from, reason }
     }
   }
 
-  plan = arrange(dock, lots, packed.places(), forecast)
+  plan = arrange(dock, lots, packed.places(), forecast, moves)
   prove every trip in plan.trips {
     every one in trip.load.lots { times_in(plan, one) > 0 and lots.has(one) }
   }
@@ -122,7 +124,13 @@ pub fn make(dock: Dock, clock: WallClock) -> Plan {
   plan
 }
 
-fn arrange(dock: Dock, lots: [Lot], places: [Size?], forecast: Forecast) -> Plan {
+fn arrange(
+  dock: Dock,
+  lots: [Lot],
+  places: [Size?],
+  forecast: Forecast,
+  moves: Map<Text, Move>,
+) -> Plan {
   claim holds_are_safe(result.trips, result.left, forecast.calendar, forecast.now, dock.settings)
     and nothing_is_passed_over(result)
   claim departures_are_possible(result.trips, forecast.calendar, forecast.now)
@@ -131,7 +139,7 @@ fn arrange(dock: Dock, lots: [Lot], places: [Size?], forecast: Forecast) -> Plan
 
   filled = loading.fill(lots, dock.trailers, places)
   loads = filled.loads.filter(load => not load.lots.is_empty())
-  situation = Situation { settings: dock.settings, forecast, left: filled.left }
+  situation = Situation { settings: dock.settings, forecast, left: filled.left, moves }
   trips = advise_all(loads, situation, dock.floor_pallets())
   prove every one: Lot {
     loads.sum(load => load.lots.count(other => other == one))

@@ -213,3 +213,27 @@ test "a load that's held for being thin leaves the expected freight to another" 
   expect advised(with_least_load(100, dock))
     == [`hold thin 2400 shipment("A")`, `hold 2400 shipment("B")`]
 }
+
+fn trailers_used(dock: Dock) -> List<Text> {
+  make(dock, clock()).trips.map(trip => trip.load.trailer.id).sorted()
+}
+
+test "a load isn't held for being thin just on the smaller trailer that it moves to" {
+  heavy = on_floor("A", 4, "LAREDO", 20h, kg: 2500)
+  dock = with_least_load(50, dock_with([trailer("T1"), trailer("STRONG", 20, 24_000)], [heavy]))
+  expect (advised(dock), trailers_used(dock)) == (["send nothing_coming"], ["STRONG"])
+}
+
+test "a thin load is held on its large trailer, and crowding sends it on the smallest" {
+  var dock = thin_load()
+  dock.add_trailer(trailer("SMALL", each(4, 6, 12)))
+  expect (advised(dock), trailers_used(dock)) == ([`hold thin 1200 shipment("A")`], ["T1"])
+  dock.settings.floor_positions = 3
+  expect (advised(dock), trailers_used(dock)) == (["send crowded"], ["SMALL"])
+}
+
+test "the thin rest of a shipment keeps its reason when moving gives it other pallets" {
+  trailers = [trailer("SMALL", 6), trailer("T1"), trailer("T2")]
+  dock = with_least_load(50, dock_with(trailers, [on_floor("A", 30, "LAREDO", 20h)], 3))
+  expect (advised(dock), trailers_used(dock)) == (["send crowded", "send full"], ["SMALL", "T1"])
+}
