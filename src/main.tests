@@ -2,7 +2,9 @@
 import server/scenarios { check_all_or_nothing, check_concurrent, run_command }
 import ./commands { ok, refused, run_all }
 import ./dispatcher { Action, Dispatcher }
+import ./dock { Percent }
 import ./model { Booking, Rig }
+import ./model_hours { Opening }
 import ./shift { Shift }
 
 fn with_no_dock(scene: fn()) {
@@ -1296,6 +1298,41 @@ test "every plan of a shift keeps the rules, and every pallet leaves once" (roun
       for load in shift.plan() {
         if load.hold is none { expect shift.enter(:depart(load.trailer, [])) }
       }
+    }
+  })
+}
+
+test "thin loads leave on time for a dispatcher who plans again when told to" (
+  round: Round,
+  least_load: Percent,
+  has_hours: Bool,
+) with scenarios {
+  with_dock(() => {
+    var shift = Shift()
+    expect shift.enter(:set(none, none, none, least_load))
+    if has_hours {
+      expect shift.enter(:hours(none, [Opening { first_day: 1, last_day: 6, from: 360, to: 1200 }]))
+    }
+
+    for index, size in round.rigs {
+      rig = Rig { positions: 4 * size.positions, kg: 2500 * size.strength }
+      expect shift.enter(:trailer("T{index}", rig))
+    }
+
+    for index, entry in round.entries { enter(edit shift, "S{index}", entry) }
+    var held = List<Text>()
+    loop {
+      loads = shift.plan()
+      for load in loads {
+        expect load.rows.all(row => row.late_by is none or not held.has(row.pick.id))
+        if load.hold is none { expect shift.enter(:depart(load.trailer, [])) }
+      }
+
+      held = loads
+        .filter(load => load.hold is not none)
+        .flat_map(load => load.rows.map(row => row.pick.id))
+      look_again = loads.filter_map(load => load.hold?.look_again).min() else break
+      shift.wait(look_again - shift.now)
     }
   })
 }

@@ -9,6 +9,10 @@ pub fn Rig.holds(self, weights: [Int]) -> Bool {
   weights.size <= @positions and weights.sum() <= @kg
 }
 
+pub fn Rig.is_thin(self, pallets: Int, kg: Int, least_load: Int) -> Bool {
+  100 * pallets / @positions < least_load and 100 * kg / @kg < least_load
+}
+
 pub data Town { name: Text, hours: Int }
 pub data Booking { stop: Text, due: Moment, is_whole: Bool }
 

@@ -1,11 +1,12 @@
 // Reads a printed plan back, and checks it against the model.
 import zone
-import ./model { Model, Pick, Stock }
+import ./model { Model, Pick, Rig, Stock }
 
 pub data Hold { latest: Moment, look_again: Moment }
 pub data Row { pick: Pick, stop: Text, pallets: Int, kg: Int, late_by: Text? }
 
-// `hold` is none if it's to be sent, and `send_at` is none too if that's now.
+// `hold` is none if it's to be sent, and `send_at` is none too if that's now. `reason` has the
+// lines between the heading and the list.
 pub data Load {
   trailer: Text,
   lane: Text,
@@ -13,6 +14,7 @@ pub data Load {
   kg: Int,
   hold: Hold?,
   send_at: Moment? = none,
+  reason: List<Text>,
   rows: List<Row>,
 }
 
@@ -102,6 +104,7 @@ fn read_load(heading: [Str], hold: Hold?, lines: [List<Str>]) -> Load {
     pallets: number(pallets),
     kg: number(kg),
     hold,
+    reason: lines[1..header].map(line => line.join(" ")),
     rows,
   }
 }
@@ -235,6 +238,40 @@ fn Load.check(self, model: Model, edit unplanned: Map<Text, Stock>, now: Moment)
   expect rig.holds(weights) and (@pallets, @kg) == (weights.size, weights.sum())
   expect distances.is_sorted()
   if @hold is some(hold) { hold.check(@lane, model, now) }
+  @check_least_load(rig, model, now)
+}
+
+fn Load.check_least_load(self, rig: Rig, model: Model, now: Moment) {
+  is_thin = rig.is_thin(@pallets, @kg, model.least_load)
+  if @hold is some(hold) and not @reason[1].contains("Waiting should add") {
+    expect is_thin and hold.look_again == longest_wait(hold.latest, @lane, model, now)
+    expect @reason[1..] == [
+      "Plan again by {shown_time(hold.look_again)}. It's under the least load of {model.least_load}%.",
+    ]
+  }
+
+  // A load that's sent for want of more freight wasn't thin on the trailer that it would wait on.
+  if is_thin and (@reason[0].starts_with("Nothing more") or @reason[0].starts_with("What may")) {
+    expect model.rigs.any((_, larger) => {
+      (larger.positions, larger.kg) > (rig.positions, rig.kg)
+        and larger.holds(List.filled(@pallets - 1, 0) + [@kg])
+        and not larger.is_thin(@pallets, @kg, model.least_load)
+    })
+  }
+}
+
+// When to plan again, after the longest of the usual waits.
+fn longest_wait(latest: Moment, lane: Str, model: Model, now: Moment) -> Moment {
+  load_by = model.timetable.load_by(latest, model.loading)
+  var end = now
+  for _ in 0..48h / 15m {
+    next = model.timetable.end_of_wait(end, 15m)
+    if next > load_by { break }
+    end = next
+  }
+
+  for start in loading_starts(lane, model, now) { end = min(end, start) }
+  end
 }
 
 // Whatever becomes ready on the lane meanwhile, there's time to load it after planning again,
@@ -244,11 +281,19 @@ fn Hold.check(self, lane: Str, model: Model, now: Moment) {
   expect now < @look_again <= @latest and timetable.is_open(@look_again)
   expect timetable.open_time(@look_again, @latest) >= model.loading
   expect timetable.open_time(now, @look_again) <= 48h
+  for start in loading_starts(lane, model, now) { expect @look_again <= start }
+}
+
+// When each shipment on the lane that isn't ready has to start loading, if that's still to come.
+fn loading_starts(lane: Str, model: Model, now: Moment) -> List<Moment> {
+  var starts = List<Moment>()
   for _, stock in model.stock {
     is_to_come = not stock.is_cleared or not stock.awaited.is_empty()
     if not is_to_come or model.place(stock.booking.stop)?.lane != lane { continue }
 
-    load_by = timetable.load_by(model.leave_by(stock), model.loading)
-    if load_by > now { expect @look_again <= load_by }
+    load_by = model.timetable.load_by(model.leave_by(stock), model.loading)
+    if load_by > now { starts.push(load_by) }
   }
+
+  starts
 }
