@@ -82,6 +82,31 @@ pub spec fn leaves_time_to_load(
     and calendar.is_dock_open(hold.look_again)
 }
 
+// This is kept apart from `is_thin_on`, so that a slip there can't change the claims too.
+pub spec fn uses_less_than(percent: Int, load: Load) -> Bool {
+  load.positions * 100 < load.trailer.positions * percent
+    and load.kg * 100 < load.trailer.max_kg * percent
+}
+
+// Only a thin load is held for the least load. Unless it has moved to a smaller trailer, a thin
+// load is sent only because of time, trailers or the floor.
+pub spec fn follows_least_load(
+  given: Advice,
+  load: Load,
+  settings: Settings,
+  moves: Map<Text, Move>,
+) -> Bool {
+  match given {
+    :hold(hold) => if hold.purpose is :least_load(percent) {
+      percent == settings.least_load and uses_less_than(percent, load)
+    }
+    :send(reason) => if uses_less_than(settings.least_load, load)
+        and not moves.has(load.trailer.id) {
+      reason is :late(_) | :deadline(_) | :trailers_short(_) | :crowded
+    }
+  }
+}
+
 // `floor_pallets` is what will be on the floor if this load stays.
 pub fn advise(load: Load, situation: Situation, floor_pallets: Int) -> Advice {
   require not load.lots.is_empty()
@@ -105,6 +130,8 @@ pub fn advise(load: Load, situation: Situation, floor_pallets: Int) -> Advice {
       hold, situation.forecast.calendar, situation.forecast.now, situation.settings,
     )
   }
+
+  claim follows_least_load(result, load, situation.settings, situation.moves)
 
   if reason_to_send(load, situation) is some(reason) { return :send(reason) }
 
@@ -130,6 +157,8 @@ fn choose_wait(
   latest: Moment,
   floor_pallets: Int,
 ) -> (Size, Purpose)? {
+  claim if result is some((tick, _)) { ticks_until(situation, latest).has(tick) }
+
   forecast = situation.forecast
   if best_wait(load, situation, latest, floor_pallets) is some(tick) {
     outlook = Outlook {
@@ -188,6 +217,10 @@ pub fn reason_to_send(load: Load, situation: Situation) -> Reason? {
   require not load.lots.is_empty()
   claim if result is none {
     situation.left.all(lot => not is_stranded_beside(lot, load.trailer))
+  }
+
+  claim if result is some(reason) {
+    follows_least_load(:send(reason), load, situation.settings, situation.moves)
   }
 
   now = situation.forecast.now

@@ -1,5 +1,7 @@
 // Decides what each trailer should carry, and which should leave at once.
-import ./advice { Advice, Move, Situation, is_safe_to_hold, leaves_time_to_load }
+import ./advice {
+  Advice, Move, Situation, follows_least_load, is_safe_to_hold, leaves_time_to_load, uses_less_than,
+}
 import ./calendar { Calendar }
 import ./departure { Item }
 import ./dock { Dock, Settings }
@@ -94,6 +96,26 @@ pub fn make(dock: Dock, clock: WallClock) -> Plan {
     }
   }
 
+  claim if succeeds {
+    every trip in result.trips {
+      if trip.advice is :hold(hold) and hold.purpose is :least_load(percent) {
+        percent == dock.settings.least_load and uses_less_than(percent, trip.load)
+      }
+    }
+  }
+
+  // The harm itself: no trailer stands waiting to fill when it has no room, or when nobody has
+  // asked for a least load.
+  claim if succeeds {
+    every trip in result.trips {
+      if trip.advice is :hold(hold) and hold.purpose is :least_load(_) {
+        dock.settings.least_load > 0
+          and trip.load.positions < trip.load.trailer.positions
+          and trip.load.kg < trip.load.trailer.max_kg
+      }
+    }
+  }
+
   claim if succeeds { has_each_trailer_once(result, dock.trailers) }
 
   claim if succeeds {
@@ -134,6 +156,10 @@ fn arrange(
   claim holds_are_safe(result.trips, result.left, forecast.calendar, forecast.now, dock.settings)
     and nothing_is_passed_over(result)
   claim departures_are_possible(result.trips, forecast.calendar, forecast.now)
+  claim every trip in result.trips {
+    follows_least_load(trip.advice, trip.load, dock.settings, moves)
+  }
+
   claim has_each_trailer_once(result, dock.trailers)
   claim every one: Lot { times_in(result, one) == lots.count(other => other == one) }
 
@@ -174,6 +200,10 @@ fn advise_all(loads: [Load], take situation: Situation, take floor_pallets: Int)
     (old situation).forecast.calendar,
     (old situation).forecast.now,
   )
+  claim every trip in result {
+    follows_least_load(trip.advice, trip.load, (old situation).settings, (old situation).moves)
+  }
+
   claim is_permutation(result.map(trip => trip.load), loads)
 
   var trips = List<Trip>(), undecided = List<Load>()
