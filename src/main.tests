@@ -1309,7 +1309,7 @@ test "thin loads leave on time for a dispatcher who plans again when told to" (
 ) with scenarios {
   with_dock(() => {
     var shift = Shift()
-    expect shift.enter(:set(none, none, none, least_load))
+    expect shift.enter(:set(1000, none, none, least_load))
     if has_hours {
       expect shift.enter(:hours(none, [Opening { first_day: 1, last_day: 6, from: 360, to: 1200 }]))
     }
@@ -1325,6 +1325,7 @@ test "thin loads leave on time for a dispatcher who plans again when told to" (
       loads = shift.plan()
       for load in loads {
         expect load.rows.all(row => row.late_by is none or not held.has(row.pick.id))
+        expect load.reason != ["The floor is too crowded to wait."]
         if load.hold is none { expect shift.enter(:depart(load.trailer, [])) }
       }
 

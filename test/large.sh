@@ -57,6 +57,17 @@ TZ=CST6CDT,M3.2.0,M11.1.0 timeout 60 "$PROGRAM" --file far.json --at 2027-01-10T
 [ "$(grep -cE '^(SEND AT Tue 12 Jan 08:00|HOLD) ' far)" = 120 ]
 grep -q ' 2999 ' far
 
+# With trailers to spare and a least load of 100%, no load is sent for want of more freight.
+cp dock.json thin.json
+dock --file thin.json set --least-load 100 > log
+for trailer in $(seq 121 240); do dock --file thin.json trailer "T$trailer" --positions 30 --kg 20000 > log; done
+timeout 60 "$PROGRAM" --file thin.json --at 2027-01-08T08:00 plan > thin
+grep -q "It's under the least load of 100%" thin
+if grep -E '^Cleared, but needs|Nothing more that would fit|What may still come' thin; then
+  echo "every load should be full, pressed or held"
+  exit 1
+fi
+
 # Each departure applies the loading rules again, and the floor goes down by just what was listed.
 before=$(dock floor | awk 'NR == 1 { print $2 }')
 sent=$(awk '/^SEND NOW/ { total += $7 } END { print total }' plan)
