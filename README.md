@@ -77,6 +77,18 @@ dock depart T2 A B D:1-10
 `depart T1` records the list that the latest plan printed for T1. If a trailer took something else,
 name it, as for T2.
 
+A load is usually sent if too little more is expected. After `dock set --least-load 50`, one that uses
+under half of its trailer's positions, and under half of its weight too, is *thin*. It's held even with
+nothing expected, as long as its deadlines, urgent freight and the room on the floor allow:
+
+```text
+HOLD T1 on lane I35: 4 of 26 positions, 2,000 of 20,000 kg
+  Latest departure Sat 9 Jan 20:10, or A will be late.
+  Plan again by Sat 9 Jan 19:30. It's under the least load of 50%.
+```
+
+`depart` still accepts a thin load.
+
 | To | Run |
 |-|-|
 | see the inventory, the shippers' records, or the lanes, trailers and hours | `floor`, `shippers`, `setup` |
@@ -86,7 +98,7 @@ name it, as for T2.
 | correct a mistake | `undo` for the latest entry, `remove D` for a shipment |
 | drop a trailer that's no longer available | `release T1` |
 | lift hours, or take a holiday off | `hours always`, `hours --lane Gulf always`, `holiday 2027-02-01 --remove` |
-| change a setting | `set --floor 150 --loading 45m --trailer-notice 12h` |
+| change a setting | `set --floor 150 --loading 45m --trailer-notice 12h --least-load 50` |
 
 Each command has a `--help`. The exit code is 1 for a refused entry, 2 for a wrong command line, 3 if
 the file can't be read or saved, and 4 if the work was done but the reply couldn't be printed.
@@ -110,6 +122,10 @@ For every plan:
   open time to load before the latest departure.
 - No trailer is held while freight that it could carry has no trailer, and is late or has to leave
   before another could be got and loaded.
+- A load that's held for the least load is thin on the trailer that it's held on. So none is while the
+  least load is 0, and no full trailer ever is.
+- A thin load is never sent for want of more freight, unless it has been moved to a smaller trailer.
+  Which loads are moved is only tested.
 - A load's pallets are sorted by their stops' order on the lane. The lane, that order and the travel
   time are the ones that the dock has for the shipment's stop.
 
@@ -150,6 +166,10 @@ which a shipment's pallet numbers clash, is refused as it's read.
 - Which minutes are open, and counting open time. On generated hours and holidays, around changes of
   the clocks in three time zones, both match a model that goes a minute at a time.
 - That a file from before there were hours opens, and that with none entered, the answers are the same.
+- That a file from before the least load opens, and that with one of 0, the answers are the same.
+- That a thin load takes the longest wait unless another is worth it, that crowding sends it only when
+  the floor leaves it no wait, and that it's judged on the trailer that it would wait on. In generated
+  shifts, the wait matches the model's, and planning again when told to makes no held load late.
 - Rearranging loads so that more can go. On generated docks, it matches a search of every
   arrangement for six indivisible shipments, and takes all of the freight that can fill two trailers,
   or twelve if the freight is light. The search is cut off, so it can leave freight that some
@@ -163,4 +183,4 @@ which a shipment's pallet numbers clash, is refused as it's read.
 - Saving: that a refused entry changes nothing, kills, power cuts, a failing disk, and two commands
   at once.
 - Size: a dock with 600 shipments and 120 trailers, which is planned in under a second, with or
-  without hours.
+  without hours or a least load.

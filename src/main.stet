@@ -74,7 +74,7 @@ data SettingOptions {
   floor: Positions?,      // how many pallets the floor holds
   loading: Span?,         // how long it takes to load a trailer (30m at first)
   trailer_notice: Span?,  // how long it takes to get another trailer (24h at first)
-  least_load: Percent?,   // hold a load that uses under this percentage of its trailer (0 at first)
+  least_load: Percent?,   // hold loads under this percentage of a trailer, 0 at first
 }
 
 data HoursOptions {
