@@ -135,7 +135,7 @@ fn departed(reply: Str) -> List<Pick> {
 
 fn Shift.check_setup(self) {
   var settings: Text =
-    "The floor has {@model.floor} positions. Loading takes {span(@model.loading)}. "
+    "The floor has {@model.floor.with_commas()} positions. Loading takes {span(@model.loading)}. "
       + "Another trailer takes {span(@model.notice)} to get."
   if @model.least_load != 0 { settings += " The least load is {@model.least_load}%." }
   lanes = @model.lanes.map((name, stops) => {
