@@ -106,30 +106,37 @@ NOTES.md says how waiting is weighed.
 
 ## What's proved
 
+Freight is *ready* if it's on the floor with cleared paperwork, and an indivisible shipment only once
+all of it is here. It's *urgent* if it can still be on time, but has to leave before another trailer
+could be got and loaded.
+
 For every plan:
-- It loads only freight with cleared paperwork, and an indivisible shipment only whole, once all of
-  it is here.
+- It loads only ready freight, and an indivisible shipment only whole.
 - No trailer is over its positions or its weight, and each gets at most one load, for one lane.
-- Every pallet that may be loaded is on a trailer or among those that need one, and they add up.
-- Ready freight goes without a trailer only if no trailer could take it, even after dropping all that
-  is less pressing. Urgent freight is the most pressing, then late freight, then the rest, each by
-  when it has to leave.
+- Every ready pallet is on a trailer or among those that need one, and they add up.
+- Ready freight goes without a trailer only if none could take it, even after dropping all that is
+  less pressing. Moving other freight between trailers might still make room for it. Urgent freight
+  is the most pressing, then late freight, then the rest, each by when it has to leave.
 - Ready freight's time to leave is the last minute at which it can leave and still arrive when due.
 - A load that's sent goes at its first chance to leave. A held load's latest departure is after now,
   at a time when it can leave, and gets all of the load to its stops when it's due.
 - Loaded freight that isn't counted as late arrives on time if it leaves when the plan says.
-- "Plan again by" is after now, while the dock is open, and no later than a time that leaves enough
-  open time to load before the latest departure.
-- No trailer is held while freight that it could carry has no trailer, and is late or has to leave
-  before another could be got and loaded.
+- "Plan again by" is after now, while the dock is open, and leaves enough open time to load before the
+  latest departure.
+- No trailer is held while ready freight that it could carry is urgent or late, and has no trailer.
+  This doesn't cover freight that's still to come or to clear.
 - A load that's held for the least load is thin on the trailer that it's held on. So none is while the
   least load is 0, and no full trailer ever is.
-- A thin load is never sent for want of more freight, unless it has been moved to a smaller trailer.
-  Which loads are moved is only tested.
+- The reason given for sending a thin load is never that too little is coming, unless the load was
+  moved to a smaller trailer than the one that it would wait on.
 - A load's pallets are sorted by their stops' order on the lane. The lane, that order and the travel
   time are the ones that the dock has for the shipment's stop.
 
-These take as given which minutes are open, and how much open time lies between two times. Working
+These make a plan safe to follow, but not the cheapest. It isn't proved that a load is held when it
+should be, even a thin one, or that the reason given for sending it is true. Nor is it proved that a
+plan uses the fewest trailers, or the smallest.
+
+The proofs take as given which minutes are open, and how much open time lies between two times. Working
 those out from the spans, the holidays and the time zone is only tested. With no hours or holidays,
 it's proved that a trailer can leave at any time, and that all time is open time.
 
@@ -137,7 +144,7 @@ For every entry but `undo`, which puts back the dock as it was:
 - Only `clear` clears paperwork. `block` withdraws a clearance, whether or not the freight has come,
   and so do an arrival of more pallets than were still expected, and a `cancel` that leaves part of
   an indivisible shipment. Nothing else changes it.
-- No entry leaves an indivisible shipment both smaller and cleared.
+- An entry that makes an indivisible shipment smaller never leaves it cleared.
 - Only `arrive` adds pallets. Where their weights are given, it adds just those.
 - No two pallets of a shipment ever have the same number, even after some have left.
 - Only `depart` and `remove` take pallets off the floor, and `remove` takes just one shipment's.
