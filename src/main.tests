@@ -290,6 +290,44 @@ test "a pallet that's halfway between two announced weights leaves the heavier o
   })
 }
 
+test "pallets that aren't listed are numbered in their announced order" with scenarios {
+  with_dock(() => {
+    run_all([
+      "trailer T1 --positions 26 --kg 20000",
+      "announce A 16x1300 6x400 --shipper Acme --to Dallas --eta 08:00 --due 20:00",
+      "clear A",
+      "arrive A 3x1300",
+      "arrive A",
+    ])
+    expect ok("plan") == """
+      Plan for Fri 8 Jan 08:00
+      Floor: 22 of 100 positions in use.
+
+      SEND NOW T1 on lane I35: 16 of 26 positions, 19,900 of 20,000 kg
+        Trailers are too short to hold one: A can't wait and has none.
+        Unload  Stop    Shipment  Pallets      kg  Numbers  Due
+             1  DALLAS  A              16  19,900  1-15,17  Fri 8 Jan 20:00
+
+      Cleared, but needs another trailer:
+        A  lane I35  6 pallets, 3,300 kg  must leave by Fri 8 Jan 10:00  URGENT
+
+      """
+    expect refused("depart T1 A:1-17,20") == "that's 21,600 kg, and T1 carries 20,000"
+  })
+}
+
+test "among equal weights, a pallet that came stands for the first announced" with scenarios {
+  with_dock(() => {
+    run_all([
+      "announce A 1x500 1x300 1x500 1x900 --shipper Acme --to Dallas --eta 08:00 --due 20:00",
+      "arrive A 1x510",
+      "arrive A",
+    ])
+    expect store.load("dock.json").shipment("A").on_floor.map(pallet => (pallet.number, pallet.kg))
+      == [(1, 510), (2, 300), (3, 500), (4, 900)]
+  })
+}
+
 test "paperwork that cleared early covers only the announced pallets" with scenarios {
   with_dock(() => {
     for id in ["S1", "S2"] {
