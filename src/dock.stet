@@ -7,7 +7,7 @@ import ./freight { Kg, Lane, Positions, Trailer }
 import ./hours { Hours, Week }
 import ./refusal { Refusal }
 import ./reliability { Outcome, Record, remember }
-import ./shipment { Awaited, Pallet, Shipment, has_gained, has_pallet }
+import ./shipment { Awaited, Pallet, Shipment, has_gained, has_pallet, keeps_order }
 import ./traffic { Traffic }
 import ./wall_clock { WallClock }
 
@@ -70,6 +70,15 @@ pub type Dock {
 
   claim every method except [add_shipment, arrive, cancel] {
     each_keeps(old @shipments, @shipments, shipment => shipment.awaited_count())
+  }
+
+  // The crew labels pallets in their announced order, so no entry reorders those still to come.
+  claim every method except [add_shipment] {
+    every now in @shipments {
+      any was in old @shipments {
+        was.id == now.id and keeps_order(now.awaited_weights(), was.awaited_weights())
+      }
+    }
   }
 
   claim every method except [add_shipment] {

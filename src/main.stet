@@ -182,6 +182,13 @@ fn arrive(edit dock: Dock, id: Str, pallets: [Text], details: Details, clock: Wa
     }
   }
 
+  // With none typed, they're all that were still awaited, in that order.
+  claim before Dock.arrive(_, _, recorded, _) {
+    if pallets.is_empty() {
+      any was in (old dock).shipments { was.id == id and recorded == was.awaited_weights() }
+    }
+  }
+
   claim if succeeds { Dock.arrive.calls.size == 1 }
 
   var weights = typed.pallets(pallets)

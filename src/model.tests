@@ -67,8 +67,11 @@ fn Stock.receive(edit self, weights: [Int]) {
   came = if weights.is_empty() { copy @awaited } else { copy weights }
   for kg in came {
     @came.push(kg)
-    nearest = @awaited.find_min_by(announced => ((announced - kg).abs(), announced)) else continue
-    _ = @awaited.swap_remove(nearest)
+
+    // It stands for the first announced of the nearest weight, and the others keep their order.
+    nearest = @awaited.sorted().min_by(announced => (announced - kg).abs()) else continue
+    first = @awaited.find(nearest) else panic("it's one of them")
+    @awaited = @awaited[..first] + @awaited[first + 1..]
   }
 }
 

@@ -6,6 +6,7 @@ import ./model { Booking, Model, Pick, Step, Stock }
 import ./model_hours { typed_week }
 import ./printed { Load, read_plan, shown_time, span }
 import ./samples
+import ./store
 
 // An accepted entry: the dock before it, and what it printed.
 data Latest { before: Model, reply: Text }
@@ -70,6 +71,7 @@ fn Shift.checked_plan(self, file: Str) -> List<Load> {
 fn Shift.check(self) {
   @check_floor()
   @check_setup()
+  @check_numbers()
 
   // A plan replaces the load lists, so this one is made from a copy.
   scenarios.write_file("copy.json", scenarios.read_file("dock.json") else "")
@@ -162,6 +164,16 @@ fn Shift.hours_lines(self) -> List<Text> {
   holidays = timetable.holidays.map(date => "{date}").sorted()
   if not holidays.is_empty() { lines.push("Holidays: {holidays.join(" ")}.") }
   lines.filter(line => not line.ends_with("always."))
+}
+
+// No command shows what each pallet weighs, so this reads the file.
+fn Shift.check_numbers(self) {
+  for shipment in store.load("dock.json").shipments {
+    stock = @model.stock.get(shipment.id) else panic("the model has no {shipment.id}")
+    expect shipment.on_floor.map(pallet => Int(pallet.number)) == stock.here()
+    expect shipment.on_floor.map(pallet => Int(pallet.kg)) == stock.weights(stock.here())
+    expect (shipment.awaited?.weights else []).map(kg => Int(kg)) == stock.awaited
+  }
 }
 
 fn Shift.check_floor(self) {

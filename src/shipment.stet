@@ -6,7 +6,7 @@ import ./reliability { Outcome }
 // A shipment's pallets are numbered from 1 as they arrive.
 pub data Pallet { number: Size, kg: Kg }
 
-// Announced pallets that haven't come yet, by their announced weights.
+// Announced pallets that haven't come yet, by their announced weights and in their announced order.
 pub data Awaited {
   weights: List<Kg>,
   eta: Moment,
@@ -74,6 +74,18 @@ pub spec fn has_pallet(shipments: [Shipment], id: Str, pallet: Pallet) -> Bool {
 pub fn Shipment.floor_kg(self) -> Int { @on_floor.sum(pallet => Int(pallet.kg)) }
 
 pub fn Shipment.awaited_count(self) -> Size { @awaited?.weights.size else 0 }
+
+pub spec fn Shipment.awaited_weights(self) -> [Kg] {
+  if @awaited is some(awaited) { awaited.weights } else { [] }
+}
+
+// True if `rest` is what's left of `announced` once some are crossed off.
+pub spec fn keeps_order(rest: [Kg], announced: [Kg]) -> Bool {
+  if rest.is_empty() or rest == announced { return true }
+  if announced.is_empty() { return false }
+  keeps_order(rest, announced[1..])
+    or (rest[0] == announced[0] and keeps_order(rest[1..], announced[1..]))
+}
 
 // True when it has pallets that may be loaded now.
 pub fn Shipment.is_ready(self) -> Bool {
