@@ -24,6 +24,9 @@
 14. A load that isn't thin is never held for the least load.
 15. With a least load of 0, every answer is what it was before there was one, and a file from then
     still opens.
+16. Pallets that I don't list are numbered in their announced order.
+
+The answers in rules 13 and 15 give way to rule 16.
 
 ## Other rules
 Hours
@@ -131,7 +134,10 @@ Entries
   as the whole shipment. A file doesn't show which shipments an earlier build left short, so those
   stay cleared until they're blocked.
 - An `arrive` that lists no pallets takes the rest at their announced weights. Each pallet that came
-  before stands for the announced one that's nearest in weight, or on a tie the lighter one.
+  before stands for the announced one that's nearest in weight, or on a tie the lighter one, and among
+  equal weights the first announced.
+- A file keeps only the pallets that are still to come. So if an earlier build reordered them, on a
+  shipment that has partly come, they stay that way. Listing them with `arrive` numbers them as typed.
 - Arrivals are accepted on a full floor. A departure that breaks a loading rule is refused.
 - A pallet takes one position. Weights are whole kg. To catch slips, a weight or a number of positions
   is at most 1,000,000, a group at most 10,000 pallets, a travel time at most 30 days, and a year

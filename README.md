@@ -61,10 +61,10 @@ HOLD T2 on lane I35: 14 of 26 positions, 7,400 of 20,000 kg
        2  DALLAS  A              10  5,000  1-10     Sat 9 Jan 06:00
 ```
 
-Row 1 is unloaded first, so it's loaded last. A shipment's pallets are numbered as they arrive. A
-held trailer's pallets stay on the floor until it goes. Under "Can't be loaded yet", a plan also lists
-freight that's stuck, overdue, or urgent and still to come, and warns if it leaves no trailer for
-what's urgent there.
+Row 1 is unloaded first, so it's loaded last. A shipment's pallets are numbered as they arrive, and
+an `arrive` that lists none numbers the rest in their announced order. A held trailer's pallets stay
+on the floor until it goes. Under "Can't be loaded yet", a plan also lists freight that's stuck,
+overdue, or urgent and still to come, and warns if it leaves no trailer for what's urgent there.
 
 ```sh
 dock depart T1
@@ -145,7 +145,9 @@ For every entry but `undo`, which puts back the dock as it was:
   and so do an arrival of more pallets than were still expected, and a `cancel` that leaves part of
   an indivisible shipment. Nothing else changes it.
 - An entry that makes an indivisible shipment smaller never leaves it cleared.
-- Only `arrive` adds pallets. Where their weights are given, it adds just those.
+- Only `arrive` adds pallets. Where their weights are given, it adds just those. Where none are, it
+  adds all that were still to come, in order, and no entry takes those out of their announced order.
+  Which announced pallet an earlier one stood for is only tested.
 - No two pallets of a shipment ever have the same number, even after some have left.
 - Only `depart` and `remove` take pallets off the floor, and `remove` takes just one shipment's.
 - A departure takes just the named pallets. Each was on the floor with cleared paperwork, together
@@ -166,10 +168,9 @@ which a shipment's pallet numbers clash, is refused as it's read.
 
 - Reading entries, accepting or refusing them, and that each command passes on the ids, times and
   pallet numbers that were typed. Also the settings, the lanes, the hours, the holidays, the
-  trailers, `undo`, the weights of an arrival that gives none, the saved load lists, and all that's
-  printed, such as "LATE by". Generated shifts make every kind of entry, on the program and on a plain
-  model of the dock. After each, they compare the inventory and the setup, and check a printed plan
-  against the rules.
+  trailers, `undo`, the saved load lists, and all that's printed, such as "LATE by". Generated shifts
+  make every kind of entry, on the program and on a plain model of the dock. After each, they compare
+  the inventory, each pallet's weight and the setup, and check a printed plan against the rules.
 - Which minutes are open, and counting open time. On generated hours and holidays, around changes of
   the clocks in three time zones, both match a model that goes a minute at a time.
 - That a file from before there were hours opens, and that with none entered, the answers are the same.

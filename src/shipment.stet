@@ -168,15 +168,33 @@ proof fn the_rest_still_rise(pallets: [Pallet], stays: fn(Pallet) -> Bool) {
 
 // Each pallet that came stands for the announced one that's nearest to it in weight. On a tie
 // that's the lighter one, so that what's still to come isn't taken for lighter than it may be.
+// Among equal weights it's the first.
 fn Awaited.without(self, came: [Kg]) -> Awaited? {
+  claim if result is some(rest) { keeps_order(rest.weights, @weights) }
+
   if came.size >= @weights.size { return none }
 
   var weights = copy @weights
   for kg in came {
+    invariant keeps_order(weights, @weights)
+
     nearest = weights.find_min_by(announced => ((announced - kg).abs(), announced))
       else panic("fewer came than were awaited")
-    _ = weights.swap_remove(nearest)
+    proof crossing_off_keeps_order(weights, @weights, nearest)
+    _ = weights.remove(nearest)
   }
 
   Awaited { ..self, weights }
+}
+
+proof fn crossing_off_keeps_order(rest: [Kg], announced: [Kg], at: Int) {
+  require keeps_order(rest, announced), 0 <= at < rest.size
+  claim keeps_order(rest[..at] + rest[at + 1..], announced)
+
+  if keeps_order(rest, announced[1..]) {
+    crossing_off_keeps_order(rest, announced[1..], at)
+  } else if at > 0 {
+    crossing_off_keeps_order(rest[1..], announced[1..], at - 1)
+    prove (rest[..at] + rest[at + 1..])[1..] == rest[1..][..at - 1] + rest[1..][at..]
+  }
 }
