@@ -67,6 +67,23 @@ spec fn nothing_is_passed_over(plan: Plan) -> Bool {
   }
 }
 
+spec fn could_share(one: Load, other: Load, trailer: Trailer) -> Bool {
+  one.lots.all(lot => other.lots.all(beside => beside.route.lane == lot.route.lane))
+    and one.positions + other.positions <= trailer.positions
+    and one.kg + other.kg <= trailer.max_kg
+}
+
+// No two loads on a lane would fit together on either one's trailer, or on an empty one.
+spec fn no_two_could_be_one(loads: [Load], idle: [Trailer]) -> Bool {
+  every at in 0..loads.size {
+    every earlier in 0..at {
+      every trailer in [loads[earlier].trailer, loads[at].trailer] + idle {
+        not could_share(loads[earlier], loads[at], trailer)
+      }
+    }
+  }
+}
+
 spec fn has_each_trailer_once(plan: Plan, trailers: [Trailer]) -> Bool {
   is_permutation(plan.trips.map(trip => trip.load.trailer) + plan.idle, trailers)
 }
@@ -114,6 +131,10 @@ pub fn make(dock: Dock, clock: WallClock) -> Plan {
           and trip.load.kg < trip.load.trailer.max_kg
       }
     }
+  }
+
+  claim if succeeds {
+    no_two_could_be_one(result.trips.map(trip => trip.load), result.idle)
   }
 
   claim if succeeds { has_each_trailer_once(result, dock.trailers) }

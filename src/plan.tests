@@ -1,7 +1,9 @@
+import random
 import ./dock { Percent }
+import ./freight { Kg }
 import ./reliability { Outcome, Record }
 import ./typed
-import ./samples { announced, clock, dock_with, on_floor, start, trailer }
+import ./samples { announced, clock, dock_with, empty_dock, on_floor, start, trailer }
 
 // Sums up the advice for each trailer, with a latest departure in minutes from now.
 fn advised(dock: Dock) -> List<Text> {
@@ -236,4 +238,49 @@ test "the thin rest of a shipment keeps its reason when moving gives it other pa
   trailers = [trailer("SMALL", 6), trailer("T1"), trailer("T2")]
   dock = with_least_load(50, dock_with(trailers, [on_floor("A", 30, "LAREDO", 20h)], 3))
   expect (advised(dock), trailers_used(dock)) == (["send crowded", "send full"], ["SMALL", "T1"])
+}
+
+// A trailer here may have fewer positions than another and yet carry more. Some freight is still to
+// come, and the floor may be crowded, so that loads are held and sent for every reason.
+fn mixed_dock(seed: u64) -> Dock {
+  var rng = random.new(seed)
+  sizes = [
+    trailer("", 30, 19_000),
+    trailer("", 26, 20_000),
+    trailer("", 24, 22_000),
+    trailer("", 12, 9000),
+    trailer("", 10, 14_000),
+    trailer("", 6, 6000),
+  ]
+  var dock = empty_dock(if rng.chance(0.3) { 40 } else { 1000 })
+  if rng.chance(0.4) { dock.settings.least_load = Percent(rng.between(20, 100)) }
+  for at in 0..rng.between(2, 9) {
+    dock.add_trailer(Trailer { ..sizes[rng.below(sizes.size)], id: "T{at}" })
+  }
+
+  for at in 0..rng.between(1, 7) {
+    stop = ["LAREDO", "DALLAS", "HOUSTON", "TUCSON"][rng.below(4)]
+    (count, kg) = (Size(rng.between(1, 22)), Kg(100 * rng.between(2, 15)))
+    dock.add_shipment(
+      if rng.chance(0.2) {
+        announced("S{at}", count, stop, 2h, kg)
+      } else {
+        on_floor("S{at}", count, stop, 1h * rng.between(-2, 60), kg, rng.chance(0.3))
+      }
+    )
+  }
+
+  dock
+}
+
+test "whatever the mix of trailers, no two loads on a lane would fit on one" (seed: u64) {
+  planned = make(mixed_dock(seed), clock())
+  loads = planned.trips.map(trip => trip.load)
+  for at, one in loads {
+    for other in loads[..at].filter(load => load.lane() == one.lane()) {
+      for spare in planned.idle + [one.trailer, other.trailer] {
+        expect one.positions + other.positions > spare.positions or one.kg + other.kg > spare.max_kg
+      }
+    }
+  }
 }

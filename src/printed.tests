@@ -113,6 +113,7 @@ pub fn Plan.check(self, model: Model, now: Moment) {
   expect (@loads.map(load => load.trailer) + @idle).sorted() == model.rigs.keys().sorted()
   expect @loads.map(load => load.departure(now)).is_sorted()
   @check_not_ready(model, now)
+  @check_no_two_could_be_one(model)
 
   // Urgent freight never goes unmentioned, whatever state it's in.
   named = @loads.flat_map(load => load.rows.map(row => row.pick.id))
@@ -147,6 +148,17 @@ pub fn Plan.check(self, model: Model, now: Moment) {
       expect load is not none
       if load?.hold is not none {
         expect model.timetable.open_time(now + model.notice, model.leave_by(stock)) > model.loading
+      }
+    }
+  }
+}
+
+fn Plan.check_no_two_could_be_one(self, model: Model) {
+  for at, one in @loads {
+    for other in @loads[..at].filter(load => load.lane == one.lane) {
+      for id in @idle + [one.trailer, other.trailer] {
+        rig = model.rigs.get(id) else panic("there's no trailer {id}")
+        expect one.pallets + other.pallets > rig.positions or one.kg + other.kg > rig.kg
       }
     }
   }
