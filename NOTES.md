@@ -25,8 +25,9 @@
 15. With a least load of 0, every answer is what it was before there was one, and a file from then
     still opens.
 16. Pallets that I don't list are numbered in their announced order.
+17. No two loads on a lane would fit together on either one's trailer, or on an empty one.
 
-The answers in rules 13 and 15 give way to rule 16.
+The answers in rules 13 and 15 give way to rules 16 and 17.
 
 ## Other rules
 Hours
@@ -88,6 +89,11 @@ Waiting
 - Two trailers never wait for the same freight. The fuller one chooses first.
 - Trailers go to lanes by deadline, not by how much freight each has. A load that's sent moves to the
   smallest idle trailer that holds it.
+- Two loads that are joined under rule 17 start on the largest trailer that holds them, of their own
+  and the empty ones, and are then sent or held like any other load.
+- Loads are joined before any has moved to a smaller trailer, if they can be, and then every load is
+  judged afresh. If the join needs those moves, the loads that moved stay where they are, and a thin
+  one that crowding sent keeps that reason.
 
 The least load
 - `--least-load` is a whole percentage from 0 to 100, and 0 until it's set. The settings line gives it

@@ -66,6 +66,9 @@ an `arrive` that lists none numbers the rest in their announced order. A held tr
 on the floor until it goes. Under "Can't be loaded yet", a plan also lists freight that's stuck,
 overdue, or urgent and still to come, and warns if it leaves no trailer for what's urgent there.
 
+Two loads on a lane are made one if they fit together on the trailer of either, or on one that the plan
+would leave empty. Beyond that, a plan needn't use the fewest trailers.
+
 ```sh
 dock depart T1
 dock --at 2027-01-08T10:20 arrive D
@@ -113,6 +116,8 @@ could be got and loaded.
 For every plan:
 - It loads only ready freight, and an indivisible shipment only whole.
 - No trailer is over its positions or its weight, and each gets at most one load, for one lane.
+- No two loads on a lane would fit together on either one's trailer, or on an empty one. This is
+  checked on every plan, and loads are joined until it's so. That the joining ends is only tested.
 - Every ready pallet is on a trailer or among those that need one, and they add up.
 - Ready freight goes without a trailer only if none could take it, even after dropping all that is
   less pressing. Moving other freight between trailers might still make room for it. Urgent freight
@@ -133,8 +138,8 @@ For every plan:
   time are the ones that the dock has for the shipment's stop.
 
 These make a plan safe to follow, but not the cheapest. It isn't proved that a load is held when it
-should be, even a thin one, or that the reason given for sending it is true. Nor is it proved that a
-plan uses the fewest trailers, or the smallest.
+should be, even a thin one, or that the reason given for sending it is true. A plan may use more
+trailers than it has to, or larger ones.
 
 The proofs take as given which minutes are open, and how much open time lies between two times. Working
 those out from the spans, the holidays and the time zone is only tested. With no hours or holidays,
@@ -182,6 +187,7 @@ which a shipment's pallet numbers clash, is refused as it's read.
   arrangement for six indivisible shipments, and takes all of the freight that can fill two trailers,
   or twelve if the freight is light. The search is cut off, so it can leave freight that some
   arrangement would take, most often when many trailers of different sizes are nearly full.
+- Which trailer a joined load gets, and that it's sent or held like any other.
 - That `undo` takes back just the latest accepted entry, even one that changed nothing.
 - That a plan names every urgent shipment that's on the floor or expected, and all that it says under
   "Can't be loaded yet".

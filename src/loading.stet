@@ -54,8 +54,9 @@ pub spec fn could_take(load: Load, lot: Lot) -> Bool {
     and ahead.sum(other => other.kg) + lot.kg <= load.trailer.max_kg
 }
 
-// `loads` has one for each trailer, and `left` has the lots that got none.
-pub data Loading { loads: List<Load>, left: List<Lot> }
+// `loads` has one for each trailer, and `left` has the lots that got none. `places` has the trailer
+// that each lot got, which may not be the one that was proposed.
+pub data Loading { loads: List<Load>, left: List<Lot>, places: List<Size?> }
 
 // Returns the proposed trailer if it has room for the lot, and otherwise the first that has.
 fn place_for(loads: [Load], lot: Lot, proposed: Size?) -> Size? {
@@ -87,6 +88,7 @@ pub fn fill(lots: [Lot], trailers: [Trailer], proposed: [Size?]) -> Loading {
   }
 
   var loads = trailers.map(trailer => Load { trailer }), left = List<Lot>()
+  var places = List<Size?>()
   for at, lot in lots {
     invariant every counted: Lot {
       loads.sum(load => load.lots.count(other => other == counted))
@@ -108,11 +110,13 @@ pub fn fill(lots: [Lot], trailers: [Trailer], proposed: [Size?]) -> Loading {
       every load in loads { not could_take(load, passed) }
     }
 
-    match place_for(loads, lot, proposed[at]) {
+    place = place_for(loads, lot, proposed[at])
+    places.push(place)
+    match place {
       some(chosen) => loads[chosen].add(lot)
       none => left.push(lot)
     }
   }
 
-  Loading { loads, left }
+  Loading { loads, left, places }
 }

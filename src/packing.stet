@@ -15,6 +15,8 @@ fn spare_steps(trailers: Size) -> Int { 1_000_000 / (trailers * trailers) }
 // A lot, by its place in the queue.
 data Piece { at: Size, positions: Int, kg: Int }
 
+fn Piece.of(at: Size, lot: Lot) -> Piece { Piece { at, positions: lot.pallets.size, kg: lot.kg } }
+
 // A trailer, by its place in the dock's list, with the room that's left on it.
 data Bin { trailer: Size, positions: Int, kg: Int, pieces: List<Piece> = [] }
 
@@ -66,7 +68,7 @@ pub fn search(lots: [Lot], trailers: [Trailer]) -> Packing {
   var passed_over = Map<Text, List<Piece>>()
   for at, lot in lots {
     lane = lot.route.lane
-    piece = Piece { at, positions: lot.pallets.size, kg: lot.kg }
+    piece = Piece.of(at, lot)
 
     // Where a smaller piece couldn't be fitted, this one can't either.
     edit misfits = passed_over.get_or_insert(lane, [])
@@ -101,6 +103,20 @@ pub fn Packing.places(self) -> List<Size?> {
   }
 
   places
+}
+
+// Packs the same lots again, as these places say.
+pub fn Packing.follow(edit self, lots: [Lot], places: [Size?]) {
+  @by_lane = Map()
+  for empty in @fleet {
+    var bin = copy empty
+    for at, place in places {
+      if place == bin.trailer { bin.put(Piece.of(at, lots[at])) }
+    }
+
+    first = bin.pieces.first() else continue
+    @by_lane.get_or_insert(lots[first.at].route.lane, []).push(bin)
+  }
 }
 
 // Moves a trailer's load to the smallest idle trailer that holds it, if that's a smaller one, and

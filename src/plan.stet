@@ -7,9 +7,10 @@ import ./departure { Item }
 import ./dock { Dock, Settings }
 import ./forecast { Forecast }
 import ./freight { Trailer }
-import ./loading { Load, could_take }
+import ./joining { Join, no_two_could_be_one }
+import ./loading { Load, Loading, could_take }
 import ./lot { Lot }
-import ./packing
+import ./packing { Packing }
 import ./wall_clock { WallClock }
 
 // `departure` is a held load's latest departure, and any other's first chance to leave.
@@ -64,23 +65,6 @@ spec fn nothing_is_passed_over(plan: Plan) -> Bool {
   every lot in plan.left {
     plan.trips.all(trip => not could_take(trip.load, lot))
       and plan.idle.all(trailer => lot.pallets.size > trailer.positions or lot.kg > trailer.max_kg)
-  }
-}
-
-spec fn could_share(one: Load, other: Load, trailer: Trailer) -> Bool {
-  one.lots.all(lot => other.lots.all(beside => beside.route.lane == lot.route.lane))
-    and one.positions + other.positions <= trailer.positions
-    and one.kg + other.kg <= trailer.max_kg
-}
-
-// No two loads on a lane would fit together on either one's trailer, or on an empty one.
-spec fn no_two_could_be_one(loads: [Load], idle: [Trailer]) -> Bool {
-  every at in 0..loads.size {
-    every earlier in 0..at {
-      every trailer in [loads[earlier].trailer, loads[at].trailer] + idle {
-        not could_share(loads[earlier], loads[at], trailer)
-      }
-    }
   }
 }
 
@@ -148,23 +132,74 @@ pub fn make(dock: Dock, clock: WallClock) -> Plan {
   lots = lot.queue(dock, clock)
   forecast = Forecast(dock, clock)
 
-  // Loads start on the largest trailers, where they have the most to gain by waiting. Those that
-  // leave anyway then move to the smallest that will do, which keeps the large ones for later.
-  var packed = packing.search(lots, dock.trailers), moves = Map<Text, Move>()
-  for trip in arrange(dock, lots, packed.places(), forecast, Map()).trips {
+  // This ends, since each round saves a trailer, or else loads more pressing freight.
+  var draft = Draft { packed: packing.search(lots, dock.trailers) }
+  loop {
+    moved = draft.moved_down(dock, lots, forecast)
+    plan = arrange(dock, lots, moved.packed.places(), forecast, moved.moves)
+    prove every trip in plan.trips {
+      every one in trip.load.lots { times_in(plan, one) > 0 and lots.has(one) }
+    }
+
+    if joining.find(plan.trips.map(trip => trip.load), plan.idle) is none { return plan }
+
+    // Joining two loads can change which others leave, so the moves stand only if it needs them.
+    draft = draft.joined(lots, dock.trailers)
+      else moved.joined(lots, dock.trailers)
+      else panic("the plan has two loads to join")
+  }
+}
+
+// Where each lot is to go, and the moves that put loads there, by the trailer that each is now on.
+data Draft { packed: Packing, moves: Map<Text, Move> = Map() }
+
+// Loads start on the largest trailers, where they have the most to gain by waiting. Those that
+// leave anyway then move to the smallest that will do, which keeps the large ones for later.
+fn Draft.moved_down(self, dock: Dock, lots: [Lot], forecast: Forecast) -> Draft {
+  var packed = copy @packed, moves = copy @moves
+  for trip in arrange(dock, lots, packed.places(), forecast, moves).trips {
     :send(reason) = trip.advice else continue
     from = trip.load.trailer
-    if packed.shrink(dock.trailers.find(from) else panic("it's the dock's trailer")) is some(to) {
-      moves[dock.trailers[to].id] = Move { from, reason }
+    if packed.shrink(place_of(from, dock.trailers)) is some(to) {
+      // A load that moves again is still judged by where it began.
+      move = moves.swap_remove(from.id) else Move { from, reason }
+      moves[dock.trailers[to].id] = move
     }
   }
 
-  plan = arrange(dock, lots, packed.places(), forecast, moves)
-  prove every trip in plan.trips {
-    every one in trip.load.lots { times_in(plan, one) > 0 and lots.has(one) }
+  Draft { packed, moves }
+}
+
+// Joins loads until no two could be one. Returns none if no two could to begin with.
+fn Draft.joined(self, lots: [Lot], trailers: [Trailer]) -> Draft? {
+  var filled = loading.fill(lots, trailers, @packed.places()), moves = copy @moves
+  var join = try find_join(filled)
+  loop {
+    moves.retain((id, _) => id != join.first.id and id != join.second.id)
+    (first, second) = (place_of(join.first, trailers), place_of(join.second, trailers))
+    onto = place_of(join.onto, trailers)
+    places =
+      filled.places.map(place => if place == first or place == second { onto } else { place })
+
+    // The trailer that's saved may take freight that had none.
+    filled = loading.fill(lots, trailers, places)
+    join = find_join(filled) else break
   }
 
-  plan
+  var packed = copy @packed
+  packed.follow(lots, filled.places)
+  Draft { packed, moves }
+}
+
+fn find_join(filled: Loading) -> Join? {
+  joining.find(
+    filled.loads.filter(load => not load.lots.is_empty()),
+    filled.loads.filter(load => load.lots.is_empty()).map(load => load.trailer),
+  )
+}
+
+fn place_of(trailer: Trailer, trailers: [Trailer]) -> Size {
+  trailers.find(trailer) else panic("it's the dock's trailer")
 }
 
 fn arrange(

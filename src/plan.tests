@@ -284,3 +284,59 @@ test "whatever the mix of trailers, no two loads on a lane would fit on one" (se
     }
   }
 }
+
+// Twenty of these pallets fill T1, and all of them fit on T2.
+fn one_too_heavy(slack: Duration = 20h) -> Dock {
+  trailers = [trailer("T1"), trailer("T2", 24, 22_000)]
+  dock_with(trailers, [on_floor("A", 21, "LAREDO", slack, kg: 1000)])
+}
+
+test "a joined load is sent or held by the usual rules" {
+  var dock = one_too_heavy()
+  expect (advised(dock), trailers_used(dock)) == (["send nothing_coming"], ["T2"])
+  expect advised(one_too_heavy(10m)) == [`send deadline("A")`]
+  expect advised(with_least_load(100, dock)) == [`hold thin 1200 shipment("A")`]
+  dock.add_shipment(announced("B", 3, "DALLAS", 15m, kg: 300))
+  expect (advised(dock), trailers_used(dock)) == ([`hold 1200 shipment("A")`], ["T2"])
+}
+
+test "loads are joined on the largest trailer left empty, and leave on the smallest" {
+  // A and B take the two largest trailers and then move down, so C starts on three of 7 positions.
+  var dock = dock_with(
+    [trailer("LARGE"), trailer("MEDIUM", 22)]
+      + ["S1", "S2", "S3"].map(id => trailer(id, 7))
+      + ["TINY1", "TINY2"].map(id => trailer(id, 2)),
+    [
+      on_floor("A", 2, "HOUSTON", 10m),
+      on_floor("B", 2, "TUCSON", 20m),
+      on_floor("C", 15, "LAREDO", 20h),
+    ],
+  )
+  expect trailers_used(dock) == ["MEDIUM", "TINY1", "TINY2"]
+
+  // It's thin only on the largest.
+  dock.settings.least_load = 60
+  expect trailers_used(dock) == ["LARGE", "TINY1", "TINY2"]
+  expect advised(dock)[0] == `hold thin 1200 shipment("C")`
+}
+
+test "a thin load isn't sent to make room for a pallet that joins a load that's leaving" {
+  var dock = with_least_load(50, one_too_heavy())
+  dock.settings.floor_positions = 5
+  dock.add_trailer(trailer("LARGE", 30, 20_000))
+  dock.add_trailer(trailer("SMALL", 5))
+  dock.add_shipment(on_floor("B", 5, "HOUSTON", 10h))
+  expect advised(dock) == [`hold thin 600 shipment("B")`, "send nothing_coming"]
+  expect trailers_used(dock) == ["LARGE", "T2"]
+}
+
+test "a trailer that's saved takes a load that leaves, if it's smaller than that load's own" {
+  trailers = [trailer("T1"), trailer("T2", 14), trailer("T3", 12), trailer("T4", 10)]
+  freight = [
+    on_floor("A", 3, "LAREDO", 10h),
+    on_floor("B", 9, "TUCSON", 11h),
+    on_floor("C", 20, "HOUSTON", 12h),
+  ]
+  dock = dock_with(trailers + [trailer("T5", 6)], freight)
+  expect trailers_used(dock) == ["T1", "T4", "T5"]
+}
