@@ -1,9 +1,7 @@
 # Notes
 
 ## Open questions
-- **Should a thin load wait on a smaller trailer, if a wait is worth it only there?** With no least
-  load, a load that isn't worth holding on its large trailer moves to a smaller one, where a pallet or
-  two more can be worth a hold. Here a thin load stays on the large one, held for the least load.
+None.
 
 ## Rules that must always hold
 1. No pallet is loaded without cleared paperwork.
@@ -108,8 +106,9 @@ The least load
 - Crowding sends a thin load only if the expected overflow leaves it no wait at all. Loads are judged
   from the fullest down, thin or not, and each counts as on the floor until it's been judged to go.
 - A load is judged thin or not on the trailer that it would wait on, which is the largest that it can
-  get, and a thin one is held there. A load that's sent still moves to a smaller trailer. It isn't
-  held for being thin just on that one, and a thin load that crowding sent keeps that reason.
+  get. A thin one is held there, even if a wait would be worth it on a smaller one.
+- A load that's sent still moves to a smaller trailer. It isn't held for being thin just on that one,
+  and a thin load that crowding sent keeps that reason.
 
 Learning
 - A shipper is judged on their last 30 announcements, pallet by pallet, and their last 30 clearances.

@@ -234,6 +234,14 @@ test "a thin load is held on its large trailer, and crowding sends it on the sma
   expect (advised(dock), trailers_used(dock)) == (["send crowded"], ["SMALL"])
 }
 
+test "a thin load is held on its large trailer, even if a wait is worth it on a smaller one" {
+  freight = [on_floor("A", 3, "LAREDO", 40h), announced("B", 1, "DALLAS", 1h)]
+  var dock = dock_with([trailer("T1"), trailer("SMALL", 6)], freight)
+  expect (advised(dock), trailers_used(dock)) == ([`hold 2400 shipment("A")`], ["SMALL"])
+  dock.settings.least_load = 50
+  expect (advised(dock), trailers_used(dock)) == ([`hold thin 2400 shipment("A")`], ["T1"])
+}
+
 test "the thin rest of a shipment keeps its reason when moving gives it other pallets" {
   trailers = [trailer("SMALL", 6), trailer("T1"), trailer("T2")]
   dock = with_least_load(50, dock_with(trailers, [on_floor("A", 30, "LAREDO", 20h)], 3))
