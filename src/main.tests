@@ -893,6 +893,58 @@ test "on a busy lane, a small load waits although nothing is announced" with sce
   })
 }
 
+// Each of these stops has been getting a pallet of this weight an hour.
+fn with_busy_lanes(stops: [Str], kg: Int, scene: fn()) {
+  with_dock(() => {
+    for stop in stops {
+      at = "--at 2027-01-01T09:00"
+      run_all([
+        "{at} arrive H 308x{kg} --shipper Acme --to {stop} --due +48h",
+        "{at} clear H",
+        "{at} trailer X --positions 308 --kg 500000",
+        "{at} depart X H",
+      ])
+    }
+
+    run_all([
+      "set --floor 120",
+      "trailer T1 --positions 26 --kg 20000",
+      "trailer T2 --positions 26 --kg 20000",
+    ])
+    scene()
+  })
+}
+
+test "on a busy lane, a second load waits for the traffic that the first has no room for"
+    with scenarios {
+  with_busy_lanes(["Dallas"], 500, () => {
+    run_all([
+      "arrive A 22x500 --shipper Acme --to Dallas --due +72h --indivisible",
+      "arrive B 6x500 --shipper Acme --to Dallas --due +76h --indivisible",
+      "clear A B",
+    ])
+    expect ok("plan") == """
+      Plan for Fri 8 Jan 08:00
+      Floor: 28 of 120 positions in use.
+
+      HOLD T1 on lane I35: 22 of 26 positions, 11,000 of 20,000 kg
+        Latest departure Sun 10 Jan 22:00, or A will be late.
+        Plan again by Fri 8 Jan 12:00. Waiting should add about 4.0 pallets:
+          the lane's usual traffic, about 4.0 pallets not yet announced
+        Unload  Stop    Shipment  Pallets      kg  Numbers  Due
+             1  DALLAS  A              22  11,000  1-22     Mon 11 Jan 08:00
+
+      HOLD T2 on lane I35: 6 of 26 positions, 3,000 of 20,000 kg
+        Latest departure Mon 11 Jan 02:00, or B will be late.
+        Plan again by Sat 9 Jan 08:00. Waiting should add about 20.0 pallets:
+          the lane's usual traffic, about 20.0 pallets not yet announced
+        Unload  Stop    Shipment  Pallets     kg  Numbers  Due
+             1  DALLAS  B               6  3,000  1-6      Mon 11 Jan 12:00
+
+      """
+  })
+}
+
 test "two loads are one if they fit on the trailer of either" with scenarios {
   with_dock(() => {
     run_all([
