@@ -3,7 +3,7 @@ import ./dock { Percent }
 import ./freight { Kg }
 import ./reliability { Outcome, Record }
 import ./typed
-import ./samples { announced, clock, dock_with, empty_dock, on_floor, start, trailer }
+import ./samples { announced, clock, dock_with, empty_dock, on_floor, start, trailer, usual }
 
 // Sums up the advice for each trailer, with a latest departure in minutes from now.
 fn advised(dock: Dock) -> List<Text> {
@@ -347,4 +347,36 @@ test "a trailer that's saved takes a load that leaves, if it's smaller than that
   ]
   dock = dock_with(trailers + [trailer("T5", 6)], freight)
   expect trailers_used(dock) == ["T1", "T4", "T5"]
+}
+
+// No two of these fit on one trailer.
+type OverHalf = Int where 14 <= it <= 25
+type Loads = List<OverHalf> where 2 <= it.size <= 4
+type PerDay = Int where 1 <= it <= 100
+type Few = Int where 1 <= it <= 8
+
+test "each load expects the usual traffic, less what those before it count on" (
+  counts: Loads,
+  per_day: PerDay,
+  coming: Few?,
+  least_load: Percent,
+) {
+  var dock = with_least_load(least_load, empty_dock())
+  dock.traffic.batches = [usual(14 * per_day, 14 * per_day * 500)]
+  if coming is some(count) { dock.add_shipment(announced("B", count, "DALLAS", 1h)) }
+  for at, count in counts {
+    dock.add_trailer(trailer("T{at}"))
+    dock.add_shipment(on_floor("A{at}", count, "LAREDO", 100h, is_indivisible: true))
+  }
+
+  // The trips are in the order in which they were judged.
+  var counted_on = 0.0
+  for trip in make(dock, clock()).trips {
+    if trip.advice is :send(:nothing_coming) { expect F64(2 * per_day) - counted_on < 1.001 }
+    :hold(hold) = trip.advice else continue
+    :freight(outlook) = hold.purpose else continue
+    by_then = F64(per_day * outlook.tick) / 96.0
+    expect (outlook.unannounced_pallets - max(by_then - counted_on, 0.0)).abs() < 0.001
+    counted_on += outlook.extra_pallets - outlook.hopes.sum(hope => F64(hope.count) * hope.chance)
+  }
 }

@@ -3,6 +3,7 @@ import zone { Zone }
 import ./dock { Dock, Settings }
 import ./freight { Kg, Lane, Positions, Stop, Trailer }
 import ./shipment { Awaited, Shipment }
+import ./traffic { Batch }
 import ./wall_clock { WallClock }
 
 // Friday, January 8, 2027, at 08:00 UTC.
@@ -71,4 +72,10 @@ pub fn dock_with(
   for one in trailers { dock.add_trailer(one) }
   for shipment in shipments { dock.add_shipment(shipment) }
   dock
+}
+
+// Lane I35's freight of the last two weeks, which is 336 hours.
+pub fn usual(pallets: Size, kg: Int, notice: Duration = 0s) -> Batch {
+  ready = start() - 24h
+  Batch { shipment: "PAST", lane: "I35", entered: ready - notice, ready, pallets, kg }
 }
