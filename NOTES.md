@@ -25,7 +25,8 @@ None.
 16. Pallets that I don't list are numbered in their announced order.
 17. No two loads on a lane would fit together on either one's trailer, or on an empty one.
 
-The answers in rules 13 and 15 give way to rules 16 and 17.
+The answers in rules 13 and 15 give way to rules 16 and 17, and to those below on what usual traffic
+a hold sets aside.
 
 ## Other rules
 Hours
@@ -85,6 +86,9 @@ Waiting
   would have to start loading before then. It doesn't allow for other lanes. The dock is open then,
   and there's open time to load before the latest departure.
 - Two trailers never wait for the same freight. The fuller one chooses first.
+- A hold sets aside only as much of the lane's usual traffic as it counts on adding, in pallets. Each
+  later trailer on the lane expects the usual traffic less all that's set aside, never below zero,
+  and prints that figure. What's left has the same average weight.
 - Trailers go to lanes by deadline, not by how much freight each has. A load that's sent moves to the
   smallest idle trailer that holds it.
 - Two loads that are joined under rule 17 start on the largest trailer that holds them, of their own

@@ -192,6 +192,7 @@ which a shipment's pallet numbers clash, is refused as it's read.
 - That a plan names every urgent shipment that's on the floor or expected, and all that it says under
   "Can't be loaded yet".
 - That "Plan again by" leaves time to load the lane's freight that isn't ready yet.
+- That each trailer on a lane expects its usual traffic less what earlier holds count on.
 - The chances, the rate per open hour, and whether a wait is worth it. The weights are judgment, and
   not fitted to a real dock.
 - Saving: that a refused entry changes nothing, kills, power cuts, a failing disk, and two commands

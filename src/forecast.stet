@@ -172,6 +172,12 @@ pub fn Forecast.hopes(self, load: Load, tick: Size) -> List<Hope> {
 // to the room before its chance is applied, so a large shipment that's unlikely to come counts for
 // little.
 pub fn Forecast.gain(self, load: Load, tick: Size) -> Amount {
+  announced = @announced_gain(load, tick)
+  usual = @usual_gain(load, tick, announced)
+  Amount { pallets: announced.pallets + usual.pallets, kg: announced.kg + usual.kg }
+}
+
+fn Forecast.announced_gain(self, load: Load, tick: Size) -> Amount {
   room = room_on(load)
   var gain = Amount {}
   if @by_lane.get(load.lane()) is some(prospects) {
@@ -181,13 +187,17 @@ pub fn Forecast.gain(self, load: Load, tick: Size) -> Amount {
     }
   }
 
-  usual = @usual_traffic(load, tick)
-  if usual.pallets > 0.0 {
-    kg_each = usual.kg / usual.pallets
-    gain.add(min(usual.pallets, still_free(room, gain, kg_each)), kg_each)
-  }
-
   gain
+}
+
+// Usual traffic gets the room that announced freight is expected to leave.
+fn Forecast.usual_gain(self, load: Load, tick: Size, announced: Amount) -> Amount {
+  usual = @usual_traffic(load, tick)
+  if usual.pallets <= 0.0 { return Amount {} }
+
+  kg_each = usual.kg / usual.pallets
+  pallets = min(usual.pallets, still_free(room_on(load), announced, kg_each))
+  Amount { pallets, kg: pallets * kg_each }
 }
 
 // How many more pallets of this weight fit in the room.
@@ -195,7 +205,8 @@ fn still_free(room: Amount, taken: Amount, kg_each: F64) -> F64 {
   min(room.pallets - taken.pallets, (room.kg - taken.kg) / kg_each)
 }
 
-// The freight to expect on the load's lane by this tick, besides what's been announced.
+// The freight to expect on the load's lane by this tick, besides what's been announced or set
+// aside.
 pub fn Forecast.usual_traffic(self, load: Load, tick: Size) -> Amount {
   amounts = @unannounced.get(load.lane()) else return Amount {}
   amounts[tick]
@@ -203,7 +214,11 @@ pub fn Forecast.usual_traffic(self, load: Load, tick: Size) -> Amount {
 
 // Sets aside the freight that a held load is waiting for, so that no other load waits for it too.
 pub fn Forecast.reserve(edit self, load: Load, tick: Size) {
-  _ = @unannounced.swap_remove(load.lane())
+  counted_on = @usual_gain(load, tick, @announced_gain(load, tick)).pallets
+  if edit @unannounced.get(load.lane()) is some(amounts) {
+    for edit amount in amounts { amount = amount.less(counted_on) }
+  }
+
   var room = room_on(load)
   edit prospects = @by_lane.get(load.lane()) else return
   for edit prospect in prospects {

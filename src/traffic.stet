@@ -11,6 +11,14 @@ pub fn Amount.add(edit self, pallets: F64, kg_each: F64) {
   @kg += pallets * kg_each
 }
 
+// What's left once so many pallets, of its average weight, are taken.
+pub fn Amount.less(self, pallets: F64) -> Amount {
+  if @pallets <= max(pallets, 0.0) { return Amount {} }
+
+  left = @pallets - pallets
+  Amount { pallets: left, kg: @kg * (left / @pallets) }
+}
+
 // Pallets that became ready to load. `entered` is when the dock first heard of their shipment.
 pub data Batch {
   shipment: Text,
