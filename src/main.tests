@@ -893,15 +893,15 @@ test "on a busy lane, a small load waits although nothing is announced" with sce
   })
 }
 
-// Each of these stops has been getting a pallet of this weight an hour.
-fn with_busy_lanes(stops: [Str], kg: Int, scene: fn()) {
+// Each of these stops got these pallets in the last two weeks, which is 336 hours.
+fn with_busy_lanes(stops: [Str], pallets: Str, scene: fn()) {
   with_dock(() => {
     for stop in stops {
       at = "--at 2027-01-01T09:00"
       run_all([
-        "{at} arrive H 308x{kg} --shipper Acme --to {stop} --due +48h",
+        "{at} arrive H {pallets} --shipper Acme --to {stop} --due +48h",
         "{at} clear H",
-        "{at} trailer X --positions 308 --kg 500000",
+        "{at} trailer X --positions 1000 --kg 1000000",
         "{at} depart X H",
       ])
     }
@@ -917,7 +917,7 @@ fn with_busy_lanes(stops: [Str], kg: Int, scene: fn()) {
 
 test "on a busy lane, a second load waits for the traffic that the first has no room for"
     with scenarios {
-  with_busy_lanes(["Dallas"], 500, () => {
+  with_busy_lanes(["Dallas"], "308x500", () => {
     run_all([
       "arrive A 22x500 --shipper Acme --to Dallas --due +72h --indivisible",
       "arrive B 6x500 --shipper Acme --to Dallas --due +76h --indivisible",
@@ -942,6 +942,46 @@ test "on a busy lane, a second load waits for the traffic that the first has no 
              1  DALLAS  B               6  3,000  1-6      Mon 11 Jan 12:00
 
       """
+  })
+}
+
+test "a load waits only for the whole pallets of usual traffic that it has room for"
+    with scenarios {
+  with_busy_lanes(["Dallas", "Houston"], "308x1500", () => {
+    run_all([
+      "arrive A 13x1430 --shipper Acme --to Dallas --due +72h",
+      "arrive B 13x1400 --shipper Acme --to Houston --due +72h",
+      "clear A B",
+    ])
+    expect ok("plan") == """
+      Plan for Fri 8 Jan 08:00
+      Floor: 26 of 120 positions in use.
+
+      SEND NOW T1 on lane I35: 13 of 26 positions, 18,590 of 20,000 kg
+        Nothing more that would fit is expected in time.
+        Unload  Stop    Shipment  Pallets      kg  Numbers  Due
+             1  DALLAS  A              13  18,590  1-13     Mon 11 Jan 08:00
+
+      HOLD T2 on lane GULF: 13 of 26 positions, 18,200 of 20,000 kg
+        Latest departure Mon 11 Jan 00:00, or B will be late.
+        Plan again by Fri 8 Jan 09:15. Waiting should add about 1.0 pallets:
+          the lane's usual traffic, about 1.2 pallets not yet announced
+        Unload  Stop     Shipment  Pallets      kg  Numbers  Due
+             1  HOUSTON  B              13  18,200  1-13     Mon 11 Jan 08:00
+
+      """
+  })
+}
+
+test "a hold lists under half a pallet of usual traffic only if it would list nothing else"
+    with scenarios {
+  with_busy_lanes(["Dallas"], "280x2000", () => {
+    run_all(["arrive A 1x500 --shipper Acme --to Dallas --due 19:00", "clear A"])
+    expect ok("plan").contains(
+      "about 0.4 pallets:\n    the lane's usual traffic, about 0.4 pallets not yet announced\n  Unload"
+    )
+    run_all(["announce B 5x500 --shipper Acme --to Dallas --eta 08:30 --due +48h", "clear B"])
+    expect ok("plan").contains("about 2.4 pallets:\n    5 pallets of B, 40% likely\n  Unload")
   })
 }
 
