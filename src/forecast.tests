@@ -1,7 +1,8 @@
+import ./freight { Positions }
 import ./loading
 import ./lot { queue }
 import ./typed
-import ./samples { announced, clock, dock_with, on_floor, start, trailer }
+import ./samples { announced, clock, dock_with, on_floor, start, trailer, usual }
 
 // A load with room for six more pallets, and 10,000 kg.
 fn load_and_forecast(others: [Shipment]) -> (Load, Forecast) {
@@ -109,4 +110,29 @@ test "a shipper's delay runs by the clock, even while the dock is shut" {
   dock.hours.set_dock(typed.week(["Mon-Fri=08:00-18:00"]))
   expect Forecast(dock, clock()).arrivals[39..42].map(pallets => pallets.to_fixed(1))
     == ["0.0", "4.0", "8.0"]
+}
+
+type Few = Int where 1 <= it <= 12
+type Heavy = Int where 200 <= it <= 2000
+
+// The weight to spare is at, or a kg either side of, what so many average pallets weigh.
+test "usual traffic adds what's expected, up to the whole pallets that there's room for" (
+  light: (Few, Heavy),
+  heavy: (Few, Heavy),
+  free_positions: Few,
+  fitting: Few,
+) {
+  var dock = dock_with([], [on_floor("HERE", 1, "LAREDO", 30h)])
+  dock.traffic.batches = [light, heavy].map(((count, kg)) => usual(20 * count, 20 * count * kg))
+  (pallets, kg) = (light.0 + heavy.0, light.0 * light.1 + heavy.0 * heavy.1)
+  spare_kg = fitting * kg / pallets + each(-1, 0, 1)
+  rig = trailer("T1", Positions(1 + free_positions), Kg(500 + spare_kg))
+  load = loading.fill(queue(dock, clock()), [rig], [none]).loads[0]
+
+  whole = F64(min(free_positions, spare_kg * pallets / kg))
+  forecast = Forecast(dock, clock())
+  for tick in 0..tick_count {
+    expected = F64(20 * pallets * tick) / (4.0 * 336.0)
+    expect (forecast.gain(load, tick).pallets - min(expected, whole)).abs() < 0.000_001
+  }
 }

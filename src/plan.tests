@@ -1,6 +1,7 @@
 import random
 import ./dock { Percent }
 import ./freight { Kg }
+import ./plan_report
 import ./reliability { Outcome, Record }
 import ./typed
 import ./samples { announced, clock, dock_with, empty_dock, on_floor, start, trailer, usual }
@@ -379,4 +380,12 @@ test "each load expects the usual traffic, less what those before it count on" (
     expect (outlook.unannounced_pallets - max(by_then - counted_on, 0.0)).abs() < 0.001
     counted_on += outlook.extra_pallets - outlook.hopes.sum(hope => F64(hope.count) * hope.chance)
   }
+}
+
+test "a hold for freight lists some, however little is expected" (per_day: PerDay, positions: Few) {
+  here = on_floor("A", 1, "LAREDO", each(45m, 1h, 3h, 20h))
+  var dock = dock_with([trailer("T1", positions)], [here])
+  dock.traffic.batches = [usual(14 * per_day, 14 * per_day * 500)]
+  printed = plan_report.write(dock, make(dock, clock()), clock())
+  expect printed.contains("HOLD") == printed.contains("pallets:\n    the lane's usual traffic")
 }

@@ -250,6 +250,9 @@ fn Load.check(self, model: Model, edit unplanned: Map<Text, Stock>, now: Moment)
   expect rig.holds(weights) and (@pallets, @kg) == (weights.size, weights.sum())
   expect distances.is_sorted()
   if @hold is some(hold) { hold.check(@lane, model, now) }
+
+  // A hold for freight goes on to list some.
+  expect not @reason[@reason.size - 1].ends_with(":")
   @check_least_load(rig, model, now)
 }
 
