@@ -25,8 +25,8 @@ None.
 16. Pallets that I don't list are numbered in their announced order.
 17. No two loads on a lane would fit together on either one's trailer, or on an empty one.
 
-The answers in rules 13 and 15 give way to rules 16 and 17, and to those below on what usual traffic
-a hold sets aside.
+The answers in rules 13 and 15 give way to rules 16 and 17, and to those below on the usual traffic
+that a hold adds, lists and sets aside.
 
 ## Other rules
 Hours
@@ -85,6 +85,10 @@ Waiting
 - "Plan again by" is when the chosen wait ends, or sooner if freight on that lane that isn't ready yet
   would have to start loading before then. It doesn't allow for other lanes. The dock is open then,
   and there's open time to load before the latest departure.
+- Usual traffic adds at most the whole pallets, of its average weight, that the load has room for as it
+  stands. Within that, it gets the room that announced freight is expected to leave.
+- A hold for freight lists the usual traffic if that's half a pallet or more, or if it would list
+  nothing else. The figure is what's expected on the lane, even if less of it would fit.
 - Two trailers never wait for the same freight. The fuller one chooses first.
 - A hold sets aside only as much of the lane's usual traffic as it counts on adding, in pallets. Each
   later trailer on the lane expects the usual traffic less all that's set aside, never below zero,

@@ -80,6 +80,10 @@ dock depart T2 A B D:1-10
 `depart T1` records the list that the latest plan printed for T1. If a trailer took something else,
 name it, as for T2.
 
+A load may also wait for its lane's *usual traffic*, which nobody has announced yet. That adds at most
+the whole pallets that the load has room for. This goes by the traffic's average weight, so a load may
+be sent although a lighter pallet would have fit, or held for one that turns out too heavy.
+
 A load is usually sent if too little more is expected. After `dock set --least-load 50`, one that uses
 under half of its trailer's positions, and under half of its weight too, is *thin*. It's held even with
 nothing expected, as long as its deadlines, urgent freight and the room on the floor allow:
@@ -192,7 +196,8 @@ which a shipment's pallet numbers clash, is refused as it's read.
 - That a plan names every urgent shipment that's on the floor or expected, and all that it says under
   "Can't be loaded yet".
 - That "Plan again by" leaves time to load the lane's freight that isn't ready yet.
-- That each trailer on a lane expects its usual traffic less what earlier holds count on.
+- That each trailer on a lane expects its usual traffic less what earlier holds count on, that this adds
+  no more than the whole pallets that fit, and that a hold for freight lists some.
 - The chances, the rate per open hour, and whether a wait is worth it. The weights are judgment, and
   not fitted to a real dock.
 - Saving: that a refused entry changes nothing, kills, power cuts, a failing disk, and two commands

@@ -190,13 +190,20 @@ fn Forecast.announced_gain(self, load: Load, tick: Size) -> Amount {
   gain
 }
 
-// Usual traffic gets the room that announced freight is expected to leave.
+// An average weight is rounded, which mustn't cost a load a pallet that fits exactly.
+const rounding_kg = 0.000_001
+
+// Usual traffic gets the room that announced freight is expected to leave. It adds at most the
+// whole pallets, of its average weight, that the load has room for.
 fn Forecast.usual_gain(self, load: Load, tick: Size, announced: Amount) -> Amount {
   usual = @usual_traffic(load, tick)
   if usual.pallets <= 0.0 { return Amount {} }
 
   kg_each = usual.kg / usual.pallets
-  pallets = min(usual.pallets, still_free(room_on(load), announced, kg_each))
+  var room = room_on(load)
+  room.kg += rounding_kg
+  whole = still_free(room, Amount {}, kg_each).floor()
+  pallets = min(min(usual.pallets, whole), still_free(room, announced, kg_each))
   Amount { pallets, kg: pallets * kg_each }
 }
 

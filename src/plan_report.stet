@@ -84,7 +84,7 @@ fn outlook_text(outlook: Outlook) -> Text {
     "  {report.pallet_count(hope.count)} of {hope.shipment}, {report.percent(hope.chance)} likely\n"
   })
 
-  if outlook.unannounced_pallets >= 0.5 {
+  if outlook.unannounced_pallets >= 0.5 or hopes.is_empty() {
     hopes.push(
       "  the lane's usual traffic, about {outlook.unannounced_pallets.to_fixed(1)} pallets not yet announced\n"
     )
