@@ -1,6 +1,7 @@
 import ./freight { Positions }
 import ./loading
 import ./lot { queue }
+import ./reliability { Outcome }
 import ./typed
 import ./samples { announced, clock, dock_with, on_floor, start, trailer, usual }
 
@@ -134,5 +135,44 @@ test "usual traffic adds what's expected, up to the whole pallets that there's r
   for tick in 0..tick_count {
     expected = F64(20 * pallets * tick) / (4.0 * 336.0)
     expect (forecast.gain(load, tick).pallets - min(expected, whole)).abs() < 0.000_001
+  }
+}
+
+type Hour = Int where 0 <= it <= 20
+type Delays = List<Hour?> where it.size <= 8
+type Amendments = List<(Hour, Hour)> where it.size <= 3
+
+// These are hours from the start. A delay of none is a no-show, and an amendment is when it's
+// entered and the time that it gives.
+test "a missed time that's moved later comes off the shipper's delays, and not a stranger's" (
+  delays: Delays,
+  first_eta: Hour,
+  amendments: Amendments,
+  now: Hour,
+) {
+  var dock = dock_with([], [announced("A", 1, "DALLAS", 1h * first_eta)])
+  dock.shippers["ACME"] = Record {
+    arrivals: delays.map(
+      delay => delay.map(hours => Outcome.after(1h * hours)) else Outcome.no_show()
+    ),
+  }
+
+  var eta = first_eta, first_missed: Hour? = none
+  for (entered, given) in amendments.sorted_by(amendment => amendment.0) {
+    if first_missed is none and eta < entered { first_missed = eta }
+    eta = given
+    dock.set_eta("A", start() + 1h * given, start() + 1h * entered)
+  }
+
+  // When it may come, in equally likely cases. A stranger's five count as two announcements.
+  move = max(eta - (first_missed else eta), 0)
+  own = delays.map(delay => delay.map(hours => eta + max(hours - move, 0)))
+  stranger: List<Int?> = [eta, eta, eta + 1, eta + 4, none]
+  cases = (own + own + own + own + own + stranger + stranger).filter(hour => (hour else now) >= now)
+
+  forecast = Forecast(dock, clock(1h * now))
+  for wait in 0..=48 {
+    share = F64(cases.count(hour => hour is some(comes) and comes <= now + wait)) / F64(cases.size)
+    expect (forecast.arrivals[4 * wait] - share).abs() < 0.000_001
   }
 }
