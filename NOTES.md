@@ -26,7 +26,8 @@ None.
 17. No two loads on a lane would fit together on either one's trailer, or on an empty one.
 
 The answers in rules 13 and 15 give way to rules 16 and 17, and to those below on the usual traffic
-that a hold adds, lists and sets aside.
+that a hold adds, lists and sets aside, and on a missed time that's moved later. Those apply with or
+without hours or a least load.
 
 ## Other rules
 Hours
@@ -123,6 +124,10 @@ Learning
   A stranger is assumed 40% on time, 60% within an hour and 80% within four, which counts as two.
 - Canceled pallets count as no-shows, and so do pallets or paperwork while over 24 hours overdue.
   Moving an arrival time after it has passed doesn't excuse the lateness.
+- When a missed time has been moved later, the *move* is from the first time missed to the latest
+  given. That shipment's chances of arriving, for a load and for the floor, count from the new time,
+  with the move taken off each of the shipper's own past delays, down to zero. What's assumed of a
+  stranger isn't shortened, and the shipper's record doesn't change.
 - A removed shipment's open announcement isn't held against its shipper. What was already learned
   from it stays.
 - Freight that isn't announced yet is expected only in open time, at the lane's rate per open hour

@@ -84,6 +84,12 @@ A load may also wait for its lane's *usual traffic*, which nobody has announced 
 the whole pallets that the load has room for. This goes by the traffic's average weight, so a load may
 be sent although a lighter pallet would have fit, or held for one that turns out too heavy.
 
+If a shipper misses a time and you enter a later one with `amend`, the plan estimates that the new time
+already allows for that much of their usual lateness. It takes the move, from the first time missed to
+the latest given, off each of their past delays, down to zero, and counts from the new time. What's
+assumed of a stranger isn't shortened. This is only an estimate of that shipment's chances, and the
+shipper's record and `shippers` don't change.
+
 A load is usually sent if too little more is expected. After `dock set --least-load 50`, one that uses
 under half of its trailer's positions, and under half of its weight too, is *thin*. It's held even with
 nothing expected, as long as its deadlines, urgent freight and the room on the floor allow:
@@ -182,8 +188,8 @@ which a shipment's pallet numbers clash, is refused as it's read.
   the inventory, each pallet's weight and the setup, and check a printed plan against the rules.
 - Which minutes are open, and counting open time. On generated hours and holidays, around changes of
   the clocks in three time zones, both match a model that goes a minute at a time.
-- That a file from before there were hours opens, and that with none entered, the answers are the same.
-- That a file from before the least load opens, and that with one of 0, the answers are the same.
+- That a file from before there were hours opens, and that with none entered, times go by the clock.
+- That a file from before the least load opens, and that one of 0 changes no answer.
 - That a thin load takes the longest wait unless another is worth it, that crowding sends it only when
   the floor leaves it no wait, and that it's judged on the trailer that it would wait on. In generated
   shifts, the wait matches the model's, and planning again when told to makes no held load late.
@@ -198,8 +204,8 @@ which a shipment's pallet numbers clash, is refused as it's read.
 - That "Plan again by" leaves time to load the lane's freight that isn't ready yet.
 - That each trailer on a lane expects its usual traffic less what earlier holds count on, that this adds
   no more than the whole pallets that fit, and that a hold for freight lists some.
-- The chances, the rate per open hour, and whether a wait is worth it. The weights are judgment, and
-  not fitted to a real dock.
+- The chances, also after a missed time is moved, the rate per open hour, and whether a wait is worth
+  it. The weights are judgment, and not fitted to a real dock.
 - Saving: that a refused entry changes nothing, kills, power cuts, a failing disk, and two commands
   at once.
 - Size: a dock with 600 shipments and 120 trailers, which is planned in under a second, with or

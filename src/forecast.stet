@@ -107,7 +107,10 @@ fn Forecast.add(edit self, shipment: Shipment, route: Route, record: Record) {
   }
 
   awaited = shipment.awaited else return
-  arrived = @chances(record.arrivals, awaited.eta)
+
+  // Past delays run from the first time missed, so a new time already allows for part of each.
+  outcomes = record.arrivals.map(outcome => outcome.shortened(awaited.postponement()))
+  arrived = @chances(outcomes, awaited.eta)
   for tick, share in arrived { @arrivals[tick] += share * F64(awaited.weights.size) }
   weights = if shipment.is_indivisible { here + awaited.weights } else { awaited.weights }
   @add_prospect(

@@ -21,6 +21,13 @@ pub fn Outcome.after(delay: Duration) -> Outcome {
 
 pub fn Outcome.no_show() -> Outcome { Outcome { expected: 1 } }
 
+// The same outcome, had it been promised for this much later.
+pub fn Outcome.shortened(self, length: Duration) -> Outcome {
+  var outcome = Outcome { expected: @expected }
+  for part in @parts { outcome.add(part.count, part.delay - length) }
+  outcome
+}
+
 fn Outcome.share(self, is_counted: fn(Duration) -> Bool) -> F64 {
   F64(@parts.sum(part => if is_counted(part.delay) { part.count } else { 0 })) / F64(@expected)
 }

@@ -25,6 +25,9 @@ pub fn Awaited.moved_to(self, eta: Moment, now: Moment) -> Awaited {
   Awaited { ..self, eta, promised: if @promised < now { @promised } else { eta } }
 }
 
+// How far it has been put off since the first time that it missed.
+pub fn Awaited.postponement(self) -> Duration { max(@eta - @promised, 0s) }
+
 pub type Shipment {
   pub readonly id: Text,
   pub readonly shipper: Text,
