@@ -68,6 +68,19 @@ if grep -E '^Cleared, but needs|Nothing more that would fit|What may still come'
   exit 1
 fi
 
+# One pallet takes the only large trailer and then moves off it, so 200 small loads become one.
+dock --file join.json init --floor 6000 > log
+dock --file join.json lane NORTH Laredo=3h > log
+dock --file join.json lane GULF Houston=8h > log
+dock --file join.json trailer LARGE --positions 5000 --kg 1000000 > log
+for trailer in $(seq 201); do dock --file join.json trailer "T$trailer" --positions 25 --kg 9000 > log; done
+dock --file join.json arrive A 1x100 --shipper Acme --to Laredo --due +3h > log
+dock --file join.json arrive B 5000x100 --shipper Acme --to Houston --due +48h > log
+dock --file join.json clear A B > log
+timeout 60 "$PROGRAM" --file join.json --at 2027-01-08T08:00 plan > joined
+[ "$(grep -cE '^(SEND NOW|HOLD) ' joined)" = 2 ]
+grep -q '^SEND NOW LARGE on lane GULF: 5000 of 5000 ' joined
+
 # Each departure applies the loading rules again, and the floor goes down by just what was listed.
 before=$(dock floor | awk 'NR == 1 { print $2 }')
 sent=$(awk '/^SEND NOW/ { total += $7 } END { print total }' plan)
