@@ -350,6 +350,21 @@ test "a trailer that's saved takes a load that leaves, if it's smaller than that
   expect trailers_used(dock) == ["T1", "T4", "T5"]
 }
 
+test "a thin load that crowding sent keeps that reason when a join lets it move again" {
+  // The last 3 pallets of B take TINY before A can, so A first moves to SMALL.
+  trailers = [
+    trailer("T1"),
+    trailer("T2", 12),
+    trailer("T3", 12),
+    trailer("SMALL", 10),
+    trailer("TINY", 6),
+  ]
+  freight = [on_floor("A", 5, "LAREDO", 10h), on_floor("B", 15, "HOUSTON", 12h)]
+  dock = with_least_load(20, dock_with(trailers, freight, 4))
+  expect (advised(dock), trailers_used(dock))
+    == (["send nothing_coming", "send crowded"], ["T1", "TINY"])
+}
+
 // No two of these fit on one trailer.
 type OverHalf = Int where 14 <= it <= 25
 type Loads = List<OverHalf> where 2 <= it.size <= 4
