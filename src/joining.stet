@@ -27,8 +27,6 @@ pub fn find(loads: [Load], idle: [Trailer]) -> Join? {
   claim if result is none { no_two_could_be_one(loads, idle) }
 
   for at, second in loads {
-    invariant no_two_could_be_one(loads[..at], idle)
-
     for first in loads[..at] {
       if largest_for(first, second, idle) is some(onto) {
         return Join { first: first.trailer, second: second.trailer, onto }

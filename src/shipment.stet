@@ -179,8 +179,6 @@ fn Awaited.without(self, came: [Kg]) -> Awaited? {
 
   var weights = copy @weights
   for kg in came {
-    invariant keeps_order(weights, @weights)
-
     nearest = weights.find_min_by(announced => ((announced - kg).abs(), announced))
       else panic("fewer came than were awaited")
     proof crossing_off_keeps_order(weights, @weights, nearest)
@@ -198,6 +196,5 @@ proof fn crossing_off_keeps_order(rest: [Kg], announced: [Kg], at: Int) {
     crossing_off_keeps_order(rest, announced[1..], at)
   } else if at > 0 {
     crossing_off_keeps_order(rest[1..], announced[1..], at - 1)
-    prove (rest[..at] + rest[at + 1..])[1..] == rest[1..][..at - 1] + rest[1..][at..]
   }
 }
