@@ -402,6 +402,9 @@ pub fn Dock.depart(edit self, trailer_id: Str, items: [Item]) -> Totals {
 
 // A finished shipment's id may be used again, so a load list that names it has to go too.
 fn Dock.forget_finished(edit self) {
+  claim departure.pallets_of(@shipments) == departure.pallets_of(old @shipments)
+  claim departure.kg_of(@shipments) == departure.kg_of(old @shipments)
+
   @shipments.retain(shipment => not shipment.is_finished())
   ids = Set.of(@shipments.map(shipment => shipment.id))
   @load_lists.retain((_, items) => items.all(item => ids.has(item.shipment)))
