@@ -3,8 +3,8 @@ import ./calendar { Calendar }
 import ./dock { Percent, Settings }
 import ./forecast { Forecast, Hope, tick_count, tick_length }
 import ./freight { Trailer }
-import ./loading { Load }
 import ./lot { Lot }
+import ./stowage { Load }
 
 pub type Advice = send(Reason) | hold(Hold)
 

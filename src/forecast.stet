@@ -2,10 +2,10 @@
 import ./calendar { Calendar }
 import ./dock { Dock, Route }
 import ./freight { Kg }
-import ./loading { Load }
 import ./lot { time_to_leave }
 import ./reliability { Record, chance }
 import ./shipment { Shipment }
+import ./stowage { Load }
 import ./traffic { Amount }
 import ./wall_clock { WallClock }
 

@@ -1,15 +1,15 @@
 import ./freight { Positions }
-import ./loading
 import ./lot { queue }
 import ./reliability { Outcome }
-import ./typed
 import ./samples { announced, clock, dock_with, on_floor, start, trailer, usual }
+import ./stowage
+import ./typed
 
 // A load with room for six more pallets, and 10,000 kg.
 fn load_and_forecast(others: [Shipment]) -> (Load, Forecast) {
   loaded = on_floor("HERE", 20, "LAREDO", 30h)
   lots = queue(dock_with([], [loaded]), clock())
-  load = loading.fill(lots, [trailer("T1")], List.filled(lots.size, none)).loads[0]
+  load = stowage.fill(lots, [trailer("T1")], List.filled(lots.size, none)).loads[0]
   (load, Forecast(dock_with([], [loaded] + others), clock()))
 }
 
@@ -128,7 +128,7 @@ test "usual traffic adds what's expected, up to the whole pallets that there's r
   (pallets, kg) = (light.0 + heavy.0, light.0 * light.1 + heavy.0 * heavy.1)
   spare_kg = fitting * kg / pallets + each(-1, 0, 1)
   rig = trailer("T1", Positions(1 + free_positions), Kg(500 + spare_kg))
-  load = loading.fill(queue(dock, clock()), [rig], [none]).loads[0]
+  load = stowage.fill(queue(dock, clock()), [rig], [none]).loads[0]
 
   whole = F64(min(free_positions, spare_kg * pallets / kg))
   forecast = Forecast(dock, clock())

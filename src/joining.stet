@@ -1,6 +1,6 @@
 // Finds two loads that should be one.
 import ./freight { Trailer }
-import ./loading { Load }
+import ./stowage { Load }
 
 spec fn could_share(one: Load, other: Load, trailer: Trailer) -> Bool {
   one.lots.all(lot => other.lots.all(beside => beside.route.lane == lot.route.lane))

@@ -1,5 +1,5 @@
 // Searches for a way to get as much of the queue onto trailers as can go, rearranging earlier lots
-// when a later one doesn't fit. It only proposes places. `loading.fill` keeps the rules, whatever
+// when a later one doesn't fit. It only proposes places. `stowage.fill` keeps the rules, whatever
 // is proposed, so nothing here needs to be trusted.
 import ./freight { Trailer }
 import ./lot { Lot }

@@ -1,14 +1,14 @@
 import random
 import ./freight { Kg, Positions }
-import ./loading
 import ./lot { queue }
 import ./samples { clock, dock_with, on_floor, trailer }
 import ./shipment { Shipment }
+import ./stowage
 
 // Returns the pallets on each trailer, and the pallets that are left.
 fn packed(trailers: [Trailer], shipments: [Shipment]) -> (List<Int>, Int) {
   lots = queue(dock_with([], shipments), clock())
-  filled = loading.fill(lots, trailers, search(lots, trailers).places())
+  filled = stowage.fill(lots, trailers, search(lots, trailers).places())
   (filled.loads.map(load => load.positions), filled.left.sum(lot => lot.pallets.size))
 }
 
@@ -104,7 +104,7 @@ test "on a small dock, a lot stays only if no arrangement takes it with those ah
     if can_all_go(going + [lot], trailers) { going.push(lot) } else { staying.push(lot) }
   }
 
-  left = loading.fill(lots, trailers, search(lots, trailers).places()).left
+  left = stowage.fill(lots, trailers, search(lots, trailers).places()).left
   expect left.map(lot => lot.shipment.id) == staying.map(lot => lot.shipment.id)
 }
 

@@ -8,9 +8,9 @@ import ./dock { Dock, Settings }
 import ./forecast { Forecast }
 import ./freight { Trailer }
 import ./joining { Join, no_two_could_be_one }
-import ./loading { Load, Loading, could_take }
 import ./lot { Lot }
 import ./packing { Packing }
+import ./stowage { Load, Stowage, could_take }
 import ./wall_clock { WallClock }
 
 // `departure` is a held load's latest departure, and any other's first chance to leave.
@@ -172,7 +172,7 @@ fn Draft.moved_down(self, dock: Dock, lots: [Lot], forecast: Forecast) -> Draft 
 
 // Joins loads until no two could be one. Returns none if no two could to begin with.
 fn Draft.joined(self, lots: [Lot], trailers: [Trailer]) -> Draft? {
-  var filled = loading.fill(lots, trailers, @packed.places()), moves = copy @moves
+  var filled = stowage.fill(lots, trailers, @packed.places()), moves = copy @moves
   var join = try find_join(filled)
   loop {
     moves.retain((id, _) => id != join.first.id and id != join.second.id)
@@ -182,7 +182,7 @@ fn Draft.joined(self, lots: [Lot], trailers: [Trailer]) -> Draft? {
       filled.places.map(place => if place == first or place == second { onto } else { place })
 
     // The trailer that's saved may take freight that had none.
-    filled = loading.fill(lots, trailers, places)
+    filled = stowage.fill(lots, trailers, places)
     join = find_join(filled) else break
   }
 
@@ -191,7 +191,7 @@ fn Draft.joined(self, lots: [Lot], trailers: [Trailer]) -> Draft? {
   Draft { packed, moves }
 }
 
-fn find_join(filled: Loading) -> Join? {
+fn find_join(filled: Stowage) -> Join? {
   joining.find(
     filled.loads.filter(load => not load.lots.is_empty()),
     filled.loads.filter(load => load.lots.is_empty()).map(load => load.trailer),
@@ -219,7 +219,7 @@ fn arrange(
   claim has_each_trailer_once(result, dock.trailers)
   claim every one: Lot { times_in(result, one) == lots.count(other => other == one) }
 
-  filled = loading.fill(lots, dock.trailers, places)
+  filled = stowage.fill(lots, dock.trailers, places)
   loads = filled.loads.filter(load => not load.lots.is_empty())
   situation = Situation { settings: dock.settings, forecast, left: filled.left, moves }
   trips = advise_all(loads, situation, dock.floor_pallets())

@@ -3,11 +3,11 @@ import unicode
 import ./advice { Hold, Outlook, Reason }
 import ./calendar { Calendar }
 import ./dock { Dock, Route }
-import ./loading { Load }
 import ./lot { Lot, Urgency, by_shipment }
 import ./plan { Plan, Trip }
 import ./report { indented }
 import ./shipment { Shipment }
+import ./stowage { Load }
 import ./wall_clock { WallClock }
 
 pub fn write(dock: Dock, advised: Plan, clock: WallClock) -> Text {

@@ -56,7 +56,7 @@ pub spec fn could_take(load: Load, lot: Lot) -> Bool {
 
 // `loads` has one for each trailer, and `left` has the lots that got none. `places` has the trailer
 // that each lot got, which may not be the one that was proposed.
-pub data Loading { loads: List<Load>, left: List<Lot>, places: List<Size?> }
+pub data Stowage { loads: List<Load>, left: List<Lot>, places: List<Size?> }
 
 // Returns the proposed trailer if it has room for the lot, and otherwise the first that has.
 fn place_for(loads: [Load], lot: Lot, proposed: Size?) -> Size? {
@@ -70,7 +70,7 @@ fn place_for(loads: [Load], lot: Lot, proposed: Size?) -> Size? {
 }
 
 // Gives each lot in turn a trailer. The claims hold whatever places are proposed.
-pub fn fill(lots: [Lot], trailers: [Trailer], proposed: [Size?]) -> Loading {
+pub fn fill(lots: [Lot], trailers: [Trailer], proposed: [Size?]) -> Stowage {
   require proposed.size == lots.size
   require every at in 1..lots.size { lots[at - 1].rank() <= lots[at].rank() }
   claim result.loads.map(load => load.trailer) == trailers
@@ -118,5 +118,5 @@ pub fn fill(lots: [Lot], trailers: [Trailer], proposed: [Size?]) -> Loading {
     }
   }
 
-  Loading { loads, left, places }
+  Stowage { loads, left, places }
 }

@@ -8,8 +8,8 @@ fn filled(trailers: [Trailer], shipments: [Shipment]) -> (List<Int>, Int) {
 
   // A proposal that can't be followed makes no difference.
   proposal: Size? = each(none, 0, 9)
-  loading = fill(lots, trailers, List.filled(lots.size, proposal))
-  (loading.loads.map(load => load.positions), loading.left.sum(lot => lot.pallets.size))
+  stowed = fill(lots, trailers, List.filled(lots.size, proposal))
+  (stowed.loads.map(load => load.positions), stowed.left.sum(lot => lot.pallets.size))
 }
 
 test "a trailer is filled to its positions or its weight, and no further" {
