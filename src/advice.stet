@@ -246,9 +246,7 @@ pub fn reason_to_send(load: Load, situation: Situation) -> Reason? {
 }
 
 fn is_stranded_beside(lot: Lot, trailer: Trailer) -> Bool {
-  lot.urgency is not :ordinary
-    and lot.pallets.size <= trailer.positions
-    and lot.kg <= trailer.max_kg
+  lot.urgency is not :ordinary and trailer.holds(lot.pallets.size, lot.kg)
 }
 
 fn most_pressing(load: Load) -> Lot {

@@ -48,6 +48,6 @@ fn largest_for(first: Load, second: Load, idle: [Trailer]) -> Trailer? {
 
   (positions, kg) = (first.positions + second.positions, first.kg + second.kg)
   ([first.trailer, second.trailer] + idle)
-    .filter(trailer => positions <= trailer.positions and kg <= trailer.max_kg)
-    .min_by(trailer => (-trailer.positions, -trailer.max_kg))
+    .filter(trailer => trailer.holds(positions, kg))
+    .max_by(trailer => trailer.size())
 }

@@ -44,24 +44,25 @@ fn Bin.emptied(self) -> Bin {
 
 fn Bin.room(self) -> (Int, Int) { (@positions, @kg) }
 
-pub type Packing {
-  // The queue as runs of lots that could stand in for each other, by the size of each run.
-  runs: List<Size>,
+type Packing {
   // Every trailer, empty, with the largest first.
   fleet: List<Bin>,
   by_lane: Map<Text, List<Bin>> = Map(),
 }
 
-pub fn search(lots: [Lot], trailers: [Trailer]) -> Packing {
+fn Packing.new(trailers: [Trailer]) -> Packing {
   var fleet = List<Bin>()
   for at, trailer in trailers {
     fleet.push(Bin { trailer: at, positions: trailer.positions, kg: trailer.max_kg })
   }
 
-  var packing = Packing {
-    runs: lots.chunks_by(lot => (lot.shipment.id[..], lot.kg)).map(run => run.size),
-    fleet: fleet.sorted_by(bin => (-bin.positions, -bin.kg)),
-  }
+  fleet.sort_with((one, other) => trailers[one.trailer].size() > trailers[other.trailer].size())
+  Packing { fleet }
+}
+
+// Returns the trailer that's proposed for each lot.
+pub fn search(lots: [Lot], trailers: [Trailer]) -> List<Size?> {
+  var packing = Packing(trailers)
 
   // Saving a trailer has its own allowance, so that it can't use up the one for saving freight.
   var saving_steps = steps_per_plan, resharing_steps = steps_per_plan
@@ -83,61 +84,24 @@ pub fn search(lots: [Lot], trailers: [Trailer]) -> Packing {
     if not is_placed { misfits.push(piece) }
   }
 
-  packing
-}
-
-// Returns the trailer that's proposed for each lot.
-pub fn Packing.places(self) -> List<Size?> {
-  var places = List<Size?>.filled(@runs.sum(), none)
-  for _, bins in @by_lane {
+  var places = List<Size?>.filled(lots.size, none)
+  for _, bins in packing.by_lane {
     for bin in bins {
       for piece in bin.pieces { places[piece.at] = bin.trailer }
     }
   }
 
-  // Pallets that are alike swap places, so that the crew looks for 1-4 and not for 1,4,7,10.
-  var first = 0
-  for size in @runs {
-    places[first..first + size].sort_by(place => (place is none, place else 0))
-    first += size
-  }
-
+  sort_alike(lots, edit places)
   places
 }
 
-// Packs the same lots again, as these places say.
-pub fn Packing.follow(edit self, lots: [Lot], places: [Size?]) {
-  @by_lane = Map()
-  for empty in @fleet {
-    var bin = copy empty
-    for at, place in places {
-      if place == bin.trailer { bin.put(Piece.of(at, lots[at])) }
-    }
-
-    first = bin.pieces.first() else continue
-    @by_lane.get_or_insert(lots[first.at].route.lane, []).push(bin)
+// Pallets that are alike swap places, so that the crew looks for 1-4 and not for 1,4,7,10.
+pub fn sort_alike(lots: [Lot], edit places: List<Size?>) {
+  var first = 0
+  for alike in lots.chunks_by(lot => (lot.shipment.id[..], lot.kg)) {
+    places[first..first + alike.size].sort_by(place => (place is none, place else 0))
+    first += alike.size
   }
-}
-
-// Moves a trailer's load to the smallest idle trailer that holds it, if that's a smaller one, and
-// returns it.
-pub fn Packing.shrink(edit self, trailer: Size) -> Size? {
-  idle = @idle()
-  for _, edit bins in @by_lane {
-    edit bin = bins.first_where(loaded => loaded.trailer == trailer) else continue
-    need = Need.of(bin.pieces)
-    var smaller = idle
-        .filter(other => other.positions >= need.positions and other.kg >= need.kg)
-        .min_by(other => other.room())
-      else return none
-    if smaller.room() >= bin.emptied().room() { return none }
-
-    for piece in bin.pieces { smaller.put(piece) }
-    bin = smaller
-    return bin.trailer
-  }
-
-  none
 }
 
 fn Packing.idle(self) -> List<Bin> {

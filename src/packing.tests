@@ -8,7 +8,7 @@ import ./stowage
 // Returns the pallets on each trailer, and the pallets that are left.
 fn packed(trailers: [Trailer], shipments: [Shipment]) -> (List<Int>, Int) {
   lots = queue(dock_with([], shipments), clock())
-  filled = stowage.fill(lots, trailers, search(lots, trailers).places())
+  filled = stowage.fill(lots, trailers, search(lots, trailers))
   (filled.loads.map(load => load.positions), filled.left.sum(lot => lot.pallets.size))
 }
 
@@ -44,7 +44,7 @@ test "a shipment that has to be split is split into runs of numbers" {
     on_floor("HEAVY", 26, "LAREDO", 1h, kg: 1200),
     on_floor("LIGHT", 26, "LAREDO", 2h, kg: 300),
   ]
-  places = search(queue(dock_with([], shipments), clock()), [trailer("T1"), trailer("T2")]).places()
+  places = search(queue(dock_with([], shipments), clock()), [trailer("T1"), trailer("T2")])
   expect places.chunks_by(place => place).size == 4
 }
 
@@ -104,7 +104,7 @@ test "on a small dock, a lot stays only if no arrangement takes it with those ah
     if can_all_go(going + [lot], trailers) { going.push(lot) } else { staying.push(lot) }
   }
 
-  left = stowage.fill(lots, trailers, search(lots, trailers).places()).left
+  left = stowage.fill(lots, trailers, search(lots, trailers)).left
   expect left.map(lot => lot.shipment.id) == staying.map(lot => lot.shipment.id)
 }
 

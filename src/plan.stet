@@ -9,7 +9,7 @@ import ./forecast { Forecast }
 import ./freight { Trailer }
 import ./joining { Join, no_two_could_be_one }
 import ./lot { Lot }
-import ./packing { Packing }
+import ./packing
 import ./stowage { Load, Stowage, could_take }
 import ./wall_clock { WallClock }
 
@@ -133,10 +133,10 @@ pub fn make(dock: Dock, clock: WallClock) -> Plan {
   forecast = Forecast(dock, clock)
 
   // This ends, since each round saves a trailer, or else loads more pressing freight.
-  var draft = Draft { packed: packing.search(lots, dock.trailers) }
+  var draft = Draft { places: packing.search(lots, dock.trailers) }
   loop {
     moved = draft.moved_down(dock, lots, forecast)
-    plan = arrange(dock, lots, moved.packed.places(), forecast, moved.moves)
+    plan = arrange(dock, lots, moved.places, forecast, moved.moves)
     prove every trip in plan.trips {
       every one in trip.load.lots { times_in(plan, one) > 0 and lots.has(one) }
     }
@@ -151,44 +151,73 @@ pub fn make(dock: Dock, clock: WallClock) -> Plan {
 }
 
 // Where each lot is to go, and the moves that put loads there, by the trailer that each is now on.
-data Draft { packed: Packing, moves: Map<Text, Move> = Map() }
+data Draft { places: List<Size?>, moves: Map<Text, Move> = Map() }
 
 // Loads start on the largest trailers, where they have the most to gain by waiting. Those that
 // leave anyway then move to the smallest that will do, which keeps the large ones for later.
 fn Draft.moved_down(self, dock: Dock, lots: [Lot], forecast: Forecast) -> Draft {
-  var packed = copy @packed, moves = copy @moves
-  for trip in arrange(dock, lots, packed.places(), forecast, moves).trips {
+  var places = copy @places, moves = copy @moves
+  for trip in arrange(dock, lots, places, forecast, moves).trips {
     :send(reason) = trip.advice else continue
     from = trip.load.trailer
-    if packed.shrink(place_of(from, dock.trailers)) is some(to) {
-      // A load that moves again is still judged by where it began.
-      move = moves.swap_remove(from.id) else Move { from, reason }
-      moves[dock.trailers[to].id] = move
+    at = place_of(from, dock.trailers)
+    to = smaller_for(at, places, lots, dock.trailers) else continue
+    for edit place in places {
+      if place == at { place = to }
+    }
+
+    // A load that moves again is still judged by where it began.
+    move = moves.swap_remove(from.id) else Move { from, reason }
+    moves[dock.trailers[to].id] = move
+  }
+
+  packing.sort_alike(lots, edit places)
+  Draft { places, moves }
+}
+
+// Returns the smallest idle trailer that holds what's placed on `from`, if that's a smaller one.
+fn smaller_for(from: Size, places: [Size?], lots: [Lot], trailers: [Trailer]) -> Size? {
+  var is_idle = List.filled(trailers.size, true), pallets = 0, kg = 0
+  for index, place in places {
+    at = place else continue
+    is_idle[at] = false
+    if at == from {
+      pallets += lots[index].pallets.size
+      kg += lots[index].kg
     }
   }
 
-  Draft { packed, moves }
+  if is_idle[from] { return none }
+
+  var smallest = from
+  for at, trailer in trailers {
+    if is_idle[at] and trailer.holds(pallets, kg) and trailer.size() < trailers[smallest].size() {
+      smallest = at
+    }
+  }
+
+  if smallest == from { none } else { smallest }
 }
 
 // Joins loads until no two could be one. Returns none if no two could to begin with.
 fn Draft.joined(self, lots: [Lot], trailers: [Trailer]) -> Draft? {
-  var filled = stowage.fill(lots, trailers, @packed.places()), moves = copy @moves
+  var filled = stowage.fill(lots, trailers, @places), moves = copy @moves
   var join = try find_join(filled)
   loop {
     moves.retain((id, _) => id != join.first.id and id != join.second.id)
     (first, second) = (place_of(join.first, trailers), place_of(join.second, trailers))
     onto = place_of(join.onto, trailers)
-    places =
+    proposed =
       filled.places.map(place => if place == first or place == second { onto } else { place })
 
     // The trailer that's saved may take freight that had none.
-    filled = stowage.fill(lots, trailers, places)
+    filled = stowage.fill(lots, trailers, proposed)
     join = find_join(filled) else break
   }
 
-  var packed = copy @packed
-  packed.follow(lots, filled.places)
-  Draft { packed, moves }
+  var places = filled.places
+  packing.sort_alike(lots, edit places)
+  Draft { places, moves }
 }
 
 fn find_join(filled: Stowage) -> Join? {
