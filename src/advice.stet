@@ -4,6 +4,7 @@ import ./dock { Percent, Settings }
 import ./forecast { Forecast, Hope, tick_count, tick_length }
 import ./freight { Trailer }
 import ./lot { Lot }
+import ./moves { Moves }
 import ./stowage { Load }
 
 pub type Advice = send(Reason) | hold(Hold)
@@ -47,17 +48,12 @@ const points_for_all_the_slack = 20.0
 // keeping a pallet costs as much as adding one to the trailer gains.
 const comfortable_floor = 0.7
 
-// A load was to be sent for this reason, and so has moved down from the trailer that it would wait
-// on.
-pub data Move { from: Trailer, reason: Reason }
-
 pub data Situation {
   settings: Settings,
   forecast: Forecast,
   // The cleared freight that has no trailer.
   left: List<Lot>,
-  // These go by the id of the trailer that each load has moved to.
-  moves: Map<Text, Move>,
+  moves: Moves,
 }
 
 // True if waiting until `latest` makes none of the load late, and keeps the trailer from no freight
@@ -82,7 +78,7 @@ pub spec fn leaves_time_to_load(
     and calendar.is_dock_open(hold.look_again)
 }
 
-// This is kept apart from `is_thin_on`, so that a slip there can't change the claims too.
+// This is kept apart from `moves.is_thin_on`, so that a slip there can't change the claims too.
 pub spec fn uses_less_than(percent: Int, load: Load) -> Bool {
   load.positions * 100 < load.trailer.positions * percent
     and load.kg * 100 < load.trailer.max_kg * percent
@@ -94,14 +90,13 @@ pub spec fn follows_least_load(
   given: Advice,
   load: Load,
   settings: Settings,
-  moves: Map<Text, Move>,
+  moves: Moves,
 ) -> Bool {
   match given {
     :hold(hold) => if hold.purpose is :least_load(percent) {
       percent == settings.least_load and uses_less_than(percent, load)
     }
-    :send(reason) => if uses_less_than(settings.least_load, load)
-        and not moves.has(load.trailer.id) {
+    :send(reason) => if uses_less_than(settings.least_load, load) and not moves.has_moved(load) {
       reason is :late(_) | :deadline(_) | :trailers_short(_) | :crowded
     }
   }
@@ -171,28 +166,9 @@ fn choose_wait(
     return (tick, :freight(outlook))
   }
 
-  if not is_thin(load, situation) { return none }
-  (try ticks_until(situation, latest).last(), :least_load(situation.settings.least_load))
-}
-
-// A trailer with fewer positions may carry more weight, but moving to it doesn't make a load thin.
-fn is_thin(load: Load, situation: Situation) -> Bool {
-  judged_on = situation.moves.get(load.trailer.id)?.from else load.trailer
-  is_thin_on(judged_on, load, situation.settings)
-    and is_thin_on(load.trailer, load, situation.settings)
-}
-
-fn is_thin_on(trailer: Trailer, load: Load, settings: Settings) -> Bool {
-  100 * load.positions < settings.least_load * trailer.positions
-    and 100 * load.kg < settings.least_load * trailer.max_kg
-}
-
-// Only the floor kept such a load from being held, however well it fills the trailer that it has
-// now.
-fn was_thin_and_crowded_out(load: Load, situation: Situation) -> Bool {
-  situation.moves.get(load.trailer.id) is some(move)
-    and move.reason is :crowded
-    and is_thin_on(move.from, load, situation.settings)
+  least_load = situation.settings.least_load
+  if situation.moves.thinness(load, least_load) is not :thin { return none }
+  (try ticks_until(situation, latest).last(), :least_load(least_load))
 }
 
 // Freight that becomes ready during the wait may have to leave before it ends.
@@ -226,7 +202,9 @@ pub fn reason_to_send(load: Load, situation: Situation) -> Reason? {
   now = situation.forecast.now
   tightest = most_pressing(load)
   if tightest.leave_by < now { return :late(tightest.shipment.id) }
-  if was_thin_and_crowded_out(load, situation) { return :crowded }
+
+  thinness = situation.moves.thinness(load, situation.settings.least_load)
+  if thinness is :crowded_out { return :crowded }
   if load.positions == load.trailer.positions or load.kg == load.trailer.max_kg { return :full }
 
   ticks = ticks_until(situation, tightest.leave_by)
@@ -236,7 +214,7 @@ pub fn reason_to_send(load: Load, situation: Situation) -> Reason? {
     return :trailers_short(stranded.shipment.id)
   }
 
-  if is_thin(load, situation) { return none }
+  if thinness is :thin { return none }
   if best_wait(load, situation, tightest.leave_by, none) is not none { return none }
 
   last_tick = ticks[ticks.size - 1]

@@ -1,6 +1,6 @@
 // Decides what each trailer should carry, and which should leave at once.
 import ./advice {
-  Advice, Move, Situation, follows_least_load, is_safe_to_hold, leaves_time_to_load, uses_less_than,
+  Advice, Situation, follows_least_load, is_safe_to_hold, leaves_time_to_load, uses_less_than,
 }
 import ./calendar { Calendar }
 import ./departure { Item }
@@ -9,6 +9,7 @@ import ./forecast { Forecast }
 import ./freight { Trailer }
 import ./joining { Join, no_two_could_be_one }
 import ./lot { Lot }
+import ./moves { Moves }
 import ./packing
 import ./stowage { Load, Stowage, could_take }
 import ./wall_clock { WallClock }
@@ -150,8 +151,8 @@ pub fn make(dock: Dock, clock: WallClock) -> Plan {
   }
 }
 
-// Where each lot is to go, and the moves that put loads there, by the trailer that each is now on.
-data Draft { places: List<Size?>, moves: Map<Text, Move> = Map() }
+// Where each lot is to go, and the moves that put loads there.
+data Draft { places: List<Size?>, moves: Moves = Moves() }
 
 // Loads start on the largest trailers, where they have the most to gain by waiting. Those that
 // leave anyway then move to the smallest that will do, which keeps the large ones for later.
@@ -166,9 +167,7 @@ fn Draft.moved_down(self, dock: Dock, lots: [Lot], forecast: Forecast) -> Draft 
       if place == at { place = to }
     }
 
-    // A load that moves again is still judged by where it began.
-    move = moves.swap_remove(from.id) else Move { from, reason }
-    moves[dock.trailers[to].id] = move
+    moves.record(from, dock.trailers[to], is_for_crowding: reason is :crowded)
   }
 
   packing.sort_alike(lots, edit places)
@@ -204,7 +203,8 @@ fn Draft.joined(self, lots: [Lot], trailers: [Trailer]) -> Draft? {
   var filled = stowage.fill(lots, trailers, @places), moves = copy @moves
   var join = try find_join(filled)
   loop {
-    moves.retain((id, _) => id != join.first.id and id != join.second.id)
+    moves.forget(join.first)
+    moves.forget(join.second)
     (first, second) = (place_of(join.first, trailers), place_of(join.second, trailers))
     onto = place_of(join.onto, trailers)
     proposed =
@@ -231,13 +231,7 @@ fn place_of(trailer: Trailer, trailers: [Trailer]) -> Size {
   trailers.find(trailer) else panic("it's the dock's trailer")
 }
 
-fn arrange(
-  dock: Dock,
-  lots: [Lot],
-  places: [Size?],
-  forecast: Forecast,
-  moves: Map<Text, Move>,
-) -> Plan {
+fn arrange(dock: Dock, lots: [Lot], places: [Size?], forecast: Forecast, moves: Moves) -> Plan {
   claim holds_are_safe(result.trips, result.left, forecast.calendar, forecast.now, dock.settings)
     and nothing_is_passed_over(result)
   claim departures_are_possible(result.trips, forecast.calendar, forecast.now)
