@@ -36,6 +36,18 @@ pub data Outlook { tick: Size, extra_pallets: F64, hopes: List<Hope>, unannounce
 // What sets a held load's latest departure.
 pub type Limit = shipment(Text) | floor
 
+// `departure` is a held load's latest departure, and any other's first chance to leave.
+pub data Trip { load: Load, advice: Advice, departure: Moment }
+
+pub fn Trip.new(load: Load, given: Advice, forecast: Forecast) -> Trip {
+  departure = match given {
+    :send(_) => forecast.calendar.first_chance(load.lane(), forecast.now)
+    :hold(hold) => hold.latest
+  }
+
+  Trip { load, advice: given, departure }
+}
+
 // Waiting is weighed in points, where a point is one percent of a trailer's capacity.
 const points_to_hold_at_all = 3.0
 

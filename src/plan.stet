@@ -1,30 +1,17 @@
 // Decides what each trailer should carry, and which should leave at once.
 import ./advice {
-  Advice, Situation, follows_least_load, is_safe_to_hold, leaves_time_to_load, uses_less_than,
+  Situation, Trip, follows_least_load, is_safe_to_hold, leaves_time_to_load, uses_less_than,
 }
 import ./calendar { Calendar }
 import ./departure { Item }
 import ./dock { Dock, Settings }
+import ./draft { Draft }
 import ./forecast { Forecast }
 import ./freight { Trailer }
-import ./joining { Join, no_two_could_be_one }
+import ./joining { no_two_could_be_one }
 import ./lot { Lot }
-import ./moves { Moves }
-import ./packing
-import ./stowage { Load, Stowage, could_take }
+import ./stowage { Load, could_take }
 import ./wall_clock { WallClock }
-
-// `departure` is a held load's latest departure, and any other's first chance to leave.
-pub data Trip { load: Load, advice: Advice, departure: Moment }
-
-fn Trip.new(load: Load, given: Advice, forecast: Forecast) -> Trip {
-  departure = match given {
-    :send(_) => forecast.calendar.first_chance(load.lane(), forecast.now)
-    :hold(hold) => hold.latest
-  }
-
-  Trip { load, advice: given, departure }
-}
 
 // `left` is the freight that's ready but has no trailer, and `idle` the trailers with no freight.
 pub data Plan { trips: List<Trip>, left: List<Lot>, idle: List<Trailer> }
@@ -134,121 +121,47 @@ pub fn make(dock: Dock, clock: WallClock) -> Plan {
   forecast = Forecast(dock, clock)
 
   // This ends, since each round saves a trailer, or else loads more pressing freight.
-  var draft = Draft { places: packing.search(lots, dock.trailers) }
+  var draft = Draft(lots, dock.trailers)
   loop {
-    moved = draft.moved_down(dock, lots, forecast)
-    plan = arrange(dock, lots, moved.places, forecast, moved.moves)
+    unmoved = arrange(dock, lots, draft, forecast)
+    var moved = copy draft
+    moved.move_down(unmoved.trips, lots, dock.trailers)
+    plan = arrange(dock, lots, moved, forecast)
     prove every trip in plan.trips {
       every one in trip.load.lots { times_in(plan, one) > 0 and lots.has(one) }
     }
 
-    if joining.find(plan.trips.map(trip => trip.load), plan.idle) is none { return plan }
+    if not plan.has_loads_to_join() { return plan }
 
     // Joining two loads can change which others leave, so the moves stand only if it needs them.
-    draft = draft.joined(lots, dock.trailers)
-      else moved.joined(lots, dock.trailers)
-      else panic("the plan has two loads to join")
+    if not unmoved.has_loads_to_join() { draft = moved }
+    draft.join_loads(lots, dock.trailers)
   }
 }
 
-// Where each lot is to go, and the moves that put loads there.
-data Draft { places: List<Size?>, moves: Moves = Moves() }
-
-// Loads start on the largest trailers, where they have the most to gain by waiting. Those that
-// leave anyway then move to the smallest that will do, which keeps the large ones for later.
-fn Draft.moved_down(self, dock: Dock, lots: [Lot], forecast: Forecast) -> Draft {
-  var places = copy @places, moves = copy @moves
-  for trip in arrange(dock, lots, places, forecast, moves).trips {
-    :send(reason) = trip.advice else continue
-    from = trip.load.trailer
-    at = place_of(from, dock.trailers)
-    to = smaller_for(at, places, lots, dock.trailers) else continue
-    for edit place in places {
-      if place == at { place = to }
-    }
-
-    moves.record(from, dock.trailers[to], is_for_crowding: reason is :crowded)
-  }
-
-  packing.sort_alike(lots, edit places)
-  Draft { places, moves }
+fn Plan.has_loads_to_join(self) -> Bool {
+  joining.find(@trips.map(trip => trip.load), @idle) is not none
 }
 
-// Returns the smallest idle trailer that holds what's placed on `from`, if that's a smaller one.
-fn smaller_for(from: Size, places: [Size?], lots: [Lot], trailers: [Trailer]) -> Size? {
-  var is_idle = List.filled(trailers.size, true), pallets = 0, kg = 0
-  for index, place in places {
-    at = place else continue
-    is_idle[at] = false
-    if at == from {
-      pallets += lots[index].pallets.size
-      kg += lots[index].kg
-    }
-  }
-
-  if is_idle[from] { return none }
-
-  var smallest = from
-  for at, trailer in trailers {
-    if is_idle[at] and trailer.holds(pallets, kg) and trailer.size() < trailers[smallest].size() {
-      smallest = at
-    }
-  }
-
-  if smallest == from { none } else { smallest }
-}
-
-// Joins loads until no two could be one. Returns none if no two could to begin with.
-fn Draft.joined(self, lots: [Lot], trailers: [Trailer]) -> Draft? {
-  var filled = stowage.fill(lots, trailers, @places), moves = copy @moves
-  var join = try find_join(filled)
-  loop {
-    moves.forget(join.first)
-    moves.forget(join.second)
-    (first, second) = (place_of(join.first, trailers), place_of(join.second, trailers))
-    onto = place_of(join.onto, trailers)
-    proposed =
-      filled.places.map(place => if place == first or place == second { onto } else { place })
-
-    // The trailer that's saved may take freight that had none.
-    filled = stowage.fill(lots, trailers, proposed)
-    join = find_join(filled) else break
-  }
-
-  var places = filled.places
-  packing.sort_alike(lots, edit places)
-  Draft { places, moves }
-}
-
-fn find_join(filled: Stowage) -> Join? {
-  joining.find(
-    filled.loads.filter(load => not load.lots.is_empty()),
-    filled.loads.filter(load => load.lots.is_empty()).map(load => load.trailer),
-  )
-}
-
-fn place_of(trailer: Trailer, trailers: [Trailer]) -> Size {
-  trailers.find(trailer) else panic("it's the dock's trailer")
-}
-
-fn arrange(dock: Dock, lots: [Lot], places: [Size?], forecast: Forecast, moves: Moves) -> Plan {
+// Loads the trailers as the draft proposes, and says whether to send or hold each.
+fn arrange(dock: Dock, lots: [Lot], draft: Draft, forecast: Forecast) -> Plan {
   claim holds_are_safe(result.trips, result.left, forecast.calendar, forecast.now, dock.settings)
     and nothing_is_passed_over(result)
   claim departures_are_possible(result.trips, forecast.calendar, forecast.now)
   claim every trip in result.trips {
-    follows_least_load(trip.advice, trip.load, dock.settings, moves)
+    follows_least_load(trip.advice, trip.load, dock.settings, draft.moves)
   }
 
   claim has_each_trailer_once(result, dock.trailers)
   claim every one: Lot { times_in(result, one) == lots.count(other => other == one) }
 
-  filled = stowage.fill(lots, dock.trailers, places)
-  loads = filled.loads.filter(load => not load.lots.is_empty())
-  situation = Situation { settings: dock.settings, forecast, left: filled.left, moves }
+  stowed = stowage.fill(lots, dock.trailers, draft.places)
+  (loads, idle) = stowed.loaded_and_idle()
+  situation = Situation { settings: dock.settings, forecast, left: stowed.left, moves: draft.moves }
   trips = advise_all(loads, situation, dock.floor_pallets())
   prove every one: Lot {
     loads.sum(load => load.lots.count(other => other == one))
-      == filled.loads.sum(load => load.lots.count(other => other == one))
+      == stowed.loads.sum(load => load.lots.count(other => other == one))
   }
 
   prove every one: Lot {
@@ -256,12 +169,12 @@ fn arrange(dock: Dock, lots: [Lot], places: [Size?], forecast: Forecast, moves: 
       == loads.sum(load => load.lots.count(other => other == one))
   }
 
-  empty = filled.loads.filter(load => load.lots.is_empty())
-  prove is_permutation(trips.map(trip => trip.load) + empty, filled.loads)
-  proof permutation_map(trips.map(trip => trip.load) + empty, filled.loads, load => load.trailer)
+  spec empty = stowed.loads.filter(load => load.lots.is_empty())
+  prove is_permutation(trips.map(trip => trip.load) + empty, stowed.loads)
+  proof permutation_map(trips.map(trip => trip.load) + empty, stowed.loads, load => load.trailer)
   prove (trips.map(trip => trip.load) + empty).map(load => load.trailer)
     == trips.map(trip => trip.load.trailer) + empty.map(load => load.trailer)
-  Plan { trips, left: filled.left, idle: empty.map(load => load.trailer) }
+  Plan { trips, left: stowed.left, idle }
 }
 
 // The loads that leave whatever the floor is like make room first. The rest are judged from the

@@ -1,10 +1,10 @@
 // Words a plan for the dispatcher and the loading crew.
 import unicode
-import ./advice { Hold, Outlook, Reason }
+import ./advice { Hold, Outlook, Reason, Trip }
 import ./calendar { Calendar }
 import ./dock { Dock, Route }
 import ./lot { Lot, Urgency, by_shipment }
-import ./plan { Plan, Trip }
+import ./plan { Plan }
 import ./report { indented }
 import ./shipment { Shipment }
 import ./stowage { Load }

@@ -58,6 +58,14 @@ pub spec fn could_take(load: Load, lot: Lot) -> Bool {
 // that each lot got, which may not be the one that was proposed.
 pub data Stowage { loads: List<Load>, left: List<Lot>, places: List<Size?> }
 
+// Returns the loads that have freight, and the trailers that have none.
+pub fn Stowage.loaded_and_idle(self) -> (List<Load>, List<Trailer>) {
+  (
+    @loads.filter(load => not load.lots.is_empty()),
+    @loads.filter(load => load.lots.is_empty()).map(load => load.trailer),
+  )
+}
+
 // Returns the proposed trailer if it has room for the lot, and otherwise the first that has.
 fn place_for(loads: [Load], lot: Lot, proposed: Size?) -> Size? {
   claim if result is some(chosen) { chosen < loads.size and loads[chosen].can_add(lot) }
