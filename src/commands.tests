@@ -15,6 +15,10 @@ pub fn run_all(commands: [Str]) {
   for command in commands { _ = ok(command) }
 }
 
+pub fn run_all_at(time: Str, commands: [Str]) {
+  for command in commands { _ = ok("--at {time} {command}") }
+}
+
 // Runs a command that has to be refused without changing anything, and returns the reason.
 pub fn refused(command: Str) -> Text {
   before = scenarios.read_file("dock.json")

@@ -1,6 +1,6 @@
 // These tests run the real main on a simulated machine.
 import server/scenarios { check_all_or_nothing, check_concurrent, run_command }
-import ./commands { ok, refused, run_all }
+import ./commands { ok, refused, run_all, run_all_at }
 import ./dispatcher { Action, Dispatcher }
 import ./dock { Percent }
 import ./model { Booking, Rig }
@@ -484,7 +484,7 @@ test "canceling a divisible shipment, or one with nothing here, withdraws no cle
 test "a plan lists each load in unloading order, and what stays behind" with scenarios {
   with_dock(() => {
     expect ok("plan").ends_with("\nNothing is ready to load.\n")
-    for command in [
+    run_all([
       "trailer T1 --positions 10 --kg 9000",
       "trailer T2 --positions 1 --kg 100",
       "arrive FAR 4x500 --shipper Acme --to Dallas --due 17:15",
@@ -495,9 +495,7 @@ test "a plan lists each load in unloading order, and what stays behind" with sce
       "announce HALF 4x400 --shipper Acme --to Laredo --eta 07:00 --due +48h --indivisible",
       "arrive HALF 2x400",
       "clear FAR NEAR MID BIG HALF",
-    ] {
-      _ = ok(command)
-    }
+    ])
 
     expect ok("plan") == """
       Plan for Fri 8 Jan 08:00
@@ -622,16 +620,14 @@ test "freight that's expected in time is listed only if it's urgent" with scenar
 // Two trailers of 10 positions and 5,000 kg, and cleared shipments A, B and C on lane I35.
 fn with_freight(scene: fn()) {
   with_dock(() => {
-    for command in [
+    run_all([
       "trailer T1 --positions 10 --kg 5000",
       "trailer T2 --positions 10 --kg 5000",
       "arrive A 12x100 --shipper Acme --to Laredo --due 20:00",
       "arrive B 4x1000 --shipper Acme --to Dallas --due +48h --indivisible",
       "arrive C 2x1000 --shipper Acme --to Dallas --due +72h",
       "clear A B C",
-    ] {
-      _ = ok(command)
-    }
+    ])
 
     scene()
   })
@@ -734,7 +730,7 @@ test "each shipper is judged on what became of their announcements" with scenari
       _ = ok("announce {name} 4x400 --shipper {name} --to Austin --eta 10:00 --due +99h")
     }
 
-    for command in [
+    run_all([
       "clear PROMPT",
       "arrive PROMPT",
       "arrive SHORT 2x400",
@@ -747,9 +743,7 @@ test "each shipper is judged on what became of their announcements" with scenari
       "--at 2027-01-08T20:00 arrive WARNED",
       "--at 2027-01-08T20:00 arrive STALLED",
       "--at 2027-01-08T21:00 clear SLOW WARNED STALLED PROMPT",
-    ] {
-      _ = ok(command)
-    }
+    ])
 
     expect ok("--at 2027-01-09T12:00 shippers") == """
       The chance that announced freight turns up, and that its paperwork then clears:
@@ -809,14 +803,12 @@ test "a load still waits for a late shipper once the new arrival time is entered
 
 test "a held load has a latest departure, and leaves once it has filled" with scenarios {
   with_dock(() => {
-    for command in [
+    run_all([
       "trailer T1 --positions 26 --kg 20000",
       "arrive A 10x500 --shipper Acme --to Dallas --due 2027-01-09T06:00",
       "announce B 16x400 --shipper Vidrio --to Austin --eta 10:00 --due +48h",
       "clear A B",
-    ] {
-      _ = ok(command)
-    }
+    ])
 
     expect ok("plan") == """
       Plan for Fri 8 Jan 08:00
@@ -906,45 +898,18 @@ test "with no --at, a plan is for this minute, in TZ's time zone" with scenarios
   })
 }
 
-test "on a busy lane, a small load waits although nothing is announced" with scenarios {
+// Each of these stops got these pallets on 7 days of the last two weeks, which are 336 hours.
+fn with_busy_lanes(stops: [Str], daily_pallets: Str, scene: fn()) {
   with_dock(() => {
     for day in 1..=7 {
-      at = "--at 2027-01-0{day}T09:00"
-      _ = ok("{at} arrive S 52x300 --shipper Acme --to Dallas --due +48h")
-      _ = ok("{at} clear S")
-      for half in ["1-26", "27-52"] {
-        _ = ok("{at} trailer T --positions 26 --kg 20000")
-        _ = ok("{at} depart T S:{half}")
+      for stop in stops {
+        run_all_at("2027-01-0{day}T09:00", [
+          "arrive H {daily_pallets} --shipper Acme --to {stop} --due +48h",
+          "clear H",
+          "trailer X --positions 1000 --kg 1000000",
+          "depart X H",
+        ])
       }
-    }
-
-    for command in [
-      "trailer T1 --positions 26 --kg 20000",
-      "trailer T2 --positions 26 --kg 20000",
-      "arrive BUSY 4x500 --shipper Acme --to Dallas --due +72h",
-      "arrive QUIET 4x500 --shipper Acme --to Houston --due +72h",
-      "clear BUSY QUIET",
-    ] {
-      _ = ok(command)
-    }
-
-    printed = ok("plan")
-    expect printed.contains("SEND NOW T2 on lane GULF") and printed.contains("HOLD T1 on lane I35")
-    expect printed.contains("the lane's usual traffic, about 22.2 pallets not yet announced")
-  })
-}
-
-// Each of these stops got these pallets in the last two weeks, which is 336 hours.
-fn with_busy_lanes(stops: [Str], pallets: Str, scene: fn()) {
-  with_dock(() => {
-    for stop in stops {
-      at = "--at 2027-01-01T09:00"
-      run_all([
-        "{at} arrive H {pallets} --shipper Acme --to {stop} --due +48h",
-        "{at} clear H",
-        "{at} trailer X --positions 1000 --kg 1000000",
-        "{at} depart X H",
-      ])
     }
 
     run_all([
@@ -956,9 +921,23 @@ fn with_busy_lanes(stops: [Str], pallets: Str, scene: fn()) {
   })
 }
 
+test "on a busy lane, a small load waits although nothing is announced" with scenarios {
+  with_busy_lanes(["Dallas"], "52x300", () => {
+    run_all([
+      "set --floor 100",
+      "arrive BUSY 4x500 --shipper Acme --to Dallas --due +72h",
+      "arrive QUIET 4x500 --shipper Acme --to Houston --due +72h",
+      "clear BUSY QUIET",
+    ])
+    printed = ok("plan")
+    expect printed.contains("SEND NOW T2 on lane GULF") and printed.contains("HOLD T1 on lane I35")
+    expect printed.contains("the lane's usual traffic, about 22.2 pallets not yet announced")
+  })
+}
+
 test "on a busy lane, a second load waits for the traffic that the first has no room for"
     with scenarios {
-  with_busy_lanes(["Dallas"], "308x500", () => {
+  with_busy_lanes(["Dallas"], "44x500", () => {
     run_all([
       "arrive A 22x500 --shipper Acme --to Dallas --due +72h --indivisible",
       "arrive B 6x500 --shipper Acme --to Dallas --due +76h --indivisible",
@@ -988,7 +967,7 @@ test "on a busy lane, a second load waits for the traffic that the first has no 
 
 test "a load waits only for the whole pallets of usual traffic that it has room for"
     with scenarios {
-  with_busy_lanes(["Dallas", "Houston"], "308x1500", () => {
+  with_busy_lanes(["Dallas", "Houston"], "44x1500", () => {
     run_all([
       "arrive A 13x1430 --shipper Acme --to Dallas --due +72h",
       "arrive B 13x1400 --shipper Acme --to Houston --due +72h",
@@ -1016,7 +995,7 @@ test "a load waits only for the whole pallets of usual traffic that it has room 
 
 test "a hold lists under half a pallet of usual traffic only if it would list nothing else"
     with scenarios {
-  with_busy_lanes(["Dallas"], "280x2000", () => {
+  with_busy_lanes(["Dallas"], "40x2000", () => {
     run_all(["arrive A 1x500 --shipper Acme --to Dallas --due 19:00", "clear A"])
     expect ok("plan").contains(
       "about 0.4 pallets:\n    the lane's usual traffic, about 0.4 pallets not yet announced\n  Unload"
@@ -1162,7 +1141,8 @@ test "undo reaches past a plan, and brings back no load list that the plan repla
 // GULF's crossing from Friday at 16:00.
 fn with_long_weekend(scene: fn()) {
   with_no_dock(() => {
-    for entry in [
+    // This is three weeks earlier, so it's not in the lanes' usual traffic.
+    run_all([
       "init --floor 120",
       "lane I35 Laredo=3h Dallas=10h",
       "lane Gulf Houston=8h",
@@ -1172,18 +1152,14 @@ fn with_long_weekend(scene: fn()) {
       "arrive A 10x500 --shipper Acme --to Dallas --due 2027-02-03T14:00",
       "arrive C 9x700 --shipper Motores --to Houston --due 2027-02-01T12:00",
       "clear A C",
-    ] {
-      _ = ok(entry)  // This is three weeks earlier, so it's not in the lanes' usual traffic.
-    }
+    ])
 
-    for entry in [
+    run_all_at("2027-01-29T09:00", [
       "announce D 12x400 --shipper Vidrio --to Laredo --eta 2027-02-02T09:00 --due 2027-02-05T12:00",
       "clear D",
       "arrive E 4x500 --shipper Acme --to ElPaso --due 2027-02-02T17:30",
       "arrive F 2x300 --shipper Acme --to ElPaso --due 2027-02-02T17:31",
-    ] {
-      _ = ok("--at 2027-01-29T09:00 {entry}")
-    }
+    ])
 
     expect ok("hours Mon-Fri=06:00-20:00 Sat=08:00-13:00")
       == "Dock hours: Mon-Fri=06:00-20:00 Sat=08:00-13:00.\n"
@@ -1328,7 +1304,7 @@ test "a dispatcher is told to plan again while the dock is open, in time to load
 
 // The least load is 50%. This freight came a month earlier, so it's not in the lanes' usual
 // traffic.
-fn with_least_load(freight: [Str], scene: fn()) {
+fn with_half_as_least_load(freight: [Str], scene: fn()) {
   with_dock(() => {
     run_all([
       "set --floor 120 --least-load 50",
@@ -1351,7 +1327,7 @@ test "a thin load is held with nothing expected, even if it would suit a smaller
     "B 13x400 --shipper Acme --to Houston --due 2027-01-11T08:00",
     "C 4x2500 --shipper Motores --to ElPaso --due 2027-01-12T08:00",
   ]
-  with_least_load(freight, () => {
+  with_half_as_least_load(freight, () => {
     run_all([
       "trailer T2 --positions 26 --kg 20000",
       "trailer T3 --positions 26 --kg 20000",
@@ -1391,8 +1367,8 @@ test "a thin load takes the longest wait in open time, unless a wait is worth it
     "B 12x800 --shipper Acme --to Houston --due 2027-01-13T12:00",
     "D 5x600 --shipper Acme --to ElPaso --due 2027-01-14T12:00",
   ]
-  with_least_load(freight, () => {
-    for entry in [
+  with_half_as_least_load(freight, () => {
+    run_all_at("2027-01-08T10:00", [
       "hours Mon-Fri=06:00-20:00",
       "hours --lane Gulf Mon-Fri=08:00-16:00",
       "trailer T2 --positions 26 --kg 20000",
@@ -1400,9 +1376,7 @@ test "a thin load takes the longest wait in open time, unless a wait is worth it
       "arrive C 1x300 --shipper Motores --to Houston --due 2027-01-12T03:00",
       "announce E 12x400 --shipper Vidrio --to ElPaso --eta 12:00 --due 2027-01-14T18:00",
       "clear E",
-    ] {
-      _ = ok("--at 2027-01-08T10:00 {entry}")
-    }
+    ])
 
     expect ok("--at 2027-01-08T10:00 plan") == """
       Plan for Fri 8 Jan 10:00
@@ -1435,7 +1409,7 @@ test "a thin load takes the longest wait in open time, unless a wait is worth it
 }
 
 test "crowding sends a thin load only when the overflow leaves it no wait" with scenarios {
-  with_least_load(["A 4x500 --shipper Acme --to Dallas --due 2027-01-11T06:00"], () => {
+  with_half_as_least_load(["A 4x500 --shipper Acme --to Dallas --due 2027-01-11T06:00"], () => {
     run_all([
       "set --floor 20",
       "arrive B 14x400 --shipper Motores --to Houston --due 2027-01-12T08:00",
