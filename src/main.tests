@@ -1,5 +1,5 @@
-// These tests run the real main on a simulated machine.
-import server/scenarios { check_all_or_nothing, check_concurrent, run_command }
+// Starts the real main on a simulated machine, for the tests in scenes/.
+import server/scenarios { run_command }
 import ./commands { ok, refused, run_all, run_all_at }
 import ./dispatcher { Action, Dispatcher }
 import ./dock { Percent }
@@ -7,11 +7,11 @@ import ./model { Booking, Rig }
 import ./model_hours { Opening }
 import ./shift { Shift }
 
-fn with_no_dock(scene: fn()) {
+pub fn with_no_dock(scene: fn()) {
   scenarios.run(main, autostart: false, settings: ["TZ=UTC"], scene)
 }
 
-fn with_dock(scene: fn()) {
+pub fn with_dock(scene: fn()) {
   with_no_dock(() => {
     _ = ok("init --floor 100")
     _ = ok("lane I35 Laredo=3h Austin=7h Dallas=10h")
@@ -20,141 +20,19 @@ fn with_dock(scene: fn()) {
   })
 }
 
-test "a dock is started once, and keeps its settings" with scenarios {
-  with_no_dock(() => {
-    expect refused("setup").starts_with("there's no dock.json")
-    expect refused("set --floor 5").starts_with("there's no dock.json")
-    expect refused("init") == "say how many pallets fit, with --floor"
-    expect ok("init --floor 80 --loading 45m")
-      == "The floor has 80 positions. Loading takes 45m. Another trailer takes 24h to get.\n"
-    expect refused("init --floor 5") == "dock.json already exists"
-
-    _ = ok("set --trailer-notice 6h")
-    _ = ok("--file other.json init --floor 5")
-    expect ok("setup")
-      == "The floor has 80 positions. Loading takes 45m. Another trailer takes 6h to get.\n"
-    expect run_command(each("set --floor 0", "set --loading=-1h", "set --loading 5s")).exit_code
-      == 2
-  })
-}
-
-test "a setting is in whole minutes" with scenarios {
+// Two trailers of 10 positions and 5,000 kg, and cleared shipments A, B and C on lane I35.
+pub fn with_freight(scene: fn()) {
   with_dock(() => {
-    command = "set {each("--loading", "--trailer-notice")} {each("500ms", "60.5s", "90s")}"
-    expect run_command(command).exit_code == 2
-  })
-}
+    run_all([
+      "trailer T1 --positions 10 --kg 5000",
+      "trailer T2 --positions 10 --kg 5000",
+      "arrive A 12x100 --shipper Acme --to Laredo --due 20:00",
+      "arrive B 4x1000 --shipper Acme --to Dallas --due +48h --indivisible",
+      "arrive C 2x1000 --shipper Acme --to Dallas --due +72h",
+      "clear A B C",
+    ])
 
-test "changing one setting leaves the others as they were" with scenarios {
-  with_no_dock(() => {
-    _ = ok("init --floor 80 --loading 45m --trailer-notice 48h")
-    _ = ok(each("set --floor 80", "set --loading 45m", "set --trailer-notice 48h"))
-    expect ok("setup")
-      == "The floor has 80 positions. Loading takes 45m. Another trailer takes 48h to get.\n"
-  })
-}
-
-test "the least load is shown while it's above 0, and stays until it's set again" with scenarios {
-  with_no_dock(() => {
-    others = "The floor has 120 positions. Loading takes 30m. Another trailer takes 24h to get."
-    percent = each(1, 100)
-    expect ok("init --floor 120 --least-load {percent}")
-      == "{others} The least load is {percent}%.\n"
-    expect ok("set --least-load 50") == "{others} The least load is 50%.\n"
-    _ = ok("set --loading 30m")
-    expect ok("setup") == "{others} The least load is 50%.\n"
-    expect ok("set --least-load 0") == "{others}\n"
-  })
-}
-
-test "the least load is a whole percentage from 0 to 100" with scenarios {
-  with_dock(() => {
-    before = scenarios.read_file("dock.json")
-    command = each("set", "init --floor 5")
-    outcome = run_command("{command} --least-load {each("101", "-1", "50.5", "50%", "half", "''")}")
-    expect (outcome.exit_code, outcome.stdout) == (2, "")
-    expect outcome.stderr.contains("--least-load")
-    expect scenarios.read_file("dock.json") == before
-  })
-}
-
-test "a damaged file is reported and left alone" with scenarios {
-  with_no_dock(() => {
-    scenarios.write_file("dock.json", "\{\"dock\":")
-    outcome = run_command(each("setup", "set --floor 5"))
-    expect outcome.exit_code == 3 and outcome.stderr.contains("can't be read as a dock")
-    expect scenarios.read_file("dock.json") == "\{\"dock\":"
-  })
-}
-
-// As the first release saved it, after pallet 2 had left and a fourth had come.
-const saved_dock = """
-  \{"dock": \{
-    "settings": \{"floor_positions": 10, "loading": 1800, "trailer_notice": 86400},
-    "lanes": [\{"name": "L", "stops": [\{"name": "X", "transit": 10800}]}],
-    "shipments": [\{
-      "id": "A", "shipper": "ACME", "stop": "X", "is_indivisible": false, "is_cleared": true,
-      "due": "2027-01-08T23:00:00.000Z", "entered": "2027-01-08T08:00:00.000Z",
-      "on_floor": [\{"number": 1, "kg": 400}, \{"number": 3, "kg": 400}, \{"number": 4, "kg": 700}],
-      "received": 4, "counted": 4
-    }]
-  }}
-  """
-
-test "a saved dock is read, unless its pallet numbers could be given out twice" with scenarios {
-  with_no_dock(() => {
-    scenarios.write_file("dock.json", saved_dock)
-    expect ok("floor").contains("3  1,500  Fri 8 Jan 20:00  cleared")
-
-    (right, wrong) = each((`"number": 3`, `"number": 1`), (`"received": 4`, `"received": 3`))
-    scenarios.write_file("dock.json", saved_dock.replace(right, wrong))
-    expect run_command("floor").exit_code == 3
-  })
-}
-
-test "a file from before the least load has one of 0" with scenarios {
-  with_no_dock(() => {
-    scenarios.write_file("dock.json", saved_dock)
-    expect store.load("dock.json").settings.least_load == 0
-    expect ok("set --least-load 50").ends_with(" to get. The least load is 50%.\n")
-  })
-}
-
-test "a file in which two shipments, trailers or lanes have one name is refused" with scenarios {
-  with_freight(() => {
-    (right, wrong) = each((`"B"`, `"A"`), (`"T2"`, `"T1"`), (`"GULF"`, `"I35"`))
-    edited = (scenarios.read_file("dock.json") else "").replace(right, wrong)
-    scenarios.write_file("dock.json", edited)
-    outcome = run_command(each("floor", "plan", "depart T1 A:1-4"))
-    expect outcome.exit_code == 3 and outcome.stderr.contains("can't be read as a dock")
-    expect scenarios.read_file("dock.json") == edited
-  })
-}
-
-test "two changes at once are both kept" with scenarios {
-  with_dock(() => check_concurrent("set --floor 5", each("set --loading 1h", "setup")))
-}
-
-test "of two entries at once that would leave a lane never open, one is refused" with scenarios {
-  with_dock(() => check_concurrent("hours Mon=06:00-20:00", "hours --lane Gulf Tue=06:00-20:00"))
-}
-
-test "whatever fails, the settings are the old ones or the new ones" with scenarios {
-  with_dock(() => check_all_or_nothing("set --floor 5", reads: ["setup"]))
-}
-
-test "a lane's stops are in order, and on no other lane" with scenarios {
-  with_dock(() => {
-    expect refused("lane West 'El Paso=9h' dallas=12h") == "DALLAS is already on lane I35"
-    expect refused("lane West Tucson=9h tucson=12h") == "TUCSON is listed twice"
-    expect refused("lane West Tucson=14h 'El Paso=9h'").starts_with("list the stops in unloading")
-    expect refused("lane West Tucson=9h 'El Paso=9h'").starts_with("list the stops in unloading")
-    expect ok("lane gulf Victoria=5h Houston=8h30m")
-      == "Lane GULF: VICTORIA (5h), then HOUSTON (8h30m).\n"
-    expect ok("setup").lines()[1..] == [
-      "Lane I35: LAREDO (3h), then AUSTIN (7h), then DALLAS (10h).",
-      "Lane GULF: VICTORIA (5h), then HOUSTON (8h30m).",
-    ]
+    scene()
   })
 }
 
@@ -194,15 +72,6 @@ test "each lane needs a minute of the week in common with the dock, and one is e
   })
 }
 
-test "a file in which a lane is never open with the dock is refused" with scenarios {
-  with_dock(() => {
-    run_all(["hours Mon=06:00-12:00", "hours --lane Gulf Mon=11:00-14:00"])
-    saved = scenarios.read_file("dock.json") else ""
-    scenarios.write_file("dock.json", saved.replace(`"opens": 660`, `"opens": 721`))
-    expect run_command("floor").exit_code == 3
-  })
-}
-
 test "each holiday is listed once, earliest first, until it's taken off" with scenarios {
   with_dock(() => {
     run_all(["holiday 2027-03-15", "holiday 2027-02-01"])
@@ -215,16 +84,6 @@ test "each holiday is listed once, earliest first, until it's taken off" with sc
 
     date = each("2027-02-30", "2027-2-1", "2027-02-01T08:00", "Mon", "0227-02-01", "3000-01-01")
     expect refused("holiday {date}") == "write a date as 2027-02-01, not {date}"
-  })
-}
-
-test "a trailer is available until it's released" with scenarios {
-  with_dock(() => {
-    _ = ok("trailer t1 --positions 26 --kg 20000")
-    expect ok("setup").ends_with("Trailer T1 is available: 26 positions, 20,000 kg.\n")
-    expect refused("trailer T1 --positions 9 --kg 9") == "trailer T1 is already at the dock"
-    expect ok("release t1") == "Trailer T1 is no longer available.\n"
-    expect refused("release T1") == "there's no trailer T1 at the dock"
   })
 }
 
@@ -617,22 +476,6 @@ test "freight that's expected in time is listed only if it's urgent" with scenar
   })
 }
 
-// Two trailers of 10 positions and 5,000 kg, and cleared shipments A, B and C on lane I35.
-fn with_freight(scene: fn()) {
-  with_dock(() => {
-    run_all([
-      "trailer T1 --positions 10 --kg 5000",
-      "trailer T2 --positions 10 --kg 5000",
-      "arrive A 12x100 --shipper Acme --to Laredo --due 20:00",
-      "arrive B 4x1000 --shipper Acme --to Dallas --due +48h --indivisible",
-      "arrive C 2x1000 --shipper Acme --to Dallas --due +72h",
-      "clear A B C",
-    ])
-
-    scene()
-  })
-}
-
 test "a trailer leaves with the list that was printed, whatever has come since" with scenarios {
   with_freight(() => {
     expect refused("depart T1").starts_with("T1 has no load list")
@@ -685,41 +528,6 @@ test "a departure that the dispatcher lists has to keep the loading rules" with 
     expect ok("depart T1 b c:2").starts_with("T1 left with 5 pallets, 5,000 kg: B:1-4 C:2\n")
     expect refused("depart T2 C:2") == "pallet 2 of C isn't on the floor"
     expect ok("depart T2 C").starts_with("T2 left with 1 pallet, 1,000 kg: C:1\n")
-  })
-}
-
-test "two departures at once can't take the same pallets" with scenarios {
-  with_freight(() => check_concurrent("depart T1 B", each("depart T2 B", "block B", "plan")))
-}
-
-test "whatever fails, a departure is recorded whole or not at all" with scenarios {
-  with_freight(() => check_all_or_nothing("depart T1 B C:1"))
-}
-
-test "whatever fails, any other entry is saved whole or not at all" with scenarios {
-  with_freight(() => {
-    _ = ok("announce D 4x400 --shipper Acme --to Austin --eta 10:00 --due 23:00")
-    entry = each(
-      "arrive D",
-      "arrive E 2x400 --shipper Acme --to Austin --due 23:00",
-      "block A B",
-      "amend D --eta 12:00 --due 22:00",
-      "cancel D",
-      "remove A",
-      "hours Mon-Fri=06:00-20:00",
-      "holiday 2027-02-01",
-      "plan",
-      "undo",
-    )
-    check_all_or_nothing("--at 2027-01-08T09:00 {entry}")
-  })
-}
-
-test "entries about one shipment at once take turns" with scenarios {
-  with_freight(() => {
-    _ = ok("announce D 4x400 --shipper Acme --to Austin --eta 10:00 --due 23:00")
-    other = each("arrive D 3x900", "clear D", "cancel D", "remove D", "undo")
-    check_concurrent("--at 2027-01-08T09:00 arrive D 2x400", "--at 2027-01-08T09:00 {other}")
   })
 }
 
@@ -1056,84 +864,6 @@ test "two loads are one if they fit on a trailer that another load has moved off
       Empty trailers: T2, T3.
 
       """
-  })
-}
-
-test "undo takes back the latest entry, once" with scenarios {
-  with_freight(() => {
-    before = ok("floor") + ok("setup") + ok("shippers")
-    _ = ok(
-      each(
-        "depart T1 B C:1",
-        "remove A",
-        "block A",
-        "arrive D 1x5 --shipper New --to Laredo --due +5h",
-      )
-    )
-
-    // Neither a refusal nor a command that only shows things counts as the latest.
-    _ = refused("clear Z")
-    run_all(["floor", "setup", "shippers"])
-    expect ok("undo").starts_with("Took back the entry that said:\n  ")
-    expect ok("floor") + ok("setup") + ok("shippers") == before
-    expect refused("undo") == "there's nothing to undo"
-  })
-}
-
-test "undo takes back a clearance that changed nothing, and not the block before it"
-    with scenarios {
-  with_dock(() => {
-    run_all([
-      "trailer T1 --positions 26 --kg 20000",
-      "arrive A 4x500 --shipper Acme --to Laredo --due +48h",
-      "arrive B 4x500 --shipper Acme --to Laredo --due 11:30",
-      "clear A B",
-      "block A",
-    ])
-    reply = ok("clear B")
-    expect reply
-      == "B from ACME: due at LAREDO Fri 8 Jan 11:30, 4 pallets on the floor (2,000 kg), "
-        + "paperwork cleared.\n"
-    expect ok("undo") == "Took back the entry that said:\n  {reply}"
-    expect refused("undo") == "there's nothing to undo"
-    expect ok("plan") == """
-      Plan for Fri 8 Jan 08:00
-      Floor: 8 of 100 positions in use.
-
-      SEND NOW T1 on lane I35: 4 of 26 positions, 2,000 of 20,000 kg
-        B has no time to wait.
-        Unload  Stop    Shipment  Pallets     kg  Numbers  Due
-             1  LAREDO  B               4  2,000  1-4      Fri 8 Jan 11:30
-
-      Can't be loaded yet:
-        A  paperwork not cleared  must leave by Sun 10 Jan 05:00
-
-      """
-  })
-}
-
-test "undo after an entry that changed nothing doesn't bring departed pallets back" with scenarios {
-  with_freight(() => {
-    run_all(["block C", "depart T1 B"])
-    before = ok("floor") + ok("setup")
-    reply = ok(each("clear A", "block C", "amend A --due 20:00", "lane Gulf Houston=8h", "set"))
-    expect ok("undo") == "Took back the entry that said:\n  {reply}"
-    expect refused("undo") == "there's nothing to undo"
-    expect ok("floor") + ok("setup") == before
-  })
-}
-
-test "undo reaches past a plan, and brings back no load list that the plan replaced"
-    with scenarios {
-  with_freight(() => {
-    _ = ok("plan")
-    left = ok("depart T1")
-    _ = ok("undo")
-    expect ok("depart T1") == left
-
-    _ = ok("plan")
-    expect ok("undo").contains("T1 left with")
-    expect refused(each("depart T1", "depart T2")).contains("has no load list")
   })
 }
 
