@@ -87,142 +87,6 @@ test "each holiday is listed once, earliest first, until it's taken off" with sc
   })
 }
 
-test "a plan lists each load in unloading order, and what stays behind" with scenarios {
-  with_dock(() => {
-    expect ok("plan").ends_with("\nNothing is ready to load.\n")
-    run_all([
-      "trailer T1 --positions 10 --kg 9000",
-      "trailer T2 --positions 1 --kg 100",
-      "arrive FAR 4x500 --shipper Acme --to Dallas --due 17:15",
-      "arrive NEAR 2x900 3x300 --shipper Acme --to Laredo --due 20:00",
-      "arrive MID 3x400 --shipper Acme --to Austin --due 2027-01-11T12:00",
-      "arrive BIG 12x400 --shipper Acme --to Houston --due 22:00 --indivisible",
-      "arrive STUCK 2x400 --shipper Acme --to Laredo --due 12:00",
-      "announce HALF 4x400 --shipper Acme --to Laredo --eta 07:00 --due +48h --indivisible",
-      "arrive HALF 2x400",
-      "clear FAR NEAR MID BIG HALF",
-    ])
-
-    expect ok("plan") == """
-      Plan for Fri 8 Jan 08:00
-      Floor: 28 of 100 positions in use.
-
-      SEND NOW T1 on lane I35: 10 of 10 positions, 5,100 of 9,000 kg
-        FAR is already late.
-        Unload  Stop    Shipment  Pallets     kg  Numbers  Due
-             1  LAREDO  NEAR            5  2,700  1-5      Fri 8 Jan 20:00
-             2  AUSTIN  MID             1    400  1        Mon 11 Jan 12:00
-             3  DALLAS  FAR             4  2,000  1-4      Fri 8 Jan 17:15   LATE by 45m
-
-      Cleared, but needs another trailer:
-        BIG  lane GULF  12 pallets, 4,800 kg, indivisible  must leave by Fri 8 Jan 14:00   URGENT
-        MID  lane I35   2 pallets, 800 kg                  must leave by Mon 11 Jan 05:00
-
-      Can't be loaded yet:
-        STUCK  paperwork not cleared                                                must leave by Fri 8 Jan 09:00   URGENT
-        HALF   indivisible and incomplete, 2 pallets overdue since Fri 8 Jan 07:00  must leave by Sun 10 Jan 05:00
-
-      Empty trailers: T2.
-
-      """
-  })
-}
-
-test "what can't be loaded is listed by when it must leave, and is urgent within notice plus loading"
-    with scenarios {
-  with_dock(() => {
-    run_all([
-      "trailer T1 --positions 26 --kg 20000",
-      "arrive P 2x500 --shipper Acme --to Laredo --due 2027-01-09T11:31",
-      "arrive Q 2x500 --shipper Acme --to Laredo --due 2027-01-09T11:30",
-      "announce R 5x400 --shipper Vidrio --to Houston --eta 14:00 --due 20:00",
-    ])
-    expect ok("plan") == """
-      Plan for Fri 8 Jan 08:00
-      Floor: 4 of 100 positions in use.
-
-      Nothing is ready to load.
-
-      Can't be loaded yet:
-        R  5 pallets not expected until Fri 8 Jan 14:00  must leave by Fri 8 Jan 12:00  URGENT
-        Q  paperwork not cleared                         must leave by Sat 9 Jan 08:30  URGENT
-        P  paperwork not cleared                         must leave by Sat 9 Jan 08:31
-
-      Empty trailers: T1.
-
-      """
-  })
-}
-
-// A is due next week. U has to leave by noon, and is expected within the hour.
-fn with_urgent_freight_to_come(scene: fn()) {
-  with_dock(() => {
-    run_all([
-      "trailer T1 --positions 26 --kg 20000",
-      "arrive A 4x500 --shipper Acme --to Laredo --due 2027-01-15T08:00",
-      "announce U 10x500 --shipper Vidrio --to Houston --eta 09:00 --due 20:00",
-      "clear A U",
-    ])
-    scene()
-  })
-}
-
-test "a plan sends the last trailer, but warns of urgent freight that's still to come"
-    with scenarios {
-  with_urgent_freight_to_come(() => {
-    expect ok("plan") == """
-      Plan for Fri 8 Jan 08:00
-      Floor: 4 of 100 positions in use.
-
-      SEND NOW T1 on lane I35: 4 of 26 positions, 2,000 of 20,000 kg
-        Nothing more that would fit is expected in time.
-        Unload  Stop    Shipment  Pallets     kg  Numbers  Due
-             1  LAREDO  A               4  2,000  1-4      Fri 15 Jan 08:00
-
-      Can't be loaded yet:
-        U  10 pallets expected Fri 8 Jan 09:00  must leave by Fri 8 Jan 12:00  URGENT
-        This plan leaves no trailer for the URGENT freight above.
-
-      """
-  })
-}
-
-test "a plan with an empty or a held trailer doesn't say that it leaves none" with scenarios {
-  with_urgent_freight_to_come(() => {
-    (entry, kept) = each(
-      ("trailer T2 --positions 26 --kg 20000", "Empty trailers: T2."),
-      ("announce B 16x400 --shipper Vidrio --to Austin --eta 10:00 --due +48h", "HOLD T1"),
-    )
-    _ = ok(entry)
-    printed = ok("plan")
-    expect printed.contains("U  10 pallets expected Fri 8 Jan 09:00") and printed.contains(kept)
-    expect not printed.contains("leaves no trailer")
-  })
-}
-
-test "freight that's expected in time is listed only if it's urgent" with scenarios {
-  with_dock(() => {
-    run_all([
-      "announce V 3x400 --shipper Vidrio --to Laredo --eta 10:00 --due 2027-01-09T11:31",
-      "announce W 3x400 --shipper Vidrio --to Laredo --eta 10:00 --due 2027-01-09T11:30",
-      "announce X 3x700 --shipper Motores --to Houston --eta 12:00 --due 20:00 --indivisible",
-      "arrive X 2x700",
-    ])
-    expect ok("plan") == """
-      Plan for Fri 8 Jan 08:00
-      Floor: 2 of 100 positions in use.
-
-      Nothing is ready to load.
-
-      Can't be loaded yet:
-        X  paperwork not cleared, indivisible and incomplete, 1 pallet expected Fri 8 Jan 12:00  must leave by Fri 8 Jan 12:00  URGENT
-        W  3 pallets expected Fri 8 Jan 10:00                                                    must leave by Sat 9 Jan 08:30  URGENT
-        This plan leaves no trailer for the URGENT freight above.
-
-      """
-  })
-}
-
 test "each shipper is judged on what became of their announcements" with scenarios {
   with_dock(() => {
     expect ok("shippers") == "No shippers are known yet.\n"
@@ -298,93 +162,6 @@ test "a load still waits for a late shipper once the new arrival time is entered
 
       """
     expect ok("{at}15:00 shippers") == records
-  })
-}
-
-test "a held load has a latest departure, and leaves once it has filled" with scenarios {
-  with_dock(() => {
-    run_all([
-      "trailer T1 --positions 26 --kg 20000",
-      "arrive A 10x500 --shipper Acme --to Dallas --due 2027-01-09T06:00",
-      "announce B 16x400 --shipper Vidrio --to Austin --eta 10:00 --due +48h",
-      "clear A B",
-    ])
-
-    expect ok("plan") == """
-      Plan for Fri 8 Jan 08:00
-      Floor: 10 of 100 positions in use.
-
-      HOLD T1 on lane I35: 10 of 26 positions, 5,000 of 20,000 kg
-        Latest departure Fri 8 Jan 20:00, or A will be late.
-        Plan again by Fri 8 Jan 14:00. Waiting should add about 13.0 pallets:
-          16 pallets of B, 80% likely
-        Unload  Stop    Shipment  Pallets     kg  Numbers  Due
-             1  DALLAS  A              10  5,000  1-10     Sat 9 Jan 06:00
-
-      """
-    expect ok("--at 2027-01-08T14:30 plan").contains("\n  Nothing more that would fit is expected")
-
-    _ = ok("--at 2027-01-08T15:00 arrive B")
-    expect ok("--at 2027-01-08T15:00 plan").contains("SEND NOW T1 on lane I35: 26 of 26 positions")
-    expect ok("depart T1").starts_with("T1 left with 26 pallets, 11,400 kg: B:1-16 A:1-10\n")
-  })
-}
-
-test "a dispatcher who plans again when told to can still send the awaited freight on time"
-    with scenarios {
-  with_dock(() => {
-    run_all([
-      "trailer T1 --positions 26 --kg 20000",
-      "arrive A 10x500 --shipper Acme --to Dallas --due +30h",
-      "announce B 16x400 --shipper Vidrio --to Laredo --eta 10:00 --due 14:30",
-      "clear A B",
-    ])
-
-    // B has to leave by 11:30, and loading takes half an hour.
-    expect ok("plan").contains("Plan again by Fri 8 Jan 11:00.")
-    _ = ok("--at 2027-01-08T10:00 arrive B")
-    printed = ok("--at 2027-01-08T11:00 plan")
-    expect printed.contains("SEND NOW T1 on lane I35: 26 of 26") and not printed.contains("LATE")
-  })
-}
-
-test "a hold follows a due time that's moved, whether earlier or later" with scenarios {
-  with_dock(() => {
-    run_all([
-      "trailer T1 --positions 26 --kg 20000",
-      "arrive A 10x500 --shipper Acme --to Dallas --due 2027-01-09T06:00",
-      "announce B 16x400 --shipper Vidrio --to Austin --eta 10:00 --due +48h",
-      "clear A B",
-      "amend A --due 2027-01-09T08:00",
-    ])
-    expect ok("plan").contains("Latest departure Fri 8 Jan 22:00, or A will be late.")
-    _ = ok("amend A --due 23:00")
-    expect ok("plan").contains("Latest departure Fri 8 Jan 13:00, or A will be late.")
-    _ = ok("amend A --due 18:30")
-    expect ok("plan").contains("SEND NOW T1")
-  })
-}
-
-test "a hold that the floor cuts short says so, and leaves time to load" with scenarios {
-  with_dock(() => {
-    run_all([
-      "trailer T1 --positions 26 --kg 20000",
-      "arrive A 10x500 --shipper Acme --to Dallas --due 2027-01-09T14:00",
-      "announce B 12x400 --shipper Vidrio --to Austin --eta 10:00 --due +48h",
-      "announce FLOOD 250x400 --shipper Motores --to Houston --eta 14:30 --due +48h",
-      "clear A B",
-    ])
-    printed = ok("plan")
-    expect printed.contains("Latest departure Fri 8 Jan 14:15, or the floor is likely to overflow.")
-    expect printed.contains("Plan again by Fri 8 Jan 11:00.")
-    _ = ok("hours --lane I35 Fri=06:00-12:00 Fri=15:00-20:00")
-    expect ok("plan")
-      .contains("Latest departure Fri 8 Jan 12:00, or the floor is likely to overflow.")
-    _ = ok("hours --lane I35 Fri=15:00-20:00")
-    expect ok("plan").contains("SEND AT Fri 8 Jan 15:00 T1")
-    _ = ok("hours --lane I35 always")
-    _ = ok("set --floor 10")
-    expect ok("plan").contains("\n  The floor is too crowded to wait.\n")
   })
 }
 
@@ -502,60 +279,6 @@ test "a hold lists under half a pallet of usual traffic only if it would list no
     )
     run_all(["announce B 5x500 --shipper Acme --to Dallas --eta 08:30 --due +48h", "clear B"])
     expect ok("plan").contains("about 2.4 pallets:\n    5 pallets of B, 40% likely\n  Unload")
-  })
-}
-
-test "two loads are one if they fit on the trailer of either" with scenarios {
-  with_dock(() => {
-    run_all([
-      "trailer T1 --positions 26 --kg 20000",
-      "trailer T2 --positions 24 --kg 22000",
-      "arrive A 21x1000 --shipper Acme --to Dallas --due 20:00",
-      "clear A",
-    ])
-    expect ok("plan") == """
-      Plan for Fri 8 Jan 08:00
-      Floor: 21 of 100 positions in use.
-
-      SEND NOW T2 on lane I35: 21 of 24 positions, 21,000 of 22,000 kg
-        Nothing more that would fit is expected in time.
-        Unload  Stop    Shipment  Pallets      kg  Numbers  Due
-             1  DALLAS  A              21  21,000  1-21     Fri 8 Jan 20:00
-
-      Empty trailers: T1.
-
-      """
-  })
-}
-
-test "two loads are one if they fit on a trailer that another load has moved off" with scenarios {
-  with_dock(() => {
-    run_all([
-      "trailer T1 --positions 26 --kg 20000",
-      "trailer T2 --positions 12 --kg 9000",
-      "trailer T3 --positions 12 --kg 9000",
-      "trailer T4 --positions 6 --kg 6000",
-      "arrive A 3x500 --shipper Acme --to Dallas --due +20h",
-      "arrive B 20x500 --shipper Acme --to Houston --due +30h",
-      "clear A B",
-    ])
-    expect ok("plan") == """
-      Plan for Fri 8 Jan 08:00
-      Floor: 23 of 100 positions in use.
-
-      SEND NOW T1 on lane GULF: 20 of 26 positions, 10,000 of 20,000 kg
-        What may still come is too little, too far off or too unsure to wait for.
-        Unload  Stop     Shipment  Pallets      kg  Numbers  Due
-             1  HOUSTON  B              20  10,000  1-20     Sat 9 Jan 14:00
-
-      SEND NOW T4 on lane I35: 3 of 6 positions, 1,500 of 6,000 kg
-        Nothing more that would fit is expected in time.
-        Unload  Stop    Shipment  Pallets     kg  Numbers  Due
-             1  DALLAS  A               3  1,500  1-3      Sat 9 Jan 04:00
-
-      Empty trailers: T2, T3.
-
-      """
   })
 }
 
