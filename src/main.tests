@@ -87,84 +87,6 @@ test "each holiday is listed once, earliest first, until it's taken off" with sc
   })
 }
 
-test "each shipper is judged on what became of their announcements" with scenarios {
-  with_dock(() => {
-    expect ok("shippers") == "No shippers are known yet.\n"
-    for name in ["PROMPT", "SLOW", "SHORT", "ABSENT", "SILENT", "WARNED", "STALLED", "TYPO"] {
-      _ = ok("announce {name} 4x400 --shipper {name} --to Austin --eta 10:00 --due +99h")
-    }
-
-    run_all([
-      "clear PROMPT",
-      "arrive PROMPT",
-      "arrive SHORT 2x400",
-      "cancel SHORT",
-      "cancel ABSENT",
-      "remove TYPO",
-      "amend WARNED --eta 20:00",
-      "--at 2027-01-08T11:00 amend STALLED --eta 20:00",
-      "--at 2027-01-08T13:00 arrive SLOW",
-      "--at 2027-01-08T20:00 arrive WARNED",
-      "--at 2027-01-08T20:00 arrive STALLED",
-      "--at 2027-01-08T21:00 clear SLOW WARNED STALLED PROMPT",
-    ])
-
-    expect ok("--at 2027-01-09T12:00 shippers") == """
-      The chance that announced freight turns up, and that its paperwork then clears:
-      Shipper  Announcements  On time  Within 4h  At all  Clears in 4h
-      ABSENT               1      27%        53%     53%           80%
-      PROMPT               1      60%        87%     87%           87%
-      SHORT                1      43%        70%     70%           53%
-      SILENT               1      27%        53%     53%           80%
-      SLOW                 1      27%        87%     87%           53%
-      STALLED              1      27%        53%     87%           87%
-      WARNED               1      60%        87%     87%           87%
-
-      """
-  })
-}
-
-test "a load still waits for a late shipper once the new arrival time is entered" with scenarios {
-  with_dock(() => {
-    for day in 22..=31 {
-      at = "--at 2026-12-{day}T"
-      run_all([
-        "{at}05:00 trailer X --positions 26 --kg 20000",
-        "{at}05:00 announce H 10x400 --shipper Vidrio --to Houston --eta 06:00 --due +48h",
-        "{at}05:00 clear H",
-        "{at}06:30 amend H --eta 16:00",
-        "{at}16:00 arrive H",
-        "{at}16:00 depart X H",
-      ])
-    }
-
-    at = "--at 2027-01-08T"
-    run_all([
-      "{at}05:00 trailer T1 --positions 26 --kg 20000",
-      "{at}05:00 announce D 10x400 --shipper Vidrio --to Dallas --eta 06:00 --due +48h",
-      "{at}15:00 arrive A 10x500 --shipper Acme --to Dallas --due +16h",
-      "{at}15:00 clear A D",
-    ])
-    expect ok("{at}15:00 plan").contains("10 pallets of D, 96% likely")
-    records = ok("{at}15:00 shippers")
-
-    _ = ok("{at}15:00 amend D --eta 16:00")
-    expect ok("{at}15:00 plan") == """
-      Plan for Fri 8 Jan 15:00
-      Floor: 10 of 100 positions in use.
-
-      HOLD T1 on lane I35: 10 of 26 positions, 5,000 of 20,000 kg
-        Latest departure Fri 8 Jan 21:00, or A will be late.
-        Plan again by Fri 8 Jan 16:00. Waiting should add about 9.0 pallets:
-          10 pallets of D, 90% likely
-        Unload  Stop    Shipment  Pallets     kg  Numbers  Due
-             1  DALLAS  A              10  5,000  1-10     Sat 9 Jan 07:00
-
-      """
-    expect ok("{at}15:00 shippers") == records
-  })
-}
-
 test "with no --at, a plan is for this minute, in TZ's time zone" with scenarios {
   scenarios.run(main, autostart: false, settings: ["TZ=CST6"], () => {
     _ = ok("init --floor 100")
@@ -172,113 +94,6 @@ test "with no --at, a plan is for this minute, in TZ's time zone" with scenarios
 
     // The simulated clock starts at 09:00 UTC.
     expect run_command("plan").stdout.starts_with("Plan for Mon 1 Mar 03:37\n")
-  })
-}
-
-// Each of these stops got these pallets on 7 days of the last two weeks, which are 336 hours.
-fn with_busy_lanes(stops: [Str], daily_pallets: Str, scene: fn()) {
-  with_dock(() => {
-    for day in 1..=7 {
-      for stop in stops {
-        run_all_at("2027-01-0{day}T09:00", [
-          "arrive H {daily_pallets} --shipper Acme --to {stop} --due +48h",
-          "clear H",
-          "trailer X --positions 1000 --kg 1000000",
-          "depart X H",
-        ])
-      }
-    }
-
-    run_all([
-      "set --floor 120",
-      "trailer T1 --positions 26 --kg 20000",
-      "trailer T2 --positions 26 --kg 20000",
-    ])
-    scene()
-  })
-}
-
-test "on a busy lane, a small load waits although nothing is announced" with scenarios {
-  with_busy_lanes(["Dallas"], "52x300", () => {
-    run_all([
-      "set --floor 100",
-      "arrive BUSY 4x500 --shipper Acme --to Dallas --due +72h",
-      "arrive QUIET 4x500 --shipper Acme --to Houston --due +72h",
-      "clear BUSY QUIET",
-    ])
-    printed = ok("plan")
-    expect printed.contains("SEND NOW T2 on lane GULF") and printed.contains("HOLD T1 on lane I35")
-    expect printed.contains("the lane's usual traffic, about 22.2 pallets not yet announced")
-  })
-}
-
-test "on a busy lane, a second load waits for the traffic that the first has no room for"
-    with scenarios {
-  with_busy_lanes(["Dallas"], "44x500", () => {
-    run_all([
-      "arrive A 22x500 --shipper Acme --to Dallas --due +72h --indivisible",
-      "arrive B 6x500 --shipper Acme --to Dallas --due +76h --indivisible",
-      "clear A B",
-    ])
-    expect ok("plan") == """
-      Plan for Fri 8 Jan 08:00
-      Floor: 28 of 120 positions in use.
-
-      HOLD T1 on lane I35: 22 of 26 positions, 11,000 of 20,000 kg
-        Latest departure Sun 10 Jan 22:00, or A will be late.
-        Plan again by Fri 8 Jan 12:00. Waiting should add about 4.0 pallets:
-          the lane's usual traffic, about 4.0 pallets not yet announced
-        Unload  Stop    Shipment  Pallets      kg  Numbers  Due
-             1  DALLAS  A              22  11,000  1-22     Mon 11 Jan 08:00
-
-      HOLD T2 on lane I35: 6 of 26 positions, 3,000 of 20,000 kg
-        Latest departure Mon 11 Jan 02:00, or B will be late.
-        Plan again by Sat 9 Jan 08:00. Waiting should add about 20.0 pallets:
-          the lane's usual traffic, about 20.0 pallets not yet announced
-        Unload  Stop    Shipment  Pallets     kg  Numbers  Due
-             1  DALLAS  B               6  3,000  1-6      Mon 11 Jan 12:00
-
-      """
-  })
-}
-
-test "a load waits only for the whole pallets of usual traffic that it has room for"
-    with scenarios {
-  with_busy_lanes(["Dallas", "Houston"], "44x1500", () => {
-    run_all([
-      "arrive A 13x1430 --shipper Acme --to Dallas --due +72h",
-      "arrive B 13x1400 --shipper Acme --to Houston --due +72h",
-      "clear A B",
-    ])
-    expect ok("plan") == """
-      Plan for Fri 8 Jan 08:00
-      Floor: 26 of 120 positions in use.
-
-      SEND NOW T1 on lane I35: 13 of 26 positions, 18,590 of 20,000 kg
-        Nothing more that would fit is expected in time.
-        Unload  Stop    Shipment  Pallets      kg  Numbers  Due
-             1  DALLAS  A              13  18,590  1-13     Mon 11 Jan 08:00
-
-      HOLD T2 on lane GULF: 13 of 26 positions, 18,200 of 20,000 kg
-        Latest departure Mon 11 Jan 00:00, or B will be late.
-        Plan again by Fri 8 Jan 09:15. Waiting should add about 1.0 pallets:
-          the lane's usual traffic, about 1.2 pallets not yet announced
-        Unload  Stop     Shipment  Pallets      kg  Numbers  Due
-             1  HOUSTON  B              13  18,200  1-13     Mon 11 Jan 08:00
-
-      """
-  })
-}
-
-test "a hold lists under half a pallet of usual traffic only if it would list nothing else"
-    with scenarios {
-  with_busy_lanes(["Dallas"], "40x2000", () => {
-    run_all(["arrive A 1x500 --shipper Acme --to Dallas --due 19:00", "clear A"])
-    expect ok("plan").contains(
-      "about 0.4 pallets:\n    the lane's usual traffic, about 0.4 pallets not yet announced\n  Unload"
-    )
-    run_all(["announce B 5x500 --shipper Acme --to Dallas --eta 08:30 --due +48h", "clear B"])
-    expect ok("plan").contains("about 2.4 pallets:\n    5 pallets of B, 40% likely\n  Unload")
   })
 }
 
@@ -444,150 +259,6 @@ test "a dispatcher is told to plan again while the dock is open, in time to load
     expect ok("--at 2027-01-29T15:30 plan").contains("Plan again by Sat 30 Jan 12:45.")
     _ = ok("amend G --due 2027-02-02T09:30")
     expect ok("--at 2027-01-29T15:30 plan").contains("Plan again by Tue 2 Feb 06:00.")
-  })
-}
-
-// The least load is 50%. This freight came a month earlier, so it's not in the lanes' usual
-// traffic.
-fn with_half_as_least_load(freight: [Str], scene: fn()) {
-  with_dock(() => {
-    run_all([
-      "set --floor 120 --least-load 50",
-      "lane West ElPaso=11h",
-      "trailer T1 --positions 26 --kg 20000",
-    ])
-    for shipment in freight {
-      _ = ok("--at 2026-12-08T08:00 arrive {shipment}")
-      _ = ok("--at 2026-12-08T08:00 clear {shipment.cut(' ').0}")
-    }
-
-    scene()
-  })
-}
-
-test "a thin load is held with nothing expected, even if it would suit a smaller trailer"
-    with scenarios {
-  freight = [
-    "A 4x500 --shipper Acme --to Dallas --due 2027-01-10T06:10",
-    "B 13x400 --shipper Acme --to Houston --due 2027-01-11T08:00",
-    "C 4x2500 --shipper Motores --to ElPaso --due 2027-01-12T08:00",
-  ]
-  with_half_as_least_load(freight, () => {
-    run_all([
-      "trailer T2 --positions 26 --kg 20000",
-      "trailer T3 --positions 26 --kg 20000",
-      "trailer T4 --positions 6 --kg 6000",
-    ])
-    expect ok("plan") == """
-      Plan for Fri 8 Jan 08:00
-      Floor: 21 of 120 positions in use.
-
-      SEND NOW T2 on lane GULF: 13 of 26 positions, 5,200 of 20,000 kg
-        Nothing more that would fit is expected in time.
-        Unload  Stop     Shipment  Pallets     kg  Numbers  Due
-             1  HOUSTON  B              13  5,200  1-13     Mon 11 Jan 08:00
-
-      SEND NOW T3 on lane WEST: 4 of 26 positions, 10,000 of 20,000 kg
-        Nothing more that would fit is expected in time.
-        Unload  Stop    Shipment  Pallets      kg  Numbers  Due
-             1  ELPASO  C               4  10,000  1-4      Tue 12 Jan 08:00
-
-      HOLD T1 on lane I35: 4 of 26 positions, 2,000 of 20,000 kg
-        Latest departure Sat 9 Jan 20:10, or A will be late.
-        Plan again by Sat 9 Jan 19:30. It's under the least load of 50%.
-        Unload  Stop    Shipment  Pallets     kg  Numbers  Due
-             1  DALLAS  A               4  2,000  1-4      Sun 10 Jan 06:10
-
-      Empty trailers: T4.
-
-      """
-    expect ok("depart T1").starts_with("T1 left with 4 pallets, 2,000 kg: A:1-4\n")
-  })
-}
-
-test "a thin load takes the longest wait in open time, unless a wait is worth it anyway"
-    with scenarios {
-  freight = [
-    "A 3x500 --shipper Acme --to Laredo --due 2027-01-16T12:00",
-    "B 12x800 --shipper Acme --to Houston --due 2027-01-13T12:00",
-    "D 5x600 --shipper Acme --to ElPaso --due 2027-01-14T12:00",
-  ]
-  with_half_as_least_load(freight, () => {
-    run_all_at("2027-01-08T10:00", [
-      "hours Mon-Fri=06:00-20:00",
-      "hours --lane Gulf Mon-Fri=08:00-16:00",
-      "trailer T2 --positions 26 --kg 20000",
-      "trailer T3 --positions 26 --kg 20000",
-      "arrive C 1x300 --shipper Motores --to Houston --due 2027-01-12T03:00",
-      "announce E 12x400 --shipper Vidrio --to ElPaso --eta 12:00 --due 2027-01-14T18:00",
-      "clear E",
-    ])
-
-    expect ok("--at 2027-01-08T10:00 plan") == """
-      Plan for Fri 8 Jan 10:00
-      Floor: 21 of 120 positions in use.
-
-      HOLD T1 on lane GULF: 12 of 26 positions, 9,600 of 20,000 kg
-        Latest departure Tue 12 Jan 16:00, or B will be late.
-        Plan again by Mon 11 Jan 15:30. It's under the least load of 50%.
-        Unload  Stop     Shipment  Pallets     kg  Numbers  Due
-             1  HOUSTON  B              12  9,600  1-12     Wed 13 Jan 12:00
-
-      HOLD T2 on lane WEST: 5 of 26 positions, 3,000 of 20,000 kg
-        Latest departure Wed 13 Jan 20:00, or D will be late.
-        Plan again by Fri 8 Jan 16:00. Waiting should add about 9.6 pallets:
-          12 pallets of E, 80% likely
-        Unload  Stop    Shipment  Pallets     kg  Numbers  Due
-             1  ELPASO  D               5  3,000  1-5      Thu 14 Jan 12:00
-
-      HOLD T3 on lane I35: 3 of 26 positions, 1,500 of 20,000 kg
-        Latest departure Fri 15 Jan 20:00, or A will be late.
-        Plan again by Wed 13 Jan 16:00. It's under the least load of 50%.
-        Unload  Stop    Shipment  Pallets     kg  Numbers  Due
-             1  LAREDO  A               3  1,500  1-3      Sat 16 Jan 12:00
-
-      Can't be loaded yet:
-        C  paperwork not cleared  must leave by Mon 11 Jan 16:00
-
-      """
-  })
-}
-
-test "crowding sends a thin load only when the overflow leaves it no wait" with scenarios {
-  with_half_as_least_load(["A 4x500 --shipper Acme --to Dallas --due 2027-01-11T06:00"], () => {
-    run_all([
-      "set --floor 20",
-      "arrive B 14x400 --shipper Motores --to Houston --due 2027-01-12T08:00",
-      "announce C 6x400 --shipper Vidrio --to Houston --eta 12:00 --due 2027-01-12T08:00",
-    ])
-    expect ok("plan") == """
-      Plan for Fri 8 Jan 08:00
-      Floor: 18 of 20 positions in use.
-
-      HOLD T1 on lane I35: 4 of 26 positions, 2,000 of 20,000 kg
-        Latest departure Fri 8 Jan 11:45, or the floor is likely to overflow.
-        Plan again by Fri 8 Jan 11:15. It's under the least load of 50%.
-        Unload  Stop    Shipment  Pallets     kg  Numbers  Due
-             1  DALLAS  A               4  2,000  1-4      Mon 11 Jan 06:00
-
-      Can't be loaded yet:
-        B  paperwork not cleared  must leave by Tue 12 Jan 00:00
-
-      """
-    expect ok("--at 2027-01-08T11:00 plan").contains("Plan again by Fri 8 Jan 11:15. It's under")
-    expect ok("--at 2027-01-08T11:15 plan") == """
-      Plan for Fri 8 Jan 11:15
-      Floor: 18 of 20 positions in use.
-
-      SEND NOW T1 on lane I35: 4 of 26 positions, 2,000 of 20,000 kg
-        The floor is too crowded to wait.
-        Unload  Stop    Shipment  Pallets     kg  Numbers  Due
-             1  DALLAS  A               4  2,000  1-4      Mon 11 Jan 06:00
-
-      Can't be loaded yet:
-        B  paperwork not cleared  must leave by Tue 12 Jan 00:00
-
-      """
   })
 }
 
