@@ -1,4 +1,4 @@
-// Runs commands in a scene that main.tests has started.
+// Runs commands on the simulated machine that main.tests starts.
 import server/scenarios { CommandResult, run_command }
 
 // Runs a command on Friday, January 8, at 08:00 unless it has an --at of its own.
