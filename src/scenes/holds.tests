@@ -1,6 +1,6 @@
 // Waiting for announced freight, and for how long.
 import server/scenarios
-import ../commands { ok, run_all }
+import ../commands { ok, run_all, run_all_at }
 import ../main { with_dock }
 
 test "a held load has a latest departure, and leaves once it has filled" with scenarios {
@@ -87,5 +87,39 @@ test "a hold that the floor cuts short says so, and leaves time to load" with sc
     _ = ok("hours --lane I35 always")
     _ = ok("set --floor 10")
     expect ok("plan").contains("\n  The floor is too crowded to wait.\n")
+  })
+}
+
+test "a load waits for paperwork beside late freight that its trailer couldn't carry"
+    with scenarios {
+  with_dock(() => {
+    run_all_at("2026-12-08T07:00", [
+      "set --floor 120",
+      "trailer T1 --positions 26 --kg 20000",
+      "arrive A 10x500 --shipper Acme --to Dallas --due 2027-01-09T06:00",
+      "arrive BIG 30x500 --shipper Motores --to Houston --due 2027-01-08T15:00 --indivisible",
+      "clear A BIG",
+    ])
+    _ = ok("--at 2027-01-08T07:30 arrive C 12x400 --shipper Vidrio --to Laredo --due +48h")
+    expect ok("plan") == """
+      Plan for Fri 8 Jan 08:00
+      Floor: 52 of 120 positions in use.
+
+      HOLD T1 on lane I35: 10 of 26 positions, 5,000 of 20,000 kg
+        Latest departure Fri 8 Jan 20:00, or A will be late.
+        Plan again by Fri 8 Jan 11:30. Waiting should add about 8.0 pallets:
+          12 pallets of C, 67% likely
+        Unload  Stop    Shipment  Pallets     kg  Numbers  Due
+             1  DALLAS  A              10  5,000  1-10     Sat 9 Jan 06:00
+
+      Cleared, but needs another trailer:
+        BIG  lane GULF  30 pallets, 15,000 kg, indivisible  must leave by Fri 8 Jan 07:00  LATE by 1h
+
+      Can't be loaded yet:
+        C  paperwork not cleared  must leave by Sun 10 Jan 04:30
+
+      """
+    expect ok("--at 2027-01-08T08:05 depart T1")
+      == "T1 left with 10 pallets, 5,000 kg: A:1-10\nFloor: 42 of 120 positions in use.\n"
   })
 }

@@ -1,6 +1,6 @@
 // What's learned about each shipper.
 import server/scenarios
-import ../commands { ok, run_all }
+import ../commands { ok, refused, run_all, run_all_at }
 import ../main { with_dock }
 
 test "each shipper is judged on what became of their announcements" with scenarios {
@@ -78,5 +78,40 @@ test "a load still waits for a late shipper once the new arrival time is entered
 
       """
     expect ok("{at}15:00 shippers") == records
+  })
+}
+
+test "a shipper isn't excused by a new time, while the other freight comes and goes"
+    with scenarios {
+  with_dock(() => {
+    run_all_at("2027-01-08T07:00", [
+      "set --floor 120",
+      "trailer T1 --positions 26 --kg 20000",
+      "trailer T2 --positions 10 --kg 5000",
+      "arrive A 10x500 --shipper Acme --to Dallas --due 2027-01-09T06:00",
+      "arrive B 2x900 2x300 --shipper Acme --to Laredo --due +48h",
+    ])
+    _ = ok("--at 2027-01-08T07:45 clear A B")
+    expect ok(
+      "announce D 8x400 4x700 --shipper Vidrio --to Laredo --eta 10:00 --due +48h --indivisible"
+    )
+      == "D from VIDRIO: due at LAREDO Sun 10 Jan 08:00, 12 pallets expected Fri 8 Jan 10:00, "
+        + "indivisible, paperwork not cleared.\n"
+    expect ok("--at 2027-01-08T10:30 amend D --eta 13:00 --due 2027-01-10T12:00")
+      == "D from VIDRIO: due at LAREDO Sun 10 Jan 12:00, 12 pallets expected Fri 8 Jan 13:00, "
+        + "indivisible, paperwork not cleared.\n"
+    expect ok("--at 2027-01-08T10:40 depart T1 A:1-4,7 B")
+      == "T1 left with 9 pallets, 4,900 kg: A:1-4,7 B:1-4\nFloor: 5 of 120 positions in use.\n"
+    expect ok("--at 2027-01-08T10:45 block A")
+      == "A from ACME: due at DALLAS Sat 9 Jan 06:00, 5 pallets on the floor (2,500 kg), "
+        + "paperwork not cleared.\n"
+    expect refused("--at 2027-01-08T10:50 depart T2 A") == "A's paperwork isn't cleared"
+    expect ok("--at 2027-01-09T11:00 shippers") == """
+      The chance that announced freight turns up, and that its paperwork then clears:
+      Shipper  Announcements  On time  Within 4h  At all  Clears in 4h
+      ACME                 0      40%        80%     80%           72%
+      VIDRIO               1      27%        53%     53%           80%
+
+      """
   })
 }
