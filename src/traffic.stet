@@ -37,6 +37,8 @@ pub data Traffic { batches: List<Batch> = [], deliveries: List<Delivery> = [] }
 // Two whole weeks, so that every weekday counts the same.
 const window = 336h
 
+fn is_too_old(moment: Moment, now: Moment) -> Bool { now - moment >= window }
+
 // Counts those of a shipment's pallets that have just become ready to load.
 pub fn Traffic.count(edit self, edit shipment: Shipment, lane: Str, now: Moment) {
   if not shipment.is_ready() { return }
@@ -45,7 +47,7 @@ pub fn Traffic.count(edit self, edit shipment: Shipment, lane: Str, now: Moment)
   if fresh.is_empty() { return }
 
   shipment.counted = shipment.received
-  @batches.retain(batch => now - batch.ready < window)
+  @batches.retain(batch => not is_too_old(batch.ready, now))
   @batches.push(Batch {
     shipment: shipment.id,
     lane,
@@ -57,7 +59,7 @@ pub fn Traffic.count(edit self, edit shipment: Shipment, lane: Str, now: Moment)
 }
 
 pub fn Traffic.count_delivery(edit self, shipment: Shipment, pallets: Size, now: Moment) {
-  @deliveries.retain(delivery => now - delivery.came < window)
+  @deliveries.retain(delivery => not is_too_old(delivery.came, now))
   @deliveries.push(Delivery {
     shipment: shipment.id,
     entered: shipment.entered,
@@ -80,19 +82,13 @@ pub fn Traffic.expected(
   now: Moment,
   waits: [Duration],
 ) -> List<Amount> {
-  recent = @batches.filter(batch => batch.lane == lane and 0s <= now - batch.ready < window)
-  notices = recent.map(batch => calendar.open_time(now, now + (batch.ready - batch.entered)))
-  open_window = calendar.open_time(now - window, now)
-  waits.map(wait => {
-    var amount = Amount {}
-    for at, batch in recent {
-      share = share_within(wait, notices[at], open_window)
-      amount.pallets += share * F64(batch.pallets)
-      amount.kg += share * F64(batch.kg)
-    }
-
-    amount
+  past = @batches.filter(batch => batch.lane == lane).map(batch => Sample {
+    entered: batch.entered,
+    counted: batch.ready,
+    amount: Amount { pallets: F64(batch.pallets), kg: F64(batch.kg) },
   })
+
+  at_usual_rate(past, calendar, now, waits)
 }
 
 // Returns, for each wait in open time, how many pallets that nobody has heard of yet should reach
@@ -103,13 +99,38 @@ pub fn Traffic.expected_on_floor(
   now: Moment,
   waits: [Duration],
 ) -> List<F64> {
-  recent = @deliveries
-    .filter(delivery => 0s <= now - delivery.came < window)
-    .map(one => (calendar.open_time(now, now + (one.came - one.entered)), F64(one.pallets)))
+  past = @deliveries.map(delivery => Sample {
+    entered: delivery.entered,
+    counted: delivery.came,
+    amount: Amount { pallets: F64(delivery.pallets) },
+  })
+
+  at_usual_rate(past, calendar, now, waits).map(amount => amount.pallets)
+}
+
+// A batch or a delivery: when the dock first heard of it, and when it became ready or came.
+data Sample { entered: Moment, counted: Moment, amount: Amount }
+
+// Returns how much each wait should bring, if freight goes on coming as in the last two weeks.
+fn at_usual_rate(
+  past: [Sample],
+  calendar: Calendar,
+  now: Moment,
+  waits: [Duration],
+) -> List<Amount> {
+  recent = past.filter(sample => sample.counted <= now and not is_too_old(sample.counted, now))
+  notices = recent.map(sample => calendar.open_time(now, now + (sample.counted - sample.entered)))
   open_window = calendar.open_time(now - window, now)
-  waits.map(
-    wait => recent.sum(((notice, pallets)) => share_within(wait, notice, open_window) * pallets)
-  )
+  waits.map(wait => {
+    var amount = Amount {}
+    for at, sample in recent {
+      share = share_within(wait, notices[at], open_window)
+      amount.pallets += share * sample.amount.pallets
+      amount.kg += share * sample.amount.kg
+    }
+
+    amount
+  })
 }
 
 // Freight that usually gives a day's notice only adds to a wait that ends more than a day from now.
