@@ -1,11 +1,12 @@
 // Decides whether one load should leave now or wait for more.
 import ./calendar { Calendar }
 import ./dock { Percent, Settings }
-import ./forecast { Forecast, Hope, tick_count, tick_length }
+import ./forecast { Forecast, tick_count, tick_length }
 import ./freight { Trailer }
 import ./lot { Lot }
 import ./moves { Moves }
 import ./stowage { Load }
+import ./supply { Hope, Supply }
 
 pub type Advice = send(Reason) | hold(Hold)
 
@@ -62,7 +63,8 @@ const comfortable_floor = 0.7
 
 pub data Situation {
   settings: Settings,
-  forecast: Forecast,
+  forecast: read Forecast,
+  supply: Supply,
   // The cleared freight that has no trailer.
   left: List<Lot>,
   moves: Moves,
@@ -166,13 +168,13 @@ fn choose_wait(
 ) -> (Size, Purpose)? {
   claim if result is some((tick, _)) { ticks_until(situation, latest).has(tick) }
 
-  forecast = situation.forecast
+  supply = situation.supply
   if best_wait(load, situation, latest, floor_pallets) is some(tick) {
     outlook = Outlook {
       tick,
-      extra_pallets: forecast.gain(load, tick).pallets,
-      hopes: forecast.hopes(load, tick),
-      unannounced_pallets: forecast.usual_traffic(load, tick).pallets,
+      extra_pallets: supply.gain(load, tick).pallets,
+      hopes: supply.hopes(load, tick),
+      unannounced_pallets: supply.usual_traffic(load, tick).pallets,
     }
 
     return (tick, :freight(outlook))
@@ -191,7 +193,7 @@ fn time_to_look_again(load: Load, situation: Situation, tick: Size) -> Moment {
 
   forecast = situation.forecast
   var soonest = forecast.time_of(tick)
-  for leave_by in forecast.deadlines(load) {
+  for leave_by in forecast.deadlines(load.lane()) {
     load_by =
       forecast.calendar.load_by(leave_by, situation.settings.loading, forecast.now) else continue
     if forecast.now < load_by < soonest { soonest = load_by }
@@ -230,8 +232,8 @@ pub fn reason_to_send(load: Load, situation: Situation) -> Reason? {
   if best_wait(load, situation, tightest.leave_by, none) is not none { return none }
 
   last_tick = ticks[ticks.size - 1]
-  is_any_coming = not situation.forecast.hopes(load, last_tick).is_empty()
-    or situation.forecast.gain(load, last_tick).pallets >= 1.0
+  is_any_coming = not situation.supply.hopes(load, last_tick).is_empty()
+    or situation.supply.gain(load, last_tick).pallets >= 1.0
   if is_any_coming { :too_little_coming } else { :nothing_coming }
 }
 
@@ -285,7 +287,7 @@ fn best_wait(load: Load, situation: Situation, latest: Moment, floor_pallets: In
   var best: Size? = none, best_points = 0.0
   for tick in ticks_until(situation, latest) {
     wait = tick_length * tick
-    var points = gain_points(load, forecast, tick) - delay_points(load, wait, slack)
+    var points = gain_points(load, situation.supply, tick) - delay_points(load, wait, slack)
     if floor_pallets is some(pallets) {
       points -= crowding_points(
         load,
@@ -303,8 +305,8 @@ fn best_wait(load: Load, situation: Situation, latest: Moment, floor_pallets: In
 }
 
 // Extra freight uses positions and weight, and counts by whichever it uses more of.
-fn gain_points(load: Load, forecast: Forecast, tick: Size) -> F64 {
-  gain = forecast.gain(load, tick)
+fn gain_points(load: Load, supply: Supply, tick: Size) -> F64 {
+  gain = supply.gain(load, tick)
   100.0 * max(gain.pallets / F64(load.trailer.positions), gain.kg / F64(load.trailer.max_kg))
 }
 

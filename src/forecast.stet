@@ -5,7 +5,6 @@ import ./freight { Kg }
 import ./lot { time_to_leave }
 import ./reliability { Record, chance }
 import ./shipment { Shipment }
-import ./stowage { Load }
 import ./traffic { Amount }
 import ./wall_clock { WallClock }
 
@@ -15,7 +14,7 @@ pub const tick_length = 15m
 pub const tick_count = 4 * 48 + 1
 
 // Pallets that can't be loaded yet. `ready` has the chance that they can be by each tick.
-data Prospect {
+pub data Prospect {
   shipment: Text,
   leave_by: Moment,
   count: Int,
@@ -30,9 +29,10 @@ pub type Forecast {
   times: List<Moment>,
   // How many more pallets are expected to have reached the floor by each tick.
   pub readonly arrivals: List<F64>,
-  by_lane: Map<Text, List<Prospect>> = Map(),
+  // These go by lane.
+  pub readonly prospects: Map<Text, List<Prospect>> = Map(),
   // For each lane and tick, the freight to expect that nobody has announced yet.
-  unannounced: Map<Text, List<Amount>> = Map(),
+  pub readonly unannounced: Map<Text, List<Amount>> = Map(),
 }
   claim are_tick_times(@times, @calendar, @now)
 
@@ -128,7 +128,7 @@ fn Forecast.chances(self, outcomes: [reliability.Outcome], start: Moment) -> Lis
 fn Forecast.add_prospect(edit self, route: Route, shipment: Shipment, weights: [Kg], ready: [F64]) {
   if weights.is_empty() { return }
 
-  @by_lane.get_or_insert(route.lane, []).push(Prospect {
+  @prospects.get_or_insert(route.lane, []).push(Prospect {
     shipment: shipment.id,
     leave_by: time_to_leave(shipment, route, @calendar),
     count: weights.size,
@@ -138,104 +138,8 @@ fn Forecast.add_prospect(edit self, route: Route, shipment: Shipment, weights: [
   })
 }
 
-// When each shipment on the load's lane that isn't all ready yet has to leave.
-pub fn Forecast.deadlines(self, load: Load) -> List<Moment> {
-  prospects = @by_lane.get(load.lane()) else return []
+// When each shipment on the lane that isn't all ready yet has to leave.
+pub fn Forecast.deadlines(self, lane: Str) -> List<Moment> {
+  prospects = @prospects.get(lane) else return []
   prospects.map(prospect => prospect.leave_by)
-}
-
-fn room_on(load: Load) -> Amount {
-  Amount {
-    pallets: F64(load.trailer.positions - load.positions),
-    kg: F64(load.trailer.max_kg - load.kg),
-  }
-}
-
-// How many of the pallets would fit in this room.
-fn Prospect.fitting(self, room: Amount) -> Int {
-  most = min(room.pallets, room.kg / @kg_each).floor().to_int_clamped(0, @count)
-  if @is_whole and most < @count { 0 } else { most }
-}
-
-// A shipment that a load could take `count` pallets of, with the chance that they're ready in time.
-pub data Hope { shipment: Text, count: Int, chance: F64 }
-
-pub fn Forecast.hopes(self, load: Load, tick: Size) -> List<Hope> {
-  prospects = @by_lane.get(load.lane()) else return []
-  prospects
-    .map(prospect => Hope {
-      shipment: prospect.shipment,
-      count: prospect.fitting(room_on(load)),
-      chance: prospect.ready[tick],
-    })
-    .filter(hope => hope.count > 0 and hope.chance > 0.0)
-}
-
-// Returns how much more the load can expect to get if it waits until this tick. Freight is cut down
-// to the room before its chance is applied, so a large shipment that's unlikely to come counts for
-// little.
-pub fn Forecast.gain(self, load: Load, tick: Size) -> Amount {
-  announced = @announced_gain(load, tick)
-  usual = @usual_gain(load, tick, announced)
-  Amount { pallets: announced.pallets + usual.pallets, kg: announced.kg + usual.kg }
-}
-
-fn Forecast.announced_gain(self, load: Load, tick: Size) -> Amount {
-  room = room_on(load)
-  var gain = Amount {}
-  if @by_lane.get(load.lane()) is some(prospects) {
-    for prospect in prospects {
-      count = min(F64(prospect.fitting(room)), still_free(room, gain, prospect.kg_each))
-      gain.add(prospect.ready[tick] * count, prospect.kg_each)
-    }
-  }
-
-  gain
-}
-
-// An average weight is rounded, which mustn't cost a load a pallet that fits exactly.
-const rounding_kg = 0.000_001
-
-// Usual traffic gets the room that announced freight is expected to leave. It adds at most the
-// whole pallets, of its average weight, that the load has room for.
-fn Forecast.usual_gain(self, load: Load, tick: Size, announced: Amount) -> Amount {
-  usual = @usual_traffic(load, tick)
-  if usual.pallets <= 0.0 { return Amount {} }
-
-  kg_each = usual.kg / usual.pallets
-  var room = room_on(load)
-  room.kg += rounding_kg
-  whole = still_free(room, Amount {}, kg_each).floor()
-  pallets = min(min(usual.pallets, whole), still_free(room, announced, kg_each))
-  Amount { pallets, kg: pallets * kg_each }
-}
-
-// How many more pallets of this weight fit in the room.
-fn still_free(room: Amount, taken: Amount, kg_each: F64) -> F64 {
-  min(room.pallets - taken.pallets, (room.kg - taken.kg) / kg_each)
-}
-
-// The freight to expect on the load's lane by this tick, besides what's been announced or set
-// aside.
-pub fn Forecast.usual_traffic(self, load: Load, tick: Size) -> Amount {
-  amounts = @unannounced.get(load.lane()) else return Amount {}
-  amounts[tick]
-}
-
-// Sets aside the freight that a held load is waiting for, so that no other load waits for it too.
-pub fn Forecast.reserve(edit self, load: Load, tick: Size) {
-  counted_on = @usual_gain(load, tick, @announced_gain(load, tick)).pallets
-  if edit @unannounced.get(load.lane()) is some(amounts) {
-    for edit amount in amounts { amount = amount.less(counted_on) }
-  }
-
-  var room = room_on(load)
-  edit prospects = @by_lane.get(load.lane()) else return
-  for edit prospect in prospects {
-    if prospect.ready[tick] == 0.0 { continue }
-
-    taken = prospect.fitting(room)
-    prospect.count -= taken
-    room.add(F64(-taken), prospect.kg_each)
-  }
 }

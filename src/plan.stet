@@ -11,6 +11,7 @@ import ./freight { Trailer }
 import ./joining { no_two_could_be_one }
 import ./lot { Lot }
 import ./stowage { Load, could_take }
+import ./supply { Supply }
 import ./wall_clock { WallClock }
 
 // `left` is the freight that's ready but has no trailer, and `idle` the trailers with no freight.
@@ -157,7 +158,14 @@ fn arrange(dock: Dock, lots: [Lot], draft: Draft, forecast: Forecast) -> Plan {
 
   stowed = stowage.fill(lots, dock.trailers, draft.places)
   (loads, idle) = stowed.loaded_and_idle()
-  situation = Situation { settings: dock.settings, forecast, left: stowed.left, moves: draft.moves }
+  situation = Situation {
+    settings: dock.settings,
+    forecast,
+    supply: Supply(forecast),
+    left: stowed.left,
+    moves: draft.moves,
+  }
+
   trips = advise_all(loads, situation, dock.floor_pallets())
   prove every one: Lot {
     loads.sum(load => load.lots.count(other => other == one))
@@ -218,7 +226,7 @@ fn advise_all(loads: [Load], take situation: Situation, take floor_pallets: Int)
     match given {
       :send(_) => floor_pallets -= load.positions
       :hold(hold) => if hold.purpose is :freight(outlook) {
-        situation.forecast.reserve(load, outlook.tick)
+        situation.supply.reserve(load, outlook.tick)
       }
     }
 

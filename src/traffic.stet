@@ -2,13 +2,13 @@
 import ./calendar { Calendar }
 import ./shipment { Shipment }
 
-// An amount of freight, or of room for it. It's fractional because it's an average over what may
-// happen.
+// An amount of freight. It's fractional because it's an average over what may happen.
 pub data Amount { pallets: F64 = 0.0, kg: F64 = 0.0 }
 
-pub fn Amount.add(edit self, pallets: F64, kg_each: F64) {
-  @pallets += pallets
-  @kg += pallets * kg_each
+pub fn Amount.of(pallets: F64, kg_each: F64) -> Amount { Amount { pallets, kg: pallets * kg_each } }
+
+pub fn Amount.plus(self, other: Amount) -> Amount {
+  Amount { pallets: @pallets + other.pallets, kg: @kg + other.kg }
 }
 
 // What's left once so many pallets, of its average weight, are taken.
