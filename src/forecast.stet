@@ -1,8 +1,8 @@
 // What's likely to reach the floor, and to become ready to load, over the next 48 open hours.
 import ./calendar { Calendar }
-import ./dock { Dock, Route }
+import ./deadline { Deadline }
+import ./dock { Dock }
 import ./freight { Kg }
-import ./lot { time_to_leave }
 import ./reliability { Record, chance }
 import ./shipment { Shipment }
 import ./traffic { Amount }
@@ -71,8 +71,10 @@ pub fn Forecast.new(dock: Dock, clock: WallClock) -> Forecast {
   }
 
   for shipment in dock.shipments {
+    if shipment.is_cleared and shipment.awaited is none { continue }
+
     record = records.get(shipment.shipper) else panic("every shipment's shipper has a record")
-    forecast.add(shipment, dock.route(shipment.stop), record)
+    forecast.add(shipment, Deadline(shipment, dock, calendar), record)
   }
 
   waits = List.filled_by(tick_count, tick => tick_length * tick)
@@ -90,9 +92,7 @@ pub fn Forecast.new(dock: Dock, clock: WallClock) -> Forecast {
   forecast
 }
 
-fn Forecast.add(edit self, shipment: Shipment, route: Route, record: Record) {
-  if shipment.is_cleared and shipment.awaited is none { return }
-
+fn Forecast.add(edit self, shipment: Shipment, deadline: Deadline, record: Record) {
   // Paperwork for freight that isn't here yet is timed from when the freight should be.
   paperwork_start = shipment.stuck_since else max(shipment.awaited?.eta else @now, @now)
   cleared = if shipment.is_cleared {
@@ -103,7 +103,7 @@ fn Forecast.add(edit self, shipment: Shipment, route: Route, record: Record) {
 
   here = shipment.on_floor.map(pallet => pallet.kg)
   if not shipment.is_cleared and not (shipment.is_indivisible and shipment.awaited is not none) {
-    @add_prospect(route, shipment, here, cleared)
+    @add_prospect(deadline, shipment, here, cleared)
   }
 
   awaited = shipment.awaited else return
@@ -114,7 +114,7 @@ fn Forecast.add(edit self, shipment: Shipment, route: Route, record: Record) {
   for tick, share in arrived { @arrivals[tick] += share * F64(awaited.weights.size) }
   weights = if shipment.is_indivisible { here + awaited.weights } else { awaited.weights }
   @add_prospect(
-    route,
+    deadline,
     shipment,
     weights,
     List.filled_by(tick_count, tick => arrived[tick] * cleared[tick]),
@@ -125,12 +125,18 @@ fn Forecast.chances(self, outcomes: [reliability.Outcome], start: Moment) -> Lis
   List.filled_by(tick_count, tick => chance(outcomes, @now - start, @time_of(tick) - start))
 }
 
-fn Forecast.add_prospect(edit self, route: Route, shipment: Shipment, weights: [Kg], ready: [F64]) {
+fn Forecast.add_prospect(
+  edit self,
+  deadline: Deadline,
+  shipment: Shipment,
+  weights: [Kg],
+  ready: [F64],
+) {
   if weights.is_empty() { return }
 
-  @prospects.get_or_insert(route.lane, []).push(Prospect {
+  @prospects.get_or_insert(deadline.route.lane, []).push(Prospect {
     shipment: shipment.id,
-    leave_by: time_to_leave(shipment, route, @calendar),
+    leave_by: deadline.leave_by,
     count: weights.size,
     kg_each: F64(weights.sum(kg => Int(kg))) / F64(weights.size),
     is_whole: shipment.is_indivisible,

@@ -1,16 +1,9 @@
 // The freight that may be loaded, in the smallest pieces that may travel apart.
 import ./calendar { Calendar }
+import ./deadline { Deadline, Urgency }
 import ./dock { Dock, Route, Settings, is_route_to }
 import ./shipment { Pallet, Shipment }
 import ./wall_clock { WallClock }
-
-// In the order in which freight gets a trailer. Urgent freight can still be on time, but has to
-// leave before another trailer could be got and loaded.
-pub table Urgency | order: Int {
-  urgent          | 0
-  late            | 1
-  ordinary        | 2
-}
 
 // One pallet, or the whole of an indivisible shipment. Plans are made of lots and nothing else, so
 // the claims here hold for every plan.
@@ -30,30 +23,21 @@ pub type Lot {
   claim @leave_by <= @shipment.due - @route.transit
 
 // A lot with a lower rank gets a trailer first.
-pub fn Lot.rank(self) -> (Int, Moment) { (@urgency.order, @leave_by) }
+pub fn Lot.rank(self) -> (Int, Moment) { (turn_of(@urgency), @leave_by) }
+
+table turn_of(urgency: Urgency) -> Int {
+  :urgent   => 0
+  :late(_)  => 1
+  :ordinary => 2
+}
 
 // Urgent freight goes first, then late freight, then the rest, and each kind by its deadline.
 pub proof fn pressing_freight_ranks_first(a: Lot, b: Lot) {
   claim if a.urgency is :urgent and b.urgency is not :urgent { a.rank() < b.rank() }
-  claim if a.urgency is :late and b.urgency is :ordinary { a.rank() < b.rank() }
-  claim if a.urgency == b.urgency { (a.rank() < b.rank()) == (a.leave_by < b.leave_by) }
-}
-
-// The last minute at which it can leave and still arrive when it's due.
-pub fn time_to_leave(shipment: Shipment, route: Route, calendar: Calendar) -> Moment {
-  calendar.last_chance(route.lane, shipment.due - route.transit)
-}
-
-pub fn urgency_of(
-  leave_by: Moment,
-  calendar: Calendar,
-  now: Moment,
-  settings: Settings,
-) -> Urgency {
-  if leave_by < now { return :late }
-
-  to_load = calendar.open_time(now + settings.trailer_notice, leave_by)
-  if to_load <= settings.loading { :urgent } else { :ordinary }
+  claim if a.urgency is :late(_) and b.urgency is :ordinary { a.rank() < b.rank() }
+  claim if a.urgency == b.urgency or (a.urgency is :late(_) and b.urgency is :late(_)) {
+    (a.rank() < b.rank()) == (a.leave_by < b.leave_by)
+  }
 }
 
 // The pallets that the spec lets a trailer take. This is kept apart from `Shipment.is_ready`, so
@@ -79,34 +63,46 @@ spec fn has_right_time_to_leave(lot: Lot, calendar: Calendar) -> Bool {
 spec fn has_right_urgency(lot: Lot, calendar: Calendar, now: Moment, settings: Settings) -> Bool {
   to_load = calendar.open_time(now + settings.trailer_notice, lot.leave_by)
   match lot.urgency {
-    :late => lot.leave_by < now
+    :late(_) => lot.leave_by < now
     :urgent => lot.leave_by >= now and to_load <= settings.loading
     :ordinary => lot.leave_by >= now and to_load > settings.loading
   }
 }
 
 // Returns the shipment's lots, or none at all if it can't be loaded yet.
-pub fn lots_of(
-  shipment: Shipment,
-  route: Route,
-  calendar: Calendar,
-  now: Moment,
-  settings: Settings,
-) -> List<Lot> {
-  claim result.flat_map(lot => lot.pallets) == loadable(shipment)
-  claim result.sum(lot => lot.pallets.size) == loadable(shipment).size
-  claim every lot in result { lot.shipment.value == shipment and lot.route == route }
-  claim every lot in result { has_right_time_to_leave(lot, calendar) }
-  claim every lot in result { has_right_urgency(lot, calendar, now, settings) }
+pub fn lots_of(shipment: Shipment, dock: Dock, calendar: Calendar, now: Moment) -> List<Lot> {
+  // It fails only if the shipment's stop is on no lane.
+  claim fails == (dock.find_route(shipment.stop) is none)
+  claim if succeeds { result.flat_map(lot => lot.pallets) == loadable(shipment) }
+  claim if succeeds {
+    result.sum(lot => lot.pallets.size) == loadable(shipment).size
+  }
+
+  claim if succeeds {
+    every lot in result {
+      lot.shipment.value == shipment and is_route_to(shipment.stop, lot.route, dock.lanes)
+    }
+  }
+
+  claim if succeeds {
+    every lot in result { has_right_time_to_leave(lot, calendar) }
+  }
+
+  claim if succeeds {
+    every lot in result { has_right_urgency(lot, calendar, now, dock.settings) }
+  }
 
   // Pallets are tied together only if their shipment is indivisible.
-  claim every lot in result { shipment.is_indivisible or lot.pallets.size == 1 }
+  claim if succeeds {
+    every lot in result { shipment.is_indivisible or lot.pallets.size == 1 }
+  }
 
+  deadline = Deadline(shipment, dock, calendar)
   if not shipment.is_ready() { return [] }
 
   shared = Frozen.of(shipment)
-  leave_by = time_to_leave(shipment, route, calendar)
-  urgency = urgency_of(leave_by, calendar, now, settings)
+  Deadline { route, leave_by, .. } = deadline
+  urgency = deadline.urgency(calendar, now, dock.settings)
   if shipment.is_indivisible {
     return [
       Lot {
@@ -186,7 +182,7 @@ pub fn queue(dock: Dock, clock: WallClock) -> List<Lot> {
       }
     }
 
-    lots.append(lots_of(shipment, dock.route(shipment.stop), calendar, clock.now, dock.settings))
+    lots.append(lots_of(shipment, dock, calendar, clock.now))
   }
 
   lots.sorted_by(lot => (lot.rank(), -lot.pallets.size))

@@ -81,7 +81,7 @@ pub fn make(dock: Dock, clock: WallClock) -> Plan {
   claim if succeeds {
     every trip in result.trips {
       every one in trip.load.lots {
-        one.urgency is :late or trip.departure + one.route.transit <= one.shipment.due
+        one.urgency is :late(_) or trip.departure + one.route.transit <= one.shipment.due
       }
     }
   }

@@ -2,8 +2,9 @@
 import unicode
 import ./advice { Hold, Outlook, Reason, Trip }
 import ./calendar { Calendar }
-import ./dock { Dock, Route }
-import ./lot { Lot, Urgency, by_shipment }
+import ./deadline { Deadline, Urgency }
+import ./dock { Dock }
+import ./lot { Lot, by_shipment }
 import ./plan { Plan }
 import ./report { indented }
 import ./shipment { Shipment }
@@ -14,14 +15,14 @@ pub fn write(dock: Dock, advised: Plan, clock: WallClock) -> Text {
   calendar = dock.calendar(clock)
   var sections: List<Text> = ["Plan for {clock.show(clock.now)}\n" + report.floor_line(dock)]
   for trip in advised.trips.sorted_by(trip => trip.departure) {
-    sections.push(trip_section(trip, calendar, clock))
+    sections.push(trip_section(trip, clock))
   }
 
   if advised.trips.is_empty() and advised.left.is_empty() {
     sections.push("Nothing is ready to load.\n")
   }
 
-  sections.push(left_section(advised.left, calendar, clock))
+  sections.push(left_section(advised.left, clock))
   sections.push(not_ready_section(dock, advised, calendar, clock))
   if not advised.idle.is_empty() {
     sections.push("Empty trailers: {advised.idle.map(trailer => trailer.id).join(", ")}.\n")
@@ -30,7 +31,7 @@ pub fn write(dock: Dock, advised: Plan, clock: WallClock) -> Text {
   sections.filter(section => not section.is_empty()).join("\n")
 }
 
-fn trip_section(trip: Trip, calendar: Calendar, clock: WallClock) -> Text {
+fn trip_section(trip: Trip, clock: WallClock) -> Text {
   load = trip.load
   heading = "{load.trailer.id} on lane {load.lane()}: "
     + "{load.positions} of {load.trailer.positions} positions, "
@@ -48,7 +49,7 @@ fn trip_section(trip: Trip, calendar: Calendar, clock: WallClock) -> Text {
     :hold(hold) => "HOLD {heading}{indented(hold_text(hold, clock))}"
   }
 
-  verdict + load_list(load, calendar, clock)
+  verdict + load_list(load, clock)
 }
 
 fn reason_text(reason: Reason) -> Text {
@@ -94,7 +95,7 @@ fn outlook_text(outlook: Outlook) -> Text {
 }
 
 // The first row goes by the doors, so the crew loads from the last row up.
-fn load_list(load: Load, calendar: Calendar, clock: WallClock) -> Text {
+fn load_list(load: Load, clock: WallClock) -> Text {
   var rows: List<List<Text>> = [["Unload", "Stop", "Shipment", "Pallets", "kg", "Numbers", "Due"]]
   for lots in by_shipment(load.in_unloading_order()) {
     first = lots[0]
@@ -107,18 +108,14 @@ fn load_list(load: Load, calendar: Calendar, clock: WallClock) -> Text {
       lots.sum(lot => lot.kg).with_commas(),
       report.number_ranges(numbers),
       clock.show(first.shipment.due),
-      if first.urgency is :late {
-        lateness(first.shipment, first.route, calendar, clock.now)
-      } else {
-        ""
-      },
+      lateness(first.urgency),
     ])
   }
 
   indented(unicode.format_table(rows, [:right, :left, :left, :right, :right]))
 }
 
-fn left_section(left: [Lot], calendar: Calendar, clock: WallClock) -> Text {
+fn left_section(left: [Lot], clock: WallClock) -> Text {
   rows = by_shipment(left).map(lots => {
     first = lots[0]
     whole = if first.shipment.is_indivisible { ", indivisible" } else { "" }
@@ -127,7 +124,7 @@ fn left_section(left: [Lot], calendar: Calendar, clock: WallClock) -> Text {
       "lane {first.route.lane}",
       "{report.pallet_count(lots.sum(lot => lot.pallets.size))}, {lots.sum(lot => lot.kg).with_commas()} kg{whole}",
       "must leave by {clock.show(first.leave_by)}",
-      warning(first.urgency, first.shipment, first.route, calendar, clock.now),
+      warning(first.urgency),
     ]
     row
   })
@@ -140,9 +137,8 @@ fn left_section(left: [Lot], calendar: Calendar, clock: WallClock) -> Text {
 fn not_ready_section(dock: Dock, advised: Plan, calendar: Calendar, clock: WallClock) -> Text {
   var rows = List<(Moment, List<Text>)>(), has_urgent = false
   for shipment in dock.shipments {
-    route = dock.route(shipment.stop)
-    leave_by = lot.time_to_leave(shipment, route, calendar)
-    urgency = lot.urgency_of(leave_by, calendar, clock.now, dock.settings)
+    deadline = Deadline(shipment, dock, calendar)
+    (leave_by, urgency) = (deadline.leave_by, deadline.urgency(calendar, clock.now, dock.settings))
     reasons = obstacles(shipment, leave_by, urgency, clock)
     if reasons.is_empty() { continue }
 
@@ -150,12 +146,7 @@ fn not_ready_section(dock: Dock, advised: Plan, calendar: Calendar, clock: WallC
     rows.push(
       (
         leave_by,
-        [
-          shipment.id,
-          reasons.join(", "),
-          "must leave by {clock.show(leave_by)}",
-          warning(urgency, shipment, route, calendar, clock.now),
-        ],
+        [shipment.id, reasons.join(", "), "must leave by {clock.show(leave_by)}", warning(urgency)],
       )
     )
   }
@@ -196,23 +187,13 @@ fn obstacles(
   reasons
 }
 
-fn lateness(shipment: Shipment, route: Route, calendar: Calendar, now: Moment) -> Text {
-  arrival = calendar.first_chance(route.lane, now) + route.transit
-  "LATE by {report.span(arrival - shipment.due)}"
+fn lateness(urgency: Urgency) -> Text {
+  if urgency is :late(length) { "LATE by {report.span(length)}" } else { "" }
 }
 
-fn warning(
-  urgency: Urgency,
-  shipment: Shipment,
-  route: Route,
-  calendar: Calendar,
-  now: Moment,
-) -> Text {
-  match urgency {
-    :urgent => "URGENT"
-    :late => lateness(shipment, route, calendar, now)
-    :ordinary => ""
-  }
+// Freight that has no trailer is also marked if it's urgent.
+fn warning(urgency: Urgency) -> Text {
+  if urgency is :urgent { "URGENT" } else { lateness(urgency) }
 }
 
 fn section(title: Str, rows: [List<Text>]) -> Text {

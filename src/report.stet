@@ -1,9 +1,9 @@
 // Words the dock's state for the dispatcher.
 import unicode
+import ./deadline { Deadline }
 import ./dock { Dock, Settings }
 import ./freight { Lane, Trailer }
 import ./hours { Hours, Week }
-import ./lot { time_to_leave }
 import ./reliability { chance }
 import ./shipment { Shipment }
 import ./wall_clock { WallClock }
@@ -121,7 +121,7 @@ pub fn floor(dock: Dock, clock: WallClock) -> Text {
   calendar = dock.calendar(clock)
   var rows = List<(Moment, List<Text>)>()
   for shipment in dock.shipments {
-    leave_by = time_to_leave(shipment, dock.route(shipment.stop), calendar)
+    leave_by = Deadline(shipment, dock, calendar).leave_by
     rows.push(
       (
         leave_by,
