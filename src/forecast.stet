@@ -71,7 +71,7 @@ pub fn Forecast.new(dock: Dock, clock: WallClock) -> Forecast {
   }
 
   for shipment in dock.shipments {
-    if shipment.is_cleared and shipment.awaited is none { continue }
+    if shipment.is_all_ready() { continue }
 
     record = records.get(shipment.shipper) else panic("every shipment's shipper has a record")
     forecast.add(shipment, Deadline(shipment, dock, calendar), record)

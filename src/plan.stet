@@ -10,12 +10,20 @@ import ./forecast { Forecast }
 import ./freight { Trailer }
 import ./joining { no_two_could_be_one }
 import ./lot { Lot }
+import ./not_ready { NotReady }
 import ./stowage { Load, could_take }
 import ./supply { Supply }
 import ./wall_clock { WallClock }
 
-// `left` is the freight that's ready but has no trailer, and `idle` the trailers with no freight.
-pub data Plan { trips: List<Trip>, left: List<Lot>, idle: List<Trailer> }
+pub data Plan {
+  trips: List<Trip>,
+  // The freight that's ready but has no trailer.
+  left: List<Lot>,
+  // The trailers with no freight.
+  idle: List<Trailer>,
+  // This doesn't depend on the trailers, so `make` adds it once they're chosen.
+  not_ready: List<NotReady> = [],
+}
 
 spec fn holds_are_safe(
   trips: [Trip],
@@ -132,7 +140,9 @@ pub fn make(dock: Dock, clock: WallClock) -> Plan {
       every one in trip.load.lots { times_in(plan, one) > 0 and lots.has(one) }
     }
 
-    if not plan.has_loads_to_join() { return plan }
+    if not plan.has_loads_to_join() {
+      return Plan { ..plan, not_ready: not_ready.find(dock, forecast.calendar, clock.now) }
+    }
 
     // Joining two loads can change which others leave, so the moves stand only if it needs them.
     if not unmoved.has_loads_to_join() { draft = moved }
@@ -234,6 +244,13 @@ fn advise_all(loads: [Load], take situation: Situation, take floor_pallets: Int)
   }
 
   trips
+}
+
+// True if urgent freight isn't ready yet, and every trailer is sent.
+pub fn Plan.leaves_no_trailer_for_urgent(self) -> Bool {
+  @not_ready.any(one => one.urgency is :urgent)
+    and @idle.is_empty()
+    and @trips.all(trip => trip.advice is :send(_))
 }
 
 // Returns what each loaded trailer carries, by the trailer's id.

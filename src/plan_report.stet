@@ -1,18 +1,16 @@
 // Words a plan for the dispatcher and the loading crew.
 import unicode
 import ./advice { Hold, Outlook, Reason, Trip }
-import ./calendar { Calendar }
-import ./deadline { Deadline, Urgency }
+import ./deadline { Urgency }
 import ./dock { Dock }
 import ./lot { Lot, by_shipment }
+import ./not_ready { Obstacle }
 import ./plan { Plan }
 import ./report { indented }
-import ./shipment { Shipment }
 import ./stowage { Load }
 import ./wall_clock { WallClock }
 
 pub fn write(dock: Dock, advised: Plan, clock: WallClock) -> Text {
-  calendar = dock.calendar(clock)
   var sections: List<Text> = ["Plan for {clock.show(clock.now)}\n" + report.floor_line(dock)]
   for trip in advised.trips.sorted_by(trip => trip.departure) {
     sections.push(trip_section(trip, clock))
@@ -23,7 +21,7 @@ pub fn write(dock: Dock, advised: Plan, clock: WallClock) -> Text {
   }
 
   sections.push(left_section(advised.left, clock))
-  sections.push(not_ready_section(dock, advised, calendar, clock))
+  sections.push(not_ready_section(advised, clock))
   if not advised.idle.is_empty() {
     sections.push("Empty trailers: {advised.idle.map(trailer => trailer.id).join(", ")}.\n")
   }
@@ -132,59 +130,34 @@ fn left_section(left: [Lot], clock: WallClock) -> Text {
   section("Cleared, but needs another trailer:", rows)
 }
 
-// Freight that the dispatcher may have to chase: it's stuck on the floor, it hasn't turned up, or
-// it's urgent and still to come.
-fn not_ready_section(dock: Dock, advised: Plan, calendar: Calendar, clock: WallClock) -> Text {
-  var rows = List<(Moment, List<Text>)>(), has_urgent = false
-  for shipment in dock.shipments {
-    deadline = Deadline(shipment, dock, calendar)
-    (leave_by, urgency) = (deadline.leave_by, deadline.urgency(calendar, clock.now, dock.settings))
-    reasons = obstacles(shipment, leave_by, urgency, clock)
-    if reasons.is_empty() { continue }
+fn not_ready_section(advised: Plan, clock: WallClock) -> Text {
+  rows = advised.not_ready.map(one => {
+    row: List<Text> = [
+      one.shipment,
+      one.obstacles.map(obstacle => obstacle_text(obstacle, clock)).join(", "),
+      "must leave by {clock.show(one.leave_by)}",
+      warning(one.urgency),
+    ]
+    row
+  })
 
-    if urgency is :urgent { has_urgent = true }
-    rows.push(
-      (
-        leave_by,
-        [shipment.id, reasons.join(", "), "must leave by {clock.show(leave_by)}", warning(urgency)],
-      )
-    )
-  }
-
-  var listed = section("Can't be loaded yet:", rows.sorted_by(row => row.0).map(row => row.1))
-  if has_urgent and not leaves_a_trailer(advised) {
+  var listed = section("Can't be loaded yet:", rows)
+  if advised.leaves_no_trailer_for_urgent() {
     listed += indented("This plan leaves no trailer for the URGENT freight above.")
   }
 
   listed
 }
 
-fn leaves_a_trailer(advised: Plan) -> Bool {
-  not advised.idle.is_empty() or advised.trips.any(trip => trip.advice is :hold(_))
-}
-
-fn obstacles(
-  shipment: Shipment,
-  leave_by: Moment,
-  urgency: Urgency,
-  clock: WallClock,
-) -> List<Text> {
-  var reasons = List<Text>()
-  is_here = not shipment.on_floor.is_empty()
-  if is_here and not shipment.is_cleared { reasons.push("paperwork not cleared") }
-  if shipment.awaited is some(awaited) {
-    missing = report.pallet_count(awaited.weights.size)
-    if is_here and shipment.is_indivisible { reasons.push("indivisible and incomplete") }
-    if awaited.eta < clock.now {
-      reasons.push("{missing} overdue since {clock.show(awaited.eta)}")
-    } else if awaited.eta > leave_by {
-      reasons.push("{missing} not expected until {clock.show(awaited.eta)}")
-    } else if urgency is :urgent {
-      reasons.push("{missing} expected {clock.show(awaited.eta)}")
-    }
+fn obstacle_text(obstacle: Obstacle, clock: WallClock) -> Text {
+  match obstacle {
+    :not_cleared => "paperwork not cleared"
+    :incomplete => "indivisible and incomplete"
+    :overdue(pallets, eta) => "{report.pallet_count(pallets)} overdue since {clock.show(eta)}"
+    :expected_too_late(pallets, eta) =>
+      "{report.pallet_count(pallets)} not expected until {clock.show(eta)}"
+    :expected(pallets, eta) => "{report.pallet_count(pallets)} expected {clock.show(eta)}"
   }
-
-  reasons
 }
 
 fn lateness(urgency: Urgency) -> Text {

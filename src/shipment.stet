@@ -95,6 +95,9 @@ pub fn Shipment.is_ready(self) -> Bool {
   @is_cleared and not @on_floor.is_empty() and not (@is_indivisible and @awaited is not none)
 }
 
+// True when neither its paperwork nor any of its pallets is still to come.
+pub fn Shipment.is_all_ready(self) -> Bool { @is_cleared and @awaited is none }
+
 // True when nothing is on the floor and nothing more is coming.
 pub fn Shipment.is_finished(self) -> Bool { @on_floor.is_empty() and @awaited is none }
 
