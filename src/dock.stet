@@ -74,9 +74,9 @@ pub type Dock {
 
   // The crew labels pallets in their announced order, so no entry reorders those still to come.
   claim every method except [add_shipment] {
-    every now in @shipments {
+    every shipment in @shipments {
       any was in old @shipments {
-        was.id == now.id and keeps_order(now.awaited_weights(), was.awaited_weights())
+        was.id == shipment.id and keeps_order(shipment.awaited_weights(), was.awaited_weights())
       }
     }
   }
@@ -88,11 +88,11 @@ pub type Dock {
   // Papers for a whole machine don't cover part of it, so no entry leaves an indivisible shipment
   // both smaller and cleared.
   claim every method except [add_shipment] {
-    every now in @shipments {
-      if now.is_indivisible and now.is_cleared {
+    every shipment in @shipments {
+      if shipment.is_indivisible and shipment.is_cleared {
         any was in old @shipments {
-          was.id == now.id
-            and was.received + was.awaited_count() <= now.received + now.awaited_count()
+          was.id == shipment.id
+            and was.received + was.awaited_count() <= shipment.received + shipment.awaited_count()
         }
       }
     }
@@ -108,8 +108,8 @@ spec fn each_keeps<T: Exact>(
   after: [Shipment],
   fact: fn(Shipment) -> T,
 ) -> Bool {
-  every now in after {
-    any was in before { was.id == now.id and fact(was) == fact(now) }
+  every shipment in after {
+    any was in before { was.id == shipment.id and fact(was) == fact(shipment) }
   }
 }
 

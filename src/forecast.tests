@@ -24,9 +24,9 @@ test "unannounced freight crowds the floor from when it comes, and not from when
   expect crowding_after(24)[4 * 24] == "10.0"
 }
 
-type Hours = Int where 0 <= it <= 72
+type HoursToClear = Int where 0 <= it <= 72
 
-test "however long paperwork takes, the floor is expected to fill as fast" (hours: Hours?) {
+test "however long paperwork takes, the floor is expected to fill as fast" (hours: HoursToClear?) {
   expect crowding_after(hours) == crowding_after(0)
 }
 
@@ -86,8 +86,8 @@ test "a missed time that's moved later comes off the shipper's delays, and not a
   }
 
   // When it may come, in equally likely cases. A stranger's five count as two announcements.
-  move = max(eta - (first_missed else eta), 0)
-  own = delays.map(delay => delay.map(hours => eta + max(hours - move, 0)))
+  postponement = max(eta - (first_missed else eta), 0)
+  own = delays.map(delay => delay.map(hours => eta + max(hours - postponement, 0)))
   stranger: List<Int?> = [eta, eta, eta + 1, eta + 4, none]
   cases = (own + own + own + own + own + stranger + stranger).filter(hour => (hour else now) >= now)
 

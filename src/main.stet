@@ -67,14 +67,14 @@ type Command =
 
 type OneOrMore = List<Text> where it.size > 0
 
-type Span = Duration
+type WholeMinutes = Duration
   where it >= 0s and it.round_down(1m) == it, "has to be whole minutes, 0 or more"
 
 data SettingOptions {
-  floor: Positions?,      // how many pallets the floor holds
-  loading: Span?,         // how long it takes to load a trailer (30m at first)
-  trailer_notice: Span?,  // how long it takes to get another trailer (24h at first)
-  least_load: Percent?,   // hold loads under this percentage of a trailer, 0 at first
+  floor: Positions?,              // how many pallets the floor holds
+  loading: WholeMinutes?,         // how long it takes to load a trailer (30m at first)
+  trailer_notice: WholeMinutes?,  // how long it takes to get another trailer (24h at first)
+  least_load: Percent?,           // hold loads under this percentage of a trailer, 0 at first
 }
 
 data HoursOptions {

@@ -161,7 +161,7 @@ fn obstacle_text(obstacle: Obstacle, clock: WallClock) -> Text {
 }
 
 fn lateness(urgency: Urgency) -> Text {
-  if urgency is :late(length) { "LATE by {report.span(length)}" } else { "" }
+  if urgency is :late(length) { "LATE by {report.length_text(length)}" } else { "" }
 }
 
 // Freight that has no trailer is also marked if it's urgent.

@@ -40,7 +40,7 @@ fn moment(day: Str, month: Str, clock: Str) -> Moment {
 
 pub fn shown_time(at: Moment) -> Text { zone.format("%a %-d %b %H:%M", at) }
 
-pub fn span(length: Duration) -> Text {
+pub fn shown_length(length: Duration) -> Text {
   (hours, minutes) = (length / 1h, length / 1m % 60)
   if hours == 0 { "{minutes}m" } else if minutes == 0 { "{hours}h" } else { "{hours}h{minutes}m" }
 }
@@ -209,7 +209,7 @@ fn not_ready_row(id: Str, stock: Stock, model: Model, now: Moment) -> Text? {
   row: Text = "{id} {reasons.join(", ")} must leave by {shown_time(leave_by)}"
   if is_urgent { return "{row} URGENT" }
   late_by = model.lateness(stock, now)
-  if late_by > 0m { "{row} LATE by {span(late_by)}" } else { row }
+  if late_by > 0m { "{row} LATE by {shown_length(late_by)}" } else { row }
 }
 
 // Takes the load's pallets out of `unplanned`, which fails if one isn't there or is planned twice.
@@ -232,7 +232,7 @@ fn Load.check(self, model: Model, edit unplanned: Map<Text, Stock>, now: Moment)
     if stock.booking.is_whole { expect row.pick.numbers.size == stock.came.size }
     if @hold is some(hold) { expect hold.latest <= model.leave_by(stock) }
     late_by = model.lateness(stock, now)
-    expect row.late_by == if late_by > 0m { span(late_by) } else { none }
+    expect row.late_by == if late_by > 0m { shown_length(late_by) } else { none }
 
     picked = stock.weights(row.pick.numbers)
     expect (row.stop, row.pallets, row.kg) == (stock.booking.stop, picked.size, picked.sum())

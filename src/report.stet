@@ -9,7 +9,7 @@ import ./shipment { Shipment }
 import ./wall_clock { WallClock }
 
 // Writes a length of time as it's typed, such as 1h30m.
-pub fn span(length: Duration) -> Text {
+pub fn length_text(length: Duration) -> Text {
   minutes = length.seconds() / 60
   if minutes < 60 { return "{minutes}m" }
   if minutes % 60 == 0 { "{minutes / 60}h" } else { "{minutes / 60}h{minutes % 60}m" }
@@ -18,12 +18,12 @@ pub fn span(length: Duration) -> Text {
 pub fn settings(chosen: Settings) -> Text {
   least: Text = if chosen.least_load > 0 { " The least load is {chosen.least_load}%." } else { "" }
   "The floor has {chosen.floor_positions.with_noun("position", "positions")}. "
-    + "Loading takes {span(chosen.loading)}. "
-    + "Another trailer takes {span(chosen.trailer_notice)} to get.{least}\n"
+    + "Loading takes {length_text(chosen.loading)}. "
+    + "Another trailer takes {length_text(chosen.trailer_notice)} to get.{least}\n"
 }
 
 pub fn lane_line(lane: Lane) -> Text {
-  stops = lane.stops.map(stop => "{stop.name} ({span(stop.transit)})")
+  stops = lane.stops.map(stop => "{stop.name} ({length_text(stop.transit)})")
   "Lane {lane.name}: {stops.join(", then ")}.\n"
 }
 
@@ -174,5 +174,7 @@ pub fn shippers(dock: Dock, now: Moment) -> Text {
     + unicode.format_table(rows, [:left, :right, :right, :right, :right, :right])
 }
 
-expect [span(0s), span(45m), span(2h), span(90m)] == ["0m", "45m", "2h", "1h30m"]
+expect [length_text(0s), length_text(45m), length_text(2h), length_text(90m)]
+  == ["0m", "45m", "2h", "1h30m"]
+
 expect number_ranges([1, 2, 3, 5, 7, 8]) == "1-3,5,7-8"

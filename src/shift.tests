@@ -4,7 +4,7 @@ import server/scenarios
 import ./commands { ok, refused }
 import ./model { Booking, Model, Pick, Step, Stock }
 import ./model_hours { typed_week }
-import ./printed { Load, read_plan, shown_time, span }
+import ./printed { Load, read_plan, shown_length, shown_time }
 import ./samples
 import ./store
 
@@ -86,8 +86,8 @@ fn command_for(step: Step) -> Text {
   match step {
     :set(floor, loading, notice, least_load) => "set"
       + option("floor", floor.map(positions => "{positions}"))
-      + option("loading", loading.map(span))
-      + option("trailer-notice", notice.map(span))
+      + option("loading", loading.map(shown_length))
+      + option("trailer-notice", notice.map(shown_length))
       + option("least-load", least_load.map(percent => "{percent}"))
     :lane(name, stops) => "lane {name} {stops.map(town => "{town.name}={town.hours}h").join(" ")}"
     :hours(lane, week) => "hours{option("lane", lane)} {typed_week(week)}"
@@ -136,9 +136,9 @@ fn departed(reply: Str) -> List<Pick> {
 }
 
 fn Shift.check_setup(self) {
-  var settings: Text =
-    "The floor has {@model.floor.with_commas()} positions. Loading takes {span(@model.loading)}. "
-      + "Another trailer takes {span(@model.notice)} to get."
+  var settings: Text = "The floor has {@model.floor.with_commas()} positions. "
+    + "Loading takes {shown_length(@model.loading)}. "
+    + "Another trailer takes {shown_length(@model.notice)} to get."
   if @model.least_load != 0 { settings += " The least load is {@model.least_load}%." }
   lanes = @model.lanes.map((name, stops) => {
     "Lane {name}: {stops.map(town => "{town.name} ({town.hours}h)").join(", then ")}."

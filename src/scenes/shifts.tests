@@ -9,14 +9,14 @@ import ../shift { Shift }
 
 type Town = laredo | dallas | houston
 type Few = Int where 1 <= it <= 8
-type Hours = Int where 0 <= it <= 60
+type HoursAhead = Int where 0 <= it <= 60
 
 // `awaited` more pallets are announced, besides the `count` that have come.
 data Entry {
   town: Town,
   count: Few,
   weight: Few,
-  due_in: Hours,
+  due_in: HoursAhead,
   awaited: Few?,
   is_whole: Bool,
   is_stuck: Bool,
