@@ -1,15 +1,8 @@
 import random
 import time
-import zone
 import ./model_hours { Opening, Timetable, random_week, typed_week }
+import ./samples { at, border_rule, zone_with }
 import ./typed
-
-// Nuevo Laredo's clocks skip 02:00 on March 14, and show 01:00 again on November 7.
-const border = "CST6CDT,M3.2.0,M11.1.0"
-
-fn zone_with(rule: Str) -> Zone { zone.parse_posix(rule) else panic("the rule is well formed") }
-
-fn at(text: Str) -> Moment { time.parse(text) else panic("a test's time is well formed") }
 
 fn week(text: Str) -> Week { typed.week(text.words().map(word => copy word)) }
 
@@ -20,7 +13,7 @@ fn border_dock(spans: Str, holidays: [Str] = []) -> Calendar {
     hours.add_holiday(time.Date.parse(date) else panic("it's a date"))
   }
 
-  Calendar(hours, zone_with(border))
+  Calendar(hours, zone_with(border_rule))
 }
 
 test "a span includes both of its ends, in local time" {
@@ -74,7 +67,7 @@ data Trial { calendar: Calendar, model: Timetable, moment: Moment }
 
 fn random_trial(edit rng: random.Rng) -> Trial {
   // The second changes at midnight, and the third by half an hour.
-  rules = [border, "CST5CDT,M3.2.0/0,M11.1.0/1", "<+1030>-10:30<+11>-11,M10.1.0,M4.1.0"]
+  rules = [border_rule, "CST5CDT,M3.2.0/0,M11.1.0/1", "<+1030>-10:30<+11>-11,M10.1.0,M4.1.0"]
   local_zone = zone_with(rules[rng.below(3)])
   change = local_zone.next_change(at("2027-01-01T00:00:00Z") + 24h * rng.below(365))
     else panic("the clocks change every year")

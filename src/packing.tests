@@ -3,13 +3,10 @@ import ./freight { Kg, Positions }
 import ./lot { queue }
 import ./samples { clock, dock_with, on_floor, trailer }
 import ./shipment { Shipment }
-import ./stowage
+import ./stowage { pallets_stowed }
 
-// Returns the pallets on each trailer, and the pallets that are left.
 fn packed(trailers: [Trailer], shipments: [Shipment]) -> (List<Int>, Int) {
-  lots = queue(dock_with([], shipments), clock())
-  filled = stowage.fill(lots, trailers, search(lots, trailers))
-  (filled.loads.map(load => load.positions), filled.left.sum(lot => lot.pallets.size))
+  pallets_stowed(trailers, shipments, lots => search(lots, trailers))
 }
 
 test "loose pallets make way for indivisible shipments, which also saves a trailer" {

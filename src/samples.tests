@@ -1,4 +1,5 @@
-// Freight and docks for the tests.
+// Times, freight and docks for the tests.
+import time
 import zone { Zone }
 import ./dock { Dock, Settings }
 import ./freight { Kg, Lane, Positions, Stop, Trailer }
@@ -8,6 +9,13 @@ import ./wall_clock { WallClock }
 
 // Friday, January 8, 2027, at 08:00 UTC.
 pub fn start() -> Moment { Moment.from_seconds(1_799_395_200) }
+
+pub fn at(text: Str) -> Moment { time.parse(text) else panic("a test's time is well formed") }
+
+pub fn zone_with(rule: Str) -> Zone { zone.parse_posix(rule) else panic("the rule is well formed") }
+
+// Nuevo Laredo's clocks skip 02:00 on March 14, and show 01:00 again on November 7.
+pub const border_rule = "CST6CDT,M3.2.0,M11.1.0"
 
 pub fn clock(since_start: Duration = 0s) -> WallClock {
   WallClock { local_zone: Zone.new_utc(), now: start() + since_start }

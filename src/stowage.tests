@@ -3,13 +3,20 @@ import ./samples { clock, dock_with, on_floor, trailer }
 import ./shipment { Shipment }
 
 // Returns the pallets on each trailer, and the pallets that are left.
-fn filled(trailers: [Trailer], shipments: [Shipment]) -> (List<Int>, Int) {
+pub fn pallets_stowed(
+  trailers: [Trailer],
+  shipments: [Shipment],
+  propose: fn([Lot]) -> List<Size?>,
+) -> (List<Int>, Int) {
   lots = queue(dock_with([], shipments), clock())
-
-  // A proposal that can't be followed makes no difference.
-  proposal: Size? = each(none, 0, 9)
-  stowed = fill(lots, trailers, List.filled(lots.size, proposal))
+  stowed = fill(lots, trailers, propose(lots))
   (stowed.loads.map(load => load.positions), stowed.left.sum(lot => lot.pallets.size))
+}
+
+// A proposal that can't be followed makes no difference.
+fn filled(trailers: [Trailer], shipments: [Shipment]) -> (List<Int>, Int) {
+  proposal: Size? = each(none, 0, 9)
+  pallets_stowed(trailers, shipments, lots => List.filled(lots.size, proposal))
 }
 
 test "a trailer is filled to its positions or its weight, and no further" {
