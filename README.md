@@ -1,16 +1,20 @@
 # Send the Trailer or Wait
 
-`dock` remembers the freight waiting on a border dock, and says which partly filled trailers should
-leave now and which should wait for more. It learns how reliably each shipper's announced freight
-turns up, and weighs a fuller trailer against deadlines and floor space.
+`dock` is a command for the dispatcher of a cross-dock, where pallets come off local trucks and are
+combined into trailers bound north. You tell it what has arrived, what has cleared its paperwork and
+what has left. It tells you which partly filled trailers should leave now, which should wait for more,
+and what to load on each. To decide, it weighs a fuller trailer against deadlines and floor space, and
+it learns how reliably each shipper's announced freight turns up.
 
-Build it with `stet build -o tmp/dock`, and put `tmp/dock` on your PATH. It keeps everything in
+Build it with `stet build -o tmp/dock`, and put the folder `tmp` on your PATH. It keeps everything in
 `dock.json` in the current folder, or in the file that `--file` names.
 
 ## A day on the dock
 
-Set up once. A lane lists its stops in unloading order, each with the time from the dock to that
-stop, border included.
+You can run this page's examples in order, starting in an empty folder.
+
+First, say how many pallets the floor holds, and describe the lanes. A lane lists its stops in
+unloading order, each with the time from the dock to that stop, border included.
 
 ```sh
 dock init --floor 120
@@ -18,19 +22,9 @@ dock lane I35 Laredo=3h Austin=7h Dallas=10h
 dock lane Gulf Houston=8h
 ```
 
-The dock and the crossings are taken to be always open until you give their hours. A plan then only
-sends a trailer while both are open, with `SEND AT` and its first chance if that isn't now, and counts
-only the dock's open time toward loading and waiting. The rest of this example leaves these out.
-
-```sh
-dock hours Mon-Fri=06:00-20:00 Sat=08:00-13:00
-dock hours --lane Gulf Mon-Fri=08:00-16:00
-dock holiday 2027-02-01
-```
-
-Then enter things as they happen. `10x500` is ten pallets of 500 kg each. A time is
-`2027-01-09T06:00`, `14:00` for today, or `+6h`. `--at` is only for entering something after the
-fact, and is here so that the example always gives the same plan.
+Then enter things as they happen, and ask for a plan. `10x500` is ten pallets of 500 kg each. A time is
+`2027-01-09T06:00`, `14:00` for today, or `+6h`. You need `--at` only to enter something after the
+fact. It's here so that the example always gives the same plan.
 
 ```sh
 dock trailer T1 --positions 26 --kg 20000
@@ -61,46 +55,29 @@ HOLD T2 on lane I35: 14 of 26 positions, 7,400 of 20,000 kg
        2  DALLAS  A              10  5,000  1-10     Sat 9 Jan 06:00
 ```
 
-Row 1 is unloaded first, so it's loaded last. A shipment's pallets are numbered as they arrive, and
-an `arrive` that lists none numbers the rest in their announced order. A held trailer's pallets stay
-on the floor until it goes. Under "Can't be loaded yet", a plan also lists freight that's stuck,
-overdue, or urgent and still to come, and warns if it leaves no trailer for what's urgent there.
+T1 should go now. T2 should wait for D, so plan again by 14:00, and don't keep it past 20:00. A held
+trailer's pallets stay on the floor until it goes. Row 1 of a list is unloaded first, so it's loaded
+last, and "Numbers" says which of the shipment's pallets to take. They're numbered as they arrive.
 
-Two loads on a lane are made one if they fit together on the trailer of either, or on one that the plan
-would leave empty. Beyond that, a plan needn't use the fewest trailers.
+A plan also lists any cleared freight that needs another trailer. Under "Can't be loaded yet", it lists
+freight that you may have to chase.
+
+Enter each departure as the trailer leaves. `depart T1` records the list that the latest plan printed
+for T1. If a trailer took something else, name what it took, as for T2 here.
 
 ```sh
-dock depart T1
+dock --at 2027-01-08T08:30 depart T1
 dock --at 2027-01-08T10:20 arrive D
 dock --at 2027-01-08T10:40 clear D
-dock --at 2027-01-08T10:40 plan
-dock depart T2 A B D:1-10
+dock --at 2027-01-08T11:10 depart T2 A B D:1-10
 ```
-
-`depart T1` records the list that the latest plan printed for T1. If a trailer took something else,
-name it, as for T2.
-
-A load may also wait for its lane's *usual traffic*, which nobody has announced yet. That adds at most
-the whole pallets that the load has room for. This goes by the traffic's average weight, so a load may
-be sent although a lighter pallet would have fit, or held for one that turns out too heavy.
-
-If a shipper misses a time and you enter a later one with `amend`, the plan estimates that the new time
-already allows for that much of their usual lateness. It takes the move, from the first time missed to
-the latest given, off each of their past delays, down to zero, and counts from the new time. What's
-assumed of a stranger isn't shortened. This is only an estimate of that shipment's chances, and the
-shipper's record and `shippers` don't change.
-
-A load is usually sent if too little more is expected. After `dock set --least-load 50`, one that uses
-under half of its trailer's positions, and under half of its weight too, is *thin*. It's held even with
-nothing expected, as long as its deadlines, urgent freight and the room on the floor allow:
 
 ```text
-HOLD T1 on lane I35: 4 of 26 positions, 2,000 of 20,000 kg
-  Latest departure Sat 9 Jan 20:10, or A will be late.
-  Plan again by Sat 9 Jan 19:30. It's under the least load of 50%.
+T2 left with 24 pallets, 11,400 kg: A:1-10 B:1-4 D:1-10
+Floor: 2 of 120 positions in use.
 ```
 
-`depart` still accepts a thin load.
+## The other commands
 
 | To | Run |
 |-|-|
@@ -115,15 +92,102 @@ HOLD T1 on lane I35: 4 of 26 positions, 2,000 of 20,000 kg
 
 Each command has a `--help`. The exit code is 1 for a refused entry, 2 for a wrong command line, 3 if
 the file can't be read or saved, and 4 if the work was done but the reply couldn't be printed.
-NOTES.md says how waiting is weighed.
+
+## When a load waits
+
+A load is held when the freight that's expected is worth the wait. That may be freight that's announced,
+freight that's waiting for its paperwork, or the lane's *usual traffic*, which nobody has announced yet.
+NOTES.md says how a wait is weighed, and has the finer rules.
+
+If too little is expected, the load is sent, however small it is. To prevent that, set a *least load*.
+At 50%, a load is *thin* if it uses under half of its trailer's positions, and under half of its weight
+too. A thin load is held even with nothing expected, as long as its deadlines, urgent freight and the
+room on the floor allow. `depart` still accepts it.
+
+```sh
+dock set --least-load 50
+dock trailer T3 --positions 26 --kg 20000
+dock --at 2027-01-09T18:00 plan
+```
+
+```text
+HOLD T3 on lane I35: 2 of 26 positions, 800 of 20,000 kg
+  Latest departure Sun 10 Jan 00:30, or D will be late.
+  Plan again by Sun 10 Jan 00:00. It's under the least load of 50%.
+  Unload  Stop    Shipment  Pallets   kg  Numbers  Due
+       1  AUSTIN  D               2  800  11-12    Sun 10 Jan 07:30
+```
+
+## Opening hours
+
+The dock and the crossings are taken to be always open until you give their hours.
+
+```sh
+dock hours Mon-Fri=06:00-20:00 Sat=08:00-13:00
+dock hours --lane Gulf Mon-Fri=08:00-16:00
+dock holiday 2027-02-01
+```
+
+A trailer can then leave only while the dock and its lane are both open. If that isn't now, its load is
+headed `SEND AT`, with its first chance to leave. Only the time when the dock is open, which is called
+*open time*, counts toward loading and waiting.
+
+## Known limits
+
+Each of these can cost you a trailer or a deadline, so check a plan against what you know.
+
+**Waiting**
+
+1. Two trailers can be held for the same announced freight.
+2. Announced pallets are fitted by their average weight. So light ones in a heavy shipment may not be
+   waited for, nor an indivisible shipment that would exactly fill the weight.
+3. A hold can promise more than could fit. With room for 18 pallets, and two indivisible shipments of 10
+   expected, it says about 16, though only 10 can go on.
+4. A load can be held for freight that would be late by the time to plan again. That happens when there's
+   already too little time to load that freight. The plan marks it URGENT or LATE, but still waits.
+5. A wait is counted as a cost even while the crossing is shut. So a load can be listed as `SEND AT`
+   Monday without the pallets that are expected on Saturday. Plan again before you load it.
+6. `SEND AT` leaves no time to load. Freight that must leave at the minute that the dock opens is sent
+   then, and isn't marked LATE.
+
+**Choosing trailers**
+
+7. A load can be sent on a large trailer while a smaller one, which another load moved off, stands empty.
+8. Trailers go to lanes by deadline, and not by how much freight each has. So a few pallets that are due
+   first can take the only large trailer, and three trailers go where two would do.
+9. The search for a way to load everything is cut off, so it can leave even urgent freight for which
+   there's room. That's rare, and happens most when many trailers of different sizes are nearly full.
+
+**The least load**
+
+10. A held trailer hides the warning that urgent freight to come has no trailer, even if it's held for
+    one pallet on another lane. "Plan again by" doesn't allow for other lanes either. So a thin load can
+    be held for two days, while freight that isn't urgent yet, and so isn't named, runs out of time.
+11. Crowding can send a thin load that would have had room once another load had left. Plan again after
+    that departure.
+12. A thin load is held on the largest trailer that it can get, perhaps for days, even if a short wait
+    on a smaller one would have been worth it.
+13. A load can leave under the least load with days to spare, if it moves to a trailer that has fewer
+    positions but carries more weight.
+
+**Entries**
+
+14. An entry whose `--at` is weeks ahead can erase the usual traffic, so that loads are sent which would
+    have waited. Only an `undo` before the next entry brings it back.
+15. A new plan replaces the list of a trailer that has left but isn't entered yet. `depart T1` then
+    records the new list, so enter departures before you plan, or name what the trailer took.
+16. A pallet that turns up after the rest of its shipment can't join it. To keep an indivisible shipment
+    whole, `remove` it and enter it again.
 
 ## What's proved
 
+The compiler has proved what this section says, for every input and not just for those in the tests.
+
 Freight is *ready* if it's on the floor with cleared paperwork, and an indivisible shipment only once
 all of it is here. It's *urgent* if it can still be on time, but has to leave before another trailer
-could be got and loaded.
+could be got and loaded. It's *late* once its time to leave has passed.
 
-For every plan:
+These hold for every plan:
 - It loads only ready freight, and an indivisible shipment only whole.
 - No trailer is over its positions or its weight, and each gets at most one load, for one lane.
 - No two loads on a lane would fit together on either one's trailer, or on an empty one. This is
@@ -152,10 +216,10 @@ should be, even a thin one, or that the reason given for sending it is true. A p
 trailers than it has to, or larger ones.
 
 The proofs take as given which minutes are open, and how much open time lies between two times. Working
-those out from the spans, the holidays and the time zone is only tested. With no hours or holidays,
+those out from the hours, the holidays and the time zone is only tested. With no hours or holidays,
 it's proved that a trailer can leave at any time, and that all time is open time.
 
-For every entry but `undo`, which puts back the dock as it was:
+These hold for every entry but `undo`, which puts back the dock as it was:
 - Only `clear` clears paperwork. `block` withdraws a clearance, whether or not the freight has come,
   and so do an arrival of more pallets than were still expected, and a `cancel` that leaves part of
   an indivisible shipment. Nothing else changes it.
@@ -181,32 +245,46 @@ which a shipment's pallet numbers clash, is refused as it's read.
 
 ## What's only tested
 
-- Reading entries, accepting or refusing them, and that each command passes on the ids, times and
-  pallet numbers that were typed. Also the settings, the lanes, the hours, the holidays, the
-  trailers, `undo`, the saved load lists, and all that's printed, such as "LATE by". Generated shifts
-  make every kind of entry, on the program and on a plain model of the dock. After each, they compare
-  the inventory, each pallet's weight and the setup, and check a printed plan against the rules.
-- Which minutes are open, and counting open time. On generated hours and holidays, around changes of
-  the clocks in three time zones, both match a model that goes a minute at a time.
-- That a file from before there were hours opens, and that with none entered, times go by the clock.
-- That a file from before the least load opens, and that one of 0 changes no answer.
-- That a thin load takes the longest wait unless another is worth it, that crowding sends it only when
-  the floor leaves it no wait, and that it's judged on the trailer that it would wait on. In generated
-  shifts, the wait matches the model's, and planning again when told to makes no held load late.
-- Rearranging loads so that more can go. On generated docks, it matches a search of every
-  arrangement for six indivisible shipments, and takes all of the freight that can fill two trailers,
-  or twelve if the freight is light. The search is cut off, so it can leave freight that some
-  arrangement would take, most often when many trailers of different sizes are nearly full.
-- Which trailer a joined load gets, and that it's sent or held like any other.
-- That `undo` takes back just the latest accepted entry, even one that changed nothing.
-- That a plan names every urgent shipment that's on the floor or expected, and all that it says under
-  "Can't be loaded yet".
-- That "Plan again by" leaves time to load the lane's freight that isn't ready yet.
-- That each trailer on a lane expects its usual traffic less what earlier holds count on, that this adds
-  no more than the whole pallets that fit, and that a hold for freight lists some.
-- The chances, also after a missed time is moved, the rate per open hour, and whether a wait is worth
-  it. The weights are judgment, and not fitted to a real dock.
-- Saving: that a refused entry changes nothing, kills, power cuts, a failing disk, and two commands
-  at once.
-- Size: a dock with 600 shipments and 120 trailers, which is planned in under a second, with or
-  without hours or a least load.
+The rest is checked on chosen and generated cases, so a case that no test tries could still be wrong.
+
+- **Entries and replies.** Tests check how entries are read, which are accepted, and that each command
+  passes on the ids, times and pallet numbers that were typed. They cover the settings, the lanes, the
+  hours, the holidays, the trailers, the saved load lists and all that's printed, such as "LATE by".
+  Generated shifts make every kind of entry, on the program and on a plain model of the dock. After each,
+  they compare the inventory, each pallet's weight and the setup, and check a printed plan against the
+  rules.
+- **Undo.** It takes back just the latest accepted entry, even one that changed nothing.
+- **Saving.** A refused entry changes nothing. The file survives kills, power cuts, a failing disk and two
+  commands at once. A file from before there were hours or a least load still opens.
+- **Opening hours.** The open minutes and the count of open time match a model that goes a minute at a
+  time. They're tried on generated hours and holidays, around changes of the clocks in three time zones.
+- **Packing.** On generated docks, rearranging loads matches a search of every arrangement for six
+  indivisible shipments. It takes all of the freight that can fill two trailers, or twelve if the freight
+  is light. Tests also check which trailer a joined load gets, and that it's sent or held like any other.
+- **Warnings.** A plan names every urgent shipment that's on the floor or expected, and "Can't be loaded
+  yet" says what the model does. "Plan again by" leaves time to load the lane's freight that isn't ready
+  yet, unless it's already too late for that.
+- **Whether to wait.** Tests check each shipment's chances, also after a missed time is postponed, the
+  usual traffic's rate per open hour, and whether a wait is worth it. The weights in that choice are
+  judgment, and aren't fitted to a real dock.
+- **Usual traffic.** Each trailer on a lane expects the usual traffic less what earlier holds count on.
+  That adds no more than the whole pallets that fit, and a hold for freight always lists some.
+- **Thin loads.** A thin load takes the longest wait unless another is worth it, and it's judged on the
+  trailer that it would wait on. Crowding sends it only when the floor leaves it no wait, apart from
+  known limit 11. In generated shifts, the wait matches the model's, and planning again when told to
+  makes no held load late.
+- **Size.** A script plans a dock with 600 shipments and 120 trailers, with and without hours or a least
+  load. Timed by hand, each plan takes about a second or less.
+
+## Working on it
+
+A change has to pass `stet prove --thorough` and `stet test --thorough --scripts`.
+
+`src/main.stet` reads the command line, `dock.stet` applies entries, and `store.stet` saves them. To follow
+a plan, start at `make` in `plan.stet`. It queues the ready freight (`lot`), chooses trailers (`draft`),
+loads them by the rules (`stowage`), and sends or holds each load (`advice`), given what's expected
+(`forecast` and `supply`). `plan_report.stet` words the result.
+
+Each module's tests are beside it. Those that run whole commands are in `src/scenes/`, with a file for each
+subject, and the scripts in `test/` run the built program. The spec functions and the tests' models repeat
+some of the code on purpose, so that one slip can't change both. Keep them apart from it.
