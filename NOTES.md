@@ -50,8 +50,8 @@ Trailers
 - Any trailer can go anywhere, and each stop is on one lane. Axle weights, stacking, refrigeration and
   hazardous goods aren't considered.
 - The larger of two trailers has more positions, or as many and a greater payload.
-- A load starts on the largest trailer that it can get, and is judged there. For a joined load, that's
-  the largest that holds it, of its two trailers and the empty ones.
+- A load starts on the largest trailer that it can get, and is judged thin or not there. For a joined
+  load, that's the largest that holds it, of its two trailers and the empty ones.
 - A load that's sent moves to the smallest idle trailer that holds it. But see known limit 7.
 - Loads are joined before any has moved, if they can be, and then every load is judged afresh. If the
   join needs those moves, the loads that moved stay where they are.
@@ -98,7 +98,9 @@ The least load
 - A thin load is still sent if it's late, if it has no time to wait, or if urgent or late freight that
   its trailer could carry has none. Crowding sends it only if the expected overflow leaves it no wait at
   all, but see known limit 11.
-- A thin load that crowding sent keeps that reason when it moves, and when other loads are then joined.
+- A load that moves to a smaller trailer isn't held for being thin just on that one (known limit 13). A
+  thin load that crowding sent keeps that reason when it moves, even if a join that needed the move
+  has eased the floor.
 
 Learning
 - A shipper is judged on their last 30 announcements, pallet by pallet, and their last 30 clearances.
